@@ -1,0 +1,84 @@
+// The rule for when a route may glow. The search in ways.stet proposes one, and `approve` decides.
+import ./chart { Outlines, Point, Side }
+import ./ice { Ice }
+import ./ways { Place, Step, Ways }
+
+// Only `approve` makes a Route, and only a Route is drawn glowing.
+pub type Route { pub readonly steps: List<Step> }
+
+// The steps run without a break from the west shore to the east, and cross at least one floe.
+spec fn connects_shores(steps: [Step]) -> Bool {
+  steps.size >= 2
+    and steps[0].from == :shore(:west)
+    and steps[steps.size - 1].to == :shore(:east)
+    and every k in 1..steps.size { steps[k - 1].to == steps[k].from }
+}
+
+// The point is on that shore, or inside that floe, whose ice is at least `need` thick.
+spec fn is_firm(place: Place, at: Point, ice: Ice, outlines: Outlines, need: Size) -> Bool {
+  match place {
+    :shore(side) => chart.is_ashore(side, at)
+    :floe(id) => ice.slabs.get(id) is some(slab)
+      and slab.volume >= need * slab.area
+      and outlines.get(id) is some(outline)
+      and outline.holds(at)
+  }
+}
+
+// Two places touch if they share a point, and each step has to be at such a point.
+spec fn is_bridge(steps: [Step], ice: Ice, outlines: Outlines, need: Size) -> Bool {
+  connects_shores(steps) and every step in steps {
+    is_firm(step.from, step.at, ice, outlines, need)
+      and is_firm(step.to, step.at, ice, outlines, need)
+  }
+}
+
+fn can_stand(place: Place, at: Point, ice: Ice, outlines: Outlines, need: Size) -> Bool {
+  match place {
+    :shore(side) => chart.is_ashore(side, at)
+    :floe(id) => ice.slabs.get(id)?.carries(need) == true and outlines.get(id)?.holds(at) == true
+  }
+}
+
+fn is_safe(step: Step, ice: Ice, outlines: Outlines, need: Size) -> Bool {
+  can_stand(step.from, step.at, ice, outlines, need)
+    and can_stand(step.to, step.at, ice, outlines, need)
+}
+
+fn approve(steps: [Step], ice: Ice, outlines: Outlines, need: Size) -> Route? {
+  claim (result is not none) == is_bridge(steps, ice, outlines, need)
+  claim if result is some(route) { route.steps == steps }
+
+  if steps.first()?.from != :shore(:west) or steps.last()?.to != :shore(:east) { return none }
+  for k in 1..steps.size {
+    if steps[k - 1].to != steps[k].from { return none }
+  }
+
+  if not steps.all(step => is_safe(step, ice, outlines, need)) { return none }
+  Route { steps }
+}
+
+// Where the bear could walk at one moment.
+pub type Survey { to_west: Ways, to_east: Ways, pub readonly route: Route? }
+
+// `touches` are the places that seem to touch. Any that don't, or that are too thin, are ignored.
+pub fn Survey.new(touches: [Step], ice: Ice, outlines: Outlines, need: Size) -> Survey {
+  claim if result.route is some(route) { is_bridge(route.steps, ice, outlines, need) }
+
+  // The bear is never led onto a floe that's gone, or that would give way under her.
+  claim if result.route is some(route) {
+    every step in route.steps {
+      if step.to is :floe(id) { ice.slabs.get(id) is some(slab) and slab.thickness() >= need }
+    }
+  }
+
+  safe = touches.filter(step => is_safe(step, ice, outlines, need))
+  steps = safe + safe.map(step => Step { from: step.to, to: step.from, at: step.at })
+  to_east = Ways(:east, steps)
+  route = approve(to_east.follow(:shore(:west)), ice, outlines, need)
+  Survey { to_west: Ways(:west, steps), to_east, route }
+}
+
+pub fn Survey.ways_to(self, side: Side) -> read Ways {
+  if side == :west { @to_west } else { @to_east }
+}
