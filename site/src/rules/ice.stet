@@ -1,8 +1,8 @@
 // The ledger of all the ice in the strait, in whole centimeters, cm² and cm³. Other modules can
 // only change it through these methods, so no ice is made or lost, whatever they do.
 
-// This is 230 m³.
-pub const total_volume = 230_000_000
+// This is 260 m³.
+pub const total_volume = 260_000_000
 
 // Each seam between two edges is frozen from this much slush.
 pub const seam_volume = 20_000

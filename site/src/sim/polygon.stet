@@ -29,7 +29,7 @@ pub fn Polygon.normalized(self) -> Polygon {
   Polygon { corners: @corners.map(corner => (corner - center) / size) }
 }
 
-fn Polygon.corner_after(self, k: Int) -> Vec2 { @corners[(k + 1) % @corners.size] }
+pub fn Polygon.corner_after(self, k: Int) -> Vec2 { @corners[(k + 1) % @corners.size] }
 
 pub fn Polygon.edge(self, k: Int) -> Line {
   along = (@corner_after(k) - @corners[k]).normalize_or_zero()

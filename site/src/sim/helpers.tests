@@ -1,0 +1,26 @@
+import shading { Vec2, vec2 }
+import ../rules/ice { FloeId }
+import ./dice { Dice }
+import ./floe { Floe }
+import ./pack { Pack, square_meter }
+import ./polygon { Polygon }
+import ./world { step_seconds }
+
+// The tide stands still at the first of these times, and runs hardest at the second.
+pub const slack_water: F32 = 42
+pub const full_ebb: F32 = 19
+
+pub fn open_water() -> Pack { Pack { dice: Dice(1) } }
+
+// Adds a square floe, whose side is in meters.
+pub fn add_square(edit pack: Pack, at: Vec2, side: Int, thickness: Size) -> FloeId {
+  id = pack.freeze(at, side * side * square_meter, thickness) else panic("the slush ran out")
+  square = Polygon { corners: [vec2(-1, -1), vec2(1, -1), vec2(1, 1), vec2(-1, 1)] }
+  pack.floes[id] = Floe(square.normalized(), pack.ice.slab(id), at, 0)
+  id
+}
+
+// Runs the pack with the tide held as it is at `time`.
+pub fn run(edit pack: Pack, seconds: Int, time: F32 = slack_water) {
+  for _ in 0..seconds * 60 { pack.step(time, step_seconds) }
+}

@@ -1,0 +1,59 @@
+// All the floes in the strait. Each has a slab in the ledger, under the same id.
+import shading { Vec2, vec2 }
+import ../rules/ice { Area, FloeId, Ice }
+import ./contacts { Contact }
+import ./dice { Dice }
+import ./floe { Floe, Floes }
+import ./polygon { Polygon }
+import ./sea
+
+// No new floes freeze while the slush is below this.
+pub const lasting_slush = ice.total_volume / 8
+
+pub const square_meter = 10_000
+
+pub data Pack { dice: Dice, ice: Ice = Ice(), floes: Floes = Map(), contacts: List<Contact> = [] }
+
+// A strait full of broken ice. The large floes are laid first, and the small ones fill the gaps.
+pub fn Pack.scattered(seed: Int) -> Pack {
+  var pack = Pack { dice: Dice(seed) }
+  pack.scatter(tries: 14, area: 13 * square_meter, thickness: 44)
+  pack.scatter(tries: 130, area: 10 * square_meter, thickness: 21)
+  pack.scatter(tries: 500, area: 5 * square_meter, thickness: 17)
+  pack.scatter(tries: 500, area: 2 * square_meter, thickness: 12)
+  pack
+}
+
+fn Pack.scatter(edit self, tries: Int, area: Area, thickness: Size) {
+  for _ in 0..tries { _ = @freeze_in_open_water(area, thickness) }
+}
+
+// Tries one place for a floe of about this area and thickness.
+pub fn Pack.freeze_in_open_water(edit self, usual_area: Area, usual_thickness: Size) -> FloeId? {
+  if @ice.slush < lasting_slush { return none }
+  area = usual_area * @dice.roll(70, 130) / 100
+  thickness = usual_thickness * @dice.roll(75, 125) / 100
+  x = @dice.between(-22, 22)
+  at = vec2(x, sea.wrap(@dice.between(0, sea.length)))
+  room = (F32(area) / square_meter).sqrt() * 0.6
+  if sea.inland(at) > -room { return none }
+  if @floes.any((_, floe) => sea.offset(at, floe.at).length() < room + floe.size * 0.6) {
+    return none
+  }
+
+  @freeze(at, area, thickness)
+}
+
+pub fn Pack.freeze(edit self, at: Vec2, area: Area, thickness: Size) -> FloeId? {
+  id = try @ice.freeze(area, thickness)
+  shape = Polygon.random(edit @dice)
+  @floes[id] = Floe(shape, @ice.slab(id), at, @dice.angle())
+  id
+}
+
+pub fn Pack.step(edit self, time: F32, seconds: F32) {
+  for _, edit floe in @floes { floe.drift(time, seconds) }
+  for contact in @contacts { contact.push_apart(edit @floes, seconds) }
+  for id, edit floe in @floes { floe.advance(@ice.slab(id), seconds) }
+  @contacts = contacts.find(@floes)
+}
