@@ -6,6 +6,8 @@ import ./draw/scene
 import ./draw/viewport { Viewport }
 import ./sim/world { World, step_seconds }
 
+const first_seed = 1
+
 var screen: HTMLCanvasElement? = none
 var has_gpu: Bool? = none
 
@@ -25,7 +27,7 @@ task find_gpu {
 task play {
   run while @has_gpu == true and @screen is some(canvas)
 
-  var world = World(1)
+  var world = World(first_seed)
   var last_frame = await Window.next_frame(), unspent = step_seconds / 4
   loop {
     now = await Window.next_frame()

@@ -1,6 +1,10 @@
 import shading { Vec2, vec2 }
 import test_tabs { BrowserTab, TestColor, css, open_blank_tab, open_tab, wait }
 
+import ./sim/floe { Floe }
+import ./sim/sea
+import ./sim/world { World }
+
 with test_tabs
 
 // The window shows 54 m by 36 m, at this many pixels to the meter.
@@ -20,14 +24,42 @@ fn color_at(tab: BrowserTab, at: Vec2) -> TestColor {
   tab.color_at(css("canvas"), F64((at.x + 27) * scale), F64((at.y + 18) * scale))
 }
 
+// The middling color of three near a place, so that a speck of frost or a glint doesn't count.
+fn color_around(tab: BrowserTab, at: Vec2) -> TestColor {
+  colors = [vec2(0.4, 0), vec2(-0.2, 0.35), vec2(-0.2, -0.35)].map(step => color_at(tab, at + step))
+  colors.sorted_by(color => color.r)[1]
+}
+
 fn is_snow(color: TestColor) -> Bool { min(color.r, color.g) > 195 and color.b >= color.r - 6 }
 
 fn is_water(color: TestColor) -> Bool { color.r < 60 and color.b > color.r + 25 }
 
-test "there's dark water between two snowy shores" {
-  tab = open_strait()
+fn is_thin_ice(color: TestColor) -> Bool { 60 <= color.r < 150 and color.b > color.r + 30 }
+
+fn is_in_view(at: Vec2) -> Bool { at.x.abs() < 26 and at.y.abs() < 17 }
+
+// The floes in view whose thickness is in this range.
+fn floes_of(world: World, thinnest: F32, thickest: F32) -> List<Floe> {
+  world.pack.floes.values()
+    .filter(floe => is_in_view(floe.at) and thinnest <= floe.thickness <= thickest)
+}
+
+// Places in view that are well clear of the shores and of every floe.
+fn open_water(world: World) -> List<Vec2> {
+  grid = List.filled_by(30 * 30, k => vec2(F32(k % 30), F32(k / 30)) - 15)
+  grid.filter(
+    at => sea.inland(at) < -3
+      and world.pack.floes.all((_, floe) => floe.outline.distance_to(at) > 0.9)
+  )
+}
+
+test "the shores and thick floes are white, thin floes are blue, and the sea is dark" {
+  (tab, world) = (open_strait(), World(first_seed))
   expect is_snow(color_at(tab, vec2(-19, 3))) and is_snow(color_at(tab, vec2(19, -5)))
-  expect is_water(color_at(tab, vec2(0, 0)))
+  for floe in floes_of(world, 30, 99)[..3] { expect is_snow(color_around(tab, floe.at)) }
+  for floe in floes_of(world, 20, 29)[..3] { expect is_thin_ice(color_around(tab, floe.at)) }
+
+  for at in open_water(world)[..3] { expect is_water(color_around(tab, at)) }
 }
 
 test "a browser with no GPU is told so" {

@@ -3,6 +3,7 @@ import browser
 import graphics { Frame, RenderPass }
 import shading { Rgb, Vec2, black, exp, transparent }
 import ../sim/world { World }
+import ./floes
 import ./land
 import ./sky { Sky }
 import ./viewport { Viewport }
@@ -19,7 +20,7 @@ pub fn draw(world: World, viewport: Viewport, canvas: HTMLCanvasElement) {
   sky = Sky(world.time(), viewport.camera.size.y / F32(height))
   picture = frame.render_to_texture(width, height, transparent, (edit pass) => {
     pass.camera = viewport.camera
-    draw_map(edit pass, sky)
+    draw_map(edit pass, world, sky)
   })
 
   frame.render_to_screen(black, (edit pass) => pass.fill(pixel => {
@@ -27,11 +28,13 @@ pub fn draw(world: World, viewport: Viewport, canvas: HTMLCanvasElement) {
   }))
 }
 
-fn draw_map(edit pass: RenderPass, sky: Sky) {
+fn draw_map(edit pass: RenderPass, world: World, sky: Sky) {
   pass.fill(pixel => {
     at = pixel.position_2d()
     land.color_at(at, water.color_at(at, sky), sky)
   })
+
+  floes.draw(edit pass, world.pack, world.need(), sky)
 }
 
 // Darkens the corners, and lets bright colors fade gently to white.

@@ -18,8 +18,10 @@ pub data Polygon { corners: List<Vec2> }
 pub fn Polygon.random(edit dice: Dice) -> Polygon {
   count = dice.roll(5, most_corners)
   oval = vec2(dice.between(1, 1.55), 1)
-  corners =
-    List.filled_by(count, k => direction((F32(k) + dice.between(0, 0.7)) * tau / F32(count)) * oval)
+  corners = List.filled_by(
+    count,
+    k => direction((F32(k) + dice.between(0, 0.85)) * tau / F32(count)) * oval,
+  )
   Polygon { corners }.normalized()
 }
 
