@@ -14,9 +14,23 @@ fn open_strait() -> BrowserTab {
   tab = open_blank_tab()
   tab.add_gpu()
   tab.resize(54 * scale, 36 * scale)
+  tab.set_frame_rate(10)
   tab.visit("/")
-  wait(50ms)
+  play_for(tab, 200ms)
   tab
+}
+
+// Drawing is slow in a test, so only the last frame is drawn.
+fn play_for(tab: BrowserTab, time: Duration) {
+  tab.set_gpu_drawing(false)
+  wait(time - 100ms)
+  tab.set_gpu_drawing(true)
+  wait(100ms)
+}
+
+fn hold_wind(tab: BrowserTab, at: Vec2) {
+  tab.point_at(css("canvas"), F64((at.x + 27) * scale), F64((at.y + 18) * scale))
+  tab.pointer_down()
 }
 
 // The color of a place on the map.
@@ -24,11 +38,17 @@ fn color_at(tab: BrowserTab, at: Vec2) -> TestColor {
   tab.color_at(css("canvas"), F64((at.x + 27) * scale), F64((at.y + 18) * scale))
 }
 
-// The middling color of three near a place, so that a speck of frost or a glint doesn't count.
-fn color_around(tab: BrowserTab, at: Vec2) -> TestColor {
-  colors = [vec2(0.4, 0), vec2(-0.2, 0.35), vec2(-0.2, -0.35)].map(step => color_at(tab, at + step))
-  colors.sorted_by(color => color.r)[1]
+fn colors_near(tab: BrowserTab, at: Vec2) -> List<TestColor> {
+  [vec2(0.4, 0), vec2(-0.2, 0.35), vec2(-0.2, -0.35)].map(step => color_at(tab, at + step))
 }
+
+// The middling color near a place, so that a speck of frost doesn't count.
+fn color_around(tab: BrowserTab, at: Vec2) -> TestColor {
+  colors_near(tab, at).sorted_by(color => color.r)[1]
+}
+
+// The sea shows between crumbs of slush.
+fn shows_water(tab: BrowserTab, at: Vec2) -> Bool { colors_near(tab, at).any(is_water) }
 
 fn is_snow(color: TestColor) -> Bool { min(color.r, color.g) > 195 and color.b >= color.r - 6 }
 
@@ -54,14 +74,25 @@ fn open_water(world: World) -> List<Vec2> {
 }
 
 test "the shores and thick floes are white, thin floes are blue, and the sea is dark" {
+  set_time_limit(3m)
   (tab, world) = (open_strait(), World(first_seed))
   expect is_snow(color_at(tab, vec2(-19, 3))) and is_snow(color_at(tab, vec2(19, -5)))
   for floe in floes_of(world, 30, 99)[..3] { expect is_snow(color_around(tab, floe.at)) }
   for floe in floes_of(world, 20, 29)[..3] { expect is_thin_ice(color_around(tab, floe.at)) }
 
-  for at in open_water(world)[..3] { expect is_water(color_around(tab, at)) }
+  for at in open_water(world)[..3] { expect shows_water(tab, at) }
 }
 
 test "a browser with no GPU is told so" {
   expect open_tab("/").is_visible("This page needs a browser that has WebGPU.")
+}
+
+test "snow and ice rush in to where the pointer is held" {
+  set_time_limit(3m)
+  tab = open_strait()
+  pool = open_water(World(first_seed)).last() else panic("there's no open water")
+  expect shows_water(tab, pool)
+  hold_wind(tab, pool)
+  play_for(tab, 3s)
+  expect not shows_water(tab, pool)
 }

@@ -1,5 +1,5 @@
 // The two shores: a shelf of ice at the water's edge, and snowy hills with rocks behind it.
-import shading { Rgb, Vec2, noise, rgb, sin, smoothstep, vec2 }
+import shading { Rgb, Rgba, Vec2, noise, rgb, sin, smoothstep, transparent, vec2 }
 import ../sim/sea
 import ./sky { Sky }
 import ./snow
@@ -15,25 +15,24 @@ fn inland(at: Vec2) -> F32 { sea.inland(at) + snow.lumps(at * 0.9) * 0.45 }
 
 fn hills(at: Vec2) -> F32 { snow.lumps(at * 0.2) * smoothstep(1, 9, sea.inland(at)) }
 
-// Lays the land over the color of the sea.
-pub fn color_at(at: Vec2, sea_color: Rgb, sky: Sky) -> Rgb {
-  if sea.inland(at) < -3 { return sea_color }
+// The color is premultiplied, to lay over the sea.
+pub fn color_at(at: Vec2, sky: Sky) -> Rgba {
+  if sea.inland(at) < -3 { return transparent }
   depth = inland(at)
-  shallows = shallows_at(at, sea_color, sky)
+  if depth > sky.pixel { return ground_at(at, sky).opaque() }
+  shallows = shallows_at(at, sky)
   if depth < -sky.pixel { return shallows }
-  shallows.mix(ground_at(at, sky), sky.cover(-depth))
+  shallows.mix(ground_at(at, sky).opaque(), sky.cover(-depth))
 }
 
 // The shelf's foot shows through the water, which laps at it.
-fn shallows_at(at: Vec2, sea_color: Rgb, sky: Sky) -> Rgb {
+fn shallows_at(at: Vec2, sky: Sky) -> Rgba {
   offshore = -inland(at)
   foot = smoothstep(0.5 + noise(at * 0.5) * 1.6, 0, offshore)
   foam = smoothstep(0.14 + sin(sky.time * 1.3 + at.y * 1.1) * 0.07, 0, offshore)
   shadow = smoothstep(-0.15, 0.15, inland(at - sky.shadow(cliff_height)))
-  lit = sea_color
-    .mix(water.turquoise * sky.level_light(), foot * 0.6)
-    .mix(sky.level_light(), foam * 0.4)
-  lit.mix(sky.shadow_color(), shadow * 0.45)
+  sunken = (water.turquoise * sky.level_light()).opaque() * (foot * 0.6)
+  sunken.mix(sky.level_light().opaque(), foam * 0.4).mix(sky.shadow_color().opaque(), shadow * 0.45)
 }
 
 fn ground_at(at: Vec2, sky: Sky) -> Rgb {

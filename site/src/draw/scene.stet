@@ -3,13 +3,25 @@ import browser
 import graphics { Frame, RenderPass }
 import shading { Rgb, Vec2, black, exp, transparent }
 import ../sim/world { World }
+import ./air { Air }
 import ./floes
 import ./land
 import ./sky { Sky }
+import ./slush { Slush }
 import ./viewport { Viewport }
 import ./water
 
-pub fn draw(world: World, viewport: Viewport, canvas: HTMLCanvasElement) {
+// The things that are only for show, and that live on the GPU.
+pub type Scene { air: Air, slush: Slush }
+
+pub fn Scene.new() -> Scene { Scene { air: Air(), slush: Slush() } }
+
+pub fn Scene.step(edit self, world: World, seconds: F32) {
+  @air.step(world.wind, seconds)
+  @slush.step(@air, world.time(), seconds)
+}
+
+pub fn Scene.draw(self, world: World, viewport: Viewport, canvas: HTMLCanvasElement) {
   var frame = Frame.new(canvas)
   (width, height) = if viewport.is_turned {
     (frame.height, frame.width)
@@ -20,7 +32,7 @@ pub fn draw(world: World, viewport: Viewport, canvas: HTMLCanvasElement) {
   sky = Sky(world.time(), viewport.camera.size.y / F32(height))
   picture = frame.render_to_texture(width, height, transparent, (edit pass) => {
     pass.camera = viewport.camera
-    draw_map(edit pass, world, sky)
+    @draw_map(edit pass, world, sky)
   })
 
   frame.render_to_screen(black, (edit pass) => pass.fill(pixel => {
@@ -28,13 +40,13 @@ pub fn draw(world: World, viewport: Viewport, canvas: HTMLCanvasElement) {
   }))
 }
 
-fn draw_map(edit pass: RenderPass, world: World, sky: Sky) {
-  pass.fill(pixel => {
-    at = pixel.position_2d()
-    land.color_at(at, water.color_at(at, sky), sky)
-  })
+fn Scene.draw_map(self, edit pass: RenderPass, world: World, sky: Sky) {
+  pass.fill(pixel => water.color_at(pixel.position_2d(), @air.wind_at(pixel.position_2d()), sky))
+  @slush.draw(edit pass, world.pack.ice, sky)
+  pass.fill_with_alpha(:premultiplied, pixel => land.color_at(pixel.position_2d(), sky))
 
   floes.draw(edit pass, world.pack, world.need(), sky)
+  @air.draw(edit pass, sky)
 }
 
 // Darkens the corners, and lets bright colors fade gently to white.

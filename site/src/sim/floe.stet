@@ -4,6 +4,7 @@ import ../rules/ice { FloeId, Slab }
 import ./polygon { Polygon }
 import ./sea
 
+const wind_grip: F32 = 150
 const water_drag: F32 = 1.1
 const arms: [Vec2; 3] = [vec2(0.45, 0), vec2(-0.225, 0.39), vec2(-0.225, -0.39)]
 
@@ -73,6 +74,11 @@ pub fn Floe.drift(edit self, time: F32, seconds: F32) {
     drag = (sea.current(place, time) - @velocity_at(place)) * water_drag
     @push(place, drag * (@mass() * seconds / F32(arms.size)))
   }
+}
+
+// The wind's grip is the same on any ice, so thin ice runs before it and thick ice lags.
+pub fn Floe.sail(edit self, wind: Vec2, seconds: F32) {
+  @velocity += wind * (wind_grip * seconds / (10 + @thickness))
 }
 
 pub fn Floe.advance(edit self, slab: Slab, seconds: F32) {

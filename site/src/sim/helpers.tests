@@ -4,6 +4,7 @@ import ./dice { Dice }
 import ./floe { Floe }
 import ./pack { Pack, square_meter }
 import ./polygon { Polygon }
+import ./wind { Wind }
 import ./world { step_seconds }
 
 // The tide stands still at the first of these times, and runs hardest at the second.
@@ -20,7 +21,13 @@ pub fn add_square(edit pack: Pack, at: Vec2, side: Int, thickness: Size) -> Floe
   id
 }
 
-// Runs the pack with the tide held as it is at `time`.
-pub fn run(edit pack: Pack, seconds: Int, time: F32 = slack_water) {
-  for _ in 0..seconds * 60 { pack.step(time, step_seconds) }
+pub fn held_at(place: Vec2) -> Wind {
+  var wind = Wind()
+  for _ in 0..60 { wind.step(place, step_seconds) }
+  wind
+}
+
+// Runs the pack in a steady wind, with the tide held as it is at `time`.
+pub fn run(edit pack: Pack, seconds: Int, time: F32 = slack_water, wind: Wind = Wind()) {
+  for _ in 0..seconds * 60 { pack.step(wind, time, step_seconds) }
 }

@@ -6,6 +6,7 @@ import ./dice { Dice }
 import ./floe { Floe, Floes }
 import ./polygon { Polygon }
 import ./sea
+import ./wind { Wind }
 
 // No new floes freeze while the slush is below this.
 pub const lasting_slush = ice.total_volume / 8
@@ -51,8 +52,12 @@ pub fn Pack.freeze(edit self, at: Vec2, area: Area, thickness: Size) -> FloeId? 
   id
 }
 
-pub fn Pack.step(edit self, time: F32, seconds: F32) {
-  for _, edit floe in @floes { floe.drift(time, seconds) }
+pub fn Pack.step(edit self, wind: Wind, time: F32, seconds: F32) {
+  for _, edit floe in @floes {
+    floe.drift(time, seconds)
+    floe.sail(wind.at(floe.at), seconds)
+  }
+
   for contact in @contacts { contact.push_apart(edit @floes, seconds) }
   for id, edit floe in @floes { floe.advance(@ice.slab(id), seconds) }
   @contacts = contacts.find(@floes)
