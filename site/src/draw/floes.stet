@@ -25,6 +25,7 @@ data Plate {
   strength: F32,
   snow_cover: F32,
   height: F32,
+  opacity: F32,
   grain: Vec2,
 }
 
@@ -43,13 +44,15 @@ fn Plate.new(floe: Floe, need: Size) -> Plate {
     strength: floe.thickness / F32(need),
     snow_cover: smoothstep(-0.9, -0.1, floe.thickness - F32(need)),
     height: floe.thickness * 0.006,
+    opacity: smoothstep(1, 0.75, floe.ride?.progress else 0),
     grain: floe.shape.corners[0] * 170,
   }
 }
 
 pub fn draw(edit pass: RenderPass, pack: Pack, need: Size, sky: Sky) {
-  sorted = pack.floes.map((_, floe) => Plate(floe, need)).sorted_by(plate => plate.height)
-  plates = gpu.Buffer.of(sorted)
+  lowest_first =
+    pack.floes.keys().sorted_by(id => (pack.floes[id].ride is not none, pack.floes[id].thickness))
+  plates = gpu.Buffer.of(lowest_first.map(id => Plate(pack.floes[id], need)))
   pass.draw_quads(
     plates,
     :premultiplied,
@@ -109,7 +112,7 @@ fn Plate.top_at(self, at: Vec2, sky: Sky) -> Rgba? {
     color = color.mix(@snow_at(spot, outside, sky).opaque(), @snow_cover)
   }
 
-  (color.rgb() + sky.aurora(at) * 0.15).with_alpha(color.a * sky.cover(outside))
+  (color.rgb() + sky.aurora(at) * 0.15).with_alpha(color.a * @opacity * sky.cover(outside))
 }
 
 // Jostling gives thin ice a raised white rim. Inside, it has frost and hairline cracks.

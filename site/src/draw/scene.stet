@@ -6,6 +6,7 @@ import ../sim/world { World }
 import ./air { Air }
 import ./floes
 import ./land
+import ./ridges
 import ./sky { Sky }
 import ./slush { Slush }
 import ./viewport { Viewport }
@@ -46,6 +47,7 @@ fn Scene.draw_map(self, edit pass: RenderPass, world: World, sky: Sky) {
   pass.fill_with_alpha(:premultiplied, pixel => land.color_at(pixel.position_2d(), sky))
 
   floes.draw(edit pass, world.pack, world.need(), sky)
+  ridges.draw(edit pass, world.pack, sky)
   @air.draw(edit pass, sky)
 }
 

@@ -18,6 +18,8 @@ pub data Pair { floe: FloeId, other: Place }
 // The overlap's normal points from the floe to the other.
 pub data Contact { pair: Pair, overlap: Overlap }
 
+pub fn Pair.has(self, id: FloeId) -> Bool { @floe == id or @other == :floe(id) }
+
 // How fast the floe moves past the other, at this place.
 pub fn Pair.slip(self, floes: Floes, at: Vec2) -> Vec2 {
   own = floes[@floe].velocity_at(at)
@@ -42,6 +44,7 @@ data Bound { id: FloeId, at: Vec2, reach: F32 }
 pub fn find(floes: Floes) -> List<Contact> {
   var bounds = List<Bound>(), found = List<Contact>()
   for id, floe in floes {
+    if floe.ride is not none { continue }
     bounds.push(Bound { id, at: floe.at, reach: floe.reach })
     if grounding(floe) is some(overlap) {
       found.push(Contact {

@@ -21,7 +21,16 @@ pub data Floe {
   spin: F32 = 0,
   outline: Polygon = Polygon { corners: [] },
   reach: F32 = 0,
+  ride: Ride? = none,
+  is_ridden: Bool = false,
+  ridge: List<Block> = [],
 }
+
+// A floe's slide onto another, from one spot of that base to another. `progress` runs up to 1.
+pub data Ride { base: FloeId, from: Vec2, to: Vec2, progress: F32 = 0 }
+
+// A piece of a ridge. It's only for show, since its ice is counted in its floe's.
+pub data Block { spot: Vec2, radius: F32, angle: F32, age: F32 = 0 }
 
 pub type Floes = Map<FloeId, Floe>
 
@@ -87,5 +96,6 @@ pub fn Floe.advance(edit self, slab: Slab, seconds: F32) {
   @angle += @spin * seconds
   @size = mix(@size, size_of(slab), seconds * 1.5)
   @thickness = mix(@thickness, F32(slab.thickness()), seconds * 4)
+  for edit block in @ridge { block.age += seconds }
   @lay_out()
 }

@@ -29,5 +29,5 @@ pub fn held_at(place: Vec2) -> Wind {
 
 // Runs the pack in a steady wind, with the tide held as it is at `time`.
 pub fn run(edit pack: Pack, seconds: Int, time: F32 = slack_water, wind: Wind = Wind()) {
-  for _ in 0..seconds * 60 { pack.step(wind, time, step_seconds) }
+  for _ in 0..seconds * 60 { pack.step(wind, 30, time, step_seconds) }
 }

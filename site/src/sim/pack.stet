@@ -5,6 +5,7 @@ import ./contacts { Contact }
 import ./dice { Dice }
 import ./floe { Floe, Floes }
 import ./polygon { Polygon }
+import ./rafting
 import ./sea
 import ./wind { Wind }
 
@@ -52,7 +53,23 @@ pub fn Pack.freeze(edit self, at: Vec2, area: Area, thickness: Size) -> FloeId? 
   id
 }
 
-pub fn Pack.step(edit self, wind: Wind, time: F32, seconds: F32) {
+pub fn Pack.is_rafting(self, id: FloeId) -> Bool {
+  @floes[id].ride is not none or @floes[id].is_ridden
+}
+
+// Drops a floe that has left the ledger.
+pub fn Pack.forget(edit self, id: FloeId) {
+  @floes.swap_remove(id)
+  @contacts.retain(contact => not contact.pair.has(id))
+}
+
+// `need` is how thick a floe has to be to carry the bear.
+pub fn Pack.step(edit self, wind: Wind, need: Size, time: F32, seconds: F32) {
+  rafting.step(edit self, wind, need, seconds)
+  @move(wind, time, seconds)
+}
+
+fn Pack.move(edit self, wind: Wind, time: F32, seconds: F32) {
   for _, edit floe in @floes {
     floe.drift(time, seconds)
     floe.sail(wind.at(floe.at), seconds)

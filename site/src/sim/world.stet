@@ -18,5 +18,5 @@ pub fn World.need(self) -> Size { 30 }
 pub fn World.step(edit self, pointer: Vec2?) {
   @steps += 1
   @wind.step(pointer, step_seconds)
-  @pack.step(@wind, @time(), step_seconds)
+  @pack.step(@wind, @need(), @time(), step_seconds)
 }
