@@ -5,6 +5,7 @@ import shading { Rgb, Vec2, black, exp, transparent }
 import ../sim/world { World }
 import ./air { Air }
 import ./floes
+import ./frost
 import ./land
 import ./ridges
 import ./sky { Sky }
@@ -47,6 +48,7 @@ fn Scene.draw_map(self, edit pass: RenderPass, world: World, sky: Sky) {
   pass.fill_with_alpha(:premultiplied, pixel => land.color_at(pixel.position_2d(), sky))
 
   floes.draw(edit pass, world.pack, world.need(), sky)
+  frost.draw(edit pass, world.pack, sky)
   ridges.draw(edit pass, world.pack, sky)
   @air.draw(edit pass, sky)
 }

@@ -20,6 +20,12 @@ pub data Contact { pair: Pair, overlap: Overlap }
 
 pub fn Pair.has(self, id: FloeId) -> Bool { @floe == id or @other == :floe(id) }
 
+// The thickness of the thinner of the two.
+pub fn Pair.thickness(self, floes: Floes) -> F32 {
+  own = floes[@floe].thickness
+  if @other is :floe(id) { min(own, floes[id].thickness) } else { own }
+}
+
 // How fast the floe moves past the other, at this place.
 pub fn Pair.slip(self, floes: Floes, at: Vec2) -> Vec2 {
   own = floes[@floe].velocity_at(at)

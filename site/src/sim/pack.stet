@@ -1,12 +1,13 @@
 // All the floes in the strait. Each has a slab in the ledger, under the same id.
 import shading { Vec2, vec2 }
 import ../rules/ice { Area, FloeId, Ice }
-import ./contacts { Contact }
+import ./contacts { Contact, Pair }
 import ./dice { Dice }
 import ./floe { Floe, Floes }
 import ./polygon { Polygon }
 import ./rafting
 import ./sea
+import ./seams { Seam }
 import ./wind { Wind }
 
 // No new floes freeze while the slush is below this.
@@ -14,7 +15,13 @@ pub const lasting_slush = ice.total_volume / 8
 
 pub const square_meter = 10_000
 
-pub data Pack { dice: Dice, ice: Ice = Ice(), floes: Floes = Map(), contacts: List<Contact> = [] }
+pub data Pack {
+  dice: Dice,
+  ice: Ice = Ice(),
+  floes: Floes = Map(),
+  contacts: List<Contact> = [],
+  seams: Map<Pair, Seam> = Map(),
+}
 
 // A strait full of broken ice. The large floes are laid first, and the small ones fill the gaps.
 pub fn Pack.scattered(seed: Int) -> Pack {
@@ -57,15 +64,22 @@ pub fn Pack.is_rafting(self, id: FloeId) -> Bool {
   @floes[id].ride is not none or @floes[id].is_ridden
 }
 
-// Drops a floe that has left the ledger.
-pub fn Pack.forget(edit self, id: FloeId) {
-  @floes.swap_remove(id)
+pub fn Pack.snap_seams(edit self, should_snap: fn(Pair, Seam) -> Bool) {
+  before = @seams.size
+  @seams.retain((pair, seam) => not should_snap(pair, seam))
+  for _ in @seams.size..before { @ice.part() }
+}
+
+// Frees a floe from everything that it touches.
+pub fn Pack.loosen(edit self, id: FloeId) {
+  @snap_seams((pair, _) => pair.has(id))
   @contacts.retain(contact => not contact.pair.has(id))
 }
 
 // `need` is how thick a floe has to be to carry the bear.
 pub fn Pack.step(edit self, wind: Wind, need: Size, time: F32, seconds: F32) {
   rafting.step(edit self, wind, need, seconds)
+  seams.step(edit self, seconds)
   @move(wind, time, seconds)
 }
 

@@ -17,9 +17,8 @@ const most_blocks = 60
 pub fn step(edit pack: Pack, wind: Wind, need: Size, seconds: F32) {
   for contact in copy pack.contacts {
     (rider, base) = rider_and_base(pack, contact, need) else continue
-    squeeze = saturate((contact.overlap.depth - soft_edge) / 0.02)
-    gale = smoothstep(0.2, 0.6, wind.at(pack.floes[rider].at).length())
-    if pack.dice.chance(squeeze * gale * seconds * 60 / (10 + pack.floes[rider].thickness)) {
+    squeeze = pressure(pack.floes[rider], pack.floes[base], contact.overlap.depth, wind)
+    if pack.dice.chance(squeeze * seconds * 60 / (10 + pack.floes[rider].thickness)) {
       start_ride(edit pack, rider, base)
     }
   }
@@ -27,13 +26,20 @@ pub fn step(edit pack: Pack, wind: Wind, need: Size, seconds: F32) {
   for id in pack.floes.keys() { carry_on(edit pack, id, seconds) }
 }
 
+// How hard the wind presses two floes, from 0 to 1. It may blow them toward each other, or drive
+// both against something else, which shows in how deeply their edges meet.
+fn pressure(rider: Floe, base: Floe, depth: F32, wind: Wind) -> F32 {
+  on_rider = wind.at(rider.at)
+  pinch = (on_rider - wind.at(base.at)).dot((base.at - rider.at).normalize_or_zero())
+  jam = saturate((depth - soft_edge) / 0.02) * smoothstep(0.2, 0.6, on_rider.length())
+  max(smoothstep(0.15, 0.6, pinch), jam)
+}
+
 // The floe with less ice climbs the other, but one that the bear could use is too stiff to.
 fn rider_and_base(pack: Pack, contact: Contact, need: Size) -> (FloeId, FloeId)? {
   :floe(other) = contact.pair.other else return none
   one = contact.pair.floe
-  if contact.overlap.depth <= soft_edge or pack.is_rafting(one) or pack.is_rafting(other) {
-    return none
-  }
+  if pack.is_rafting(one) or pack.is_rafting(other) { return none }
 
   is_weaker = heft(pack.ice.slab(one), need) < heft(pack.ice.slab(other), need)
   (rider, base) = if is_weaker { (one, other) } else { (other, one) }
@@ -51,6 +57,7 @@ fn start_ride(edit pack: Pack, rider: FloeId, base: FloeId) {
   to = from.normalize_or_zero() * (pack.floes[base].size * 0.2)
   pack.floes[rider].ride = Ride { base, from, to }
   pack.floes[base].is_ridden = true
+  pack.loosen(rider)
 }
 
 fn carry_on(edit pack: Pack, id: FloeId, seconds: F32) {
@@ -71,7 +78,7 @@ fn finish_ride(edit pack: Pack, rider: FloeId, ride: Ride) {
   pile_ridge(edit pack, ride, floe.size_of(pack.ice.slab(rider)))
   pack.ice.raft(rider, ride.base, spread(pack.ice.slab(ride.base)))
   pack.floes[ride.base].is_ridden = false
-  pack.forget(rider)
+  pack.floes.swap_remove(rider)
 }
 
 // Ice piles up on a thin floe, and more of it lodges at the edge of a thick one.
