@@ -1,6 +1,7 @@
 // Everything that happens in the strait. None of it needs a GPU.
 import shading { Vec2 }
 import ./pack { Pack }
+import ./weathering
 import ./wind { Wind }
 
 pub const step_seconds: F32 = 1.0 / 60.0
@@ -18,5 +19,6 @@ pub fn World.need(self) -> Size { 30 }
 pub fn World.step(edit self, pointer: Vec2?) {
   @steps += 1
   @wind.step(pointer, step_seconds)
+  weathering.step(edit @pack, @time(), step_seconds)
   @pack.step(@wind, @need(), @time(), step_seconds)
 }

@@ -1,0 +1,85 @@
+// The sea wears floes down and cracks the widest, and new ice freezes out of the slush.
+import shading { direction }
+import ../rules/ice { FloeId, Slab }
+import ./floe { Block, Floe }
+import ./pack { Pack, square_meter }
+import ./polygon { Line, Polygon }
+import ./sea
+
+// New ice is about this many centimeters thick.
+const young_thickness = 17
+const smallest = square_meter / 4
+const widest_safe = 15 * square_meter
+
+// Each floe is weathered about once a second.
+pub fn step(edit pack: Pack, time: F32, seconds: F32) {
+  for id in pack.floes.keys() {
+    if pack.dice.chance(seconds) and not pack.is_rafting(id) { weather(edit pack, id, time) }
+  }
+
+  if pack.dice.chance(seconds * 9) { grow_floe(edit pack) }
+}
+
+fn weather(edit pack: Pack, id: FloeId, time: F32) {
+  slab = pack.ice.slab(id)
+  if slab.area < smallest {
+    pack.loosen(id)
+    pack.ice.crumble(id)
+    pack.floes.swap_remove(id)
+  } else if slab.area > widest_safe and pack.dice.chance(sea.tide(time).abs() * 0.02) {
+    crack(edit pack, id)
+  } else {
+    pack.ice.wear(id, worn(slab))
+  }
+}
+
+// The current melts the keel of a ridge, and nibbles at the edges of level ice.
+fn worn(slab: Slab) -> Slab {
+  claim result.volume <= slab.volume and result.area <= slab.area
+
+  if slab.thickness() > young_thickness + 6 {
+    return Slab { ..slab, volume: slab.volume - slab.volume / 350 }
+  }
+
+  area = max(slab.area - slab.area / 400 - 150, 1)
+  Slab { area, volume: slab.thickness() * area }
+}
+
+fn grow_floe(edit pack: Pack) {
+  area = pack.dice.roll(2, 9) * square_meter
+  id = pack.freeze_in_open_water(area, young_thickness) else return
+  pack.floes[id].size *= 0.1
+  pack.floes[id].thickness = 0
+}
+
+// Breaks a floe in two, along a line near its center.
+pub fn crack(edit pack: Pack, id: FloeId) {
+  whole = copy pack.floes[id]
+  line = fault(edit pack, whole.shape)
+  kept = whole.shape.cut(line)
+  lost = whole.shape.cut(Line { normal: line.normal * -1, offset: -line.offset })
+  area = pack.ice.slab(id).area
+  piece = pack.ice.split(id, (lost.area() * F32(area)).to_int_clamped(1, area - 1))
+  pack.loosen(id)
+  pack.floes[id] = fragment(whole, kept, pack.ice.slab(id))
+  pack.floes[piece] = fragment(whole, lost, pack.ice.slab(piece))
+}
+
+// A floe breaks across its length, so it leaves no slivers.
+fn fault(edit pack: Pack, shape: Polygon) -> Line {
+  tip = shape.corners.max_by(corner => corner.length()) else panic("a floe has no corners")
+  normal = tip.normalize_or_zero().rotate(direction(pack.dice.between(-0.4, 0.4)))
+  Line { normal, offset: pack.dice.between(-0.1, 0.1) }
+}
+
+// A part of a floe's shape becomes a floe in the same place, which edges away from the rest.
+fn fragment(whole: Floe, take part: Polygon, slab: Slab) -> Floe {
+  part.simplify()
+  middle = part.center() * whole.size
+  var piece = Floe(part.normalized(), slab, whole.place_of(middle), whole.angle)
+  piece.velocity = whole.velocity_at(piece.at) + (piece.at - whole.at).normalize_or_zero() * 0.5
+  piece.spin = whole.spin
+  blocks = whole.ridge.filter(block => part.distance_to(block.spot / whole.size) < -0.04)
+  piece.ridge = blocks.map(block => Block { ..block, spot: block.spot - middle })
+  piece
+}
