@@ -20,6 +20,11 @@ pub data Contact { pair: Pair, overlap: Overlap }
 
 pub fn Pair.has(self, id: FloeId) -> Bool { @floe == id or @other == :floe(id) }
 
+// A key that sorts pairs by their ids.
+pub fn Pair.rank(self) -> (FloeId, FloeId) {
+  (@floe, if @other is :floe(id) { id } else { @floe })
+}
+
 // The thickness of the thinner of the two.
 pub fn Pair.thickness(self, floes: Floes) -> F32 {
   own = floes[@floe].thickness

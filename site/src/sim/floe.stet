@@ -4,7 +4,7 @@ import ../rules/ice { FloeId, Slab }
 import ./polygon { Polygon }
 import ./sea
 
-const wind_grip: F32 = 150
+const wind_grip: F32 = 180
 const water_drag: F32 = 1.1
 const arms: [Vec2; 3] = [vec2(0.45, 0), vec2(-0.225, 0.39), vec2(-0.225, -0.39)]
 

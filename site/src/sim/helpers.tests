@@ -1,5 +1,6 @@
 import shading { Vec2, vec2 }
 import ../rules/ice { FloeId }
+import ./contacts
 import ./dice { Dice }
 import ./floe { Floe }
 import ./pack { Pack, square_meter }
@@ -8,7 +9,7 @@ import ./wind { Wind }
 import ./world { step_seconds }
 
 // The tide stands still at the first of these times, and runs hardest at the second.
-pub const slack_water: F32 = 42
+pub const slack_water: F32 = 45.5
 pub const full_ebb: F32 = 19
 
 pub fn open_water() -> Pack { Pack { dice: Dice(1) } }
@@ -19,6 +20,17 @@ pub fn add_square(edit pack: Pack, at: Vec2, side: Int, thickness: Size) -> Floe
   square = Polygon { corners: [vec2(-1, -1), vec2(1, -1), vec2(1, 1), vec2(-1, 1)] }
   pack.floes[id] = Floe(square.normalized(), pack.ice.slab(id), at, 0)
   id
+}
+
+// Eight floes, 40 cm thick, in a line from shore to shore.
+pub fn bridge() -> Pack {
+  var pack = open_water()
+  for k in 0..8 {
+    _ = add_square(edit pack, vec2(F32(k) * 3.82 - 13.35, 0), 4, 40)
+  }
+
+  pack.contacts = contacts.find(pack.floes)
+  pack
 }
 
 pub fn held_at(place: Vec2) -> Wind {

@@ -83,7 +83,7 @@ fn finish_ride(edit pack: Pack, rider: FloeId, ride: Ride) {
 
 // Ice piles up on a thin floe, and more of it lodges at the edge of a thick one.
 fn spread(base: Slab) -> Percent {
-  if base.area >= widest { 0 } else { ((base.thickness() - 22) * 2).clamp(8, 60) }
+  if base.area >= widest { 0 } else { ((base.thickness() - 22) * 3).clamp(8, 80) }
 }
 
 // The rider breaks into a line of blocks, across the way that it came.

@@ -6,8 +6,8 @@ import ../rules/chart { Side, knot_count }
 pub const length: F32 = F32(chart.strait_length) / 100
 const knot_spacing: F32 = F32(chart.knot_spacing) / 100
 const tide_seconds: F32 = 76
-const steady_flow: F32 = 0.16
-const tidal_flow: F32 = 0.5
+const steady_flow: F32 = 0.12
+const tidal_flow: F32 = 0.62
 
 // The x of the west coast and of the east one, at each knot.
 const knots: [Vec2; knot_count] = knots_in_meters()
@@ -49,12 +49,15 @@ pub fn wrap(y: F32) -> F32 { modulo(y + length / 2, length) - length / 2 }
 // The shortest way from one place to another, which may go round the loop.
 pub fn offset(from: Vec2, to: Vec2) -> Vec2 { vec2(to.x - from.x, wrap(to.y - from.y)) }
 
-// How fast the water runs south. It turns and runs north for a while in each tide.
-pub fn tide(time: F32) -> F32 { steady_flow + tidal_flow * sin(time * tau / tide_seconds) }
+// How fast the water runs south. Each tide surges south and then north, with a lull after each.
+pub fn tide(time: F32) -> F32 {
+  steady_flow + tidal_flow * sin(time * tau / tide_seconds).powi(3)
+}
 
 // How far the tide has carried the water since the start.
 pub fn drift(time: F32) -> F32 {
-  steady_flow * time - tidal_flow * cos(time * tau / tide_seconds) * tide_seconds / tau
+  swing = cos(time * tau / tide_seconds)
+  steady_flow * time + tidal_flow * (swing.powi(3) / 3 - swing) * tide_seconds / tau
 }
 
 // The tide runs fastest in the middle of the narrows, so it bends any bridge that's built there.

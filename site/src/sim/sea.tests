@@ -13,3 +13,8 @@ test "the current is faster in the middle of the narrows than by the shore" {
 test "the two ends of the strait are next to each other" {
   expect offset(vec2(0, 29), vec2(1, -29)) == vec2(1, 2)
 }
+
+test "the drift grows at the speed of the tide" {
+  time: F32 = each(3, 19, 50)
+  expect ((drift(time + 0.1) - drift(time - 0.1)) / 0.2).is_near(tide(time), 0.001)
+}

@@ -1,5 +1,5 @@
 // Edges that rest against each other freeze together, until something pulls them apart.
-import shading { Vec2, mix }
+import shading { Vec2, mix, smoothstep }
 import ./contacts { Contact, Pair, soft_edge }
 import ./floe { Floes }
 import ./pack { Pack }
@@ -8,7 +8,7 @@ import ./sea
 // Edges that slide faster than this, in m/s, don't freeze.
 const calm_slip: F32 = 0.45
 const freezes_per_second: F32 = 2.5
-const half_width: F32 = 0.45
+const half_width: F32 = 0.35
 const stiffness: F32 = 700
 const damping: F32 = 0.3
 
@@ -40,7 +40,7 @@ fn Seam.new(contact: Contact, floes: Floes) -> Seam {
 
 fn Stitch.new(contact: Contact, aside: Vec2, floes: Floes) -> Stitch {
   here = contact.overlap.at + aside
-  there = here + contact.overlap.normal * (soft_edge - contact.overlap.depth)
+  there = here + contact.overlap.normal * max(soft_edge - contact.overlap.depth, 0)
   Stitch {
     spot: floes[contact.pair.floe].spot_at(here),
     other_spot: if contact.pair.other is :floe(id) { floes[id].spot_at(there) } else { there },
@@ -71,5 +71,7 @@ fn Stitch.pull(self, pair: Pair, edit floes: Floes, seconds: F32) -> F32 {
   impulse.length() / seconds
 }
 
-// A seam is as strong as its thinner side, and ice that's twice as thick is eight times as strong.
-fn strength(pair: Pair, floes: Floes) -> F32 { pair.thickness(floes).clamp(8, 42).powi(3) * 0.003 }
+// A seam is as strong as its thinner side, and thin ice has hardly any strength.
+fn strength(pair: Pair, floes: Floes) -> F32 {
+  4 + 430 * smoothstep(12, 33, pair.thickness(floes)).powi(2)
+}

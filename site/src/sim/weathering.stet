@@ -7,8 +7,8 @@ import ./polygon { Line, Polygon }
 import ./sea
 
 // New ice is about this many centimeters thick.
-const young_thickness = 17
-const smallest = square_meter / 4
+const young_thickness = 19
+const smallest = square_meter / 2
 const widest_safe = 15 * square_meter
 
 // Each floe is weathered about once a second.
@@ -17,7 +17,7 @@ pub fn step(edit pack: Pack, time: F32, seconds: F32) {
     if pack.dice.chance(seconds) and not pack.is_rafting(id) { weather(edit pack, id, time) }
   }
 
-  if pack.dice.chance(seconds * 9) { grow_floe(edit pack) }
+  if pack.dice.chance(seconds * 24) { grow_floe(edit pack) }
 }
 
 fn weather(edit pack: Pack, id: FloeId, time: F32) {
@@ -41,12 +41,12 @@ fn worn(slab: Slab) -> Slab {
     return Slab { ..slab, volume: slab.volume - slab.volume / 350 }
   }
 
-  area = max(slab.area - slab.area / 400 - 150, 1)
+  area = max(slab.area - slab.area / 800 - 300, 1)
   Slab { area, volume: slab.thickness() * area }
 }
 
 fn grow_floe(edit pack: Pack) {
-  area = pack.dice.roll(2, 9) * square_meter
+  area = pack.dice.roll(3, 10) * square_meter
   id = pack.freeze_in_open_water(area, young_thickness) else return
   pack.floes[id].size *= 0.1
   pack.floes[id].thickness = 0

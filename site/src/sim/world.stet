@@ -1,14 +1,31 @@
 // Everything that happens in the strait. None of it needs a GPU.
 import shading { Vec2 }
+import ../rules/route { Survey }
+import ./lookout
 import ./pack { Pack }
+import ./squall { Squall }
 import ./weathering
 import ./wind { Wind }
 
 pub const step_seconds: F32 = 1.0 / 60.0
 
-pub type World { pub readonly pack: Pack, pub readonly wind: Wind = Wind(), steps: Int = 0 }
+// A squall takes over once the wind has been left alone for this many seconds.
+const patience: F32 = 15
 
-pub fn World.new(seed: Int) -> World { World { pack: Pack.scattered(seed) } }
+// `survey` is taken afresh whenever the pack has moved, so a route never outlasts its ice.
+pub type World {
+  pub readonly pack: Pack,
+  pub readonly survey: Survey,
+  pub readonly wind: Wind = Wind(),
+  squall: Squall = Squall(),
+  idle_seconds: F32 = 0,
+  steps: Int = 0,
+}
+
+pub fn World.new(seed: Int) -> World {
+  pack = Pack.scattered(seed)
+  World { survey: lookout.survey(pack, 30), pack }
+}
 
 pub fn World.time(self) -> F32 { F32(@steps) * step_seconds }
 
@@ -18,7 +35,21 @@ pub fn World.need(self) -> Size { 30 }
 // `pointer` is where the player is holding the wind, if they are.
 pub fn World.step(edit self, pointer: Vec2?) {
   @steps += 1
-  @wind.step(pointer, step_seconds)
+  @blow(pointer)
   weathering.step(edit @pack, @time(), step_seconds)
   @pack.step(@wind, @need(), @time(), step_seconds)
+  @survey = lookout.survey(@pack, @need())
+}
+
+pub fn World.is_unattended(self) -> Bool { @idle_seconds >= patience }
+
+fn World.blow(edit self, pointer: Vec2?) {
+  @idle_seconds = if pointer is none { @idle_seconds + step_seconds } else { 0 }
+  hand = if @is_unattended() {
+    @squall.step(@pack, @survey, @need(), step_seconds)
+  } else {
+    pointer
+  }
+
+  @wind.step(hand, step_seconds)
 }

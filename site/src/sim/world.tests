@@ -26,3 +26,27 @@ test "a wild wind loses no ice, and strands no floe" {
     )
   }
 }
+
+// Leaves the world alone until something is true, and says whether that came in time.
+pub fn run_until(edit world: World, seconds: Int, is_done: fn(World) -> Bool) -> Bool {
+  for _ in 0..seconds * 60 {
+    world.step(none)
+    if is_done(world) { return true }
+  }
+
+  false
+}
+
+test "a squall takes over when the wind is left alone, and gives way to the player" {
+  var world = World(1)
+  expect not run_until(edit world, 14, now => now.wind.hand is not none)
+  expect run_until(edit world, 2, now => now.wind.hand is not none)
+  world.step(vec2(0, 0))
+  expect not run_until(edit world, 14, now => now.wind.hand is not none)
+}
+
+test "the wind alone can build a bridge" {
+  set_time_limit(2m)
+  var world = World(each(1, 2))
+  expect run_until(edit world, 240, now => now.survey.route is not none)
+}

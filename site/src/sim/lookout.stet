@@ -1,0 +1,66 @@
+// Measures the pack in whole centimeters, for the rules to say where the bear can go.
+import shading { Vec2, vec2 }
+import ../rules/chart { Outline, Outlines, Point, Side }
+import ../rules/route { Survey }
+import ../rules/ways { Step, Ways }
+import ./pack { Pack }
+
+// The bear keeps to the stretch of the strait that every window shows.
+pub const range: F32 = 17
+
+fn point_of(at: Vec2) -> Point {
+  Point { x: (at.x * 100).round().to_int_clamped(), y: (at.y * 100).round().to_int_clamped() }
+}
+
+pub fn place_of(point: Point) -> Vec2 { vec2(F32(point.x), F32(point.y)) / 100 }
+
+pub fn survey(pack: Pack, need: Size) -> Survey {
+  var outlines: Outlines = Map()
+  for id, floe in pack.floes {
+    if floe.at.y.abs() < range {
+      outlines[id] = Outline { corners: floe.outline.corners.map(point_of) }
+    }
+  }
+
+  // A steady order keeps the route from flickering between two that are equally short.
+  contacts = pack.contacts.sorted_by(contact => contact.pair.rank())
+  touches = contacts.map(contact => Step {
+    from: :floe(contact.pair.floe),
+    to: contact.pair.other,
+    at: point_of(contact.overlap.at),
+  })
+
+  Survey(touches, pack.ice, outlines, need)
+}
+
+// The tip of each shore, where the strait is narrowest.
+pub fn headland(side: Side) -> Vec2 {
+  if side == :west { vec2(-15.1, 1.5) } else { vec2(15.2, -1.5) }
+}
+
+// The water that's left between the thick ice that's linked to each shore.
+pub data Gap { west: Vec2, east: Vec2 }
+
+pub fn Gap.width(self) -> F32 { (@east - @west).length() }
+
+pub fn gap(pack: Pack, found: Survey) -> Gap {
+  var narrowest = Gap { west: headland(:west), east: headland(:east) }
+  eastern = brinks(pack, found.ways_to(:east))
+  for west in brinks(pack, found.ways_to(:west)) {
+    for east in eastern {
+      if (east - west).length() < narrowest.width() { narrowest = Gap { west, east } }
+    }
+  }
+
+  narrowest
+}
+
+// A shore's headland, and the corners of the floes that lead to that shore.
+fn brinks(pack: Pack, ways: Ways) -> List<Vec2> {
+  var places: List<Vec2> = [headland(ways.goal)]
+  for place, _ in ways.next {
+    if place is :floe(id) { places.extend(pack.floes[id].outline.corners) }
+  }
+
+  places
+}
