@@ -10,6 +10,7 @@ import ./land
 import ./ridges
 import ./sky { Sky }
 import ./slush { Slush }
+import ./trail
 import ./viewport { Viewport }
 import ./water
 
@@ -50,6 +51,7 @@ fn Scene.draw_map(self, edit pass: RenderPass, world: World, sky: Sky) {
   floes.draw(edit pass, world.pack, world.need(), sky)
   frost.draw(edit pass, world.pack, sky)
   ridges.draw(edit pass, world.pack, sky)
+  trail.draw(edit pass, world.survey, world.pack.floes, sky)
   @air.draw(edit pass, sky)
 }
 

@@ -1,0 +1,97 @@
+// The golden line of a whole route. Until there is one, plain dots show how far the thick ice
+// reaches from each shore.
+import gpu
+import graphics { RenderPass }
+import shading { Quad, Rgba, Vec2, exp, rgb, saturate, sin, smoothstep }
+import ../rules/route { Route, Survey }
+import ../rules/ways { Place, Step, Ways }
+import ../sim/floe { Floes }
+import ../sim/lookout { place_of }
+import ../sim/sea
+import ./shapes
+import ./sky { Sky }
+
+const gold = rgb(1.5, 0.62, 0.06)
+const white_gold = rgb(3, 2.2, 0.7)
+const slate = rgb(0.08, 0.2, 0.36)
+const halo_radius: F32 = 2.2
+const strokes_per_floe = 5
+const dot_spacing: F32 = 0.55
+
+pub fn draw(edit pass: RenderPass, survey: Survey, floes: Floes, sky: Sky) {
+  if survey.route is some(route) { return draw_glow(edit pass, route, floes, sky) }
+  pass.draw_quads(
+    gpu.Buffer.of(dots(survey.ways_to(:west), floes) + dots(survey.ways_to(:east), floes)),
+    :alpha,
+    dot => Quad.square(dot, 0.2),
+    (pixel, dot) => (slate * sky.level_light()).with_alpha(
+      sky.cover((pixel.position_2d() - dot).length() - 0.085) * 0.85
+    ),
+  )
+}
+
+// The middle of a floe, or a little way up a shore from where a step meets it.
+fn heart_of(place: Place, step: Step, floes: Floes) -> Vec2 {
+  match place {
+    :floe(id) => floes[id].at
+    :shore(side) => place_of(step.at) + sea.toward(side) * 1.4
+  }
+}
+
+fn dots(ways: Ways, floes: Floes) -> List<Vec2> {
+  ways.next.values().flat_map(step => [step.from, step.to].flat_map(place => {
+    (from, to) = (place_of(step.at), heart_of(place, step, floes))
+    count = ((to - from).length() / dot_spacing).round().to_int_clamped(1, 20)
+    List.filled_by(count, k => from.mix(to, (F32(k) + 0.5) / F32(count)))
+  }))
+}
+
+// The line bends toward the middle of each floe. Floes are convex, so it never leaves the ice.
+pub fn line(route: Route, floes: Floes) -> List<Vec2> {
+  var points: List<Vec2> = [heart_of(:shore(:west), route.steps[0], floes)]
+  for k, step in route.steps {
+    (entry, heart) = (place_of(step.at), heart_of(step.to, step, floes))
+    exit = route.steps.get(k + 1).map(next => place_of(next.at)) else heart
+    for stroke in 0..strokes_per_floe {
+      along = F32(stroke) / F32(strokes_per_floe)
+      points.push(entry.mix(heart, along).mix(heart.mix(exit, along), along))
+    }
+  }
+
+  points
+}
+
+// One quad holds the whole line, so its halo is even where the strokes meet.
+fn draw_glow(edit pass: RenderPass, route: Route, floes: Floes, sky: Sky) {
+  points = line(route, floes)
+  on_gpu = gpu.Buffer.of(points)
+  pass.draw_quads(
+    gpu.Buffer.of([bounds(points)]),
+    :alpha,
+    quad => quad,
+    (pixel, _) => {
+      glow_at(pixel.position_2d(), distance_to(on_gpu.items(), pixel.position_2d()), sky)
+    },
+  )
+}
+
+fn bounds(points: [Vec2]) -> Quad {
+  var low = points[0], high = points[0]
+  for point in points { (low, high) = (low.min(point), high.max(point)) }
+  Quad.rectangle(low.mix(high, 0.5), high - low + halo_radius * 2, 0)
+}
+
+fn distance_to(points: [Vec2], at: Vec2) -> F32 {
+  var nearest = halo_radius
+  for k in 1..points.size {
+    nearest = min(nearest, shapes.limb(at, points[k - 1], points[k], 0, 0))
+  }
+
+  nearest
+}
+
+fn glow_at(at: Vec2, distance: F32, sky: Sky) -> Rgba {
+  pulse = 0.8 + sin(at.x.abs() * 0.9 + sky.time * 4) * 0.2
+  halo = exp(distance * -2.4 / pulse) * smoothstep(halo_radius, 1, distance)
+  gold.mix(white_gold, smoothstep(0.13 * pulse, 0.03, distance)).with_alpha(saturate(halo * 1.45))
+}
