@@ -1,0 +1,137 @@
+// One bear, who walks on the shores and on thick ice, and swims back if that fails her.
+import shading { Vec2, direction, mix, saturate, smoothstep, vec2 }
+import ../rules/chart { Side }
+import ../rules/ice { FloeId }
+import ../rules/route { Survey }
+import ../rules/ways { Place, Step }
+import ./lookout { headland, place_of }
+import ./pack { Pack }
+import ./sea
+
+const trotting_speed: F32 = 3
+const strolling_speed: F32 = 1.1
+const swimming_speed: F32 = 2.2
+
+// She's still on the ice when her middle is this far past its edge.
+pub const overhang: F32 = 0.3
+
+// She waits this many seconds on a broken bridge for it to be mended.
+const patience: F32 = 25
+
+// Where each bear waits, as a distance inland from the headland and one along the shore.
+const posts: [Vec2; 4] = [vec2(3.4, 0), vec2(4.2, 2.7), vec2(3.6, -2.7), vec2(7, -1.5)]
+
+// A bear's place in the line. The mother's is 0.
+pub type Rank = Int where 0 <= it < 4
+
+// `footing` is none while she swims, and `home` is the last shore that she stood on.  `waited` is
+// how long she's been waiting to go on, and `stride` is the angle that her legs have reached in
+// their cycle.
+pub data Bear {
+  rank: Rank,
+  at: Vec2,
+  facing: Vec2,
+  footing: Place?,
+  home: Side,
+  speed: F32 = 0,
+  stride: F32 = 0,
+  waited: F32 = 0,
+  age: F32 = 0,
+}
+
+// She starts this far inland from a headland.
+pub fn Bear.new(rank: Rank, home: Side, inland: F32) -> Bear {
+  Bear {
+    rank,
+    at: headland(home) + sea.toward(home) * inland,
+    facing: sea.toward(home.opposite()),
+    footing: :shore(home),
+    home,
+  }
+}
+
+pub fn Bear.size(self) -> F32 {
+  if @rank == 0 { 1.3 } else { 0.68 }
+}
+
+pub fn Bear.step(edit self, goal: Side, pack: Pack, survey: Survey, need: Size, seconds: F32) {
+  @age += seconds
+  @keep_footing(pack, need, seconds)
+  place = @footing else return @walk(headland(@home) + sea.toward(@home), swimming_speed, seconds)
+  if survey.ways_to(goal).next.get(place) is some(onward) {
+    // Cubs set out one after another.
+    @waited = if place is :shore(_) { @waited + seconds } else { 0 }
+    if place is :floe(_) or @waited > F32(@rank) { @take_step(onward, seconds) }
+  } else if place is :shore(_) {
+    @waited = 0
+    @pace(seconds)
+  } else {
+    @wait_on_ice(survey.ways_to(@home).next.get(place), seconds)
+  }
+}
+
+// She's carried by her floe. If it cracks or wears thin, she looks for other ice underfoot.
+fn Bear.keep_footing(edit self, pack: Pack, need: Size, seconds: F32) {
+  if @footing is :floe(id) and pack.floes.get(id) is some(floe) {
+    @at += floe.velocity_at(@at) * seconds
+  }
+
+  if @footing is :floe(id) and not @can_stand_on(id, pack, need) {
+    @footing = pack.floes.keys()
+      .first_where(other => @can_stand_on(other, pack, need))
+      .map(other => Place.floe(other))
+  }
+
+  if @footing is none and sea.inland(@at) > -overhang { @footing = :shore(sea.nearest_side(@at)) }
+  if @footing is :shore(side) {
+    @home = side
+    @at += sea.toward(side) * max(-overhang - sea.inland(@at), 0)
+  }
+}
+
+fn Bear.can_stand_on(self, id: FloeId, pack: Pack, need: Size) -> Bool {
+  floe = pack.floes.get(id) else return false
+  pack.ice.slab(id).carries(need) and floe.outline.distance_to(@at) <= overhang
+}
+
+fn Bear.take_step(edit self, step: Step, seconds: F32) {
+  @walk(place_of(step.at), trotting_speed, seconds)
+  if (place_of(step.at) - @at).length() < overhang / 2 { @footing = step.to }
+}
+
+// In the end she gives up, and walks back if she can. She won't be carried out of sight.
+fn Bear.wait_on_ice(edit self, way_home: Step?, seconds: F32) {
+  @waited += seconds
+  if @waited < patience and @at.y.abs() < lookout.range { return @stand(seconds) }
+  if way_home is some(step) { @take_step(step, seconds) } else { @footing = none }
+}
+
+// She strolls between lookouts on the headland, and gazes across from each.
+fn Bear.pace(edit self, seconds: F32) {
+  turn = (@age / 11).floor()
+  lookout_post = headland(@home) + posts[@rank] * vec2(sea.toward(@home).x, 1)
+  spot = lookout_post + direction(turn * 2.4) * vec2(1.3, 0.8)
+  distance = (spot - @at).length()
+  if distance > 0.2 {
+    return @walk(spot, mix(strolling_speed, trotting_speed, smoothstep(3, 6, distance)), seconds)
+  }
+
+  @stand(seconds)
+  @turn_to(sea.toward(@home.opposite()), seconds * 0.25)
+}
+
+// She slows down until she's facing the right way.
+fn Bear.walk(edit self, target: Vec2, speed: F32, seconds: F32) {
+  heading = (target - @at).normalize_or_zero()
+  @turn_to(heading, seconds)
+  @speed = mix(@speed, speed * saturate(0.15 + heading.dot(@facing)), seconds * 6)
+  @at += heading * (@speed * seconds)
+  @stride += @speed * seconds * 4.2 / @size()
+}
+
+fn Bear.stand(edit self, seconds: F32) { @speed = mix(@speed, 0, seconds * 6) }
+
+fn Bear.turn_to(edit self, heading: Vec2, seconds: F32) {
+  angle = @facing.cross(heading).atan2(@facing.dot(heading))
+  @facing = @facing.rotate(direction((angle * 6).clamp(-3.5, 3.5) * seconds)).normalize_or_zero()
+}
