@@ -1,9 +1,11 @@
 // Everything that happens in the strait. None of it needs a GPU.
 import shading { Vec2 }
 import ../rules/route { Survey }
+import ./family { Family }
 import ./lookout
 import ./pack { Pack }
 import ./squall { Squall }
+import ./swell
 import ./weathering
 import ./wind { Wind }
 
@@ -16,6 +18,7 @@ const patience: F32 = 15
 pub type World {
   pub readonly pack: Pack,
   pub readonly survey: Survey,
+  pub readonly family: Family,
   pub readonly wind: Wind = Wind(),
   squall: Squall = Squall(),
   idle_seconds: F32 = 0,
@@ -23,22 +26,25 @@ pub type World {
 }
 
 pub fn World.new(seed: Int) -> World {
-  pack = Pack.scattered(seed)
-  World { survey: lookout.survey(pack, 30), pack }
+  (pack, family) = (Pack.scattered(seed), Family())
+  World { survey: lookout.survey(pack, family.need), pack, family }
 }
 
 pub fn World.time(self) -> F32 { F32(@steps) * step_seconds }
 
 // How thick a floe has to be to carry the bear, in centimeters.
-pub fn World.need(self) -> Size { 30 }
+pub fn World.need(self) -> Size { @family.need }
 
 // `pointer` is where the player is holding the wind, if they are.
 pub fn World.step(edit self, pointer: Vec2?) {
   @steps += 1
   @blow(pointer)
+  @family.rest(step_seconds)
+  if @family.rested is some(rested) { swell.step(edit @pack, rested, step_seconds) }
   weathering.step(edit @pack, @time(), step_seconds)
   @pack.step(@wind, @need(), @time(), step_seconds)
   @survey = lookout.survey(@pack, @need())
+  @family.step(@pack, @survey, step_seconds)
 }
 
 pub fn World.is_unattended(self) -> Bool { @idle_seconds >= patience }

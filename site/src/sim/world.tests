@@ -1,5 +1,6 @@
 import shading { vec2 }
 import ../rules/ice { seam_volume }
+import ../rules/ways { Place }
 import ./dice { Dice }
 import ./sea
 
@@ -45,8 +46,32 @@ test "a squall takes over when the wind is left alone, and gives way to the play
   expect not run_until(edit world, 14, now => now.wind.hand is not none)
 }
 
-test "the wind alone can build a bridge" {
-  set_time_limit(2m)
+// These checks go by the floes as they're drawn, and not by the chart that the rules were given.
+fn bears_weight(world: World, place: Place, at: Vec2, slack: F32) -> Bool {
+  match place {
+    :shore(side) => sea.inland(at) > -slack and sea.nearest_side(at) == side
+    :floe(id) => world.pack.ice.slab(id).thickness() >= world.need()
+      and world.pack.floes[id].outline.distance_to(at) < slack
+  }
+}
+
+fn expect_rules_kept(world: World) {
+  expect ice_afloat(world.pack) == 260_000_000
+  for step in world.survey.route?.steps else [] {
+    at = lookout.place_of(step.at)
+    expect bears_weight(world, step.from, at, 0.01) and bears_weight(world, step.to, at, 0.01)
+  }
+
+  for bear in world.family.bears {
+    if bear.footing is some(place) { expect bears_weight(world, place, bear.at, 0.4) }
+  }
+}
+
+test "the wind alone gets the bear across and back, and every step keeps the rules" {
+  set_time_limit(5m)
   var world = World(each(1, 2))
-  expect run_until(edit world, 240, now => now.survey.route is not none)
+  expect run_until(edit world, 900, now => {
+    expect_rules_kept(now)
+    now.family.crossings == 2
+  })
 }

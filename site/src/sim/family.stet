@@ -1,0 +1,41 @@
+// The mother crosses to fetch a cub from the far shore, rests there, and then wants to go back.
+import ../rules/chart { Side }
+import ../rules/route { Survey }
+import ./bear { Bear, Rank }
+import ./pack { Pack }
+
+const rest_seconds: F32 = 15
+
+// The mother is the first of `bears`. `rested` is how long ago she arrived, until she's ready to
+// set out again.
+pub type Family {
+  pub readonly bears: List<Bear>,
+  pub readonly goal: Side = :east,
+  pub readonly crossings: Size = 0,
+  pub readonly rested: F32? = none,
+  pub readonly need: Size = thickness_needed(0),
+}
+
+// She feeds after each crossing, and then needs ice that's a few centimeters thicker.
+fn thickness_needed(crossings: Size) -> Size { 30 + 2 * min(crossings, 5) }
+
+pub fn Family.new() -> Family { Family { bears: [Bear(0, :west, 3), Bear(1, :east, 3)] } }
+
+pub fn Family.mother(self) -> Bear { @bears[0] }
+
+pub fn Family.step(edit self, pack: Pack, survey: Survey, seconds: F32) {
+  for edit bear in @bears { bear.step(@goal, pack, survey, @need, seconds) }
+  if @rested is none and @mother().home == @goal {
+    @crossings += 1
+    @rested = 0
+  }
+}
+
+// This may change `need`, so the pack has to be surveyed again afterward.
+pub fn Family.rest(edit self, seconds: F32) {
+  rested = @rested else return
+  @rested = rested + seconds
+  if rested < rest_seconds { return }
+  (@rested, @goal, @need) = (none, @goal.opposite(), thickness_needed(@crossings))
+  if Rank.of(@bears.size) is some(rank) { @bears.push(Bear(rank, @goal, 24)) }
+}

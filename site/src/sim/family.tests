@@ -1,0 +1,27 @@
+import ./helpers { bridge }
+import ./lookout
+
+fn live_for(edit family: Family, seconds: Int) {
+  pack = bridge()
+  for _ in 0..seconds * 60 {
+    family.rest(1.0 / 60.0)
+    family.step(pack, lookout.survey(pack, family.need), 1.0 / 60.0)
+  }
+}
+
+test "she reaches her cub and rests, and then another cub is waiting where she began" {
+  var family = Family()
+  live_for(edit family, 20)
+  expect (family.crossings, family.need, family.goal) == (1, 30, :east)
+  live_for(edit family, 8)
+  expect (family.crossings, family.need, family.goal) == (1, 32, :west)
+  expect family.bears.map(bear => bear.home) == [:east, :east, :west]
+  live_for(edit family, 20)
+  expect family.crossings == 2 and family.bears.all(bear => bear.home == :west)
+}
+
+test "she has at most three cubs, and never needs more than 40 cm" {
+  var family = Family()
+  live_for(edit family, 240)
+  expect family.crossings > 6 and family.bears.size == 4 and family.need == 40
+}

@@ -1,0 +1,27 @@
+// After each crossing, a swell rolls down the strait and breaks up the bridge.
+import ../rules/ice { FloeId, Slab }
+import ./pack { Pack, square_meter }
+import ./weathering
+
+const speed: F32 = 8
+
+// How far south the crest is, this long after the bear arrived. It starts far enough away for her
+// cubs to get ashore.
+pub fn crest(rested: F32) -> F32 { (rested - 9) * speed }
+
+pub fn step(edit pack: Pack, rested: F32, seconds: F32) {
+  for id in pack.floes.keys() {
+    is_lifted = crest(rested - seconds) <= pack.floes[id].at.y < crest(rested)
+    if is_lifted and not pack.is_rafting(id) { heave(edit pack, id) }
+  }
+}
+
+// The wave shakes a floe loose, washes some of it away, and cracks it if it's wide.
+fn heave(edit pack: Pack, id: FloeId) {
+  pack.loosen(id)
+  pack.floes[id].velocity += pack.dice.within(2)
+  pack.floes[id].spin += pack.dice.between(-0.6, 0.6)
+  slab = pack.ice.slab(id)
+  pack.ice.wear(id, Slab { ..slab, volume: slab.volume - slab.volume / 10 })
+  if slab.area > 9 * square_meter { weathering.crack(edit pack, id) }
+}
