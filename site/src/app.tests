@@ -96,3 +96,15 @@ test "snow and ice rush in to where the pointer is held" {
   play_for(tab, 3s)
   expect not shows_water(tab, pool)
 }
+
+fn is_fur(color: TestColor) -> Bool {
+  color.r > 200 and color.g > 185 and 15 < color.r - color.b < 70
+}
+
+test "the bear faces her cub across the strait" {
+  set_time_limit(3m)
+  tab = open_strait()
+  expect is_fur(color_at(tab, vec2(-18.5, 1.5))) and is_fur(color_at(tab, vec2(18.4, -1.5)))
+  across_nose = List.filled_by(6, k => color_at(tab, vec2(-15.97, 1.45 + F32(k) / scale)))
+  expect across_nose.any(color => color.r < 110)
+}

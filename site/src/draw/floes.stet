@@ -7,6 +7,7 @@ import shading {
 import ../sim/floe { Floe }
 import ../sim/pack { Pack }
 import ../sim/polygon { Line, most_corners }
+import ./shapes
 import ./sky { Sky }
 import ./snow
 import ./water
@@ -67,7 +68,7 @@ pub fn draw(edit pass: RenderPass, pack: Pack, need: Size, sky: Sky) {
   )
 }
 
-fn Plate.spot_at(self, at: Vec2) -> Vec2 { (at - @at).rotate(vec2(@turn.x, -@turn.y)) }
+fn Plate.spot_at(self, at: Vec2) -> Vec2 { shapes.unturn(at - @at, @turn) }
 
 fn Plate.nearest_edge(self, spot: Vec2) -> Line {
   var nearest = @edges[0]

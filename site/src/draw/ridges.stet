@@ -43,7 +43,7 @@ fn Chunk.face_at(self, offset: Vec2) -> (Vec2, F32) {
 
 fn Chunk.color_at(self, offset: Vec2, sky: Sky) -> Rgba {
   (outward, outside) = @face_at(offset)
-  shadow = smoothstep(0.06, -0.06, @face_at(offset - sky.shadow(@radius * 0.6)).1) * 0.35
+  shadow = smoothstep(0.06, -0.06, @face_at(offset - sky.shadow(@radius * 0.6)).1) * 0.25
   side = smoothstep(-0.4, -0.25, outside / @radius)
   slope = direction(@angle + @tint * 9) * 0.22 - outward * (side * 0.55)
   lit = snow.color.mix(blue_ice, side * 0.45 + @tint * @tint * 0.5) * sky.light(slope)

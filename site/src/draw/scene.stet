@@ -4,6 +4,7 @@ import graphics { Frame, RenderPass }
 import shading { Rgb, Vec2, black, exp, transparent }
 import ../sim/world { World }
 import ./air { Air }
+import ./bears
 import ./floes
 import ./frost
 import ./land
@@ -48,10 +49,13 @@ fn Scene.draw_map(self, edit pass: RenderPass, world: World, sky: Sky) {
   @slush.draw(edit pass, world.pack.ice, sky)
   pass.fill_with_alpha(:premultiplied, pixel => land.color_at(pixel.position_2d(), sky))
 
+  // A swimmer dives under any ice that's in her way.
+  bears.draw(edit pass, world.family.bears.filter(bear => bear.footing is none), sky)
   floes.draw(edit pass, world.pack, world.need(), sky)
   frost.draw(edit pass, world.pack, sky)
   ridges.draw(edit pass, world.pack, sky)
   trail.draw(edit pass, world.survey, world.pack.floes, sky)
+  bears.draw(edit pass, world.family.bears.filter(bear => bear.footing is not none), sky)
   @air.draw(edit pass, sky)
 }
 

@@ -23,8 +23,8 @@ pub fn Sky.new(time: F32, pixel: F32) -> Sky {
     time,
     pixel,
     sun: direction(turn - 2.4),
-    sunlight: rgb(1.3, 0.52, 0.24).mix(rgb(1.1, 0.92, 0.64), day).mix(rgb(0.1, 0.22, 0.24), night),
-    skylight: rgb(0.2, 0.24, 0.48).mix(rgb(0.28, 0.44, 0.7), day).mix(rgb(0.04, 0.09, 0.2), night),
+    sunlight: rgb(1.3, 0.52, 0.24).mix(rgb(1.1, 0.92, 0.64), day).mix(rgb(0.2, 0.36, 0.42), night),
+    skylight: rgb(0.2, 0.24, 0.48).mix(rgb(0.28, 0.44, 0.7), day).mix(rgb(0.015, 0.04, 0.16), night),
     night,
     shadow_length: 2 - day * 0.8,
   }
@@ -41,10 +41,10 @@ pub fn Sky.level_light(self) -> Rgb { @light(Vec2.zero()) }
 pub fn Sky.shadow(self, height: F32) -> Vec2 { @sun * (-height * @shadow_length) }
 
 // Shadows on snow are blue, since only the sky lights them.
-pub fn Sky.shadow_color(self) -> Rgb { @skylight * rgb(0.08, 0.14, 0.24) }
+pub fn Sky.shadow_color(self) -> Rgb { @skylight * rgb(0.12, 0.26, 0.42) }
 
 // How much of a pixel a shape covers, given how far outside the shape the pixel is.
-pub fn Sky.cover(self, outside: F32) -> F32 { smoothstep(@pixel, -@pixel, outside) }
+pub fn Sky.cover(self, outside: F32) -> F32 { smoothstep(0.75, -0.75, outside / @pixel) }
 
 // The northern lights, as the sea reflects them. Each curtain has a sharp green hem, and fades
 // through violet on its other side.
@@ -55,6 +55,6 @@ pub fn Sky.aurora(self, at: Vec2) -> Rgb {
   above = shading.modulo(9 - fold, 21)
   rays = 0.35 + noise(vec2(at.x * 1.1 - at.y * 0.25 + @time * 0.5, @time * 0.2)) * 0.65
   glow =
-    rgb(0.02, 0.42, 0.2) * exp(above * -0.42) + rgb(0.07, 0.01, 0.13) * exp(abs(above - 6) * -0.4)
+    rgb(0.01, 0.34, 0.17) * exp(above * -0.42) + rgb(0.07, 0.01, 0.13) * exp(abs(above - 6) * -0.4)
   glow * (smoothstep(0, 1.2, above) * rays * @night)
 }

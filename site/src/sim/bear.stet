@@ -51,7 +51,7 @@ pub fn Bear.new(rank: Rank, home: Side, inland: F32) -> Bear {
 }
 
 pub fn Bear.size(self) -> F32 {
-  if @rank == 0 { 1.3 } else { 0.68 }
+  if @rank == 0 { 1.5 } else { 0.8 }
 }
 
 pub fn Bear.step(edit self, goal: Side, pack: Pack, survey: Survey, need: Size, seconds: F32) {
