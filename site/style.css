@@ -1,6 +1,51 @@
 @import "stet/look";
 @palette { color: #3d9fc4; gray: cool }
 
+:root { --font-heading: Georgia, "Times New Roman", serif; --gold: #ffd27a; }
 html, body { height: 100%; overflow: hidden; background: #0a2238; }
-canvas { position: fixed; inset: 0; width: 100%; height: 100%; touch-action: none; }
-.alert { position: fixed; margin: 1rem; }
+canvas { position: fixed; inset: 0; width: 100%; height: 100%; touch-action: none; cursor: grab; }
+canvas:active { cursor: grabbing; }
+
+/* The wind can be dragged through the panels. */
+.glass {
+  position: fixed;
+  margin: 0;
+  border-radius: 12px;
+  color: #eef7fc;
+  background: rgb(8 32 54 / 0.86);
+  pointer-events: none;
+  user-select: none;
+}
+
+.buttons { top: 12px; right: 12px; display: flex; padding: 2px; pointer-events: auto; }
+
+.news {
+  inset: auto 0 14px;
+  width: fit-content;
+  max-width: calc(100% - 24px);
+  margin-inline: auto;
+  padding: 8px 18px;
+  font-size: 1rem;
+  text-align: center;
+}
+.news small { display: block; color: #a9c8db; }
+.bridged, .ledger .running { color: var(--gold); }
+
+.ledger { top: 12px; left: 12px; display: grid; gap: 8px; width: 12rem; padding: 10px 14px 12px; font-size: 0.78rem; }
+.ledger h1 { margin: 0; font-size: 1.1rem; font-weight: 400; white-space: nowrap; }
+.ledger dl { display: block; margin: 0; }
+.ledger dl div { display: flex; justify-content: space-between; }
+.ledger dt { color: var(--ice, #a9c8db); font-size: inherit; }
+.ledger dd { margin: 0; font-variant-numeric: tabular-nums; }
+
+.thick { --ice: #ffffff; }
+.thin { --ice: #86c0dc; }
+.slush { --ice: #4fb3b0; }
+.shares { display: flex; gap: 2px; height: 6px; }
+.shares span { border-radius: 3px; background: var(--ice); }
+
+@media (max-width: 700px), (max-height: 500px) {
+  .ledger { gap: 4px; padding-block: 6px 9px; font-size: 0.7rem; }
+  .ledger .volumes { display: none; }
+  .news { font-size: 0.85rem; }
+}

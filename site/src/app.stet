@@ -1,74 +1,134 @@
-// The page: it passes input to the world, steps it 60 times a second, and draws it on each frame.
+// The page: the canvas, and the few words and buttons that lie over it.
 import browser
-import gpu
-import graphics
-import shading { Vec2, vec2 }
-import ./draw/scene { Scene }
-import ./draw/viewport { Viewport }
-import ./sim/world { World, step_seconds }
+import icons { Icon }
+import widgets/dialog { Dialog }
+import widgets/shortcuts { Command }
+import widgets/tooltips { Tooltips }
+import ./game
+import ./report { Report }
 
-const first_seed = 1
+type Action = left | right | up | down | let_go | pause | start_over | help
 
-var screen: HTMLCanvasElement? = none
-var has_gpu: Bool? = none
+const commands: List<Command<Action>> = [
+  Command { id: :left, label: "Move the wind left", keys: "left" },
+  Command { id: :right, label: "Move the wind right", keys: "right" },
+  Command { id: :up, label: "Move the wind up", keys: "up" },
+  Command { id: :down, label: "Move the wind down", keys: "down" },
+  Command { id: :let_go, label: "Let the wind go", keys: "escape" },
+  Command { id: :pause, label: "Pause or play", keys: "p" },
+  Command { id: :start_over, label: "Start again with new ice", keys: "n" },
+  Command { id: :help, label: "Show this help", keys: "?" },
+]
 
-// Where the pointer is held down, from (0, 0) to (1, 1) across the window.
-var pointer: Vec2? = none
+var listener = shortcuts.Listener()
+var shows_help = false
 
-fn hold(event: PointerEvent) {
-  @pointer = vec2(F32(event.x / max(event.width, 1.0)), F32(event.y / max(event.height, 1.0)))
-}
-
-// A browser may take its GPU away, as after a long sleep, and then have none for a while.
-task find_gpu {
-  loop {
-    @has_gpu = await gpu.start()
-    if @has_gpu == true {
-      await gpu.lost()
-      @has_gpu = none
-    }
-
-    await sleep(2s)
-  }
-}
-
-task play {
-  run while @has_gpu == true and @screen is some(canvas)
-
-  var world = World(first_seed), scene = Scene()
-  var last_frame = await Window.next_frame(), unspent = step_seconds / 4
-  loop {
-    now = await Window.next_frame()
-
-    // Steps are all the same length. A hidden tab gets no frames, so the gap is limited.
-    seconds = min(F32(now - last_frame) / 1000, 0.1)
-    last_frame = now
-    graphics.resize_to_display(canvas, most_pixels: 2_500_000)
-    viewport = Viewport(F32(max(canvas.width, 1)) / F32(max(canvas.height, 1)))
-    unspent += seconds
-    while unspent >= step_seconds {
-      world.step(@pointer.map(uv => viewport.place(uv)))
-      unspent -= step_seconds
-    }
-
-    scene.step(world, seconds)
-    scene.draw(world, viewport, canvas)
+fn perform(chosen: Action) {
+  match chosen {
+    :left => game.nudge(-1, 0)
+    :right => game.nudge(1, 0)
+    :up => game.nudge(0, -1)
+    :down => game.nudge(0, 1)
+    :let_go => game.let_go()
+    :pause => game.toggle_pause()
+    :start_over => game.start_over()
+    :help => @shows_help = true
   }
 }
 
 view Page() {
-  <main class="dark">
+  <main
+    class="dark"
+    on.keydown={if @listener.press(event, commands) is some(chosen) { perform(chosen) }}
+  >
     <canvas
       role="img"
-      aria-label="A strait between two snowy shores."
-      on.mount={@screen = element}
-      on.pointerdown={hold(event)}
-      on.pointermove={if @pointer is not none { hold(event) }}
-      on.pointerup={@pointer = none}
-      on.pointercancel={@pointer = none}
+      aria-label="A polar bear waits on one shore of a strait that's full of drifting ice."
+      on.mount={
+        canvas: HTMLCanvasElement = element
+        game.show_on(canvas)
+      }
+      on.pointerdown={if event.button == 0 { game.hold(event) }}
+      on.pointermove={game.drag(event)}
+      on.pointerup={game.let_go()}
+      on.pointercancel={game.let_go()}
     ></canvas>
-    if @has_gpu == false {
-      <p class="alert">"This page needs a browser that has WebGPU."</p>
+    if game.has_gpu == false {
+      <p class="glass news">"This page needs a browser that has WebGPU."</p>
+    } else if game.latest is some(latest) {
+      <Ledger latest={latest}/>
+      <p class="glass news" class.bridged={latest.news is :bridged | :across}>
+        <span role="status">{latest.news.sentence()}</span>
+        if latest.is_unattended {
+          <small>"A squall has the wind. Drag to take it back."</small>
+        }
+      </p>
+      <Buttons/>
     }
+    if @shows_help { <Help/> }
+    <Tooltips/>
   </main>
+}
+
+view Ledger(latest: Report) {
+  <section class="glass ledger">
+    <h1>"Bear on the Floes"</h1>
+    <dl>
+      <div><dt>"Crossings"</dt><dd>"{latest.crossings}"</dd></div>
+      <div><dt>"She needs"</dt><dd>"{latest.need} cm"</dd></div>
+      <div>
+        <dt>"Current"</dt><dd class.running={latest.tide != :slack}>{latest.tide.label}</dd>
+      </div>
+    </dl>
+    <div class="shares" aria-hidden="true">
+      <span class="thick" style.flex-grow="{latest.ice.thick}"></span>
+      <span class="thin" style.flex-grow="{latest.ice.thin}"></span>
+      <span class="slush" style.flex-grow="{latest.ice.slush}"></span>
+    </div>
+    <dl class="volumes">
+      <div class="thick"><dt>"Thick"</dt><dd>"{latest.ice.thick} m³"</dd></div>
+      <div class="thin"><dt>"Thin"</dt><dd>"{latest.ice.thin} m³"</dd></div>
+      <div class="slush"><dt>"Slush"</dt><dd>"{latest.ice.slush} m³"</dd></div>
+    </dl>
+  </section>
+}
+
+view Buttons() {
+  <div class="glass buttons">
+    <Button
+      does={:pause}
+      label={if game.is_paused { "Play" } else { "Pause" }}
+      icon={if game.is_paused { icons.play } else { icons.pause }}
+    />
+    <Button does={:start_over} label="New ice" icon={icons.rotate_ccw}/>
+    <Button does={:help} label="How to play" icon={icons.info}/>
+  </div>
+}
+
+view Button(does: Action, label: Str, icon: icons.Drawing) {
+  <button class="ghost icon" aria-label={label} data-tip={label} on.click={perform(does)}>
+    <Icon name={icon}/>
+  </button>
+}
+
+view Help() {
+  <Dialog aria-label="Help" on.close={@shows_help = false}>
+    <div class="stack">
+      <h2>"Build her a bridge"</h2>
+      <p>
+        <b>"Drag"</b>
+        " to blow the ice along. "
+        <b>"Hold still"</b>
+        " to whirl it together, so that thin floes ride over each other and thicken. A floe turns white once it will carry her."
+      </p>
+      <p>
+        "Drag slowly to tow white floes into a line, and let them rest until their edges freeze. Her route glows when they reach from shore to shore."
+      </p>
+      <p>
+        "Close the gap at slack water. The tide strains the seams, which redden before they snap."
+      </p>
+      <shortcuts.Sheet commands={commands}/>
+      <button class="primary" on.click={@shows_help = false}>"Back to the ice"</button>
+    </div>
+  </Dialog>
 }

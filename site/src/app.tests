@@ -1,6 +1,7 @@
 import shading { Vec2, vec2 }
 import test_tabs { BrowserTab, TestColor, css, open_blank_tab, open_tab, wait }
 
+import ./game { first_seed }
 import ./sim/floe { Floe }
 import ./sim/sea
 import ./sim/world { World }
@@ -10,12 +11,19 @@ with test_tabs
 // The window shows 54 m by 36 m, at this many pixels to the meter.
 const scale = 12
 
-fn open_strait() -> BrowserTab {
+// Nothing is drawn in this tab until a test asks.
+fn open_window(width: Int, height: Int) -> BrowserTab {
   tab = open_blank_tab()
   tab.add_gpu()
-  tab.resize(54 * scale, 36 * scale)
+  tab.resize(width, height)
   tab.set_frame_rate(10)
   tab.visit("/")
+  tab.set_gpu_drawing(false)
+  tab
+}
+
+fn open_strait() -> BrowserTab {
+  tab = open_window(54 * scale, 36 * scale)
   play_for(tab, 200ms)
   tab
 }
@@ -107,4 +115,53 @@ test "the bear faces her cub across the strait" {
   expect is_fur(color_at(tab, vec2(-18.5, 1.5))) and is_fur(color_at(tab, vec2(18.4, -1.5)))
   across_nose = List.filled_by(6, k => color_at(tab, vec2(-15.97, 1.45 + F32(k) / scale)))
   expect across_nose.any(color => color.r < 110)
+}
+
+fn figures(tab: BrowserTab) -> List<Text> { tab.texts(css(".ledger dd")) }
+
+fn news(tab: BrowserTab) -> Text { tab.texts(css(".news span")).join("") }
+
+test "the page gives a hint, the figures, and then the gap and who has the wind" {
+  set_time_limit(3m)
+  tab = open_window(900, 600)
+  tab.press("p")
+  wait(300ms)
+  expect news(tab).starts_with("Drag to blow the ice.")
+  expect figures(tab) == ["0", "30 cm", "Slack water", "65 m³", "143 m³", "52 m³"]
+  tab.press("p")
+  wait(13s)
+  expect news(tab) == "31 m to go. Link white floes from shore to shore."
+  expect not tab.is_visible("A squall has the wind. Drag to take it back.")
+  wait(3s)
+  expect tab.is_visible("A squall has the wind. Drag to take it back.")
+  tab.press("left")
+  wait(200ms)
+  expect not tab.is_visible("A squall has the wind. Drag to take it back.")
+}
+
+test "a pause or a lost GPU keeps the world, and new ice replaces it" {
+  set_time_limit(3m)
+  tab = open_window(900, 600)
+  wait(300ms)
+  at_first = figures(tab)
+  tab.click("Pause")
+  wait(5s)
+  expect figures(tab) == at_first
+  tab.click("Play")
+  wait(7s)
+  expect figures(tab)[2] == "Tide coming"
+  tab.lose_gpu(missing_for: 1s)
+  wait(6s)
+  expect figures(tab)[2] == "Running south"
+  tab.click("New ice")
+  wait(300ms)
+  expect figures(tab)[2] == "Slack water" and figures(tab) != at_first
+}
+
+test "the help opens and closes" {
+  tab = open_tab("/")
+  tab.press("?")
+  expect tab.is_visible("Build her a bridge")
+  tab.click("Back to the ice")
+  expect not tab.is_visible("Build her a bridge")
 }

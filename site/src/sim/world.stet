@@ -20,6 +20,7 @@ pub type World {
   pub readonly survey: Survey,
   pub readonly family: Family,
   pub readonly wind: Wind = Wind(),
+  pub readonly bridged_seconds: F32 = 0,
   squall: Squall = Squall(),
   idle_seconds: F32 = 0,
   steps: Int = 0,
@@ -44,6 +45,7 @@ pub fn World.step(edit self, pointer: Vec2?) {
   weathering.step(edit @pack, @time(), step_seconds)
   @pack.step(@wind, @need(), @time(), step_seconds)
   @survey = lookout.survey(@pack, @need())
+  @bridged_seconds = if @survey.route is none { 0 } else { @bridged_seconds + step_seconds }
   @family.step(@pack, @survey, step_seconds)
 }
 

@@ -1,0 +1,97 @@
+// The page's state. It passes input to the world, steps it 60 times a second, and draws it.
+import browser
+import gpu
+import graphics
+import shading { Vec2, saturate, vec2 }
+import ./draw/scene { Scene }
+import ./draw/viewport { Viewport }
+import ./report { Report }
+import ./sim/world { World, step_seconds }
+
+pub const first_seed = 1
+
+pub var has_gpu: Bool? = none
+pub var latest: Report? = none
+pub var is_paused = false
+var screen: HTMLCanvasElement? = none
+var seed = first_seed
+var gpus_lost = 0
+
+// Where the wind is held, from (0, 0) to (1, 1) across the window.
+var pointer: Vec2? = none
+var is_pressed = false
+
+pub fn show_on(canvas: HTMLCanvasElement) { @screen = canvas }
+
+pub fn hold(event: PointerEvent) {
+  @is_pressed = true
+  drag(event)
+}
+
+pub fn drag(event: PointerEvent) {
+  if not @is_pressed { return }
+  @pointer = vec2(F32(event.x / max(event.width, 1.0)), F32(event.y / max(event.height, 1.0)))
+}
+
+
+
+// The keys take hold of the wind in the middle of the window.
+pub fn nudge(x: F32, y: F32) { @pointer = ((@pointer else vec2(0.5, 0.5)) + vec2(x, y) * 0.025).map(saturate) }
+
+pub fn let_go() { (@pointer, @is_pressed) = (none, false) }
+
+pub fn toggle_pause() { @is_paused = not @is_paused }
+
+pub fn start_over() {
+  @seed += 1
+  @is_paused = false
+}
+
+// A browser may take its GPU away, as after a long sleep, and then have none for a while.
+task find_gpu {
+  loop {
+    @has_gpu = await gpu.start()
+    if @has_gpu == true {
+      await gpu.lost()
+      @has_gpu = none
+      @gpus_lost += 1
+    }
+
+    await sleep(2s)
+  }
+}
+
+// The world outlasts a lost GPU. Only the scene has to be made again.
+task play {
+  run while @screen is some(canvas)
+  restart on @seed
+
+  var world = World(@seed)
+  loop {
+    if @has_gpu == true { await play_on(canvas, edit world) } else { _ = await Window.next_frame() }
+  }
+}
+
+// Runs until the GPU is lost.
+fn play_on(canvas: HTMLCanvasElement, edit world: World) {
+  lost_before = @gpus_lost
+  var scene = Scene(), last_frame = await Window.next_frame(), unspent = step_seconds / 4
+  loop {
+    now = await Window.next_frame()
+    if @gpus_lost != lost_before { return }
+
+    // Steps are all the same length. A hidden tab gets no frames, so the gap is limited.
+    seconds = if @is_paused { 0 } else { min(F32(now - last_frame) / 1000, 0.1) }
+    (last_frame, unspent) = (now, unspent + seconds)
+    graphics.resize_to_display(canvas, most_pixels: 2_200_000)
+    viewport = Viewport(F32(max(canvas.width, 1)) / F32(max(canvas.height, 1)))
+    while unspent >= step_seconds {
+      world.step(@pointer.map(uv => viewport.place(uv)))
+      unspent -= step_seconds
+    }
+
+    scene.step(world, seconds)
+    scene.draw(world, viewport, canvas)
+    @latest = Report(world)
+  }
+}

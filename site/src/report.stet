@@ -1,0 +1,84 @@
+// What the page says about the world.
+import ./rules/ice { Tally, total_volume }
+import ./sim/lookout
+import ./sim/sea
+import ./sim/world { World }
+
+const cubic_meter = 1_000_000
+
+pub type News = untouched | gap(meters: Int) | bridged | stranded | swimming | across | swell
+
+pub fn News.sentence(self) -> Text {
+  match self {
+    :untouched =>
+      "Drag to blow the ice. Hold still to press it into white floes that will carry her."
+    :gap(meters) => "{meters} m to go. Link white floes from shore to shore."
+    :bridged => "The bridge is whole. Keep it together!"
+    :stranded => "The bridge has parted ahead of her. Mend it!"
+    :swimming => "She's in the water, and swimming back."
+    :across => "She's across!"
+    :swell => "A swell is breaking the bridge. She'll soon want to go back."
+  }
+}
+
+pub table Tide | label: Str {
+  slack        | "Slack water"
+  rising       | "Tide coming"
+  south        | "Running south"
+  north        | "Running north"
+}
+
+// The player is warned a few seconds before each surge.
+fn tide_at(time: F32) -> Tide {
+  if sea.tide(time).abs() > 0.3 {
+    return if sea.tide(time) > 0 { :south } else { :north }
+  }
+
+  if sea.tide(time + 6).abs() > 0.3 { :rising } else { :slack }
+}
+
+// `ice` is in m³.
+pub data Report {
+  news: News,
+  tide: Tide,
+  ice: Tally,
+  need: Size,
+  crossings: Size,
+  is_unattended: Bool,
+}
+
+pub fn Report.new(world: World) -> Report {
+  claim result.ice.slush + result.ice.thin + result.ice.thick == total_volume / cubic_meter
+
+  Report {
+    news: news_of(world),
+    tide: tide_at(world.time()),
+    ice: in_cubic_meters(world.pack.ice.tally(world.need())),
+    need: world.need(),
+    crossings: world.family.crossings,
+    is_unattended: world.is_unattended(),
+  }
+}
+
+// Rounding the running totals keeps the three figures adding up to the whole.
+fn in_cubic_meters(tally: Tally) -> Tally {
+  thick = tally.thick / cubic_meter
+  solid = (tally.thick + tally.thin) / cubic_meter
+  whole = (tally.thick + tally.thin + tally.slush) / cubic_meter
+  Tally { thick, thin: solid - thick, slush: whole - solid }
+}
+
+fn news_of(world: World) -> News {
+  if world.family.rested is some(rested) {
+    return if rested < 7 { :across } else { :swell }
+  }
+
+  footing = world.family.mother().footing else return :swimming
+  if world.bridged_seconds > 0.3 { return :bridged }
+  if footing is :floe(_) and not world.survey.ways_to(world.family.goal).lead_from(footing) {
+    return :stranded
+  }
+
+  if world.time() < 12 { return :untouched }
+  :gap(lookout.gap(world.pack, world.survey).width().ceil().to_int_clamped(1, 99))
+}
