@@ -8,6 +8,7 @@ import ./bears
 import ./floes
 import ./frost
 import ./land
+import ./prints
 import ./ridges
 import ./sky { Sky }
 import ./slush { Slush }
@@ -53,6 +54,7 @@ fn Scene.draw_map(self, edit pass: RenderPass, world: World, sky: Sky) {
   bears.draw(edit pass, world.family.bears.filter(bear => bear.footing is none), sky)
   floes.draw(edit pass, world.pack, world.need(), sky)
   frost.draw(edit pass, world.pack, sky)
+  prints.draw(edit pass, world.family.prints, sky)
   ridges.draw(edit pass, world.pack, sky)
   trail.draw(edit pass, world.survey, world.pack.floes, sky)
   bears.draw(edit pass, world.family.bears.filter(bear => bear.footing is not none), sky)

@@ -3,6 +3,7 @@ import ../rules/chart { Side }
 import ../rules/route { Survey }
 import ./bear { Bear, Rank }
 import ./pack { Pack }
+import ./tracks { Print }
 
 const rest_seconds: F32 = 15
 
@@ -10,6 +11,7 @@ const rest_seconds: F32 = 15
 // set out again.
 pub type Family {
   pub readonly bears: List<Bear>,
+  pub readonly prints: List<Print> = [],
   pub readonly goal: Side = :east,
   pub readonly crossings: Size = 0,
   pub readonly rested: F32? = none,
@@ -24,7 +26,13 @@ pub fn Family.new() -> Family { Family { bears: [Bear(0, :west, 3), Bear(1, :eas
 pub fn Family.mother(self) -> Bear { @bears[0] }
 
 pub fn Family.step(edit self, pack: Pack, survey: Survey, seconds: F32) {
-  for edit bear in @bears { bear.step(@goal, pack, survey, @need, seconds) }
+  for edit bear in @bears {
+    stride = bear.stride
+    bear.step(@goal, pack, survey, @need, seconds)
+    if tracks.footfall(bear, stride) is some(print) { @prints.push(print) }
+  }
+
+  tracks.weather(edit @prints, pack.floes, seconds)
   if @rested is none and @mother().home == @goal {
     @crossings += 1
     @rested = 0

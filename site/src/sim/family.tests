@@ -25,3 +25,11 @@ test "she has at most three cubs, and never needs more than 40 cm" {
   live_for(edit family, 240)
   expect family.crossings > 6 and family.bears.size == 4 and family.need == 40
 }
+
+test "she leaves prints on both sides of her way, and they fade" {
+  var family = Family()
+  live_for(edit family, 8)
+  on_ice = family.prints.filter(print => print.on == :floe(2))
+  expect on_ice.any(print => print.at.y > 0.2) and on_ice.any(print => print.at.y < -0.2)
+  expect on_ice.all(print => -8 < print.at.x < -3 and 0.8 < print.depth < 0.97)
+}
