@@ -1,6 +1,8 @@
 import shading { Vec2, vec2 }
 import test_tabs { BrowserTab, TestColor, css, open_blank_tab, open_tab, wait }
 
+import ./draw/narwhals
+import ./draw/terns
 import ./game { first_seed }
 import ./sim/floe { Floe }
 import ./sim/sea
@@ -75,10 +77,11 @@ fn floes_of(world: World, thinnest: F32, thickest: F32) -> List<Floe> {
 // Places in view that are well clear of the shores and of every floe.
 fn open_water(world: World) -> List<Vec2> {
   grid = List.filled_by(30 * 30, k => vec2(F32(k % 30), F32(k / 30)) - 15)
-  grid.filter(
-    at => sea.inland(at) < -3
-      and world.pack.floes.all((_, floe) => floe.outline.distance_to(at) > 0.9)
-  )
+  grid.filter(at => sea.inland(at) < -3 and is_clear(world, at, 0.9))
+}
+
+fn is_clear(world: World, at: Vec2, room: F32) -> Bool {
+  is_in_view(at) and world.pack.floes.all((_, floe) => floe.outline.distance_to(at) > room)
 }
 
 test "the shores and thick floes are white, thin floes are blue, and the sea is dark" {
@@ -115,6 +118,22 @@ test "the bear faces her cub across the strait" {
   expect is_fur(color_at(tab, vec2(-18.5, 1.5))) and is_fur(color_at(tab, vec2(18.4, -1.5)))
   across_nose = List.filled_by(6, k => color_at(tab, vec2(-15.97, 1.45 + F32(k) / scale)))
   expect across_nose.any(color => color.r < 110)
+}
+
+test "terns fly over the water, narwhals swim under it, and slush floats on it" {
+  set_time_limit(3m)
+  (tab, world) = (open_strait(), World(first_seed))
+  tern = terns.flock(0.1).first_where(each => is_clear(world, each.at, 0.2))
+    else panic("none is over water")
+  expect color_at(tab, tern.at).r > 170
+
+  backs = narwhals.pod(0.1).flat_map(whale => [whale.at, whale.at + whale.facing * 0.7])
+  back = backs.first_where(at => is_clear(world, at, 0.2)) else panic("all are under the ice")
+  skin = color_at(tab, back)
+  expect skin.g > 115 and skin.r < skin.g - 30
+
+  specks = open_water(world).map(at => color_at(tab, at)).count(color => color.r > 80)
+  expect 1 < specks < open_water(world).size / 3
 }
 
 fn figures(tab: BrowserTab) -> List<Text> { tab.texts(css(".ledger dd")) }

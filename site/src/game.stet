@@ -33,10 +33,10 @@ pub fn drag(event: PointerEvent) {
   @pointer = vec2(F32(event.x / max(event.width, 1.0)), F32(event.y / max(event.height, 1.0)))
 }
 
-
-
 // The keys take hold of the wind in the middle of the window.
-pub fn nudge(x: F32, y: F32) { @pointer = ((@pointer else vec2(0.5, 0.5)) + vec2(x, y) * 0.025).map(saturate) }
+pub fn nudge(x: F32, y: F32) {
+  @pointer = ((@pointer else vec2(0.5, 0.5)) + vec2(x, y) * 0.025).map(saturate)
+}
 
 pub fn let_go() { (@pointer, @is_pressed) = (none, false) }
 

@@ -45,7 +45,8 @@ pub fn draw(edit pass: RenderPass, bears: [Bear], sky: Sky) {
 
 fn Pose.local(self, at: Vec2) -> Vec2 { shapes.unturn(at - @at, @facing) / @size }
 
-// The head's frame starts at the neck, and is mirrored, since both sides are alike. A cub's head is large for her size.
+// The head's frame starts at the neck, and is mirrored, since both sides are alike. A cub's head is
+// large for her size.
 fn Pose.on_head(self, local: Vec2) -> Vec2 {
   turned = shapes.unturn(local - neck, @gaze) / (1.6 - @size * 0.3)
   vec2(turned.x, turned.y.abs())
@@ -78,7 +79,8 @@ fn Pose.legs(self, local: Vec2) -> F32 {
 fn Pose.color_at(self, at: Vec2, sky: Sky) -> Rgba {
   local = @local(at)
   (body, legs) = (@body(local), @legs(local))
-  paws = cream.mix(tawny, 0.2 + smoothstep(-0.06, 0, legs) * 0.7) * (sky.level_light() + moonshine * sky.night)
+  paws = cream.mix(tawny, 0.2 + smoothstep(-0.06, 0, legs) * 0.7)
+    * (sky.level_light() + moonshine * sky.night)
   coat = paws.mix(@fur_at(at, sky), sky.cover(body * @size))
   cover = sky.cover(min(body, legs) * @size)
   if not @is_swimming { return @shadow_at(at, sky).mix(coat.opaque(), cover) }
@@ -101,7 +103,8 @@ fn Pose.fur_at(self, at: Vec2, sky: Sky) -> Rgb {
     smoothstep(0.035, 0, ear(head).abs()) * 0.6,
   )
   lit = cream.mix(tawny, rim * 0.85 + tufts * 0.1) * (
-    sky.light(sky.sun * (sunward * smoothstep(-0.5, 0, outside) * -0.6 - 0.12)) + moonshine * sky.night
+    sky.light(sky.sun * (sunward * smoothstep(-0.5, 0, outside) * -0.6 - 0.12))
+      + moonshine * sky.night
   )
   features =
     min((head - vec2(0.875, 0)).length() - 0.068, (head - vec2(0.67, 0.105)).length() - 0.028)

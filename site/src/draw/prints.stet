@@ -10,12 +10,20 @@ data Dent { quad: Quad, depth: F32 }
 pub fn draw(edit pass: RenderPass, prints: [Print], sky: Sky) {
   dents = prints.map(print => {
     forward = print.facing * (print.size * 0.16)
-    Dent { quad: Quad { center: print.at, across: forward, down: forward.perpendicular() }, depth: print.depth }
+    Dent {
+      quad: Quad { center: print.at, across: forward, down: forward.perpendicular() },
+      depth: print.depth,
+    }
   })
 
-  pass.draw_quads(gpu.Buffer.of(dents), :alpha, dent => dent.quad, (pixel, dent) => {
-    sky.shadow_color().with_alpha(smoothstep(0.1, -0.1, paw(pixel.uv * 2 - 1)) * dent.depth * 0.5)
-  })
+  pass.draw_quads(
+    gpu.Buffer.of(dents),
+    :alpha,
+    dent => dent.quad,
+    (pixel, dent) => {
+      sky.shadow_color().with_alpha(smoothstep(0.1, -0.1, paw(pixel.uv * 2 - 1)) * dent.depth * 0.5)
+    },
+  )
 }
 
 fn paw(at: Vec2) -> F32 {

@@ -8,10 +8,12 @@ import ./bears
 import ./floes
 import ./frost
 import ./land
+import ./narwhals
 import ./prints
 import ./ridges
 import ./sky { Sky }
 import ./slush { Slush }
+import ./terns
 import ./trail
 import ./viewport { Viewport }
 import ./water
@@ -47,6 +49,7 @@ pub fn Scene.draw(self, world: World, viewport: Viewport, canvas: HTMLCanvasElem
 
 fn Scene.draw_map(self, edit pass: RenderPass, world: World, sky: Sky) {
   pass.fill(pixel => water.color_at(pixel.position_2d(), @air.wind_at(pixel.position_2d()), sky))
+  narwhals.draw(edit pass, sky)
   @slush.draw(edit pass, world.pack.ice, sky)
   pass.fill_with_alpha(:premultiplied, pixel => land.color_at(pixel.position_2d(), sky))
 
@@ -58,6 +61,7 @@ fn Scene.draw_map(self, edit pass: RenderPass, world: World, sky: Sky) {
   ridges.draw(edit pass, world.pack, sky)
   trail.draw(edit pass, world.survey, world.pack.floes, sky)
   bears.draw(edit pass, world.family.bears.filter(bear => bear.footing is not none), sky)
+  terns.draw(edit pass, sky)
   @air.draw(edit pass, sky)
 }
 

@@ -24,7 +24,9 @@ pub fn Sky.new(time: F32, pixel: F32) -> Sky {
     pixel,
     sun: direction(turn - 2.4),
     sunlight: rgb(1.3, 0.52, 0.24).mix(rgb(1.1, 0.92, 0.64), day).mix(rgb(0.2, 0.36, 0.42), night),
-    skylight: rgb(0.2, 0.24, 0.48).mix(rgb(0.28, 0.44, 0.7), day).mix(rgb(0.015, 0.04, 0.16), night),
+    skylight: rgb(0.2, 0.24, 0.48)
+      .mix(rgb(0.28, 0.44, 0.7), day)
+      .mix(rgb(0.015, 0.04, 0.16), night),
     night,
     shadow_length: 2 - day * 0.8,
   }
