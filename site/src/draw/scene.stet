@@ -2,6 +2,7 @@
 import browser
 import graphics { Frame, RenderPass }
 import shading { Rgb, Vec2, black, exp, transparent }
+import ../sim/swell
 import ../sim/world { World }
 import ./air { Air }
 import ./bears
@@ -11,6 +12,7 @@ import ./land
 import ./narwhals
 import ./prints
 import ./ridges
+import ./roller
 import ./sky { Sky }
 import ./slush { Slush }
 import ./terns
@@ -42,8 +44,15 @@ pub fn Scene.draw(self, world: World, viewport: Viewport, canvas: HTMLCanvasElem
     @draw_map(edit pass, world, sky)
   })
 
+  crest = swell.crest(world.family.rested else 0)
   frame.render_to_screen(black, (edit pass) => pass.fill(pixel => {
-    develop(pixel.sample(picture, viewport.turn(pixel.uv)).rgb(), pixel.uv)
+    light = roller.color_at(
+      viewport.place(pixel.uv),
+      crest,
+      sky,
+      at => picture.sample(at / viewport.camera.size + 0.5).rgb(),
+    )
+    develop(light, pixel.uv)
   }))
 }
 
@@ -59,7 +68,7 @@ fn Scene.draw_map(self, edit pass: RenderPass, world: World, sky: Sky) {
   frost.draw(edit pass, world.pack, sky)
   prints.draw(edit pass, world.family.prints, sky)
   ridges.draw(edit pass, world.pack, sky)
-  trail.draw(edit pass, world.survey, world.pack.floes, sky)
+  trail.draw(edit pass, world, sky)
   bears.draw(edit pass, world.family.bears.filter(bear => bear.footing is not none), sky)
   terns.draw(edit pass, sky)
   @air.draw(edit pass, sky)

@@ -35,7 +35,8 @@ pub fn draw(edit pass: RenderPass, sky: Sky) {
   terns = gpu.Buffer.of(flock(sky.time))
   pass.draw_quads(
     terns,
-    :multiply, tern => tern.quad(sky.shadow(altitude)),
+    :multiply,
+    tern => tern.quad(sky.shadow(altitude)),
     (pixel, tern) => {
       white.mix(shade, smoothstep(0.1, -0.1, tern.outside(mirrored(pixel.uv)))).opaque()
     },

@@ -3,11 +3,12 @@
 import gpu
 import graphics { RenderPass }
 import shading { Quad, Rgba, Vec2, exp, rgb, saturate, sin, smoothstep }
-import ../rules/route { Route, Survey }
+import ../rules/route { Route }
 import ../rules/ways { Place, Step, Ways }
 import ../sim/floe { Floes }
 import ../sim/lookout { place_of }
 import ../sim/sea
+import ../sim/world { World }
 import ./shapes
 import ./sky { Sky }
 
@@ -18,8 +19,15 @@ const halo_radius: F32 = 2.2
 const strokes_per_floe = 5
 const dot_spacing: F32 = 0.55
 
-pub fn draw(edit pass: RenderPass, survey: Survey, floes: Floes, sky: Sky) {
-  if survey.route is some(route) { return draw_glow(edit pass, route, floes, sky) }
+pub fn draw(edit pass: RenderPass, world: World, sky: Sky) {
+  survey = world.survey
+  floes = world.pack.floes
+
+  // The glow comes up gently, so it doesn't flash as edges brush, but it goes out at once.
+  if survey.route is some(route) {
+    return draw_glow(edit pass, line(route, floes), smoothstep(0, 0.6, world.bridged_seconds), sky)
+  }
+
   pass.draw_quads(
     gpu.Buffer.of(dots(survey.ways_to(:west), floes) + dots(survey.ways_to(:east), floes)),
     :alpha,
@@ -62,15 +70,14 @@ pub fn line(route: Route, floes: Floes) -> List<Vec2> {
 }
 
 // One quad holds the whole line, so its halo is even where the strokes meet.
-fn draw_glow(edit pass: RenderPass, route: Route, floes: Floes, sky: Sky) {
-  points = line(route, floes)
+fn draw_glow(edit pass: RenderPass, points: [Vec2], strength: F32, sky: Sky) {
   on_gpu = gpu.Buffer.of(points)
   pass.draw_quads(
     gpu.Buffer.of([bounds(points)]),
     :alpha,
     quad => quad,
     (pixel, _) => {
-      glow_at(pixel.position_2d(), distance_to(on_gpu.items(), pixel.position_2d()), sky)
+      glow_at(pixel.position_2d(), distance_to(on_gpu.items(), pixel.position_2d()), strength, sky)
     },
   )
 }
@@ -90,8 +97,9 @@ fn distance_to(points: [Vec2], at: Vec2) -> F32 {
   nearest
 }
 
-fn glow_at(at: Vec2, distance: F32, sky: Sky) -> Rgba {
+fn glow_at(at: Vec2, distance: F32, strength: F32, sky: Sky) -> Rgba {
   pulse = 0.8 + sin(at.x.abs() * 0.9 + sky.time * 4) * 0.2
   halo = exp(distance * -2.4 / pulse) * smoothstep(halo_radius, 1, distance)
-  gold.mix(white_gold, smoothstep(0.13 * pulse, 0.03, distance)).with_alpha(saturate(halo * 1.45))
+  gold.mix(white_gold, smoothstep(0.13 * pulse, 0.03, distance))
+    .with_alpha(saturate(halo * 1.45) * strength)
 }
