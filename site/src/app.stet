@@ -125,7 +125,7 @@ view Help() {
         "Drag slowly to tow white floes into a line, and let them rest until their edges freeze. Her route glows when they reach from shore to shore."
       </p>
       <p>
-        "Close the gap at slack water. The tide strains the seams, which redden before they snap."
+        "Close the gap at slack water. The tide strains the seams, which turn dark blue before they snap."
       </p>
       <shortcuts.Sheet commands={commands}/>
       <button class="primary" on.click={@shows_help = false}>"Back to the ice"</button>

@@ -1,4 +1,4 @@
-// The frost along each seam. It's white at rest, and reddens as the seam is about to snap.
+// The frost along each seam. It's white at rest, and turns dark blue as the seam is about to snap.
 import gpu
 import graphics { RenderPass }
 import shading { Quad, Rgba, Vec2, noise, rgb, smoothstep, vec2 }
@@ -6,7 +6,7 @@ import ../sim/pack { Pack }
 import ./sky { Sky }
 import ./snow
 
-const strained = rgb(1, 0.3, 0.22)
+const strained = rgb(0.02, 0.2, 0.5)
 
 data Frost { quad: Quad, strain: F32, growth: F32, grain: F32 }
 

@@ -10,8 +10,8 @@ const rock = rgb(0.085, 0.075, 0.08)
 const lichen = rgb(0.42, 0.17, 0.05)
 const blue_ice = rgb(0.42, 0.76, 0.9)
 
-// The drawn coast is chipped, but never falls short of the one that the rules go by.
-fn inland(at: Vec2) -> F32 { sea.inland(at) + snow.lumps(at * 0.9) * 0.45 }
+// The drawn coast is chipped, but stays within a paw of the one that the rules go by.
+fn inland(at: Vec2) -> F32 { sea.inland(at) + snow.lumps(at * 0.9) * 0.36 - 0.08 }
 
 fn hills(at: Vec2) -> F32 { snow.lumps(at * 0.2) * smoothstep(1, 9, sea.inland(at)) }
 

@@ -33,7 +33,7 @@ pub fn draw(edit pass: RenderPass, world: World, sky: Sky) {
     :alpha,
     dot => Quad.square(dot, 0.2),
     (pixel, dot) => (slate * sky.level_light()).with_alpha(
-      sky.cover((pixel.position_2d() - dot).length() - 0.085) * 0.85
+      sky.cover((pixel.position_2d() - dot).length() - 0.11) * 0.92
     ),
   )
 }

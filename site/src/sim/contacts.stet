@@ -7,7 +7,7 @@ import ./polygon { Overlap, Polygon }
 import ./sea
 
 // Edges are soft, and sink this far into each other before they push back.
-pub const soft_edge: F32 = 0.14
+pub const soft_edge: F32 = 0.17
 const stiffness: F32 = 300
 const damping: F32 = 0.4
 const friction: F32 = 0.3

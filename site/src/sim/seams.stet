@@ -9,11 +9,12 @@ import ./sea
 const calm_slip: F32 = 0.45
 const freezes_per_second: F32 = 2.5
 const half_width: F32 = 0.35
-const stiffness: F32 = 700
+const stiffness: F32 = 1400
 const damping: F32 = 0.3
 
 // A tie between a spot on the floe and one on the other. A shore's spots are places on the map.
-data Stitch { spot: Vec2, other_spot: Vec2 }
+// `slack` is taken in as the seam hardens.
+data Stitch { spot: Vec2, other_spot: Vec2, slack: Vec2 }
 
 // Two stitches side by side resist bending too. The seam snaps when `strain` reaches 1.
 pub type Seam { stitches: [Stitch; 2], pub readonly strain: F32 = 0, pub readonly age: F32 = 0 }
@@ -29,7 +30,10 @@ pub fn step(edit pack: Pack, seconds: F32) {
   }
 
   for pair, edit seam in pack.seams { seam.hold(pair, edit pack.floes, seconds) }
-  pack.snap_seams((_, seam) => seam.strain >= 1)
+
+  // A seam also goes when its edges have been drawn or worn apart.
+  touching = Set.of(pack.contacts.map(contact => contact.pair))
+  pack.snap_seams((pair, seam) => seam.strain >= 1 or not touching.has(pair))
 }
 
 // The stitches are set to draw the edges as far together as they'll sink, so they go on touching.
@@ -40,8 +44,10 @@ fn Seam.new(contact: Contact, floes: Floes) -> Seam {
 
 fn Stitch.new(contact: Contact, aside: Vec2, floes: Floes) -> Stitch {
   here = contact.overlap.at + aside
-  there = here + contact.overlap.normal * max(soft_edge - contact.overlap.depth, 0)
+  slack = contact.overlap.normal * max(soft_edge - contact.overlap.depth, 0)
+  there = here + slack
   Stitch {
+    slack,
     spot: floes[contact.pair.floe].spot_at(here),
     other_spot: if contact.pair.other is :floe(id) { floes[id].spot_at(there) } else { there },
   }
@@ -55,7 +61,11 @@ pub fn Seam.ends(self, pair: Pair, floes: Floes) -> (Vec2, Vec2) {
 // Strain builds up over a moment, so a single knock doesn't snap a seam.
 fn Seam.hold(edit self, pair: Pair, edit floes: Floes, seconds: F32) {
   var force: F32 = 0
-  for stitch in @stitches { force = max(force, stitch.pull(pair, edit floes, seconds)) }
+  for edit stitch in @stitches {
+    stitch.slack *= 1 - seconds * 3
+    force = max(force, stitch.pull(pair, edit floes, seconds))
+  }
+
   @strain = mix(@strain, force / strength(pair, floes), seconds * 3)
   @age += seconds
 }
@@ -64,7 +74,8 @@ fn Seam.hold(edit self, pair: Pair, edit floes: Floes, seconds: F32) {
 fn Stitch.pull(self, pair: Pair, edit floes: Floes, seconds: F32) -> F32 {
   here = floes[pair.floe].place_of(@spot)
   there = if pair.other is :floe(id) { floes[id].place_of(@other_spot) } else { @other_spot }
-  change = sea.offset(here, there) * (stiffness * seconds) - pair.slip(floes, here) * damping
+  change =
+    (sea.offset(here, there) - @slack) * (stiffness * seconds) - pair.slip(floes, here) * damping
   heading = change.normalize() else return 0
   impulse = change * pair.mass(floes, here, heading)
   pair.push(edit floes, here, impulse)

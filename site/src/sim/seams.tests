@@ -34,3 +34,10 @@ test "a thick floe that's frozen to the shore holds against the tide" {
   expect pack.seams.has(Pair { floe: id, other: :shore(:west) })
   expect (pack.floes[id].at.y - 1.5).abs() < 0.5
 }
+
+test "a seam doesn't outlast the edge that it froze to" {
+  var pack = frozen_pair(40)
+  pack.ice.wear(0, ice.Slab { area: 40_000, volume: 40_000 * 40 })
+  run(edit pack, 2)
+  expect pack.seams.is_empty() and pack.ice.seams == 0
+}

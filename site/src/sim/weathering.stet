@@ -38,7 +38,7 @@ fn worn(slab: Slab) -> Slab {
   claim result.volume <= slab.volume and result.area <= slab.area
 
   if slab.thickness() > young_thickness + 6 {
-    return Slab { ..slab, volume: slab.volume - slab.volume / 350 }
+    return Slab { ..slab, volume: slab.volume - slab.volume / 560 }
   }
 
   area = max(slab.area - slab.area / 800 - 300, 1)

@@ -16,7 +16,7 @@ test "a crack leaves two pieces that lie where the floe did, and have all its ic
 }
 
 test worn {
-  Slab { area: 70_000, volume: 3_500_000 } => Slab { area: 70_000, volume: 3_490_000 }
+  Slab { area: 70_000, volume: 3_500_000 } => Slab { area: 70_000, volume: 3_493_750 }
   Slab { area: 40_000, volume: 400_000 }   => Slab { area: 39_650, volume: 396_500 }
 }
 
