@@ -3,9 +3,11 @@ import test_tabs { BrowserTab, TestColor, css, open_blank_tab, open_tab, wait }
 
 import ./draw/narwhals
 import ./draw/terns
+import ./draw/trail
 import ./game { first_seed }
 import ./sim/floe { Floe }
 import ./sim/sea
+import ./sim/swell
 import ./sim/world { World }
 
 with test_tabs
@@ -146,7 +148,7 @@ test "the page gives a hint, the figures, and then the gap and who has the wind"
   tab.press("p")
   wait(300ms)
   expect news(tab).starts_with("Drag to blow the ice.")
-  expect figures(tab) == ["0", "30 cm", "Slack water", "65 m³", "143 m³", "52 m³"]
+  expect figures(tab) == ["0", "30 cm", "Slack water", "64 m³", "146 m³", "50 m³"]
   tab.press("p")
   wait(13s)
   expect news(tab) == "31 m to go. Link white floes from shore to shore."
@@ -175,6 +177,80 @@ test "a pause or a lost GPU keeps the world, and new ice replaces it" {
   tab.click("New ice")
   wait(300ms)
   expect figures(tab)[2] == "Slack water" and figures(tab) != at_first
+}
+
+// The world repeats exactly, so a twin of the page's says where to look. This runs both until
+// something is true of the twin, and draws that frame.
+fn watch_until(tab: BrowserTab, edit twin: World, is_time: fn(World) -> Bool) {
+  var frames = 0
+  while not is_time(twin) {
+    for _ in 0..6 { twin.step(none) }
+    frames += 1
+    expect frames < 1000
+  }
+
+  play_for(tab, 100ms * frames)
+}
+
+fn is_gold(color: TestColor) -> Bool { color.r > 240 and color.r - color.b > 25 }
+
+fn expect_crossing_shown(tab: BrowserTab, twin: World, line: [Vec2]) {
+  bear = twin.family.mother().at
+  expect news(tab) == "The bridge is whole. Keep it together!"
+  expect is_fur(color_at(tab, bear))
+  for at in line.filter(at => (at - bear).length() > 3) { expect is_gold(color_at(tab, at)) }
+
+  prints = twin.family.prints.filter(print => print.on == :shore(:west) and print.depth > 0.6)
+  pads = prints.map(print => print.at - print.facing * 0.07)
+  for at in pads.filter(at => (at - line[0]).length() > 1)[..2] { expect color_at(tab, at).r < 200 }
+}
+
+fn expect_ridges_and_seams_shown(tab: BrowserTab, twin: World) {
+  blocks =
+    floes_of(twin, 31, 99).flat_map(floe => floe.ridge.map(block => floe.place_of(block.spot)))
+  expect blocks[..40].count(at => color_at(tab, at).r < 200) >= 8
+
+  seams =
+    twin.pack.seams.filter((pair, seam) => seam.age > 1 and pair.thickness(twin.pack.floes) < 20)
+  middles = seams
+    .map((pair, seam) => seam.ends(pair, twin.pack.floes))
+    .map(((from, to)) => from.mix(to, 0.5))
+
+  // Some needles of frost are in shade, so this goes by the mean.
+  expect middles.filter(is_in_view)[..6].sum(at => color_at(tab, at).r) / 6 > 195
+}
+
+test "a watcher sees a route glow, the bear cross, a swell break it up, and the northern lights" {
+  set_time_limit(10m)
+  tab = open_strait()
+  var twin = World(first_seed)
+  for _ in 0..6 { twin.step(none) }
+
+  watch_until(tab, edit twin, now => now.family.mother().at.x > 0 and now.bridged_seconds > 1)
+  line = trail.line(twin.survey.route else panic("no route"), twin.pack.floes)
+  expect_crossing_shown(tab, twin, line)
+  expect_ridges_and_seams_shown(tab, twin)
+
+  watch_until(tab, edit twin, now => swell.crest(now.family.rested else 0) > 12)
+  expect figures(tab)[0] == "1" and news(tab).starts_with("A swell is breaking the bridge.")
+  expect not line.filter(at => at.x < 10).any(at => is_gold(color_at(tab, at)))
+  crest = swell.crest(twin.family.rested else 0)
+  along_crest = List
+    .filled_by(60, k => vec2(F32(k) / 3 - 10, crest - 0.9))
+    .filter(at => is_clear(twin, at, 0.3))
+  expect along_crest.count(at => color_at(tab, at).r > 100) > along_crest.size / 2
+
+  watch_until(tab, edit twin, now => now.time() > 125)
+  expect figures(tab)[1] == "32 cm" and color_at(tab, vec2(-23, -10)).r < 130
+  expect open_water(twin).map(at => color_at(tab, at)).any(color => color.g > color.b + 15)
+}
+
+test "a tall window has the bear at the top, and nothing runs off its side" {
+  set_time_limit(3m)
+  tab = open_window(36 * scale, 54 * scale)
+  play_for(tab, 200ms)
+  expect is_fur(tab.color_at(css("canvas"), 19.5 * scale, 8.5 * scale))
+  expect not tab.overflows_horizontally(css(".news"))
 }
 
 test "the help opens and closes" {

@@ -8,7 +8,8 @@ import ./draw/viewport { Viewport }
 import ./report { Report }
 import ./sim/world { World, step_seconds }
 
-pub const first_seed = 1
+// With this ice, someone who only watches sees a crossing before sunset.
+pub const first_seed = 3
 
 pub var has_gpu: Bool? = none
 pub var latest: Report? = none

@@ -11,7 +11,7 @@ pub inline fn color_at(at: Vec2, crest: F32, sky: Sky, look: fn(Vec2) -> Rgb) ->
   if ahead.abs() > 20 { return look(at) }
   height = exp(-((ahead + 2) / 6).powi(2)) * smoothstep(-0.3, -2, sea.inland(at))
   lace = snow.lumps(at * vec2(1.4, 0.8))
-  foam = smoothstep(0.55, 1, lace + smoothstep(-3.5, 0, ahead) * 0.55 - 0.2)
+  foam = smoothstep(0.55, 1, lace + smoothstep(-3.5, 0, ahead) * 0.75 - 0.2)
     * smoothstep(0.6, 0, ahead + lace) * smoothstep(-5, -2, ahead)
   shaded = look(at + vec2(0, sin(ahead) * height * 0.4)) * (1 + cos(ahead) * height * 0.5)
   shaded.mix(sky.level_light(), foam * height * 0.8)
