@@ -36,6 +36,7 @@ pub data Bear {
   speed: F32 = 0,
   stride: F32 = 0,
   waited: F32 = 0,
+  is_crowded: Bool = false,
   age: F32 = 0,
 }
 
@@ -54,14 +55,21 @@ pub fn Bear.size(self) -> F32 {
   if @rank == 0 { 1.5 } else { 0.8 }
 }
 
+// A cub hangs back from a bear who's on the move or on the ice, so that they cross in a line.
+pub fn Bear.gives_way_to(self, other: Bear) -> Bool {
+  is_on_her_way = other.footing is :floe(_) or other.speed > strolling_speed
+  other.rank < @rank
+    and is_on_her_way
+    and (other.at - @at).length() < (@size() + other.size()) * 1.5
+}
+
 pub fn Bear.step(edit self, goal: Side, pack: Pack, survey: Survey, need: Size, seconds: F32) {
   @age += seconds
   @keep_footing(pack, need, seconds)
   place = @footing else return @walk(headland(@home) + sea.toward(@home), swimming_speed, seconds)
   if survey.ways_to(goal).next.get(place) is some(onward) {
-    // Cubs set out one after another.
-    @waited = if place is :shore(_) { @waited + seconds } else { 0 }
-    if place is :floe(_) or @waited > F32(@rank) { @take_step(onward, seconds) }
+    @waited = 0
+    if @is_crowded { @stand(seconds) } else { @take_step(onward, seconds) }
   } else if place is :shore(_) {
     @waited = 0
     @pace(seconds)

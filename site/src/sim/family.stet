@@ -26,7 +26,9 @@ pub fn Family.new() -> Family { Family { bears: [Bear(0, :west, 3), Bear(1, :eas
 pub fn Family.mother(self) -> Bear { @bears[0] }
 
 pub fn Family.step(edit self, pack: Pack, survey: Survey, seconds: F32) {
+  before = copy @bears
   for edit bear in @bears {
+    bear.is_crowded = before.any(other => bear.gives_way_to(other))
     stride = bear.stride
     bear.step(@goal, pack, survey, @need, seconds)
     if tracks.footfall(bear, stride) is some(print) { @prints.push(print) }

@@ -33,3 +33,10 @@ test "she leaves prints on both sides of her way, and they fade" {
   expect on_ice.any(print => print.at.y > 0.2) and on_ice.any(print => print.at.y < -0.2)
   expect on_ice.all(print => -8 < print.at.x < -3 and 0.8 < print.depth < 0.97)
 }
+
+test "a cub crosses behind her mother, and doesn't tread on her" {
+  var family = Family()
+  live_for(edit family, 34)
+  behind = family.bears[1].at - family.mother().at
+  expect family.bears[1].footing is :floe(_) and 3.3 < behind.x < 5
+}
