@@ -1,5 +1,7 @@
 import ./contacts
+import ./dice { Dice }
 import ./helpers { bridge, full_ebb, open_water, run }
+import ./weathering
 
 test "a line of thick floes from shore to shore is a route, unless the bear is too heavy" {
   expect survey(bridge(), 40).route?.steps.size == 9
@@ -22,4 +24,14 @@ test "a bridge lasts through slack water, and the ebb pulls it apart" {
   expect survey(pack, 30).route is not none
   run(edit pack, 20, time: full_ebb)
   expect survey(pack, 30).route is none
+}
+
+test "a cracked floe's outline still holds its ice when it's rounded to centimeters" {
+  var pack = Pack { dice: Dice(each(0..300)) }
+  id = pack.freeze(vec2(0, 0), 160_000, 40) else panic("the slush ran out")
+  weathering.crack(edit pack, id)
+  for _, floe in pack.floes {
+    outline = Outline { corners: floe.outline.corners.map(point_of) }
+    expect floe.outline.corners.all(corner => outline.holds(point_of(corner.mix(floe.at, 0.05))))
+  }
 }

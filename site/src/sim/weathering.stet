@@ -65,11 +65,21 @@ pub fn crack(edit pack: Pack, id: FloeId) {
   pack.floes[piece] = fragment(whole, lost, pack.ice.slab(piece))
 }
 
-// A floe breaks across its length, so it leaves no slivers.
+// A floe breaks across its length, so it leaves no slivers. The crack keeps clear of the corners,
+// since a tiny edge may point any way once it's rounded to centimeters.
 fn fault(edit pack: Pack, shape: Polygon) -> Line {
   tip = shape.corners.max_by(corner => corner.length()) else panic("a floe has no corners")
-  normal = tip.normalize_or_zero().rotate(direction(pack.dice.between(-0.4, 0.4)))
-  Line { normal, offset: pack.dice.between(-0.1, 0.1) }
+  lines = List.filled_by(16, _ => {
+    normal = tip.normalize_or_zero().rotate(direction(pack.dice.between(-0.4, 0.4)))
+    Line { normal, offset: pack.dice.between(-0.1, 0.1) }
+  })
+
+  lines.max_by(line => clearance(line, shape)) else panic("there are no lines")
+}
+
+fn clearance(line: Line, shape: Polygon) -> F32 {
+  shape.corners.map(corner => line.distance_to(corner).abs()).min()
+    else panic("a floe has no corners")
 }
 
 // A part of a floe's shape becomes a floe in the same place, which edges away from the rest.
