@@ -205,10 +205,11 @@ fn expect_crossing_shown(tab: BrowserTab, twin: World, line: [Vec2]) {
   for at in pads.filter(at => (at - line[0]).length() > 1)[..2] { expect color_at(tab, at).r < 200 }
 }
 
-fn expect_ridges_and_seams_shown(tab: BrowserTab, twin: World) {
+fn expect_ridges_and_seams_shown(tab: BrowserTab, twin: World, line: [Vec2]) {
   blocks =
     floes_of(twin, 31, 99).flat_map(floe => floe.ridge.map(block => floe.place_of(block.spot)))
-  expect blocks[..40].count(at => color_at(tab, at).r < 200) >= 8
+  unlit = blocks.filter(block => line.all(at => (at - block).length() > 1))
+  expect unlit[..40].count(at => color_at(tab, at).r < 200) >= 8
 
   seams =
     twin.pack.seams.filter((pair, seam) => seam.age > 1 and pair.thickness(twin.pack.floes) < 20)
@@ -226,10 +227,14 @@ test "a watcher sees a route glow, the bear cross, a swell break it up, and the 
   var twin = World(first_seed)
   for _ in 0..6 { twin.step(none) }
 
+  watch_until(tab, edit twin, now => now.time() > 45)
+  dots = trail.dots(twin.survey.ways_to(:west), twin.pack.floes).map(at => color_at(tab, at))
+  expect dots.count(color => color.r < 180) > dots.size / 2 and not dots.any(is_gold)
+
   watch_until(tab, edit twin, now => now.family.mother().at.x > 0 and now.bridged_seconds > 1)
   line = trail.line(twin.survey.route else panic("no route"), twin.pack.floes)
   expect_crossing_shown(tab, twin, line)
-  expect_ridges_and_seams_shown(tab, twin)
+  expect_ridges_and_seams_shown(tab, twin, line)
 
   watch_until(tab, edit twin, now => swell.crest(now.family.rested else 0) > 12)
   expect figures(tab)[0] == "1" and news(tab).starts_with("A swell is breaking the bridge.")

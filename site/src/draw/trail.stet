@@ -46,7 +46,7 @@ fn heart_of(place: Place, step: Step, floes: Floes) -> Vec2 {
   }
 }
 
-fn dots(ways: Ways, floes: Floes) -> List<Vec2> {
+pub fn dots(ways: Ways, floes: Floes) -> List<Vec2> {
   ways.next.values().flat_map(step => [step.from, step.to].flat_map(place => {
     (from, to) = (place_of(step.at), heart_of(place, step, floes))
     count = ((to - from).length() / dot_spacing).round().to_int_clamped(1, 20)
