@@ -86,6 +86,11 @@ fn is_clear(world: World, at: Vec2, room: F32) -> Bool {
   is_in_view(at) and world.pack.floes.all((_, floe) => floe.outline.distance_to(at) > room)
 }
 
+fn is_deserted(at: Vec2, time: F32) -> Bool {
+  narwhals.pod(time).all(whale => (whale.at - at).length() > 3.5)
+    and terns.flock(time).all(tern => (tern.at - at).length() > 1)
+}
+
 test "the shores and thick floes are white, thin floes are blue, and the sea is dark" {
   set_time_limit(3m)
   (tab, world) = (open_strait(), World(first_seed))
@@ -106,7 +111,20 @@ test "snow and ice rush in to where the pointer is held" {
   pool = open_water(World(first_seed)).last() else panic("there's no open water")
   expect shows_water(tab, pool)
   hold_wind(tab, pool)
-  play_for(tab, 3s)
+  play_for(tab, 1s)
+
+  // Blown snow is brighter than any slush.
+  var twin = World(first_seed)
+  for k in 0..66 {
+    twin.step(if k < 6 { none } else { pool })
+  }
+
+  around = List.filled_by(900, k => pool + vec2(F32(k % 30), F32(k / 30)) * 0.3 - 4.5)
+  bare =
+    around.filter(at => is_clear(twin, at, 0.3) and sea.inland(at) < -1 and is_deserted(at, 1.1))
+  expect bare.count(at => color_at(tab, at).r > 165) > 1
+
+  play_for(tab, 2s)
   expect not shows_water(tab, pool)
 }
 
@@ -134,7 +152,7 @@ test "terns fly over the water, narwhals swim under it, and slush floats on it" 
   skin = color_at(tab, back)
   expect skin.g > 115 and skin.r < skin.g - 30
 
-  specks = open_water(world).map(at => color_at(tab, at)).count(color => color.r > 80)
+  specks = open_water(world).count(at => is_deserted(at, 0.1) and color_at(tab, at).r > 80)
   expect 1 < specks < open_water(world).size / 3
 }
 
