@@ -113,7 +113,7 @@ test "snow and ice rush in to where the pointer is held" {
   hold_wind(tab, pool)
   play_for(tab, 1s)
 
-  // Blown snow is brighter than any slush.
+  // Blown snow streaks the water, where slush alone would give only a speck or two.
   var twin = World(first_seed)
   for k in 0..66 {
     twin.step(if k < 6 { none } else { pool })
@@ -122,7 +122,7 @@ test "snow and ice rush in to where the pointer is held" {
   around = List.filled_by(900, k => pool + vec2(F32(k % 30), F32(k / 30)) * 0.3 - 4.5)
   bare =
     around.filter(at => is_clear(twin, at, 0.3) and sea.inland(at) < -1 and is_deserted(at, 1.1))
-  expect bare.count(at => color_at(tab, at).r > 165) > 1
+  expect bare.count(at => color_at(tab, at).r > 140) > 5
 
   play_for(tab, 2s)
   expect not shows_water(tab, pool)
