@@ -6,12 +6,11 @@ import ./sim/world { World }
 
 const cubic_meter = 1_000_000
 
-pub type News = untouched | gap(meters: Int) | bridged | stranded | swimming | across | swell
+pub type News = hint | gap(meters: Int) | bridged | stranded | swimming | across | swell
 
 pub fn News.sentence(self) -> Text {
   match self {
-    :untouched =>
-      "Drag to blow the ice. Hold still to press it into white floes that will carry her."
+    :hint => "Drag to blow the ice. Hold still to press it into white floes that will carry her."
     :gap(meters) => "{meters} m to go. Link white floes from shore to shore."
     :bridged => "The bridge is whole. Keep it together!"
     :stranded => "The bridge has parted ahead of her. Mend it!"
@@ -79,6 +78,6 @@ fn news_of(world: World) -> News {
     return :stranded
   }
 
-  if world.time() < 12 { return :untouched }
+  if world.time() < 12 { return :hint }
   :gap(lookout.gap(world.pack, world.survey).width().ceil().to_int_clamped(1, 99))
 }

@@ -13,7 +13,9 @@ test "the figures for the ice add up, however they're rounded" {
 
 test "the news follows a crossing from the first hint to the swell" {
   set_time_limit(2m)
-  var world = World(3), story = List<News>()
+
+  // With this ice, the first bridge parts while she's on it.
+  var world = World(5), story = List<News>()
   while story.last() != :swell and world.time() < 600 {
     world.step(none)
     news = if news_of(world) is :gap(_) { News.gap(1) } else { news_of(world) }
@@ -21,5 +23,5 @@ test "the news follows a crossing from the first hint to the swell" {
     if not story.has(news) { story.push(news) }
   }
 
-  expect story == [:untouched, :gap(1), :bridged, :stranded, :across, :swell]
+  expect story == [:hint, :gap(1), :bridged, :stranded, :across, :swell]
 }

@@ -1,7 +1,9 @@
 // The bears, from above. In a bear's own frame, x runs toward her nose, and she's about 2.5 long.
 import gpu
 import graphics { RenderPass }
-import shading { Quad, Rgb, Rgba, Vec2, direction, noise, rgb, saturate, sin, smoothstep, vec2 }
+import shading {
+  Quad, Rgb, Rgba, Vec2, direction, noise, rgb, saturate, sign, sin, smoothstep, vec2,
+}
 import ../sim/bear { Bear }
 import ./shapes { blend, limb }
 import ./sky { Sky }
@@ -70,7 +72,7 @@ fn ear(head: Vec2) -> F32 { (head - vec2(0.42, 0.225)).length() - 0.078 }
 
 // Each front paw swings with the hind one on the other side.
 fn Pose.legs(self, local: Vec2) -> F32 {
-  (mirrored, swing) = (vec2(local.x, local.y.abs()), @step * shading.sign(local.y) * 0.34)
+  (mirrored, swing) = (vec2(local.x, local.y.abs()), @step * sign(local.y) * 0.34)
   front = limb(mirrored, vec2(0.28, 0.22), vec2(0.5 + swing, 0.41), 0.2, 0.15)
   hind = limb(mirrored, vec2(-0.62, 0.27), vec2(-0.66 - swing, 0.48), 0.25, 0.155)
   min(front, hind)

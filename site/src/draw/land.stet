@@ -1,5 +1,5 @@
 // The two shores: a shelf of ice at the water's edge, and snowy hills with rocks behind it.
-import shading { Rgb, Rgba, Vec2, noise, rgb, sin, smoothstep, transparent, vec2 }
+import shading { Rgb, Rgba, Vec2, noise, rgb, sign, sin, smoothstep, transparent, vec2 }
 import ../sim/sea
 import ./sky { Sky }
 import ./snow
@@ -39,7 +39,7 @@ fn ground_at(at: Vec2, sky: Sky) -> Rgb {
   (depth, height) = (inland(at), hills(at))
   rise = (vec2(hills(at + vec2(0.2, 0)), hills(at + vec2(0, 0.2))) - height) * 9
   cliff = smoothstep(0.3, 0.12, depth)
-  slope = rise + snow.slope(at) + vec2(shading.sign(at.x) * cliff * 0.6, 0)
+  slope = rise + snow.slope(at) + vec2(sign(at.x) * cliff * 0.6, 0)
   bare = max(cliff, smoothstep(0.35, 0.1, snow.lumps(at * vec2(0.9, 0.4)) * depth * 0.5) * 0.45)
   snowy = snow.color.mix(blue_ice, bare) * (sky.light(slope) + sky.aurora(at) * 0.15)
 

@@ -1,7 +1,7 @@
 // A pod of narwhals, which swims north under the ice. The time alone says where each one is.
 import gpu
 import graphics { RenderPass }
-import shading { Quad, Rgba, Vec2, noise, rgb, sin, smoothstep, vec2 }
+import shading { Quad, Rgba, Vec2, cos, modulo, noise, rgb, sin, smoothstep, vec2 }
 import ./shapes { blend, limb, unturn }
 import ./sky { Sky }
 import ./water
@@ -24,10 +24,10 @@ pub fn pod(time: F32) -> List<Narwhal> {
   List.filled_by(pod_size, k => {
     at = course(k, time)
     Narwhal {
-      at: vec2(at.x, shading.modulo(at.y + 42, 84) - 42),
+      at: vec2(at.x, modulo(at.y + 42, 84) - 42),
       facing: (course(k, time + 1) - at).normalize_or_zero(),
       size: 1.1 - F32(k) * 0.1,
-      depth: 0.5 - shading.cos(time * 0.3 + F32(k) * 0.5) * 0.5,
+      depth: 0.5 - cos(time * 0.3 + F32(k) * 0.5) * 0.5,
       stroke: time * 2.4 + F32(k) * 2,
     }
   })

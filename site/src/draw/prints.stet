@@ -21,7 +21,8 @@ pub fn draw(edit pass: RenderPass, prints: [Print], sky: Sky) {
     :alpha,
     dent => dent.quad,
     (pixel, dent) => {
-      sky.shadow_color().with_alpha(smoothstep(0.1, -0.1, paw(pixel.uv * 2 - 1)) * dent.depth * 0.75)
+      sky.shadow_color()
+        .with_alpha(smoothstep(0.1, -0.1, paw(pixel.uv * 2 - 1)) * dent.depth * 0.75)
     },
   )
 }

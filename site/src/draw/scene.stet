@@ -1,7 +1,7 @@
 // Draws the world, from the sea upward.
 import browser
 import graphics { Frame, RenderPass }
-import shading { Rgb, Vec2, black, exp, transparent }
+import shading { Rgb, Vec2, black, tanh, transparent }
 import ../sim/swell
 import ../sim/world { World }
 import ./air { Air }
@@ -77,5 +77,5 @@ fn Scene.draw_map(self, edit pass: RenderPass, world: World, sky: Sky) {
 // Darkens the corners, and lets bright colors fade gently to white.
 fn develop(light: Rgb, uv: Vec2) -> Rgb {
   exposure = 1.25 - (uv - 0.5).length_squared() * 0.55
-  (light * exposure).map(amount => shading.tanh(min(amount, 8)))
+  (light * exposure).map(amount => tanh(min(amount, 8)))
 }

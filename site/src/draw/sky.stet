@@ -1,6 +1,8 @@
 // The light that everything is colored by. The sun circles low, and dips for a short night.
 import math { tau }
-import shading { Rgb, Vec2, direction, noise, rgb, saturate, sin, smoothstep, vec2, exp, abs }
+import shading {
+  Rgb, Vec2, abs, direction, exp, modulo, noise, rgb, saturate, sin, smoothstep, vec2,
+}
 
 const day_seconds: F32 = 210
 
@@ -54,7 +56,7 @@ pub fn Sky.aurora(self, at: Vec2) -> Rgb {
   if @night == 0 { return rgb(0, 0, 0) }
   fold =
     at.y + at.x * 0.45 + sin(at.x * 0.16 + @time * 0.21) * 4 + sin(at.x * 0.37 - @time * 0.3) * 1.4
-  above = shading.modulo(9 - fold, 21)
+  above = modulo(9 - fold, 21)
   rays = 0.35 + noise(vec2(at.x * 1.1 - at.y * 0.25 + @time * 0.5, @time * 0.2)) * 0.65
   glow =
     rgb(0.01, 0.34, 0.17) * exp(above * -0.42) + rgb(0.07, 0.01, 0.13) * exp(abs(above - 6) * -0.4)

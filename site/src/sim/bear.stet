@@ -24,9 +24,9 @@ const posts: [Vec2; 4] = [vec2(3.4, 0), vec2(4.2, 2.7), vec2(3.6, -2.7), vec2(7,
 // A bear's place in the line. The mother's is 0.
 pub type Rank = Int where 0 <= it < 4
 
-// `footing` is none while she swims, and `home` is the last shore that she stood on.  `waited` is
+// `footing` is none while she swims, and `home` is the last shore that she stood on. `waited` is
 // how long she's been waiting to go on, and `stride` is the angle that her legs have reached in
-// their cycle.
+// their cycle. She `is_crowded` while she has to give way to another.
 pub data Bear {
   rank: Rank,
   at: Vec2,

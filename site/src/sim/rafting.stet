@@ -1,6 +1,6 @@
 // Where the wind presses floes together, a thin one rides over its neighbor and breaks up into a
 // ridge. The two are then one floe, which is thicker.
-import shading { Vec2, mix, saturate, smoothstep }
+import shading { mix, saturate, smoothstep }
 import ../rules/ice { FloeId, Percent, Slab }
 import ./contacts { Contact, soft_edge }
 import ./floe { Block, Floe, Ride }
