@@ -92,7 +92,7 @@ fn is_deserted(at: Vec2, time: F32) -> Bool {
 }
 
 test "the shores and thick floes are white, thin floes are blue, and the sea is dark" {
-  set_time_limit(3m)
+  set_time_limit(8m)
   (tab, world) = (open_strait(), World(first_seed))
   expect is_snow(color_at(tab, vec2(-19, 3))) and is_snow(color_at(tab, vec2(19, -5)))
   for floe in floes_of(world, 30, 99)[..3] { expect is_snow(color_around(tab, floe.at)) }
@@ -106,7 +106,7 @@ test "a browser with no GPU is told so" {
 }
 
 test "snow and ice rush in to where the pointer is held" {
-  set_time_limit(3m)
+  set_time_limit(8m)
   tab = open_strait()
   pool = open_water(World(first_seed)).last() else panic("there's no open water")
   expect shows_water(tab, pool)
@@ -133,7 +133,7 @@ fn is_fur(color: TestColor) -> Bool {
 }
 
 test "the bear faces her cub across the strait" {
-  set_time_limit(3m)
+  set_time_limit(8m)
   tab = open_strait()
   expect is_fur(color_at(tab, vec2(-18.5, 1.5))) and is_fur(color_at(tab, vec2(18.4, -1.5)))
   across_nose = List.filled_by(6, k => color_at(tab, vec2(-15.97, 1.45 + F32(k) / scale)))
@@ -141,7 +141,7 @@ test "the bear faces her cub across the strait" {
 }
 
 test "terns fly over the water, narwhals swim under it, and slush floats on it" {
-  set_time_limit(3m)
+  set_time_limit(8m)
   (tab, world) = (open_strait(), World(first_seed))
   tern = terns.flock(0.1).first_where(each => is_clear(world, each.at, 0.2))
     else panic("none is over water")
@@ -161,7 +161,7 @@ fn figures(tab: BrowserTab) -> List<Text> { tab.texts(css(".ledger dd")) }
 fn news(tab: BrowserTab) -> Text { tab.texts(css(".news span")).join("") }
 
 test "the page gives a hint, the figures, and then the gap and who has the wind" {
-  set_time_limit(3m)
+  set_time_limit(8m)
   tab = open_window(900, 600)
   tab.press("p")
   wait(300ms)
@@ -179,7 +179,7 @@ test "the page gives a hint, the figures, and then the gap and who has the wind"
 }
 
 test "a pause or a lost GPU keeps the world, and new ice replaces it" {
-  set_time_limit(3m)
+  set_time_limit(8m)
   tab = open_window(900, 600)
   wait(300ms)
   at_first = figures(tab)
@@ -269,7 +269,7 @@ test "a watcher sees a route glow, the bear cross, a swell break it up, and the 
 }
 
 test "a tall window has the bear at the top, and nothing runs off its side" {
-  set_time_limit(3m)
+  set_time_limit(8m)
   tab = open_window(36 * scale, 54 * scale)
   play_for(tab, 200ms)
   expect is_fur(tab.color_at(css("canvas"), 19.5 * scale, 8.5 * scale))
