@@ -55,13 +55,20 @@ pub fn Ice.freeze(edit self, area: Area, thickness: Size) -> FloeId? {
 }
 
 // One floe rides over another, and becomes part of it. The base widens by `spread` of the rider's
-// area, or by less if that would thin it.
+// area, or by less if it wouldn't then be a centimeter thicker.
 pub fn Ice.raft(edit self, rider: FloeId, base: FloeId, spread: Percent) {
   require rider != base
-  claim not @slabs.has(rider)
+  spec full_area = old @slab(base).area + old @slab(rider).area * spread / 100
+  spec thicker = old @slab(base).thickness() + 1
+  claim not @slabs.has(rider) and @seams == old @seams and @slush == old @slush
   claim @slab(base).volume == old @slab(base).volume + old @slab(rider).volume
   claim @slab(base).thickness() >= old @slab(base).thickness()
   claim every id, slab in old @slabs { id == rider or id == base or @slabs.get(id) == slab }
+
+  // It never shrinks, it only widens if it thickens too, and it stops short only where it has to.
+  claim old @slab(base).area <= @slab(base).area <= full_area
+  claim @slab(base).area == old @slab(base).area or @slab(base).volume >= thicker * @slab(base).area
+  claim @slab(base).area == full_area or @slab(base).volume < thicker * (@slab(base).area + 1)
 
   @slabs[base] = stacked(@slab(rider), @slab(base), spread)
   _ = @slabs.swap_remove(rider)

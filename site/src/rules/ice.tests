@@ -18,6 +18,13 @@ test "a wide film of ice doesn't thin the ridge that it rides onto" {
   expect ice.slab(ridge).thickness() == 51
 }
 
+test "a scrap that can't add a centimeter leaves the floe as wide as it was" {
+  var ice = Ice()
+  (scrap, floe) = (add_floe(edit ice, 100, 5), add_floe(edit ice, 1000, 20))
+  ice.raft(scrap, floe, 100)
+  expect ice.slab(floe) == Slab { area: 1000, volume: 20_500 }
+}
+
 test "a break that doesn't divide evenly loses nothing" {
   var ice = Ice()
   floe = add_floe(edit ice, 3, 4)
