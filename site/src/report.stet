@@ -49,6 +49,12 @@ pub data Report {
 pub fn Report.new(world: World) -> Report {
   claim result.ice.slush + result.ice.thin + result.ice.thick == total_volume / cubic_meter
 
+  // Each figure is less than 1 m³ from the ledger's, for what the bear needs now.
+  spec exact = world.pack.ice.tally(world.family.need)
+  claim is_rounded(result.ice.slush, exact.slush)
+    and is_rounded(result.ice.thin, exact.thin)
+    and is_rounded(result.ice.thick, exact.thick)
+
   Report {
     news: news_of(world),
     tide: tide_at(world.time()),
@@ -57,6 +63,10 @@ pub fn Report.new(world: World) -> Report {
     crossings: world.family.crossings,
     is_unattended: world.is_unattended(),
   }
+}
+
+spec fn is_rounded(figure: Int, volume: Int) -> Bool {
+  volume - cubic_meter < figure * cubic_meter < volume + cubic_meter
 }
 
 // Rounding the running totals keeps the three figures adding up to the whole.

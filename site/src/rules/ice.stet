@@ -120,9 +120,11 @@ pub fn Ice.split(edit self, floe: FloeId, area: Area) -> FloeId {
   @next_id - 1
 }
 
-// The sea grinds a floe down until only `rest` is left, and what it takes is slush.
+// The sea grinds a floe down until only `rest` is left, and what it takes is slush. Wear never
+// widens or thickens a floe.
 pub fn Ice.wear(edit self, floe: FloeId, rest: Slab) {
   require rest.volume <= @slab(floe).volume
+  proved require rest.area <= @slab(floe).area and rest.thickness() <= @slab(floe).thickness()
   claim @slab(floe) == rest and @seams == old @seams
   claim every id, slab in old @slabs { id == floe or @slabs.get(id) == slab }
 
