@@ -26,11 +26,17 @@ spec fn is_firm(place: Place, at: Point, ice: Ice, outlines: Outlines, need: Siz
 }
 
 // Two places touch if they share a point, and each step has to be at such a point.
+spec fn is_sound(step: Step, ice: Ice, outlines: Outlines, need: Size) -> Bool {
+  is_firm(step.from, step.at, ice, outlines, need)
+    and is_firm(step.to, step.at, ice, outlines, need)
+}
+
 spec fn is_bridge(steps: [Step], ice: Ice, outlines: Outlines, need: Size) -> Bool {
-  connects_shores(steps) and every step in steps {
-    is_firm(step.from, step.at, ice, outlines, need)
-      and is_firm(step.to, step.at, ice, outlines, need)
-  }
+  connects_shores(steps) and every step in steps { is_sound(step, ice, outlines, need) }
+}
+
+spec fn is_made_of(steps: [Step], touches: [Step]) -> Bool {
+  every step in steps { touches.has(step) or touches.has(step.reversed()) }
 }
 
 fn can_stand(place: Place, at: Point, ice: Ice, outlines: Outlines, need: Size) -> Bool {
@@ -43,6 +49,17 @@ fn can_stand(place: Place, at: Point, ice: Ice, outlines: Outlines, need: Size) 
 fn is_safe(step: Step, ice: Ice, outlines: Outlines, need: Size) -> Bool {
   can_stand(step.from, step.at, ice, outlines, need)
     and can_stand(step.to, step.at, ice, outlines, need)
+}
+
+// The touches that the bear could use, each taken both ways round.
+fn safe_steps(touches: [Step], ice: Ice, outlines: Outlines, need: Size) -> List<Step> {
+  claim every step in result { is_sound(step, ice, outlines, need) }
+  claim every touch in touches {
+    if is_sound(touch, ice, outlines, need) { result.has(touch) and result.has(touch.reversed()) }
+  }
+
+  safe = touches.filter(step => is_safe(step, ice, outlines, need))
+  safe + safe.map(step => step.reversed())
 }
 
 fn approve(steps: [Step], ice: Ice, outlines: Outlines, need: Size) -> Route? {
@@ -72,11 +89,41 @@ pub fn Survey.new(touches: [Step], ice: Ice, outlines: Outlines, need: Size) -> 
     }
   }
 
-  safe = touches.filter(step => is_safe(step, ice, outlines, need))
-  steps = safe + safe.map(step => Step { from: step.to, to: step.from, at: step.at })
+  // If any bridge can be made of the touches, taken either way round, then there's a route.
+  claim every bridge: List<Step> {
+    if is_made_of(bridge, touches) and is_bridge(bridge, ice, outlines, need) {
+      result.route is not none
+    }
+  }
+
+  steps = safe_steps(touches, ice, outlines, need)
   to_east = Ways(:east, steps)
-  route = approve(to_east.follow(:shore(:west)), ice, outlines, need)
-  Survey { to_west: Ways(:west, steps), to_east, route }
+  prove every bridge: List<Step> {
+    if is_made_of(bridge, touches) and is_bridge(bridge, ice, outlines, need) {
+      to_east.lead_from(:shore(:west))
+    }
+  } by {
+    prove every step in bridge { steps.has(step) }
+    leads_along(to_east, bridge, 0)
+  }
+
+  way = to_east.follow(:shore(:west))
+  prove every step in way { steps.has(step) }
+  prove if to_east.lead_from(:shore(:west)) { is_bridge(way, ice, outlines, need) }
+  Survey { to_west: Ways(:west, steps), to_east, route: approve(way, ice, outlines, need) }
+}
+
+// Ways that miss no step of a chain to their goal lead from every place on it.
+proof fn leads_along(ways: Ways, chain: [Step], start: Int) {
+  require 0 <= start < chain.size and chain[chain.size - 1].to == :shore(ways.goal)
+  require every k in 1..chain.size { chain[k - 1].to == chain[k].from }
+  require every step in chain {
+    if ways.lead_from(step.to) { ways.lead_from(step.from) }
+  }
+
+  claim ways.lead_from(chain[start].from)
+
+  if start + 1 < chain.size { leads_along(ways, chain, start + 1) }
 }
 
 pub fn Survey.ways_to(self, side: Side) -> read Ways {
