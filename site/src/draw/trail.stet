@@ -20,6 +20,12 @@ const strokes_per_floe = 5
 const dot_spacing: F32 = 0.55
 
 pub fn draw(edit pass: RenderPass, world: World, sky: Sky) {
+  // The glow is drawn just when the world has a route, and along that route.
+  claim draw_glow.calls.size == (if world.survey.route is none { 0 } else { 1 })
+  claim before draw_glow(points: glowing) {
+    world.survey.route is some(route) and identical(glowing, line(route, world.pack.floes))
+  }
+
   survey = world.survey
   floes = world.pack.floes
 

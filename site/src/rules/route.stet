@@ -31,7 +31,7 @@ spec fn is_sound(step: Step, ice: Ice, outlines: Outlines, need: Size) -> Bool {
     and is_firm(step.to, step.at, ice, outlines, need)
 }
 
-spec fn is_bridge(steps: [Step], ice: Ice, outlines: Outlines, need: Size) -> Bool {
+pub spec fn is_bridge(steps: [Step], ice: Ice, outlines: Outlines, need: Size) -> Bool {
   connects_shores(steps) and every step in steps { is_sound(step, ice, outlines, need) }
 }
 
@@ -78,9 +78,18 @@ fn approve(steps: [Step], ice: Ice, outlines: Outlines, need: Size) -> Route? {
 // Where the bear could walk at one moment.
 pub type Survey { to_west: Ways, to_east: Ways, pub readonly route: Route? }
 
+// The bears walk by the ways, and the dots lie along them, even when there's no whole route.
+pub spec fn Survey.has_sound_ways(self, ice: Ice, outlines: Outlines, need: Size) -> Bool {
+  every side: Side {
+    @ways_to(side).goal == side
+      and every _, step in @ways_to(side).next { is_sound(step, ice, outlines, need) }
+  }
+}
+
 // `touches` are the places that seem to touch. Any that don't, or that are too thin, are ignored.
 pub fn Survey.new(touches: [Step], ice: Ice, outlines: Outlines, need: Size) -> Survey {
   claim if result.route is some(route) { is_bridge(route.steps, ice, outlines, need) }
+  claim result.has_sound_ways(ice, outlines, need)
 
   // The bear is never led onto a floe that's gone, or that would give way under her.
   claim if result.route is some(route) {

@@ -1,8 +1,10 @@
 // Measures the pack in whole centimeters, for the rules to say where the bear can go.
 import shading { Vec2, vec2 }
 import ../rules/chart { Outline, Outlines, Point, Side }
-import ../rules/route { Survey }
+import ../rules/ice { FloeId }
+import ../rules/route { Survey, is_bridge }
 import ../rules/ways { Step, Ways }
+import ./floe { Floe, Floes }
 import ./pack { Pack }
 
 // The bear keeps to the stretch of the strait that every window shows.
@@ -14,13 +16,31 @@ fn point_of(at: Vec2) -> Point {
 
 pub fn place_of(point: Point) -> Vec2 { vec2(F32(point.x), F32(point.y)) / 100 }
 
-pub fn survey(pack: Pack, need: Size) -> Survey {
-  var outlines: Outlines = Map()
-  for id, floe in pack.floes {
-    if floe.at.y.abs() < range {
-      outlines[id] = Outline { corners: floe.outline.corners.map(point_of) }
-    }
+pub fn outlines(floes: Floes) -> Outlines {
+  claim every id: FloeId {
+    result.has(id) == (floes.get(id) is some(floe) and is_in_range(floe))
   }
+
+  claim every id, outline in result { outline == outline_of(floes[id]) }
+
+  var charted: Outlines = Map()
+  for id, floe in floes {
+    if is_in_range(floe) { charted[id] = outline_of(floe) }
+  }
+
+  charted
+}
+
+fn is_in_range(floe: Floe) -> Bool { floe.at.y.abs() < range }
+
+fn outline_of(floe: Floe) -> Outline { Outline { corners: floe.outline.corners.map(point_of) } }
+
+pub fn survey(pack: Pack, need: Size) -> Survey {
+  claim if result.route is some(route) {
+    is_bridge(route.steps, pack.ice, outlines(pack.floes), need)
+  }
+
+  claim result.has_sound_ways(pack.ice, outlines(pack.floes), need)
 
   // A steady order keeps the route from flickering between two that are equally short.
   contacts = pack.contacts.sorted_by(contact => contact.pair.rank())
@@ -30,7 +50,7 @@ pub fn survey(pack: Pack, need: Size) -> Survey {
     at: point_of(contact.overlap.at),
   })
 
-  Survey(touches, pack.ice, outlines, need)
+  Survey(touches, pack.ice, outlines(pack.floes), need)
 }
 
 // The tip of each shore, where the strait is narrowest.

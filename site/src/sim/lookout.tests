@@ -31,7 +31,7 @@ test "a cracked floe's outline still holds its ice when it's rounded to centimet
   id = pack.freeze(vec2(0, 0), 160_000, 40) else panic("the slush ran out")
   weathering.crack(edit pack, id)
   for _, floe in pack.floes {
-    outline = Outline { corners: floe.outline.corners.map(point_of) }
+    outline = outline_of(floe)
     expect floe.outline.corners.all(corner => outline.holds(point_of(corner.mix(floe.at, 0.05))))
   }
 }

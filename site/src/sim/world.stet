@@ -1,6 +1,6 @@
 // Everything that happens in the strait. None of it needs a GPU.
 import shading { Vec2 }
-import ../rules/route { Survey }
+import ../rules/route { Survey, is_bridge }
 import ./family { Family }
 import ./lookout
 import ./pack { Pack }
@@ -25,6 +25,12 @@ pub type World {
   idle_seconds: F32 = 0,
   steps: Int = 0,
 }
+  claim identical(@survey, lookout.survey(@pack, @family.need))
+  // Any route is a bridge over the floes as they lie now, for what the bear needs now.
+  claim if @survey.route is some(route) {
+    is_bridge(route.steps, @pack.ice, lookout.outlines(@pack.floes), @family.need)
+  }
+  claim @survey.has_sound_ways(@pack.ice, lookout.outlines(@pack.floes), @family.need)
 
 pub fn World.new(seed: Int) -> World {
   (pack, family) = (Pack.scattered(seed), Family())
@@ -40,11 +46,12 @@ pub fn World.need(self) -> Size { @family.need }
 pub fn World.step(edit self, pointer: Vec2?) {
   @steps += 1
   @blow(pointer)
+  time = @time()
   @family.rest(step_seconds)
   if @family.rested is some(rested) { swell.step(edit @pack, rested, step_seconds) }
-  weathering.step(edit @pack, @time(), step_seconds)
-  @pack.step(@wind, @need(), @time(), step_seconds)
-  @survey = lookout.survey(@pack, @need())
+  weathering.step(edit @pack, time, step_seconds)
+  @pack.step(@wind, @family.need, time, step_seconds)
+  @survey = lookout.survey(@pack, @family.need)
   @bridged_seconds = if @survey.route is none { 0 } else { @bridged_seconds + step_seconds }
   @family.step(@pack, @survey, step_seconds)
 }
