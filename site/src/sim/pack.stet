@@ -23,8 +23,15 @@ pub data Pack {
   seams: Map<Pair, Seam> = Map(),
 }
 
+// The floes and seams afloat are the ones that the ledger counts.
+pub spec fn Pack.matches_ledger(self) -> Bool {
+  @seams.size == @ice.seams and every id: FloeId { @floes.has(id) == @ice.slabs.has(id) }
+}
+
 // A strait full of broken ice. The large floes are laid first, and the small ones fill the gaps.
 pub fn Pack.scattered(seed: Int) -> Pack {
+  claim result.matches_ledger()
+
   var pack = Pack { dice: Dice(seed) }
   pack.scatter(tries: 14, area: 13 * square_meter, thickness: 44)
   pack.scatter(tries: 130, area: 10 * square_meter, thickness: 21)
@@ -34,11 +41,15 @@ pub fn Pack.scattered(seed: Int) -> Pack {
 }
 
 fn Pack.scatter(edit self, tries: Int, area: Area, thickness: Size) {
+  claim if old @matches_ledger() { @matches_ledger() }
+
   for _ in 0..tries { _ = @freeze_in_open_water(area, thickness) }
 }
 
 // Tries one place for a floe of about this area and thickness.
 pub fn Pack.freeze_in_open_water(edit self, usual_area: Area, usual_thickness: Size) -> FloeId? {
+  claim if old @matches_ledger() { @matches_ledger() }
+
   if @ice.slush < lasting_slush { return none }
   area = usual_area * @dice.roll(70, 130) / 100
   thickness = usual_thickness * @dice.roll(75, 125) / 100
@@ -54,6 +65,8 @@ pub fn Pack.freeze_in_open_water(edit self, usual_area: Area, usual_thickness: S
 }
 
 pub fn Pack.freeze(edit self, at: Vec2, area: Area, thickness: Size) -> FloeId? {
+  claim if old @matches_ledger() { @matches_ledger() }
+
   id = try @ice.freeze(area, thickness)
   shape = Polygon.random(edit @dice)
   @floes[id] = Floe(shape, @ice.slab(id), at, @dice.angle())
@@ -65,6 +78,8 @@ pub fn Pack.is_rafting(self, id: FloeId) -> Bool {
 }
 
 pub fn Pack.snap_seams(edit self, should_snap: fn(Pair, Seam) -> Bool) {
+  claim if old @matches_ledger() { @matches_ledger() }
+
   before = @seams.size
   @seams.retain((pair, seam) => not should_snap(pair, seam))
   for _ in @seams.size..before { @ice.part() }
@@ -72,12 +87,16 @@ pub fn Pack.snap_seams(edit self, should_snap: fn(Pair, Seam) -> Bool) {
 
 // Frees a floe from everything that it touches.
 pub fn Pack.loosen(edit self, id: FloeId) {
+  claim if old @matches_ledger() { @matches_ledger() }
+
   @snap_seams((pair, _) => pair.has(id))
   @contacts.retain(contact => not contact.pair.has(id))
 }
 
 // `need` is how thick a floe has to be to carry the bear.
 pub fn Pack.step(edit self, wind: Wind, need: Size, time: F32, seconds: F32) {
+  claim if old @matches_ledger() { @matches_ledger() }
+
   rafting.step(edit self, wind, need, seconds)
   seams.step(edit self, seconds)
   @move(wind, time, seconds)

@@ -15,6 +15,8 @@ const widest = 22 * square_meter
 const most_blocks = 60
 
 pub fn step(edit pack: Pack, wind: Wind, need: Size, seconds: F32) {
+  claim if old pack.matches_ledger() { pack.matches_ledger() }
+
   for contact in copy pack.contacts {
     (rider, base) = rider_and_base(pack, contact, need) else continue
     squeeze = pressure(pack.floes[rider], pack.floes[base], contact.overlap.depth, wind)
@@ -53,6 +55,8 @@ fn rider_and_base(pack: Pack, contact: Contact, need: Size) -> (FloeId, FloeId)?
 fn heft(slab: Slab, need: Size) -> (Bool, Size) { (slab.carries(need), slab.volume) }
 
 fn start_ride(edit pack: Pack, rider: FloeId, base: FloeId) {
+  claim if old pack.matches_ledger() { pack.matches_ledger() }
+
   from = pack.floes[base].spot_at(pack.floes[rider].at)
   to = from.normalize_or_zero() * (pack.floes[base].size * 0.2)
   pack.floes[rider].ride = Ride { base, from, to }
@@ -61,6 +65,8 @@ fn start_ride(edit pack: Pack, rider: FloeId, base: FloeId) {
 }
 
 fn carry_on(edit pack: Pack, id: FloeId, seconds: F32) {
+  claim if old pack.matches_ledger() { pack.matches_ledger() }
+
   var ride = pack.floes[id].ride else return
   ride.progress += seconds / ride_seconds
   if ride.progress >= 1 { return finish_ride(edit pack, id, ride) }
@@ -75,6 +81,8 @@ fn carry_on(edit pack: Pack, id: FloeId, seconds: F32) {
 }
 
 fn finish_ride(edit pack: Pack, rider: FloeId, ride: Ride) {
+  claim if old pack.matches_ledger() { pack.matches_ledger() }
+
   pile_ridge(edit pack, ride, floe.size_of(pack.ice.slab(rider)))
   pack.ice.raft(rider, ride.base, spread(pack.ice.slab(ride.base)))
   pack.floes[ride.base].is_ridden = false

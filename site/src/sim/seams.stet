@@ -20,7 +20,11 @@ data Stitch { spot: Vec2, other_spot: Vec2, slack: Vec2 }
 pub type Seam { stitches: [Stitch; 2], pub readonly strain: F32 = 0, pub readonly age: F32 = 0 }
 
 pub fn step(edit pack: Pack, seconds: F32) {
+  claim if old pack.matches_ledger() { pack.matches_ledger() }
+
   for contact in pack.contacts {
+    invariant if old pack.matches_ledger() { pack.matches_ledger() }
+
     if pack.seams.has(contact.pair) or not pack.dice.chance(seconds * freezes_per_second) {
       continue
     }

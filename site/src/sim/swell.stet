@@ -10,6 +10,8 @@ const speed: F32 = 8
 pub fn crest(rested: F32) -> F32 { (rested - 9) * speed }
 
 pub fn step(edit pack: Pack, rested: F32, seconds: F32) {
+  claim if old pack.matches_ledger() { pack.matches_ledger() }
+
   for id in pack.floes.keys() {
     is_lifted = crest(rested - seconds) <= pack.floes[id].at.y < crest(rested)
     if is_lifted and not pack.is_rafting(id) { heave(edit pack, id) }
@@ -18,6 +20,8 @@ pub fn step(edit pack: Pack, rested: F32, seconds: F32) {
 
 // The wave shakes a floe loose, washes some of it away, and cracks it if it's wide.
 fn heave(edit pack: Pack, id: FloeId) {
+  claim if old pack.matches_ledger() { pack.matches_ledger() }
+
   pack.loosen(id)
   pack.floes[id].velocity += pack.dice.within(2)
   pack.floes[id].spin += pack.dice.between(-0.6, 0.6)

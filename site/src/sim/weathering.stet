@@ -13,6 +13,8 @@ const widest_safe = 15 * square_meter
 
 // Each floe is weathered about once a second.
 pub fn step(edit pack: Pack, time: F32, seconds: F32) {
+  claim if old pack.matches_ledger() { pack.matches_ledger() }
+
   for id in pack.floes.keys() {
     if pack.dice.chance(seconds) and not pack.is_rafting(id) { weather(edit pack, id, time) }
   }
@@ -21,6 +23,8 @@ pub fn step(edit pack: Pack, time: F32, seconds: F32) {
 }
 
 fn weather(edit pack: Pack, id: FloeId, time: F32) {
+  claim if old pack.matches_ledger() { pack.matches_ledger() }
+
   slab = pack.ice.slab(id)
   if slab.area < smallest {
     pack.loosen(id)
@@ -54,13 +58,15 @@ fn grow_floe(edit pack: Pack) {
 
 // Breaks a floe in two, along a line near its center.
 pub fn crack(edit pack: Pack, id: FloeId) {
+  claim if old pack.matches_ledger() { pack.matches_ledger() }
+
   whole = copy pack.floes[id]
   line = fault(edit pack, whole.shape)
   kept = whole.shape.cut(line)
   lost = whole.shape.cut(Line { normal: line.normal * -1, offset: -line.offset })
+  pack.loosen(id)
   area = pack.ice.slab(id).area
   piece = pack.ice.split(id, (lost.area() * F32(area)).to_int_clamped(1, area - 1))
-  pack.loosen(id)
   pack.floes[id] = fragment(whole, kept, pack.ice.slab(id))
   pack.floes[piece] = fragment(whole, lost, pack.ice.slab(piece))
 }

@@ -25,6 +25,7 @@ pub type World {
   idle_seconds: F32 = 0,
   steps: Int = 0,
 }
+  claim @pack.matches_ledger()
   claim identical(@survey, lookout.survey(@pack, @family.need))
   // Any route is a bridge over the floes as they lie now, for what the bear needs now.
   claim if @survey.route is some(route) {
