@@ -1,7 +1,7 @@
 // One bear, who walks on the shores and on thick ice, and swims back if that fails her.
 import shading { Vec2, direction, mix, saturate, smoothstep, vec2 }
 import ../rules/chart { Side }
-import ../rules/ice { FloeId }
+import ../rules/ice { FloeId, Ice }
 import ../rules/route { Survey }
 import ../rules/ways { Place, Step }
 import ./lookout { headland, place_of }
@@ -63,7 +63,20 @@ pub fn Bear.gives_way_to(self, other: Bear) -> Bool {
     and (other.at - @at).length() < (@size() + other.size()) * 1.5
 }
 
+// If she's on a floe, then it's still there, and it's thick enough.
+pub spec fn Bear.is_borne(self, ice: Ice, need: Size) -> Bool {
+  if @footing is :floe(id) {
+    ice.slabs.get(id) is some(slab) and slab.volume >= need * slab.area
+  } else {
+    true
+  }
+}
+
 pub fn Bear.step(edit self, goal: Side, pack: Pack, survey: Survey, need: Size, seconds: F32) {
+  claim if survey.has_sound_ways(pack.ice, lookout.outlines(pack.floes), need) {
+    @is_borne(pack.ice, need)
+  }
+
   @age += seconds
   @keep_footing(pack, need, seconds)
   place = @footing else return @walk(headland(@home) + sea.toward(@home), swimming_speed, seconds)

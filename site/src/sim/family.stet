@@ -2,6 +2,7 @@
 import ../rules/chart { Side }
 import ../rules/route { Survey }
 import ./bear { Bear, Rank }
+import ./lookout
 import ./pack { Pack }
 import ./tracks { Print }
 
@@ -27,6 +28,9 @@ pub fn Family.mother(self) -> Bear { @bears[0] }
 
 pub fn Family.step(edit self, pack: Pack, survey: Survey, seconds: F32) {
   claim @need == old @need
+  claim if survey.has_sound_ways(pack.ice, lookout.outlines(pack.floes), @need) {
+    every bear in @bears { bear.is_borne(pack.ice, @need) }
+  }
 
   before = copy @bears
   for edit bear in @bears {

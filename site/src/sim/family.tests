@@ -1,5 +1,4 @@
 import ./helpers { bridge }
-import ./lookout
 
 fn live_for(edit family: Family, seconds: Int) {
   pack = bridge()

@@ -32,6 +32,8 @@ pub type World {
     is_bridge(route.steps, @pack.ice, lookout.outlines(@pack.floes), @family.need)
   }
   claim @survey.has_sound_ways(@pack.ice, lookout.outlines(@pack.floes), @family.need)
+  // No bear stands on a floe that's gone, or that would give way under her.
+  claim every bear in @family.bears { bear.is_borne(@pack.ice, @family.need) }
 
 pub fn World.new(seed: Int) -> World {
   (pack, family) = (Pack.scattered(seed), Family())
