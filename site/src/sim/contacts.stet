@@ -99,12 +99,13 @@ fn meeting(floe: Floe, other: Floe) -> Overlap? {
   floe.outline.overlap(Polygon { corners: other.outline.corners.map(corner => corner + lap) })
 }
 
-// A floe runs aground at the corner or the middle of an edge that's farthest inland.
+// A floe runs aground at its point that's farthest inland. That's one of its corners, or else where
+// an edge passes a bend in the coast.
 fn grounding(floe: Floe) -> Overlap? {
   if sea.inland(floe.at) < floe.reach * -1.4 { return none }
   var deepest = floe.at, depth = F32.min_value()
   for k, corner in floe.outline.corners {
-    for place in [corner, corner.mix(floe.outline.corner_after(k), 0.5)] {
+    for place in sea.stops_between(corner, floe.outline.corner_after(k)) {
       if sea.inland(place) > depth { (deepest, depth) = (place, sea.inland(place)) }
     }
   }

@@ -1,11 +1,51 @@
 import ./contacts
 import ./dice { Dice }
-import ./helpers { bridge, full_ebb, open_water, run }
+import ./helpers { add_square, bridge, full_ebb, open_water, run }
+import ./sea
+import ./search_model { expect_same_links }
 import ./weathering
 
 test "a line of thick floes from shore to shore is a route, unless the bear is too heavy" {
   expect survey(bridge(), 40).route?.steps.size == 9
   expect survey(bridge(), 41).route is none
+}
+
+test "a bridge is whole when only the tip of a headland pokes into its last floe" {
+  var pack = open_water()
+  for k in 0..8 {
+    _ = add_square(edit pack, vec2(-13.35, -2).mix(vec2(13.1, -2), F32(k) / 7), 4, 40)
+  }
+
+  pack.contacts = contacts.find(pack.floes)
+  expect survey(pack, 40).route?.steps.size == 9
+}
+
+test "a floe of any shape is linked to a shore just when it reaches it" (seed: Int) {
+  var dice = Dice(seed)
+  for _ in 0..40 {
+    var pack = Pack { dice: Dice(dice.roll(0, 1_000_000)) }
+    (y, area) = (dice.between(-18, 18), dice.roll(5000, 220_000))
+    offshore = F32(area).sqrt() / 100 * dice.between(0.4, 0.8)
+    _ = pack.freeze(vec2(sea.coasts(y).x + offshore, y), area, 30)
+    _ = pack.freeze(vec2(sea.coasts(y).y - offshore, y), area, 30)
+    pack.contacts = contacts.find(pack.floes)
+    expect_same_links(survey(pack, 30), pack, 30)
+  }
+}
+
+test "a survey of a jumble of whole and cracked floes agrees with a plain search" (seed: Int) {
+  var pack = Pack { dice: Dice(seed) }
+  y = pack.dice.between(-18, 18)
+  for k in 0..22 {
+    at = vec2(sea.coasts(y).x, y).mix(vec2(sea.coasts(y).y, y), (F32(k) + 1) / 23)
+      + pack.dice.within(1)
+    (area, thickness) = (pack.dice.roll(40_000, 160_000), pack.dice.roll(29, 36))
+    id = pack.freeze(at, area, thickness) else panic("the slush ran out")
+    for _ in 0..pack.dice.roll(-2, 3) { weathering.crack(edit pack, id) }
+  }
+
+  pack.contacts = contacts.find(pack.floes)
+  expect_same_links(survey(pack, 30), pack, 30)
 }
 
 test "the gap is the water between the two arms of a bridge" {

@@ -34,6 +34,18 @@ pub fn inland(at: Vec2) -> F32 {
   max(coast.x - at.x, at.x - coast.y)
 }
 
+// The start of a straight line, and each point of it that's level with a knot of the coasts.
+pub fn stops_between(from: Vec2, to: Vec2) -> List<Vec2> {
+  var stops: List<Vec2> = [from]
+  var y = (floor((min(from.y, to.y) + length / 2) / knot_spacing) + 1) * knot_spacing - length / 2
+  while y < max(from.y, to.y) {
+    stops.push(from.mix(to, (y - from.y) / (to.y - from.y)))
+    y += knot_spacing
+  }
+
+  stops
+}
+
 pub fn nearest_side(at: Vec2) -> Side {
   if at.x < 0 { :west } else { :east }
 }

@@ -3,6 +3,7 @@ import ../rules/ice { seam_volume }
 import ../rules/ways { Place }
 import ./dice { Dice }
 import ./sea
+import ./search_model { expect_same_links }
 
 // Counts the ice by what's afloat, and not by the ledger's own lists.
 fn ice_afloat(pack: Pack) -> Int {
@@ -19,7 +20,7 @@ test "a wild wind loses no ice, and strands no floe" {
     pointer = dice.within(24)
     for _ in 0..90 {
       world.step(pointer)
-      expect ice_afloat(world.pack) == 260_000_000
+      expect_rules_kept(world)
     }
 
     expect world.pack.floes.all(
@@ -57,6 +58,7 @@ fn bears_weight(world: World, place: Place, at: Vec2, slack: F32) -> Bool {
 
 fn expect_rules_kept(world: World) {
   expect ice_afloat(world.pack) == 260_000_000
+  expect_same_links(world.survey, world.pack, world.need())
   for step in world.survey.route?.steps else [] {
     at = lookout.place_of(step.at)
     expect bears_weight(world, step.from, at, 0.01) and bears_weight(world, step.to, at, 0.01)
