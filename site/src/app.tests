@@ -99,6 +99,17 @@ test "the shores and thick floes are white, thin floes are blue, and the sea is 
   for floe in floes_of(world, 20, 29)[..3] { expect is_thin_ice(color_around(tab, floe.at)) }
 
   for at in open_water(world)[..3] { expect shows_water(tab, at) }
+
+  // The snow covers a thick floe out to its edges, and no farther.
+  for floe in floes_of(world, 30, 99)[..3] {
+    for k, corner in floe.outline.corners {
+      (middle, outward) =
+        (corner.mix(floe.outline.corner_after(k), 0.5), floe.outline.edge(k).normal)
+      if not is_in_view(middle) or not is_deserted(middle, 0.1) { continue }
+      expect color_at(tab, middle - outward * 0.35).r > 170
+      expect color_at(tab, middle + outward * 0.25).r < 170
+    }
+  }
 }
 
 test "a browser with no GPU is told so" {

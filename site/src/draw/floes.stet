@@ -4,7 +4,7 @@ import graphics { RenderPass }
 import shading {
   Quad, Rgb, Rgba, Vec2, abs, direction, exp, mix, noise, rgb, saturate, smoothstep, vec2,
 }
-import ../sim/floe { Floe }
+import ../rules/ice { FloeId }
 import ../sim/pack { Pack }
 import ../sim/polygon { Line, most_corners }
 import ./shapes
@@ -30,20 +30,29 @@ data Plate {
   grain: Vec2,
 }
 
-fn Plate.new(floe: Floe, need: Size) -> Plate {
+fn Plate.new(pack: Pack, id: FloeId, need: Size) -> Plate {
+  // Ice that would give way under her is never white.
+  claim if pack.ice.slabs.get(id) is some(slab) and slab.volume < need * slab.area {
+    result.snow_cover == 0
+  }
+
+  floe = pack.floes[id]
   var edges = [Line { normal: Vec2.zero(), offset: 99 }; most_corners]
   for k in 0..floe.shape.corners.size {
     edges[k] = floe.shape.edge(k)
     edges[k].offset *= floe.size
   }
 
+  // Snow comes gently as a floe thickens. It goes at once, since `thickness` lags behind the
+  // ledger.
+  whiteness = smoothstep(-0.9, -0.1, floe.thickness - F32(need))
   Plate {
     at: floe.at,
     turn: direction(floe.angle),
     reach: floe.reach,
     edges,
     strength: floe.thickness / F32(need),
-    snow_cover: smoothstep(-0.9, -0.1, floe.thickness - F32(need)),
+    snow_cover: if pack.ice.slab(id).carries(need) { whiteness } else { 0 },
     height: floe.thickness * 0.006,
     opacity: smoothstep(1, 0.75, floe.ride?.progress else 0),
     grain: floe.shape.corners[0] * 170,
@@ -53,7 +62,7 @@ fn Plate.new(floe: Floe, need: Size) -> Plate {
 pub fn draw(edit pass: RenderPass, pack: Pack, need: Size, sky: Sky) {
   lowest_first =
     pack.floes.keys().sorted_by(id => (pack.floes[id].ride is not none, pack.floes[id].thickness))
-  plates = gpu.Buffer.of(lowest_first.map(id => Plate(pack.floes[id], need)))
+  plates = gpu.Buffer.of(lowest_first.map(id => Plate(pack, id, need)))
   pass.draw_quads(
     plates,
     :premultiplied,

@@ -9,6 +9,10 @@ test "a crack leaves two pieces that lie where the floe did, and have all its ic
   crack(edit pack, id)
   expect pack.ice.slabs.map((_, slab) => slab.thickness()) == [35, 35]
   expect pack.ice.slabs.values().sum(slab => slab.volume) == 160_000 * 35
+  for piece, slab in pack.ice.slabs {
+    expect (pack.floes[piece].outline.area() * square_meter).is_near(F32(slab.area), 1)
+  }
+
   expect pack.floes.all(
     (_, piece) => piece.outline.corners.all(at => outline.distance_to(at).abs() < 0.01)
   )

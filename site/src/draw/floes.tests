@@ -1,0 +1,99 @@
+import ../rules/ice { Slab }
+import ../sim/dice { Dice }
+import ../sim/helpers { bridge }
+import ../sim/world { World }
+
+// The corners of the shape that the shaders are given, on the map.
+fn corners_of(plate: Plate) -> List<Vec2> {
+  edges = plate.edges.filter(edge => edge.normal != Vec2.zero())
+  List.filled_by(edges.size, k => {
+    (one, next) = (edges[k], edges[(k + 1) % edges.size])
+    spot = (one.normal * next.offset - next.normal * one.offset).perpendicular()
+    plate.at + (spot / one.normal.cross(next.normal)).rotate(plate.turn)
+  })
+}
+
+// This is in cm², as a slab's is.
+fn area_of(plate: Plate) -> F32 {
+  corners = corners_of(plate).map(corner => (corner - plate.at) * 100)
+  var doubled: F32 = 0
+  for k, corner in corners { doubled += corner.cross(corners[(k + 1) % corners.size]) }
+  doubled / 2
+}
+
+test "a floe stops being white as soon as it's too thin for her" {
+  var pack = bridge()
+  expect Plate(pack, 3, 40).snow_cover == 1
+  pack.ice.wear(3, Slab { area: 160_000, volume: 160_000 * 40 - 1 })
+  expect Plate(pack, 3, 40).snow_cover == 0
+}
+
+// What the ledger said of a floe, and the last time that it did.
+data Record { area: F32, thickness: F32, until: F32 }
+
+// A floe eases toward its slab, so it may be drawn as anything that the slab has lately been.
+fn expect_true_to_records(plate: Plate, records: [Record], world: World, is_riding: Bool) {
+  area = area_of(plate)
+  expect records.any(record => area < record.area * 1.01)
+
+  // A rider shrinks as it breaks up.
+  expect is_riding or records.any(record => area > record.area * 0.99)
+
+  latest = records.filter(record => record.until > world.time() - 1.5)
+  need = F32(world.need())
+  expect latest.any(record => plate.strength * need < record.thickness + 0.2)
+  expect latest.any(record => plate.strength * need > record.thickness - 0.2)
+  if latest.all(record => record.thickness >= need) { expect plate.snow_cover > 0.99 }
+}
+
+fn expect_drawn_as_in_ledger(world: World, edit history: Map<FloeId, List<Record>>) {
+  for id, slab in world.pack.ice.slabs {
+    now = Record {
+      area: F32(slab.area),
+      thickness: F32(slab.volume / slab.area),
+      until: world.time(),
+    }
+
+    edit records = history.get_or_insert(id, [])
+
+    if records.is_empty() and now.until > 0 {
+      // A new floe may have been worn in the step that made it, and young ice grows from nothing.
+      records.push(Record { ..now, thickness: now.thickness + 1 })
+      if now.thickness < 24 { records.push(Record { ..now, area: 0, thickness: 0 }) }
+    }
+
+    records.retain(
+      past => past.until > now.until - 4
+        and (past.area, past.thickness) != (now.area, now.thickness)
+    )
+    records.push(now)
+
+    (floe, plate) = (world.pack.floes[id], Plate(world.pack, id, world.need()))
+    expect_true_to_records(plate, records, world, floe.ride is not none)
+    if slab.volume < world.need() * slab.area { expect plate.snow_cover == 0 }
+
+    // White ice is drawn just where the survey takes it to be.
+    if plate.snow_cover > 0 {
+      expect corners_of(plate).all(corner => floe.outline.distance_to(corner).abs() < 0.005)
+    }
+  }
+}
+
+test "through a wild wind, a crossing and its swell, each floe is drawn as the ledger has it" {
+  set_time_limit(5m)
+  var world = World(3), dice = Dice(3), history = Map<FloeId, List<Record>>()
+  expect_drawn_as_in_ledger(world, edit history)
+  for _ in 0..10 {
+    pointer = dice.within(15)
+    for _ in 0..90 {
+      world.step(pointer)
+      expect_drawn_as_in_ledger(world, edit history)
+    }
+  }
+
+  while world.need() == 30 {
+    world.step(none)
+    expect_drawn_as_in_ledger(world, edit history)
+    expect world.time() < 600
+  }
+}
