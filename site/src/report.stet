@@ -78,12 +78,22 @@ fn in_cubic_meters(tally: Tally) -> Tally {
 }
 
 fn news_of(world: World) -> News {
+  spec is_across = world.family.rested is not none
+  spec is_in_water = world.family.mother().footing is none
+  claim (result == :swimming) == (is_in_water and not is_across)
+
+  // Unless she's across or swimming, the bridge is called whole just when its route glows.
+  claim (result == :bridged) == (world.survey.route is not none and not (is_across or is_in_water))
+
+  // The player is never asked to build or mend a bridge that's whole.
+  claim if result is :hint | :gap(_) | :stranded { world.survey.route is none }
+
   if world.family.rested is some(rested) {
     return if rested < 7 { :across } else { :swell }
   }
 
   footing = world.family.mother().footing else return :swimming
-  if world.bridged_seconds > 0.3 { return :bridged }
+  if world.survey.route is not none { return :bridged }
   if footing is :floe(_) and not world.survey.ways_to(world.family.goal).lead_from(footing) {
     return :stranded
   }

@@ -11,6 +11,24 @@ test "the figures for the ice add up, however they're rounded" {
   expect in_cubic_meters(tally) == Tally { thick: 1, thin: 3, slush: 4 }
 }
 
+// This goes by the words, as a player does.
+fn expect_true_news(world: World) {
+  (words, footing) = (Report(world).news.sentence(), world.family.mother().footing)
+  is_whole = world.survey.route is not none
+  if world.family.rested is not none {
+    expect words == "She's across!" or words.starts_with("A swell")
+  } else if footing is none {
+    expect words.starts_with("She's in the water")
+  } else if is_whole {
+    expect words.starts_with("The bridge is whole")
+  } else if footing is :floe(id)
+      and not world.survey.ways_to(world.family.goal).next.has(:floe(id)) {
+    expect words.starts_with("The bridge has parted")
+  } else {
+    expect words.contains(if world.time() < 12 { "Drag to blow" } else { " m to go" })
+  }
+}
+
 test "the news follows a crossing from the first hint to the swell" {
   set_time_limit(2m)
 
@@ -19,7 +37,7 @@ test "the news follows a crossing from the first hint to the swell" {
   while story.last() != :swell and world.time() < 600 {
     world.step(none)
     news = if news_of(world) is :gap(_) { News.gap(1) } else { news_of(world) }
-    if news == :bridged { expect world.survey.route is not none }
+    expect_true_news(world)
     if not story.has(news) { story.push(news) }
   }
 
