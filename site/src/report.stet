@@ -99,5 +99,5 @@ fn news_of(world: World) -> News {
   }
 
   if world.time() < 12 { return :hint }
-  :gap(lookout.gap(world.pack, world.survey).width().ceil().to_int_clamped(1, 99))
+  :gap(lookout.water_left(world.pack, world.survey).ceil().to_int_clamped(1, 99))
 }

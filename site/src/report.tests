@@ -1,3 +1,5 @@
+import ./sim/search_model { paced_gap }
+
 test tide_at {
   0  => :slack
   5  => :rising
@@ -26,6 +28,17 @@ fn expect_true_news(world: World) {
     expect words.starts_with("The bridge has parted")
   } else {
     expect words.contains(if world.time() < 12 { "Drag to blow" } else { " m to go" })
+  }
+}
+
+test "the meters to go are the water that's left, rounded up" {
+  set_time_limit(2m)
+  var world = World(each(1, 2))
+  for _ in 0..150 {
+    for _ in 0..60 { world.step(none) }
+    if Report(world).news is :gap(meters) {
+      expect -0.101 < F32(meters) - paced_gap(world.survey, world.pack) < 1.001
+    }
   }
 }
 

@@ -1,11 +1,12 @@
 // Measures the pack in whole centimeters, for the rules to say where the bear can go.
-import shading { Vec2, vec2 }
+import shading { Vec2, saturate, vec2 }
 import ../rules/chart { Outline, Outlines, Point, Side }
 import ../rules/ice { FloeId }
 import ../rules/route { Survey, is_bridge }
 import ../rules/ways { Step, Ways }
 import ./floe { Floe, Floes }
 import ./pack { Pack }
+import ./sea
 
 // The bear keeps to the stretch of the strait that every window shows.
 pub const range: F32 = 17
@@ -58,7 +59,7 @@ pub fn headland(side: Side) -> Vec2 {
   if side == :west { vec2(-15.1, 1.5) } else { vec2(15.2, -1.5) }
 }
 
-// The water that's left between the thick ice that's linked to each shore.
+// The nearest corners of the two arms of a bridge between the headlands, where the squall builds.
 pub data Gap { west: Vec2, east: Vec2 }
 
 pub fn Gap.width(self) -> F32 { (@east - @west).length() }
@@ -83,4 +84,44 @@ fn brinks(pack: Pack, ways: Ways) -> List<Vec2> {
   }
 
   places
+}
+
+// A straight piece of a coast, or of a floe's outline.
+data Edge { from: Vec2, to: Vec2 }
+
+fn Edge.distance_to(self, at: Vec2) -> F32 {
+  along = (at - @from).dot(@to - @from) / (@to - @from).length_squared()
+  (at - @from.mix(@to, saturate(along))).length()
+}
+
+// The meters of water between what's linked to one shore and what's linked to the other, wherever
+// along the coasts that's least.
+pub fn water_left(pack: Pack, found: Survey) -> F32 {
+  var least = F32.max_value()
+  eastern = edges(pack, found.ways_to(:east))
+  for west in edges(pack, found.ways_to(:west)) {
+    for east in eastern {
+      least = min(least, min(west.distance_to(east.from), east.distance_to(west.from)))
+    }
+  }
+
+  least
+}
+
+// The edges of a shore, and of the floes that lead to it.
+fn edges(pack: Pack, ways: Ways) -> List<Edge> {
+  coast = sea.coastline(ways.goal, range + 1)
+  var found = List.filled_by(coast.size - 1, k => Edge { from: coast[k], to: coast[k + 1] })
+
+  // Each corner has to be the start of an edge, so the coast's last piece is there both ways round.
+  found.push(Edge { from: coast[coast.size - 1], to: coast[coast.size - 2] })
+  for place, _ in ways.next {
+    :floe(id) = place else continue
+    outline = pack.floes[id].outline
+    for k, corner in outline.corners {
+      found.push(Edge { from: corner, to: outline.corner_after(k) })
+    }
+  }
+
+  found
 }

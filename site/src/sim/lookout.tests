@@ -2,7 +2,7 @@ import ./contacts
 import ./dice { Dice }
 import ./helpers { add_square, bridge, full_ebb, open_water, run }
 import ./sea
-import ./search_model { expect_same_links }
+import ./search_model { expect_same_links, paced_gap }
 import ./weathering
 
 test "a line of thick floes from shore to shore is a route, unless the bear is too heavy" {
@@ -45,7 +45,11 @@ test "a survey of a jumble of whole and cracked floes agrees with a plain search
   }
 
   pack.contacts = contacts.find(pack.floes)
-  expect_same_links(survey(pack, 30), pack, 30)
+  found = survey(pack, 30)
+  expect_same_links(found, pack, 30)
+  if found.route is none {
+    expect water_left(pack, found).is_near(paced_gap(found, pack) - 0.05, 0.051)
+  }
 }
 
 test "the gap is the water between the two arms of a bridge" {
@@ -56,6 +60,18 @@ test "the gap is the water between the two arms of a bridge" {
   expect survey(pack, 30).route is none
   expect gap(pack, survey(pack, 30)).width().is_near(3.64, 0.01)
   expect gap(open_water(), survey(open_water(), 30)).width().is_near(30.4, 0.1)
+}
+
+test "an arm that's built away from the headlands has only the water ahead of it left" {
+  var pack = open_water()
+  for k in 0..10 {
+    _ = add_square(edit pack, vec2(F32(k) * 3.85 - 17.5, 12), 4, 40)
+  }
+
+  pack.contacts = contacts.find(pack.floes)
+
+  // Its last corner is at (19.15, 10), and the coast runs from (20.1, 9) to (21.5, 12).
+  expect water_left(pack, survey(pack, 30)).is_near(1.28, 0.01)
 }
 
 test "a bridge lasts through slack water, and the ebb pulls it apart" {

@@ -34,6 +34,15 @@ pub fn inland(at: Vec2) -> F32 {
   max(coast.x - at.x, at.x - coast.y)
 }
 
+// The knots of a coast that are no farther north or south than this.
+pub fn coastline(side: Side, limit: F32) -> List<Vec2> {
+  all = List.filled_by(knot_count, k => {
+    vec2(if side == :west { knots[k].x } else { knots[k].y }, F32(k) * knot_spacing - length / 2)
+  })
+
+  all.filter(at => at.y.abs() <= limit)
+}
+
 // The start of a straight line, and each point of it that's level with a knot of the coasts.
 pub fn stops_between(from: Vec2, to: Vec2) -> List<Vec2> {
   var stops: List<Vec2> = [from]

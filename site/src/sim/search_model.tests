@@ -120,3 +120,34 @@ pub fn expect_same_links(survey: Survey, pack: Pack, need: Size) {
     expect (survey.route is not none) == found.has(:shore(side.opposite()))
   }
 }
+
+// The straight pieces of a place's edge. Of a coast, they're the ones that every window shows.
+fn edges_of(place: Place, pack: Pack) -> List<(Vec2, Vec2)> {
+  match place {
+    :shore(side) => List.filled_by(12, k => (knot(side, k + 4), knot(side, k + 5)))
+    :floe(id) => {
+      corners = pack.floes[id].outline.corners
+      List.filled_by(corners.size, k => (corners[k], corners[(k + 1) % corners.size]))
+    }
+  }
+}
+
+// Points no more than 10 cm apart, all around the places that a survey links to a shore.
+fn rim(side: Side, survey: Survey, pack: Pack) -> List<Vec2> {
+  places = [Place.shore(side)] + survey.ways_to(side).next.keys()
+  places.flat_map(place => edges_of(place, pack)).flat_map(((from, to)) => {
+    count = ((to - from).length() * 10).ceil().to_int_clamped(1, 1000)
+    List.filled_by(count + 1, k => from.mix(to, F32(k) / F32(count)))
+  })
+}
+
+// The meters of water between the two arms of a bridge. It may be up to 10 cm too much.
+pub fn paced_gap(survey: Survey, pack: Pack) -> F32 {
+  eastern = rim(:east, survey, pack)
+  var least = F32.max_value()
+  for west in rim(:west, survey, pack) {
+    for east in eastern { least = min(least, (east - west).length()) }
+  }
+
+  least
+}
