@@ -18,6 +18,7 @@ pub type Family {
   pub readonly rested: F32? = none,
   pub readonly need: Size = thickness_needed(0),
 }
+  claim 1 <= @bears.size <= 4 and 30 <= @need <= 40
 
 // She feeds after each crossing, and then needs ice that's a few centimeters thicker.
 fn thickness_needed(crossings: Size) -> Size { 30 + 2 * min(crossings, 5) }
