@@ -11,6 +11,25 @@ test "the glowing line runs from shore to shore, and never over water" {
   }
 }
 
+test "the line keeps to firm footing over the crooked bridges that the squall builds" {
+  set_time_limit(2m)
+  var world = World(each(3, 4))
+  while world.need() == 30 {
+    world.step(none)
+    expect world.time() < 600
+    route = world.survey.route else continue
+    thick = world.pack.floes.filter((id, _) => world.pack.ice.slab(id).thickness() >= world.need())
+    points = line(route, world.pack.floes)
+    expect sea.inland(points[0]) > 0 and points[0].x < 0
+    expect sea.inland(points[points.size - 1]) > 0 and points[points.size - 1].x > 0
+    for k in 1..points.size {
+      for at in [points[k], points[k].mix(points[k - 1], 0.5)] {
+        expect sea.inland(at) > -0.01 or thick.any((_, floe) => floe.outline.distance_to(at) < 0.01)
+      }
+    }
+  }
+}
+
 test "dots mark only the ice that would carry the bear" {
   pack = bridge()
   expect dots(lookout.survey(pack, 40).ways_to(:west), pack.floes).size > 50

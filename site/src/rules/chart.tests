@@ -18,6 +18,17 @@ test "a rectangle holds just the points inside it" {
   expect rectangle(0, 0, 4, 3).holds(Point { x, y }) == (0 < x < 4 and 0 < y < 3)
 }
 
+test "a slanted outline holds just the points inside it, whichever corner comes first" {
+  (x, y, first) = (each(-7..=7), each(-4..=4), each(0..4))
+  diamond = [(0, -3), (6, 0), (0, 3), (-6, 0)].map(((east, south)) => Point {
+    x: east + 900,
+    y: south - 70,
+  })
+
+  outline = Outline { corners: List.filled_by(4, k => diamond[(first + k) % 4]) }
+  expect outline.holds(Point { x: x + 900, y: y - 70 }) == (x.abs() + 2 * y.abs() < 6)
+}
+
 test "an outline with no area holds nothing" (x: i8, y: i8) {
   expect not rectangle(0, 0, 0, 0).holds(Point { x, y })
   expect not Outline { corners: [] }.holds(Point { x, y })
