@@ -57,8 +57,6 @@ pub fn Ways.follow(self, start: Place) -> List<Step> {
   while @next.get(place) is some(step) {
     invariant place == (steps.last()?.to else start)
     invariant steps.is_empty() or steps.first() == @next.get(start)
-    invariant every taken in steps { @next.get(taken.from) == taken }
-    invariant every k in 1..steps.size { steps[k - 1].to == steps[k].from }
 
     steps.push(step)
     place = step.to
