@@ -18,16 +18,27 @@ The arrow keys move the wind too, Escape lets it go, P pauses, N starts again wi
 
 ## The rules
 **There are always exactly 260 m³ of ice.**
-- Proved: the ledger's floes, seams and slush add up to that, to the cubic centimeter, through freezing, rafting, joining, breaking and wear. So do the three figures that are worked out for the page. Rafting puts all of the rider's ice into the floe below, and never thins it. A break shares out a floe's area and volume exactly, and leaves neither piece thinner, in whole centimeters.
-- Only tested: that the floes and seams afloat are the ones in the ledger. Crumbs of slush and the blocks of a ridge are for show, and aren't measured.
+- Proved: the ledger's floes, seams and slush add up to that, to the cubic centimeter, through freezing, rafting, joining, breaking and wear. After every step, the floes afloat are just the ones in the ledger, and there are as many seams. The three figures that are worked out for the page add up to 260, and each is less than 1 m³ from the ledger's.
+- Proved: rafting puts all of the rider's ice into the floe below, and never thins or shrinks it. That floe widens by a given share of the rider's area, or else by as much as still leaves it a centimeter thicker, which may be nothing. A break shares out a floe's area and volume exactly, and leaves neither piece thinner. Wear never widens or thickens a floe. Thickness is in whole centimeters.
+- Only tested: that a floe is drawn with the ledger's area and thickness. It eases toward them, so that nothing jumps. At each step of a long game, its area has to be within 1% of the range that the ledger gave in the last 4 seconds, and its thickness within 2 mm of that of the last 1.5. Young ice grows from nothing, and a rider shrinks as it breaks up.
+- Not measured: crumbs of slush and the blocks of a ridge, which are for show.
 
 **A route glows only when touching floes connect both shores, and each is thick enough for the bear.**
-- Proved: any route that a survey gives runs without a break from the west shore to the east. Each of its steps is at a point that's within both the place it leaves and the one it enters, and each floe is at least as thick as she needs. That holds because a proved check looks over what the search proposes, at every survey. The check accepts every true bridge, and the search reaches every place that's linked to its goal.
-- Only tested: the geometry that says whether a point is inside an edge or on a shore, that a bridge which exists is found, that the survey is given the floes as they lie now, and that the glow is drawn along the route.
+- Proved: after every step, any route that the world holds runs without a break from the west shore to the east. Each of its steps is at a point that's within both the place it leaves and the one it enters, by the outlines that the floes have now, and each floe is at least as thick as she needs now. A proved check looks over what the search proposes, at every survey. The glow is drawn just when there's a route, along the line that's worked out from it.
+- Proved: if any bridge can be made of the points of contact that a survey is given, it finds a route.
+- Only tested: finding those points, rounding an outline to centimeters, and the geometry that says whether a point is inside an edge or on a shore. Surveys are compared with a plain search that has its own geometry (sim/search_model.tests), on random ice and at each step of whole crossings. They have to link two places where some point is 3 cm inside both, and mustn't unless some point is within 1 cm of both. Between those, either answer passes.
+- Only tested: that a floe's outline is where it's drawn, and that the glowing line keeps to thick ice and land.
 
-Floes beyond the 34 m of the strait that every window shows don't count toward a route.
+**The page doesn't mislead you about the ice.**
+- Proved: a floe that's too thin for her is given no snow to draw, and after every step no bear is on such a floe, or on one that's gone. The ways that the bears and the dots follow use only thick floes that touch. She needs from 30 to 40 cm.
+- Proved: unless she's swimming or resting after a crossing, the news is that the bridge is whole just when there's a route. It never asks you to build or mend a whole one.
+- Only tested: the words of the news, at each step of a crossing; that the meters to go are the water that's left, rounded up; that thick ice does turn white; and that a bear is within the outline of the floe that she's on, give or take 40 cm.
 
-The motion, the bears and the picture are only tested. The page's tests look in the picture for each kind of thing but a swimming bear, and one watches a whole crossing. They run on a software GPU, and the frame rate on a real one hasn't been measured.
+Floes whose centers are beyond the 34 m of the strait that every window shows don't count toward a route.
+
+The proofs are about calls that return, and none says that a step can't panic or hang. The ledger checks at run time that a floe exists, that it doesn't raft onto itself, that a piece is smaller than its floe, that wear adds no volume, and that there's a seam to snap. It panics if not.
+
+The proofs stop at what the shaders are given. The motion, the bears' walking and the picture are only tested. The page's tests look in the picture for each kind of thing but a swimming bear, and one watches a whole crossing. They run on a software GPU, and the frame rate on a real one hasn't been measured.
 
 ## The code
 In site/src, rules/ has the proved parts, in whole numbers. sim/ moves the world on the CPU, from world.stet. draw/ has the shaders, from scene.stet, and there are no images. game.stet runs the two, report.stet says what's happening, and app.stet is the page.

@@ -43,8 +43,7 @@ fn Plate.new(pack: Pack, id: FloeId, need: Size) -> Plate {
     edges[k].offset *= floe.size
   }
 
-  // Snow comes gently as a floe thickens. It goes at once, since `thickness` lags behind the
-  // ledger.
+  // `thickness` lags behind the ledger. So snow comes gently, but the ledger takes it away at once.
   whiteness = smoothstep(-0.9, -0.1, floe.thickness - F32(need))
   Plate {
     at: floe.at,

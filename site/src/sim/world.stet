@@ -26,6 +26,7 @@ pub type World {
   steps: Int = 0,
 }
   claim @pack.matches_ledger()
+  // The survey is never out of date.
   claim identical(@survey, lookout.survey(@pack, @family.need))
   // Any route is a bridge over the floes as they lie now, for what the bear needs now.
   claim if @survey.route is some(route) {
