@@ -56,3 +56,13 @@ test "she falls in when her floe wears thin" {
   walk_for(edit bear, pack, 1)
   expect bear.footing is none
 }
+
+test "cut off from both shores, she walks to the edge of the thick ice before she swims" {
+  var bear = bear_on_third_floe(), broken = bridge()
+  wear_thin(edit broken, 0)
+  wear_thin(edit broken, 5)
+  walk_for(edit bear, broken, 27)
+  expect bear.footing == :floe(1)
+  walk_for(edit bear, broken, 2)
+  expect bear.footing is none and bear.at.x < -11.5
+}
