@@ -72,10 +72,25 @@ pub spec fn Bear.is_borne(self, ice: Ice, need: Size) -> Bool {
   }
 }
 
+// She's ashore, or else on a thick floe that's still under her once it has carried her along.
+spec fn Bear.has_firm_footing(self, pack: Pack, need: Size, seconds: F32) -> Bool {
+  if @footing is :floe(id) {
+    pack.floes.get(id) is some(floe)
+      and pack.ice.slabs.get(id) is some(slab)
+      and slab.volume >= need * slab.area
+      and floe.outline.distance_to(@at + floe.velocity_at(@at) * seconds) <= 0
+  } else {
+    @footing is :shore(_)
+  }
+}
+
 pub fn Bear.step(edit self, goal: Side, pack: Pack, survey: Survey, need: Size, seconds: F32) {
   claim if survey.has_sound_ways(pack.ice, lookout.outlines(pack.floes), need) {
     @is_borne(pack.ice, need)
   }
+
+  // She never falls through land, or through ice that will carry her.
+  claim if old @has_firm_footing(pack, need, seconds) { @footing is not none }
 
   @age += seconds
   @keep_footing(pack, need, seconds)
