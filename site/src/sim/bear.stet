@@ -94,7 +94,7 @@ pub fn Bear.step(edit self, goal: Side, pack: Pack, survey: Survey, need: Size, 
 
   @age += seconds
   @keep_footing(pack, need, seconds)
-  place = @footing else return @walk(headland(@home) + sea.toward(@home), swimming_speed, seconds)
+  place = @footing else return @head_home(seconds)
   if survey.ways_to(goal).next.get(place) is some(onward) {
     @waited = 0
     if @is_crowded { @stand(seconds) } else { @take_step(onward, seconds) }
@@ -139,7 +139,12 @@ fn Bear.take_step(edit self, step: Step, seconds: F32) {
 fn Bear.wait_on_ice(edit self, way_home: Step?, seconds: F32) {
   @waited += seconds
   if @waited < patience and @at.y.abs() < lookout.range { return @stand(seconds) }
-  if way_home is some(step) { @take_step(step, seconds) } else { @footing = none }
+  if way_home is some(step) { @take_step(step, seconds) } else { @head_home(seconds) }
+}
+
+// She goes in a straight line, over any ice that she's on and then through the water.
+fn Bear.head_home(edit self, seconds: F32) {
+  @walk(headland(@home) + sea.toward(@home), swimming_speed, seconds)
 }
 
 // She strolls between lookouts on the headland, and gazes across from each.

@@ -44,9 +44,9 @@ test "she gives up in the end, and walks home if she can" {
   var bear = bear_on_third_floe(), broken = bridge()
   wear_thin(edit broken, 5)
   if is_cut_off { wear_thin(edit broken, 0) }
-  walk_for(edit bear, broken, 26)
+  walk_for(edit bear, broken, 29)
   expect (bear.footing is none) == is_cut_off
-  walk_for(edit bear, broken, 8)
+  walk_for(edit bear, broken, 5)
   expect bear.footing == :shore(:west)
 }
 
