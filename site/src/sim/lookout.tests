@@ -20,6 +20,14 @@ test "a bridge is whole when only the tip of a headland pokes into its last floe
   expect survey(pack, 40).route?.steps.size == 9
 }
 
+test "a headland that pokes into one end of a long edge is linked to that floe" {
+  var pack = Pack { dice: Dice(68_627_224) }
+  id = pack.freeze(vec2(-13.075109, 4.325451), 174_663, 30) else panic("the slush ran out")
+  weathering.crack(edit pack, id)
+  pack.contacts = contacts.find(pack.floes)
+  expect survey(pack, 30).ways_to(:west).lead_from(:floe(id))
+}
+
 test "a floe of any shape is linked to a shore just when it reaches it" (seed: Int) {
   var dice = Dice(seed)
   for _ in 0..40 {
