@@ -1,8 +1,9 @@
 import ./contacts
 import ./dice { Dice }
 import ./helpers { add_square, bridge, full_ebb, open_water, run }
+import ./polygon { Polygon }
 import ./sea
-import ./search_model { expect_same_links, paced_gap }
+import ./search_model { clearly_reaches, expect_same_links, paced_gap }
 import ./weathering
 
 test "a line of thick floes from shore to shore is a route, unless the bear is too heavy" {
@@ -36,6 +37,34 @@ test "a floe of any shape is linked to a shore just when it reaches it" (seed: I
     offshore = F32(area).sqrt() / 100 * dice.between(0.4, 0.8)
     _ = pack.freeze(vec2(sea.coasts(y).x + offshore, y), area, 30)
     _ = pack.freeze(vec2(sea.coasts(y).y - offshore, y), area, 30)
+    pack.contacts = contacts.find(pack.floes)
+    expect_same_links(survey(pack, 30), pack, 30)
+  }
+}
+
+// Slides a floe to where it only just has to be linked to a shore.
+fn bring_alongside(edit floe: Floe, side: Side) {
+  var afloat: F32 = 0, aground = sea.toward(side).x * 22
+  for _ in 0..15 {
+    floe.at.x = (afloat + aground) / 2
+    floe.lay_out()
+    if clearly_reaches(floe, side) { aground = floe.at.x } else { afloat = floe.at.x }
+  }
+
+  floe.at.x = aground
+  floe.lay_out()
+}
+
+test "a long floe is linked to a shore by the slightest touch that has to count" (seed: Int) {
+  set_time_limit(2m)
+  var dice = Dice(seed)
+  for k in 0..60 {
+    var pack = Pack { dice: Dice(dice.roll(0, 1_000_000_000)) }
+    (y, area) = (dice.between(-16, 16), dice.roll(5000, 220_000))
+    id = pack.freeze(vec2(0, y), area, 30) else panic("the slush ran out")
+    corners = pack.floes[id].shape.corners.map(corner => corner * vec2(2, 1))
+    pack.floes[id].shape = Polygon { corners }.normalized()
+    bring_alongside(edit pack.floes[id], Side.all[k % 2])
     pack.contacts = contacts.find(pack.floes)
     expect_same_links(survey(pack, 30), pack, 30)
   }

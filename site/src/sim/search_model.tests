@@ -69,6 +69,8 @@ fn reaches(floe: Floe, side: Side, margin: F32) -> Bool {
   }
 }
 
+pub fn clearly_reaches(floe: Floe, side: Side) -> Bool { reaches(floe, side, clearly) }
+
 fn overlap(one: Floe, other: Floe, margin: F32) -> Bool {
   (a, b) = (box_around(one), box_around(other))
   shared = a.1.min(b.1) - a.0.max(b.0)
