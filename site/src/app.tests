@@ -260,7 +260,7 @@ test "a watcher sees a route glow, the bear cross, a swell break it up, and the 
   dots = trail.dots(twin.survey.ways_to(:west), twin.pack.floes).map(at => color_at(tab, at))
   expect dots.count(color => color.r < 180) > dots.size / 2 and not dots.any(is_gold)
 
-  watch_until(tab, edit twin, now => now.family.mother().at.x > 0 and now.bridged_seconds > 1)
+  watch_until(tab, edit twin, now => now.family.mother().at.x > -4 and now.bridged_seconds > 1)
   line = trail.line(twin.survey.route else panic("no route"), twin.pack.floes)
   expect_crossing_shown(tab, twin, line)
   expect_ridges_and_seams_shown(tab, twin, line)

@@ -45,7 +45,7 @@ test "the meters to go are the water that's left, rounded up" {
 test "the news follows a crossing from the first hint to the swell" {
   set_time_limit(2m)
 
-  // With this ice, the first bridge parts while she's on it.
+  // With this ice, a bridge parts while she's on it, and she has to swim.
   var world = World(5), story = List<News>()
   while story.last() != :swell and world.time() < 600 {
     world.step(none)
@@ -54,5 +54,5 @@ test "the news follows a crossing from the first hint to the swell" {
     if not story.has(news) { story.push(news) }
   }
 
-  expect story == [:hint, :gap(1), :bridged, :stranded, :across, :swell]
+  expect story == [:hint, :gap(1), :bridged, :stranded, :swimming, :across, :swell]
 }

@@ -4,12 +4,17 @@ import ../rules/chart { Outline, Outlines, Point, Side }
 import ../rules/ice { FloeId }
 import ../rules/route { Survey, is_bridge }
 import ../rules/ways { Step, Ways }
+import ./contacts { Contact }
 import ./floe { Floe, Floes }
 import ./pack { Pack }
 import ./sea
 
 // The bear keeps to the stretch of the strait that every window shows.
 pub const range: F32 = 17
+
+const half_centimeters: [Vec2; 4] = [
+  vec2(-0.005, -0.005), vec2(0.005, -0.005), vec2(-0.005, 0.005), vec2(0.005, 0.005),
+]
 
 fn point_of(at: Vec2) -> Point {
   Point { x: (at.x * 100).round().to_int_clamped(), y: (at.y * 100).round().to_int_clamped() }
@@ -45,13 +50,15 @@ pub fn survey(pack: Pack, need: Size) -> Survey {
 
   // A steady order keeps the route from flickering between two that are equally short.
   contacts = pack.contacts.sorted_by(contact => contact.pair.rank())
-  touches = contacts.map(contact => Step {
-    from: :floe(contact.pair.floe),
-    to: contact.pair.other,
-    at: point_of(contact.overlap.at),
-  })
+  Survey(contacts.flat_map(touches_at), pack.ice, outlines(pack.floes), need)
+}
 
-  Survey(touches, pack.ice, outlines(pack.floes), need)
+// A contact with a shore may be so near the floe's edge that rounding leaves it out. So the survey
+// is given all four points around it.
+fn touches_at(contact: Contact) -> List<Step> {
+  (pair, at) = (contact.pair, contact.overlap.at)
+  offsets = if pair.other is :shore(_) { half_centimeters[..] } else { [Vec2.zero()][..] }
+  offsets.map(offset => Step { from: :floe(pair.floe), to: pair.other, at: point_of(at + offset) })
 }
 
 // The tip of each shore, where the strait is narrowest.
