@@ -189,6 +189,19 @@ test "the page gives a hint, the figures, and then the gap and who has the wind"
   expect not tab.is_visible("A squall has the wind. Drag to take it back.")
 }
 
+test "a finger keeps the wind when another one brushes the screen" {
+  set_time_limit(8m)
+  tab = open_window(600, 400)
+  tab.finger_down(css("canvas"), 300.0, 200.0)
+  tab.finger_down(css("canvas"), 550.0, 200.0, finger: 2)
+  tab.finger_up(finger: 2)
+  wait(16s)
+  expect not tab.is_visible("A squall has the wind. Drag to take it back.")
+  tab.finger_up()
+  wait(16s)
+  expect tab.is_visible("A squall has the wind. Drag to take it back.")
+}
+
 test "a pause or a lost GPU keeps the world, and new ice replaces it" {
   set_time_limit(8m)
   tab = open_window(900, 600)
