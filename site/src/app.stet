@@ -50,8 +50,8 @@ view Page() {
       }
       on.pointerdown={if event.button == 0 { game.hold(event) }}
       on.pointermove={game.drag(event)}
-      on.pointerup={game.let_go()}
-      on.pointercancel={game.let_go()}
+      on.pointerup={game.lift(event)}
+      on.pointercancel={game.lift(event)}
     ></canvas>
     if game.has_gpu == false {
       <p class="glass news">"This page needs a browser that has WebGPU."</p>

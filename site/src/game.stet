@@ -2,9 +2,10 @@
 import browser
 import gpu
 import graphics
-import shading { Vec2, saturate, vec2 }
+import shading { Vec2, vec2 }
 import ./draw/scene { Scene }
 import ./draw/viewport { Viewport }
+import ./grip { Grip }
 import ./report { Report }
 import ./sim/world { World, step_seconds }
 
@@ -17,29 +18,23 @@ pub var is_paused = false
 var screen: HTMLCanvasElement? = none
 var seed = first_seed
 var gpus_lost = 0
-
-// Where the wind is held, from (0, 0) to (1, 1) across the window.
-var pointer: Vec2? = none
-var is_pressed = false
+var grip = Grip()
 
 pub fn show_on(canvas: HTMLCanvasElement) { @screen = canvas }
 
-pub fn hold(event: PointerEvent) {
-  @is_pressed = true
-  drag(event)
+pub fn hold(event: PointerEvent) { @grip.press(event.id, place_in_window(event)) }
+
+pub fn drag(event: PointerEvent) { @grip.drag(event.id, place_in_window(event)) }
+
+pub fn lift(event: PointerEvent) { @grip.lift(event.id) }
+
+fn place_in_window(event: PointerEvent) -> Vec2 {
+  vec2(F32(event.x / max(event.width, 1.0)), F32(event.y / max(event.height, 1.0)))
 }
 
-pub fn drag(event: PointerEvent) {
-  if not @is_pressed { return }
-  @pointer = vec2(F32(event.x / max(event.width, 1.0)), F32(event.y / max(event.height, 1.0)))
-}
+pub fn nudge(x: F32, y: F32) { @grip.nudge(vec2(x, y)) }
 
-// The keys take hold of the wind in the middle of the window.
-pub fn nudge(x: F32, y: F32) {
-  @pointer = ((@pointer else vec2(0.5, 0.5)) + vec2(x, y) * 0.025).map(saturate)
-}
-
-pub fn let_go() { (@pointer, @is_pressed) = (none, false) }
+pub fn let_go() { @grip = Grip() }
 
 pub fn toggle_pause() { @is_paused = not @is_paused }
 
@@ -87,7 +82,7 @@ fn play_on(canvas: HTMLCanvasElement, edit world: World) {
     graphics.resize_to_display(canvas, most_pixels: 2_200_000)
     viewport = Viewport(F32(max(canvas.width, 1)) / F32(max(canvas.height, 1)))
     while unspent >= step_seconds {
-      world.step(@pointer.map(uv => viewport.place(uv)))
+      world.step(@grip.at.map(uv => viewport.place(uv)))
       unspent -= step_seconds
     }
 
