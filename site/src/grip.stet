@@ -14,7 +14,7 @@ pub fn Grip.press(edit self, pointer: Int, at: Vec2) {
     identical(self, Grip { at, holder: pointer })
   }
 
-  @holder = pointer
+  if @holder is none { @holder = pointer }
   @drag(pointer, at)
 }
 
@@ -24,13 +24,13 @@ pub fn Grip.drag(edit self, pointer: Int, at: Vec2) {
     if old @holder == pointer { Grip { at, holder: pointer } } else { old self },
   )
 
-  if @holder is not none { @at = at }
+  if @holder == pointer { @at = at }
 }
 
 pub fn Grip.lift(edit self, pointer: Int) {
   claim identical(self, if old @holder == pointer { Grip {} } else { old self })
 
-  self = Grip {}
+  if @holder == pointer { self = Grip {} }
 }
 
 // The keys take hold of the wind in the middle of the window.
