@@ -202,6 +202,16 @@ test "a finger keeps the wind when another one brushes the screen" {
   expect tab.is_visible("A squall has the wind. Drag to take it back.")
 }
 
+test "a long press on P pauses once" {
+  set_time_limit(8m)
+  tab = open_window(600, 400)
+  wait(300ms)
+  tab.key_down("p")
+  tab.key_repeat("p")
+  tab.key_up("p")
+  expect tab.is_visible("Play")
+}
+
 test "a pause or a lost GPU keeps the world, and new ice replaces it" {
   set_time_limit(8m)
   tab = open_window(900, 600)
