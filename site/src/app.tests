@@ -212,6 +212,24 @@ test "a long press on P pauses once" {
   expect tab.is_visible("Play")
 }
 
+test "a key that repeats leaves a paused game as it is" {
+  set_time_limit(8m)
+  tab = open_window(900, 600)
+  for command in commands {
+    tab.key_down(command.keys)
+    if tab.is_visible("Back to the ice") { tab.click("Back to the ice") }
+    wait(300ms)
+    if tab.is_visible("Pause") { tab.click("Pause") }
+    wait(200ms)
+    before = figures(tab)
+    tab.key_repeat(command.keys)
+    tab.key_up(command.keys)
+    wait(300ms)
+    expect figures(tab) == before
+    expect tab.is_visible("Play") and not tab.is_visible("Back to the ice")
+  }
+}
+
 test "a pause or a lost GPU keeps the world, and new ice replaces it" {
   set_time_limit(8m)
   tab = open_window(900, 600)
