@@ -36,11 +36,14 @@ fn perform(chosen: Action) {
   }
 }
 
+// A key that's held down only goes on working if it moves the wind.
+fn press(event: KeyEvent) {
+  chosen = @listener.press(event, commands) else return
+  if not event.repeat or chosen is :left | :right | :up | :down { perform(chosen) }
+}
+
 view Page() {
-  <main
-    class="dark"
-    on.keydown={if @listener.press(event, commands) is some(chosen) { perform(chosen) }}
-  >
+  <main class="dark" on.keydown={press(event)}>
     <canvas
       role="img"
       aria-label="A polar bear waits on one shore of a strait that's full of drifting ice."
