@@ -189,6 +189,34 @@ test "the page gives a hint, the figures, and then the gap and who has the wind"
   expect not tab.is_visible("A squall has the wind. Drag to take it back.")
 }
 
+// Runs the page for 6 seconds, and a twin whose wind is held here. Their ice has to end up alike.
+fn expect_wind_at(tab: BrowserTab, edit twin: World, at: Vec2?) {
+  wait(6s)
+  for _ in 0..360 { twin.step(at) }
+  ice = Report(twin).ice
+  expect figures(tab)[3..] == ["{ice.thick} m³", "{ice.thin} m³", "{ice.slush} m³"]
+}
+
+test "each arrow key moves the wind its own way for as long as it's held, and Escape lets go" {
+  set_time_limit(8m)
+  tab = open_window(900, 600)
+  wait(200ms)
+  var twin = World(first_seed)
+  for _ in 0..12 { twin.step(none) }
+  for (key, repeats) in [("left", 8), ("up", 1), ("right", 2), ("down", 9)] {
+    tab.key_down(key)
+    for _ in 0..repeats { tab.key_repeat(key) }
+    tab.key_up(key)
+  }
+
+  // Each press is a fortieth of the window.
+  expect_wind_at(tab, edit twin, vec2(-6 * 54, 8 * 36) / 40)
+  tab.press("escape")
+  expect_wind_at(tab, edit twin, none)
+  wait(10s)
+  expect tab.is_visible("A squall has the wind. Drag to take it back.")
+}
+
 test "a finger keeps the wind when another one brushes the screen" {
   set_time_limit(8m)
   tab = open_window(600, 400)
