@@ -363,3 +363,10 @@ test "the help opens and closes" {
   tab.click("Back to the ice")
   expect not tab.is_visible("Build her a bridge")
 }
+
+test "help that's too long for the window opens at its start" {
+  tab = open_tab("/")
+  tab.resize(667, 320)
+  tab.press("?")
+  expect tab.bounding_box(css("dialog h2")).y > tab.bounding_box(css("dialog")).y
+}
