@@ -117,7 +117,7 @@ view Button(does: Action, label: Str, icon: icons.Drawing) {
 view Help() {
   <Dialog aria-label="Help" on.close={@shows_help = false}>
     <div class="stack">
-      <h2>"Build her a bridge"</h2>
+      <h2 tabindex="-1" autofocus>"Build her a bridge"</h2>
       <p>
         <b>"Drag"</b>
         " to blow the ice along. "
