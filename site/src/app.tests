@@ -1,5 +1,5 @@
 import shading { Vec2, vec2 }
-import test_tabs { BrowserTab, TestColor, css, open_blank_tab, open_tab, wait }
+import test_tabs { BoundingBox, BrowserTab, TestColor, css, open_blank_tab, open_tab, wait }
 
 import ./draw/narwhals
 import ./draw/terns
@@ -354,6 +354,14 @@ test "a tall window has the bear at the top, and nothing runs off its side" {
   play_for(tab, 200ms)
   expect is_fur(tab.color_at(css("canvas"), 19.5 * scale, 8.5 * scale))
   expect not tab.overflows_horizontally(css(".news"))
+}
+
+test "on a small phone, the figures don't hide the bear" {
+  set_time_limit(8m)
+  tab = open_window(36 * 9, 54 * 9)
+  wait(300ms)
+  bear = BoundingBox { x: 19.5 * 9, y: 8.5 * 9, width: 1, height: 1 }
+  expect not tab.bounding_box(css(".ledger")).overlaps(bear)
 }
 
 test "the help opens and closes" {
