@@ -4,7 +4,9 @@ import test_tabs { BoundingBox, BrowserTab, TestColor, css, open_blank_tab, open
 import ./draw/narwhals
 import ./draw/terns
 import ./draw/trail
+import ./draw/viewport { Viewport }
 import ./game { first_seed }
+import ./sim/family { Family }
 import ./sim/floe { Floe }
 import ./sim/sea
 import ./sim/swell
@@ -362,6 +364,28 @@ test "on a small phone, the figures don't hide the bear" {
   wait(300ms)
   bear = BoundingBox { x: 19.5 * 9, y: 8.5 * 9, width: 1, height: 1 }
   expect not tab.bounding_box(css(".ledger")).overlaps(bear)
+}
+
+test "no panel lies over a bear's place on either shore, from a phone to a desktop" {
+  set_time_limit(8m)
+  tab = open_window(600, 400)
+  wait(16s)  // The news is at its tallest once the squall has the wind.
+  tab.press("p")
+  for (short, long) in [(320, 480), (360, 560), (375, 553), (412, 780), (600, 900), (768, 1024)] {
+    for (width, height) in [(short, long), (long, short)] {
+      tab.resize(width, height)
+      window = vec2(F32(width), F32(height))
+      viewport = Viewport(window.x / window.y)
+      for bear in Family().bears {
+        at = viewport.turn(bear.at / viewport.camera.size + 0.5) * window
+        back = BoundingBox { x: F64(at.x - 6), y: F64(at.y - 6), width: 12, height: 12 }
+        for panel in [".ledger", ".news", ".buttons"] {
+          expect not tab.bounding_box(css(panel)).overlaps(back)
+          expect not tab.overflows_horizontally(css(panel))
+        }
+      }
+    }
+  }
 }
 
 test "the help opens and closes" {
