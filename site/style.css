@@ -49,3 +49,12 @@ canvas:active { cursor: grabbing; }
   .ledger .volumes { display: none; }
   .news { font-size: 0.85rem; }
 }
+
+/* A narrow window has the bears at the middle of its top and bottom, so the panels make room. */
+@media (max-width: 430px) {
+  .ledger { top: 6px; left: 6px; width: calc(50% - 18px); padding-inline: 9px; }
+  .ledger h1 { font-size: 0.9rem; white-space: normal; }
+  .buttons { top: 6px; right: 6px; }
+  .news { bottom: 6px; max-width: calc(100% - 12px); padding: 5px 8px; font-size: 0.75rem; }
+  .news small { font-size: inherit; }
+}
