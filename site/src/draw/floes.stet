@@ -58,10 +58,14 @@ fn Plate.new(pack: Pack, id: FloeId, need: Size) -> Plate {
   }
 }
 
-pub fn draw(edit pass: RenderPass, pack: Pack, need: Size, sky: Sky) {
+fn plates_of(pack: Pack, need: Size) -> List<Plate> {
   lowest_first =
     pack.floes.keys().sorted_by(id => (pack.floes[id].ride is not none, pack.floes[id].thickness))
-  plates = gpu.Buffer.of(lowest_first.map(id => Plate(pack, id, need)))
+  lowest_first.map(id => Plate(pack, id, need))
+}
+
+pub fn draw(edit pass: RenderPass, pack: Pack, need: Size, sky: Sky) {
+  plates = gpu.Buffer.of(plates_of(pack, need))
   pass.draw_quads(
     plates,
     :premultiplied,

@@ -1,7 +1,8 @@
 import ../rules/ice { Slab }
 import ../sim/dice { Dice }
-import ../sim/helpers { bridge }
+import ../sim/helpers { add_square, bridge, open_water }
 import ../sim/world { World }
+import ./viewport { Viewport }
 
 // The corners of the shape that the shaders are given, on the map.
 fn corners_of(plate: Plate) -> List<Vec2> {
@@ -26,6 +27,18 @@ test "a floe stops being white as soon as it's too thin for her" {
   expect Plate(pack, 3, 40).snow_cover == 1
   pack.ice.wear(3, Slab { area: 160_000, volume: 160_000 * 40 - 1 })
   expect Plate(pack, 3, 40).snow_cover == 0
+}
+
+fn is_drawn_at(pack: Pack, at: Vec2) -> Bool {
+  plates_of(pack, 30).any(plate => plate.outside(plate.spot_at(at), 0) < 0)
+}
+
+test "a wide floe that has gone round the loop still shows at the edge of a square window" {
+  var pack = open_water()
+  id = add_square(edit pack, vec2(0, -29.9), 5, 40)
+  pack.floes[id].angle = 0.785
+  pack.floes[id].lay_out()
+  expect is_drawn_at(pack, Viewport(1).place(vec2(0.5, 1)))
 }
 
 // What the ledger said of a floe, and the last time that it did.
