@@ -1,6 +1,7 @@
 import ../rules/ice { Slab }
 import ../sim/dice { Dice }
 import ../sim/helpers { add_square, bridge, open_water }
+import ../sim/sea
 import ../sim/world { World }
 import ./viewport { Viewport }
 
@@ -39,6 +40,17 @@ test "a wide floe that has gone round the loop still shows at the edge of a squa
   pack.floes[id].angle = 0.785
   pack.floes[id].lay_out()
   expect is_drawn_at(pack, Viewport(1).place(vec2(0.5, 1)))
+}
+
+test "every part of a floe is drawn, wherever it is on the loop" (seed: Int) {
+  var pack = Pack { dice: Dice(seed) }
+  (y, area) = (pack.dice.between(-30, 30), pack.dice.roll(5000, 400_000))
+  id = pack.freeze(vec2(0, y), area, 40) else panic("the slush ran out")
+  floe = pack.floes[id]
+  for corner in floe.outline.corners {
+    expect is_drawn_at(pack, sea.offset(Vec2.zero(), floe.at.mix(corner, 0.95)))
+    expect not is_drawn_at(pack, sea.offset(Vec2.zero(), floe.at.mix(corner, 1.05)))
+  }
 }
 
 // What the ledger said of a floe, and the last time that it did.
