@@ -7,6 +7,7 @@ import shading {
 import ../rules/ice { FloeId }
 import ../sim/pack { Pack }
 import ../sim/polygon { Line, most_corners }
+import ../sim/sea
 import ./shapes
 import ./sky { Sky }
 import ./snow
@@ -61,7 +62,13 @@ fn Plate.new(pack: Pack, id: FloeId, need: Size) -> Plate {
 fn plates_of(pack: Pack, need: Size) -> List<Plate> {
   lowest_first =
     pack.floes.keys().sorted_by(id => (pack.floes[id].ride is not none, pack.floes[id].thickness))
-  lowest_first.map(id => Plate(pack, id, need))
+  lowest_first.flat_map(id => Plate(pack, id, need).at_both_ends())
+}
+
+// A floe that lies across an end of the loop shows at the other end too.
+fn Plate.at_both_ends(self) -> List<Plate> {
+  if @at.y.abs() + @reach < sea.length / 2 { return [self] }
+  [self, Plate { ..self, at: @at - vec2(0, @at.y.sign() * sea.length) }]
 }
 
 pub fn draw(edit pass: RenderPass, pack: Pack, need: Size, sky: Sky) {

@@ -48,8 +48,8 @@ test "every part of a floe is drawn, wherever it is on the loop" (seed: Int) {
   id = pack.freeze(vec2(0, y), area, 40) else panic("the slush ran out")
   floe = pack.floes[id]
   for corner in floe.outline.corners {
-    expect is_drawn_at(pack, sea.offset(Vec2.zero(), floe.at.mix(corner, 0.95)))
-    expect not is_drawn_at(pack, sea.offset(Vec2.zero(), floe.at.mix(corner, 1.05)))
+    expect is_drawn_at(pack, sea.on_loop(floe.at.mix(corner, 0.95)))
+    expect not is_drawn_at(pack, sea.on_loop(floe.at.mix(corner, 1.05)))
   }
 }
 

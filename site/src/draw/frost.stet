@@ -3,6 +3,7 @@ import gpu
 import graphics { RenderPass }
 import shading { Quad, Rgba, Vec2, noise, rgb, smoothstep, vec2 }
 import ../sim/pack { Pack }
+import ../sim/sea
 import ./sky { Sky }
 import ./snow
 
@@ -13,9 +14,10 @@ data Frost { quad: Quad, strain: F32, growth: F32, grain: F32 }
 pub fn draw(edit pass: RenderPass, pack: Pack, sky: Sky) {
   patches = pack.seams.map((pair, seam) => {
     (from, to) = seam.ends(pair, pack.floes)
+    lap = sea.on_loop(from) - from
     stoutness = smoothstep(12, 34, pair.thickness(pack.floes))
     Frost {
-      quad: Quad.stroke(from, to, 0.16 + stoutness * 0.3),
+      quad: Quad.stroke(from + lap, to + lap, 0.16 + stoutness * 0.3),
       strain: smoothstep(0.55, 0.95, seam.strain * stoutness),
       growth: smoothstep(0, 0.8, seam.age),
       grain: F32(pair.floe % 100),

@@ -3,6 +3,7 @@ import gpu
 import graphics { RenderPass }
 import shading { Quad, Rgba, Vec2, direction, fract, rgb, sign, smoothstep, vec2 }
 import ../sim/pack { Pack }
+import ../sim/sea
 import ./sky { Sky }
 import ./snow
 
@@ -17,7 +18,7 @@ pub fn draw(edit pass: RenderPass, pack: Pack, sky: Sky) {
     for block in floe.ridge {
       radius = block.radius * smoothstep(-0.1, 0.3, block.age) * (1 - (floe.ride?.progress else 0))
       chunks.push(Chunk {
-        at: floe.place_of(block.spot),
+        at: sea.on_loop(floe.place_of(block.spot)),
         radius,
         angle: floe.angle + block.angle,
         tint: fract(block.angle * 7),

@@ -67,6 +67,8 @@ pub fn toward(side: Side) -> Vec2 {
 // Brings a y, or the difference of two, back onto the strait's loop.
 pub fn wrap(y: F32) -> F32 { modulo(y + length / 2, length) - length / 2 }
 
+pub fn on_loop(at: Vec2) -> Vec2 { vec2(at.x, wrap(at.y)) }
+
 // The shortest way from one place to another, which may go round the loop.
 pub fn offset(from: Vec2, to: Vec2) -> Vec2 { vec2(to.x - from.x, wrap(to.y - from.y)) }
 
