@@ -49,6 +49,8 @@ pub data Report {
 pub fn Report.new(world: World) -> Report {
   claim result.ice.slush + result.ice.thin + result.ice.thick == total_volume / cubic_meter
 
+  claim result.need == world.family.need
+
   // Each figure is less than 1 m³ from the ledger's, for what the bear needs now.
   spec exact = world.pack.ice.tally(world.family.need)
   claim is_rounded(result.ice.slush, exact.slush)

@@ -72,6 +72,8 @@ fn Plate.at_both_ends(self) -> List<Plate> {
 }
 
 pub fn draw(edit pass: RenderPass, pack: Pack, need: Size, sky: Sky) {
+  claim before Plate.new(need: needed) { needed == need }
+
   plates = gpu.Buffer.of(plates_of(pack, need))
   pass.draw_quads(
     plates,

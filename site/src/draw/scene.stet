@@ -57,6 +57,13 @@ pub fn Scene.draw(self, world: World, viewport: Viewport, canvas: HTMLCanvasElem
 }
 
 fn Scene.draw_map(self, edit pass: RenderPass, world: World, sky: Sky) {
+  // The snow goes by what the bear needs now, and the glow by the world that's drawn.
+  claim before floes.draw(pack: drawn, need: needed) {
+    identical(drawn, world.pack) and needed == world.family.need
+  }
+
+  claim before trail.draw(world: drawn) { identical(drawn, world) }
+
   pass.fill(pixel => water.color_at(pixel.position_2d(), @air.wind_at(pixel.position_2d()), sky))
   narwhals.draw(edit pass, sky)
   @slush.draw(edit pass, world.pack.ice, sky)
