@@ -6,6 +6,7 @@ import ./draw/terns
 import ./draw/trail
 import ./draw/viewport { Viewport }
 import ./game { first_seed }
+import ./sim/bear { Bear }
 import ./sim/family { Family }
 import ./sim/floe { Floe }
 import ./sim/sea
@@ -348,6 +349,27 @@ test "a watcher sees a route glow, the bear cross, a swell break it up, and the 
   watch_until(tab, edit twin, now => now.time() > 125)
   expect figures(tab)[1] == "32 cm" and color_at(tab, vec2(-23, -10)).r < 130
   expect open_water(twin).map(at => color_at(tab, at)).any(color => color.g > color.b + 15)
+}
+
+fn head_of(bear: Bear) -> Vec2 { bear.at + bear.facing * 1.45 }
+
+test "a swimming bear's head shows above the water" {
+  set_time_limit(10m)
+  tab = open_window(54 * scale, 36 * scale)
+
+  // With this ice, she has to swim on the first night.
+  seed = 5
+  for _ in first_seed..seed { tab.press("n") }
+  var twin = World(seed)
+  watch_until(tab, edit twin, now => now.time() > 60)
+  watch_until(tab, edit twin, now => {
+    now.family.mother().footing is none and is_clear(now, head_of(now.family.mother()), 0.5)
+  })
+
+  expect news(tab) == "She's in the water, and swimming back."
+
+  // At night her fur is brighter than any snow.
+  expect color_at(tab, head_of(twin.family.mother())).r > 160
 }
 
 test "a tall window has the bear at the top, and nothing runs off its side" {
