@@ -6,6 +6,13 @@ A polar bear waits on one shore of a strait, and her cub on the other. You have 
     stet test     # runs the tests, some of them in Chromium
     stet prove    # proves the claims
 
+## Questions for the owner
+SPEC.md doesn't settle these.
+- **Should a bridge at the window's edge count?** A floe whose center is over 17 m north or south of the middle doesn't, so that she stays in sight. But windows show from 18 to 27 m each way, so a whole white bridge can be in view and not glow, and nothing says why. The limit could be marked on the water, or follow the window.
+- **Should the meters to go count loose ice?** They're the distance between what's linked to each shore. So a span that's adrift by a hand at each end reads as about 30 m to go. They could be the sum of the gaps instead, which would change with every white floe that drifts by.
+- **Should she wait for her cubs?** A crossing counts when the mother lands. Each cub goes by itself, so one is often left behind when the bridge parts, and now and then one crosses first.
+- **May the news lag?** It follows the route at once, so a bridge that only brushes shut flashes "The bridge is whole". About a third of the squall's last under 0.3 s. A delay would be calmer, and briefly untrue.
+
 ## What you can do
 - **Drag** to blow the ice along. Thin ice runs before the wind, and thick ice lags.
 - **Hold still** to whirl it together. Thin floes ride over each other into ridges, and a floe turns white once it will carry her.
@@ -14,12 +21,12 @@ A polar bear waits on one shore of a strait, and her cub on the other. You have 
 
 After each crossing a swell breaks up the bridge. She wants to go back, for another cub until she has three, and needs 2 cm more ice each time, from 30 up to 40. Leave the wind alone for 15 seconds and a squall takes it, and builds bridges while you watch. Narwhals and terns pass by, and each short night has northern lights.
 
-The arrow keys move the wind too, Escape lets it go, P pauses, N starts again with new ice, and ? shows the help.
+The arrow keys take the wind in the middle of the window, and hold it until Escape lets it go. P pauses, so you can also move it without blowing anything on the way. N starts again with new ice, and ? shows the help. Of several fingers, the first has the wind until it lifts.
 
 ## The rules
 **There are always exactly 260 m³ of ice.**
 - Proved: the ledger's floes, seams and slush add up to that, to the cubic centimeter, through freezing, rafting, joining, breaking and wear. After every step, the floes afloat are just the ones in the ledger, and there are as many seams. The three figures that are worked out for the page add up to 260, and each is less than 1 m³ from the ledger's.
-- Proved: rafting puts all of the rider's ice into the floe below, and never thins or shrinks it. That floe widens by a given share of the rider's area, or else by as much as still leaves it a centimeter thicker, which may be nothing. A break shares out a floe's area and volume exactly, and leaves neither piece thinner. Wear never widens or thickens a floe. Thickness is in whole centimeters.
+- Proved, of the ledger: rafting puts all of the rider's ice into the floe below, and never thins or shrinks it. That floe widens by a given share of the rider's area, or else by as much as still leaves it a centimeter thicker, which may be nothing. A break shares out a floe's area and volume exactly, and leaves neither piece thinner. Wear never widens or thickens a floe. Thickness is in whole centimeters.
 - Only tested: that a floe is drawn with the ledger's area and thickness. It eases toward them, so that nothing jumps. At each step of a long game, its area has to be within 1% of the range that the ledger gave in the last 4 seconds, and its thickness within 2 mm of that of the last 1.5. Young ice grows from nothing, and a rider shrinks as it breaks up.
 - Not measured: crumbs of slush and the blocks of a ridge, which are for show.
 
@@ -27,22 +34,22 @@ The arrow keys move the wind too, Escape lets it go, P pauses, N starts again wi
 - Proved: after every step, any route that the world holds runs without a break from the west shore to the east. Each of its steps is at a point that's within both the place it leaves and the one it enters, by the outlines that the floes have now, and each floe is at least as thick as she needs now. A proved check looks over what the search proposes, at every survey. The glow is drawn just when there's a route, along the line that's worked out from it.
 - Proved: if any bridge can be made of the points of contact that a survey is given, it finds a route.
 - Only tested: finding those points, rounding an outline to centimeters, and the geometry that says whether a point is inside an edge or on a shore. Surveys are compared with a plain search that has its own geometry (sim/search_model.tests), on random ice and at each step of whole crossings. They have to link two places where some point is 3 cm inside both, and mustn't unless some point is within 1 cm of both. Between those, either answer passes.
-- Only tested: that a floe's outline is where it's drawn, and that the glowing line keeps to thick ice and land.
+- Only tested: that a floe's outline is where it's drawn, and that the glowing line keeps to thick ice and land. Edges are drawn chipped, about 10 cm in or out, and a coast up to 28 cm out.
 
 **The page doesn't mislead you about the ice.**
-- Proved: a floe that's too thin for her is given no snow to draw, and after every step no bear is on such a floe, or on one that's gone. The ways that the bears and the dots follow use only thick floes that touch. She needs from 30 to 40 cm.
+- Proved: a floe that's too thin for her is given no snow to draw, and after every step no bear is on such a floe, or on one that's gone. No bear falls through land, or through a thick floe that she's on. The ways that the bears and the dots follow use only thick floes that touch. She needs from 30 to 40 cm.
 - Proved: unless she's swimming or resting after a crossing, the news is that the bridge is whole just when there's a route. It never asks you to build or mend a whole one.
-- Only tested: the words of the news, at each step of a crossing; that the meters to go are the water that's left, rounded up; that thick ice does turn white; and that a bear is within the outline of the floe that she's on, give or take 40 cm.
+- Only tested: the words of the news, at each step of a crossing; that the meters to go are the distance between what's linked to each shore, rounded up; that thick ice does turn white; and that a bear is no more than 40 cm past any edge of the floe that she's on.
 
 Floes whose centers are beyond the 34 m of the strait that every window shows don't count toward a route.
 
 The proofs are about calls that return, and none says that a step can't panic or hang. The ledger checks at run time that a floe exists, that it doesn't raft onto itself, that a piece is smaller than its floe, that wear adds no volume, and that there's a seam to snap. It panics if not.
 
-The proofs stop at what the shaders are given. The motion, the bears' walking and the picture are only tested. The page's tests look in the picture for each kind of thing but a swimming bear, and one watches a whole crossing. They run on a software GPU, and the frame rate on a real one hasn't been measured.
+The proofs stop at what the shaders are given. The motion, the bears' walking and the picture are only tested. The page's tests look in the picture for each kind of thing, and one watches a whole crossing. They run on a software GPU, and the frame rate on a real one hasn't been measured.
 
 ## The code
-In site/src, rules/ has the proved parts, in whole numbers. sim/ moves the world on the CPU, from world.stet. draw/ has the shaders, from scene.stet, and there are no images. game.stet runs the two, report.stet says what's happening, and app.stet is the page.
+In site/src, rules/ has the proved parts, in whole numbers. sim/ moves the world on the CPU, from world.stet. draw/ has the shaders, from scene.stet, and there are no images. game.stet runs the two, grip.stet says where the wind is held, report.stet says what's happening, and app.stet is the page.
 
-The world repeats exactly from its seed, but any change to sim/ changes how it plays out. The page's longest test needs a crossing before sunset, so after such a change you may have to choose another `first_seed`.
+The world repeats exactly from its seed, but any change to sim/ changes how it plays out. The page's longest test needs a crossing before sunset, and two tests need a swim with seed 5, so after such a change you may have to choose other seeds.
 
 The page uses Stet's look, icons, dialog, tooltips and shortcuts. It leaves out toasts, since its line of news is a state that lasts, and not a notice.
