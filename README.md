@@ -21,7 +21,7 @@ SPEC.md doesn't settle these.
 
 After each crossing a swell breaks up the bridge. She wants to go back, for another cub until she has three, and needs 2 cm more ice each time, from 30 up to 40. Leave the wind alone for 15 seconds and a squall takes it, and builds bridges while you watch. Narwhals and terns pass by, and each short night has northern lights.
 
-The arrow keys take the wind in the middle of the window, and hold it until Escape lets it go. P pauses, so you can also move it without blowing anything on the way. N starts again with new ice, and ? shows the help. Of several fingers, the first has the wind until it lifts.
+The arrow keys take the wind in the middle of the window, and hold it until Escape lets it go. To start it somewhere else, let it go, and then move it while paused. P pauses, N starts again with new ice, and ? shows the help. Of several fingers, the first has the wind until it lifts.
 
 ## The rules
 **There are always exactly 260 m³ of ice.**
@@ -37,7 +37,7 @@ The arrow keys take the wind in the middle of the window, and hold it until Esca
 - Only tested: that a floe's outline is where it's drawn, and that the glowing line keeps to thick ice and land. Edges are drawn chipped, about 10 cm in or out, and a coast up to 28 cm out.
 
 **The page doesn't mislead you about the ice.**
-- Proved: a floe that's too thin for her is given no snow to draw, and after every step no bear is on such a floe, or on one that's gone. No bear falls through land, or through a thick floe that she's on. The ways that the bears and the dots follow use only thick floes that touch. She needs from 30 to 40 cm.
+- Proved: a floe that's too thin for her is given no snow to draw, and after every step no bear is on such a floe, or on one that's gone. No bear falls through land, or through a thick floe that she's on, while she's inside its outline. Working out whether she's inside is only tested. The ways that the bears and the dots follow use only thick floes that touch. She needs from 30 to 40 cm.
 - Proved: unless she's swimming or resting after a crossing, the news is that the bridge is whole just when there's a route. It never asks you to build or mend a whole one.
 - Only tested: the words of the news, at each step of a crossing; that the meters to go are the distance between what's linked to each shore, rounded up; that thick ice does turn white; and that a bear is no more than 40 cm past any edge of the floe that she's on.
 
