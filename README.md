@@ -6,13 +6,6 @@ A polar bear waits on one shore of a strait, and her cub on the other. You have 
     stet test     # runs the tests, some of them in Chromium
     stet prove    # proves the claims
 
-## Questions for the owner
-SPEC.md doesn't settle these.
-- **Should a bridge at the window's edge count?** A floe whose center is over 17 m north or south of the middle doesn't, so that she stays in sight. But windows show from 18 to 27 m each way, so a whole white bridge can be in view and not glow, and nothing says why. The limit could be marked on the water, or follow the window.
-- **Should the meters to go count loose ice?** They're the distance between what's linked to each shore. So a span that's adrift by a hand at each end reads as about 30 m to go. They could be the sum of the gaps instead, which would change with every white floe that drifts by.
-- **Should she wait for her cubs?** A crossing counts when the mother lands. Each cub goes by itself, so one is often left behind when the bridge parts, and now and then one crosses first.
-- **May the news lag?** It follows the route at once, so a bridge that only brushes shut flashes "The bridge is whole". About a third of the squall's last under 0.3 s. A delay would be calmer, and briefly untrue.
-
 ## What you can do
 - **Drag** to blow the ice along. Thin ice runs before the wind, and thick ice lags.
 - **Hold still** to whirl it together. Thin floes ride over each other into ridges, and a floe turns white once it will carry her.
@@ -22,6 +15,13 @@ SPEC.md doesn't settle these.
 After each crossing a swell breaks up the bridge. She wants to go back, for another cub until she has three, and needs 2 cm more ice each time, from 30 up to 40. Leave the wind alone for 15 seconds and a squall takes it, and builds bridges while you watch. Narwhals and terns pass by, and each short night has northern lights.
 
 The arrow keys take the wind in the middle of the window, and hold it until Escape lets it go. To start it somewhere else, let it go, and then move it while paused. P pauses, N starts again with new ice, and ? shows the help. Of several fingers, the first has the wind until it lifts.
+
+## What the page shows
+- **The meters to go are the open water that's left.** Of all the chains from shore to shore, over floes that could be part of a route, take the one whose gaps add up to the least. A gap is the shortest distance between two outlines, or an outline and a coast. Thin ice, and floes beyond the limit, count as water. The total is rounded up, and is at least 1.
+- **Whenever there's no route, each gap of that chain is marked,** even a hairline. So that they don't flicker, the marks keep to their chain while it's within half a meter of the best.
+- **A floe counts only while its center is within 17 m north or south of the middle,** so that she stays in sight. A quiet line on the water shows each limit, and a thick floe whose center is beyond it is dimmed.
+- **The news doesn't flash.** From any moment when the route comes or goes, until it has stayed one way for a full second of play, the bridge is "touch and go". A swim, an arrival or a swell is told first. The glow and the bears follow the route at once.
+- **A cub may be left behind.** A crossing counts when the mother lands, and each cub goes by itself.
 
 ## The rules
 **There are always exactly 260 m³ of ice.**
@@ -40,8 +40,6 @@ The arrow keys take the wind in the middle of the window, and hold it until Esca
 - Proved: a floe that's too thin for her is given no snow to draw, and after every step no bear is on such a floe, or on one that's gone. No bear falls through land, or through a thick floe that she's on, while she's inside its outline. Working out whether she's inside is only tested. The ways that the bears and the dots follow use only thick floes that touch. She needs from 30 to 40 cm.
 - Proved: unless she's swimming or resting after a crossing, the news is that the bridge is whole just when there's a route. It never asks you to build or mend a whole one.
 - Only tested: the words of the news, at each step of a crossing; that the meters to go are the distance between what's linked to each shore, rounded up; that thick ice does turn white; and that a bear is no more than 40 cm past any edge of the floe that she's on.
-
-Floes whose centers are beyond the 34 m of the strait that every window shows don't count toward a route.
 
 The proofs are about calls that return, and none says that a step can't panic or hang. The ledger checks at run time that a floe exists, that it doesn't raft onto itself, that a piece is smaller than its floe, that wear adds no volume, and that there's a seam to snap. It panics if not.
 
