@@ -183,7 +183,7 @@ test "the page gives a hint, the figures, and then the gap and who has the wind"
   expect figures(tab) == ["0", "30 cm", "Slack water", "64 m³", "146 m³", "50 m³"]
   tab.press("p")
   wait(13s)
-  expect news(tab) == "31 m to go. Link white floes from shore to shore."
+  expect news(tab) == "20 m to go. Link white floes from shore to shore."
   expect not tab.is_visible("A squall has the wind. Drag to take it back.")
   wait(3s)
   expect tab.is_visible("A squall has the wind. Drag to take it back.")

@@ -1,6 +1,5 @@
 // What the page says about the world.
 import ./rules/ice { Tally, total_volume }
-import ./sim/lookout
 import ./sim/sea
 import ./sim/world { World }
 
@@ -101,5 +100,5 @@ fn news_of(world: World) -> News {
   }
 
   if world.time() < 12 { return :hint }
-  :gap(lookout.water_left(world.pack, world.survey).ceil().to_int_clamped(1, 99))
+  :gap(world.shortfall.meters.ceil().to_int_clamped(1, 99))
 }

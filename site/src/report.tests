@@ -1,4 +1,7 @@
-import ./sim/search_model { paced_gap }
+import shading { vec2 }
+import ./sim/helpers { add_square, loose_span, open_water }
+import ./sim/search_model { least_water }
+import ./sim/world { world_with }
 
 test tide_at {
   0  => :slack
@@ -31,13 +34,24 @@ fn expect_true_news(world: World) {
   }
 }
 
+test "a lone floe takes its width off the meters to go, unless it's too thin" {
+  (thickness, meters) = each((30, 24), (29, 31))
+  var pack = open_water()
+  _ = add_square(edit pack, vec2(0, 0), 6.5, thickness)
+  expect news_of(world_with(pack)) == :gap(meters)
+}
+
+test "a span that's adrift by a hand at each end has a meter to go" {
+  expect news_of(world_with(loose_span())) == :gap(1)
+}
+
 test "the meters to go are the water that's left, rounded up" {
   set_time_limit(2m)
   var world = World(each(1, 2))
   for _ in 0..150 {
     for _ in 0..60 { world.step(none) }
     if Report(world).news is :gap(meters) {
-      expect -0.101 < F32(meters) - paced_gap(world.survey, world.pack) < 1.001
+      expect meters >= 1 and -0.002 < F32(meters) - least_water(world.pack, world.need()) < 1.002
     }
   }
 }

@@ -75,8 +75,13 @@ fn approve(steps: [Step], ice: Ice, outlines: Outlines, need: Size) -> Route? {
   Route { steps }
 }
 
-// Where the bear could walk at one moment.
-pub type Survey { to_west: Ways, to_east: Ways, pub readonly route: Route? }
+// Where the bear could walk at one moment. `links` has each safe step, even on ice that's adrift.
+pub type Survey {
+  pub readonly links: List<Step>,
+  to_west: Ways,
+  to_east: Ways,
+  pub readonly route: Route?,
+}
 
 // The bears walk by the ways, and the dots lie along them, even when there's no whole route.
 pub spec fn Survey.has_sound_ways(self, ice: Ice, outlines: Outlines, need: Size) -> Bool {
@@ -119,7 +124,8 @@ pub fn Survey.new(touches: [Step], ice: Ice, outlines: Outlines, need: Size) -> 
   way = to_east.follow(:shore(:west))
   prove every step in way { steps.has(step) }
   prove if to_east.lead_from(:shore(:west)) { is_bridge(way, ice, outlines, need) }
-  Survey { to_west: Ways(:west, steps), to_east, route: approve(way, ice, outlines, need) }
+  route = approve(way, ice, outlines, need)
+  Survey { to_west: Ways(:west, steps), to_east, route, links: steps }
 }
 
 // Ways that miss no step of a chain to their goal lead from every place on it.

@@ -5,6 +5,8 @@ import ./dice { Dice }
 import ./floe { Floe }
 import ./pack { Pack, square_meter }
 import ./polygon { Polygon }
+import ./sea
+import ./weathering
 import ./wind { Wind }
 import ./world { step_seconds }
 
@@ -15,8 +17,9 @@ pub const full_ebb: F32 = 19
 pub fn open_water() -> Pack { Pack { dice: Dice(1) } }
 
 // Adds a square floe, whose side is in meters.
-pub fn add_square(edit pack: Pack, at: Vec2, side: Int, thickness: Size) -> FloeId {
-  id = pack.freeze(at, side * side * square_meter, thickness) else panic("the slush ran out")
+pub fn add_square(edit pack: Pack, at: Vec2, side: F32, thickness: Size) -> FloeId {
+  area = (side * side * square_meter).round().to_int_clamped()
+  id = pack.freeze(at, area, thickness) else panic("the slush ran out")
   square = Polygon { corners: [vec2(-1, -1), vec2(1, -1), vec2(1, 1), vec2(-1, 1)] }
   pack.floes[id] = Floe(square.normalized(), pack.ice.slab(id), at, 0)
   id
@@ -31,6 +34,39 @@ pub fn bridge() -> Pack {
 
   pack.contacts = contacts.find(pack.floes)
   pack
+}
+
+// Eight touching floes make a strip 4 m wide along the middle, that stops just short of each shore.
+pub fn loose_span() -> Pack {
+  var pack = open_water()
+  for k in 0..8 {
+    _ = add_square(edit pack, vec2(F32(k) * 25.6 / 7 - 12.8, 0), 4, 40)
+  }
+
+  pack.contacts = contacts.find(pack.floes)
+  pack
+}
+
+// Floes of many shapes lie across the strait, whole and cracked. Some are too thin for 30 cm.
+pub fn jumble(seed: Int, count: Int, scatter: F32) -> Pack {
+  var pack = Pack { dice: Dice(seed) }
+  y = pack.dice.between(-18, 18)
+  (west, east) = (vec2(sea.coasts(y).x, y), vec2(sea.coasts(y).y, y))
+  for k in 0..count {
+    at = west.mix(east, F32(k + 1) / F32(count + 1)) + pack.dice.within(scatter)
+    (area, thickness) = (pack.dice.roll(40_000, 160_000), pack.dice.roll(29, 36))
+    id = pack.freeze(at, area, thickness) else panic("the slush ran out")
+    for _ in 0..pack.dice.roll(-2, 3) { weathering.crack(edit pack, id) }
+  }
+
+  pack.contacts = contacts.find(pack.floes)
+  pack
+}
+
+pub fn move_to(edit pack: Pack, id: FloeId, at: Vec2) {
+  pack.floes[id].at = at
+  pack.floes[id].lay_out()
+  pack.contacts = contacts.find(pack.floes)
 }
 
 pub fn held_at(place: Vec2) -> Wind {

@@ -1,5 +1,5 @@
 // Measures the pack in whole centimeters, for the rules to say where the bear can go.
-import shading { Vec2, saturate, vec2 }
+import shading { Vec2, vec2 }
 import ../rules/chart { Outline, Outlines, Point, Side }
 import ../rules/ice { FloeId }
 import ../rules/route { Survey, is_bridge }
@@ -7,7 +7,6 @@ import ../rules/ways { Step, Ways }
 import ./contacts { Contact }
 import ./floe { Floe, Floes }
 import ./pack { Pack }
-import ./sea
 
 // The bear keeps to the stretch of the strait that every window shows.
 pub const range: F32 = 17
@@ -37,7 +36,7 @@ pub fn outlines(floes: Floes) -> Outlines {
   charted
 }
 
-fn is_in_range(floe: Floe) -> Bool { floe.at.y.abs() < range }
+pub fn is_in_range(floe: Floe) -> Bool { floe.at.y.abs() < range }
 
 fn outline_of(floe: Floe) -> Outline { Outline { corners: floe.outline.corners.map(point_of) } }
 
@@ -66,11 +65,12 @@ pub fn headland(side: Side) -> Vec2 {
   if side == :west { vec2(-15.1, 1.5) } else { vec2(15.2, -1.5) }
 }
 
-// The nearest corners of the two arms of a bridge between the headlands, where the squall builds.
+// A stretch of water, from its brink on the way from the west shore to the one on the way east.
 pub data Gap { west: Vec2, east: Vec2 }
 
 pub fn Gap.width(self) -> F32 { (@east - @west).length() }
 
+// The nearest corners of the two arms of a bridge between the headlands, where the squall builds.
 pub fn gap(pack: Pack, found: Survey) -> Gap {
   var narrowest = Gap { west: headland(:west), east: headland(:east) }
   eastern = brinks(pack, found.ways_to(:east))
@@ -91,44 +91,4 @@ fn brinks(pack: Pack, ways: Ways) -> List<Vec2> {
   }
 
   places
-}
-
-// A straight piece of a coast, or of a floe's outline.
-data Edge { from: Vec2, to: Vec2 }
-
-fn Edge.distance_to(self, at: Vec2) -> F32 {
-  along = (at - @from).dot(@to - @from) / (@to - @from).length_squared()
-  (at - @from.mix(@to, saturate(along))).length()
-}
-
-// The meters of water between what's linked to one shore and what's linked to the other, wherever
-// along the coasts that's least.
-pub fn water_left(pack: Pack, found: Survey) -> F32 {
-  var least = F32.max_value()
-  eastern = edges(pack, found.ways_to(:east))
-  for west in edges(pack, found.ways_to(:west)) {
-    for east in eastern {
-      least = min(least, min(west.distance_to(east.from), east.distance_to(west.from)))
-    }
-  }
-
-  least
-}
-
-// The edges of a shore, and of the floes that lead to it.
-fn edges(pack: Pack, ways: Ways) -> List<Edge> {
-  coast = sea.coastline(ways.goal, range + 1)
-  var found = List.filled_by(coast.size - 1, k => Edge { from: coast[k], to: coast[k + 1] })
-
-  // Each corner has to be the start of an edge, so the coast's last piece is there both ways round.
-  found.push(Edge { from: coast[coast.size - 1], to: coast[coast.size - 2] })
-  for place, _ in ways.next {
-    :floe(id) = place else continue
-    outline = pack.floes[id].outline
-    for k, corner in outline.corners {
-      found.push(Edge { from: corner, to: outline.corner_after(k) })
-    }
-  }
-
-  found
 }

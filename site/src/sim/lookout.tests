@@ -1,9 +1,9 @@
 import ./contacts
 import ./dice { Dice }
-import ./helpers { add_square, bridge, full_ebb, open_water, run }
+import ./helpers { add_square, bridge, full_ebb, jumble, open_water, run }
 import ./polygon { Polygon }
 import ./sea
-import ./search_model { clearly_reaches, expect_same_links, paced_gap }
+import ./search_model { clearly_reaches, expect_same_links }
 import ./weathering
 
 test "a line of thick floes from shore to shore is a route, unless the bear is too heavy" {
@@ -71,22 +71,8 @@ test "a long floe is linked to a shore by the slightest touch that has to count"
 }
 
 test "a survey of a jumble of whole and cracked floes agrees with a plain search" (seed: Int) {
-  var pack = Pack { dice: Dice(seed) }
-  y = pack.dice.between(-18, 18)
-  for k in 0..22 {
-    at = vec2(sea.coasts(y).x, y).mix(vec2(sea.coasts(y).y, y), (F32(k) + 1) / 23)
-      + pack.dice.within(1)
-    (area, thickness) = (pack.dice.roll(40_000, 160_000), pack.dice.roll(29, 36))
-    id = pack.freeze(at, area, thickness) else panic("the slush ran out")
-    for _ in 0..pack.dice.roll(-2, 3) { weathering.crack(edit pack, id) }
-  }
-
-  pack.contacts = contacts.find(pack.floes)
-  found = survey(pack, 30)
-  expect_same_links(found, pack, 30)
-  if found.route is none {
-    expect water_left(pack, found).is_near(paced_gap(found, pack) - 0.05, 0.051)
-  }
+  pack = jumble(seed, 22, 1)
+  expect_same_links(survey(pack, 30), pack, 30)
 }
 
 test "the gap is the water between the two arms of a bridge" {
@@ -97,18 +83,6 @@ test "the gap is the water between the two arms of a bridge" {
   expect survey(pack, 30).route is none
   expect gap(pack, survey(pack, 30)).width().is_near(3.64, 0.01)
   expect gap(open_water(), survey(open_water(), 30)).width().is_near(30.4, 0.1)
-}
-
-test "an arm that's built away from the headlands has only the water ahead of it left" {
-  var pack = open_water()
-  for k in 0..10 {
-    _ = add_square(edit pack, vec2(F32(k) * 3.85 - 17.5, 12), 4, 40)
-  }
-
-  pack.contacts = contacts.find(pack.floes)
-
-  // Its last corner is at (19.15, 10), and the coast runs from (20.1, 9) to (21.5, 12).
-  expect water_left(pack, survey(pack, 30)).is_near(1.28, 0.01)
 }
 
 test "a bridge lasts through slack water, and the ebb pulls it apart" {

@@ -4,8 +4,8 @@ import ./helpers { add_square, held_at, open_water, run }
 // Two floes side by side, after the wind has drawn them together.
 fn pressed(west: (Int, Size), east: (Int, Size)) -> Pack {
   var pack = open_water()
-  _ = add_square(edit pack, vec2(-2, 0), west.0, west.1)
-  _ = add_square(edit pack, vec2(2, 0), east.0, east.1)
+  _ = add_square(edit pack, vec2(-2, 0), F32(west.0), west.1)
+  _ = add_square(edit pack, vec2(2, 0), F32(east.0), east.1)
   run(edit pack, 8, wind: held_at(vec2(0, 0)))
   pack
 }

@@ -34,13 +34,11 @@ pub fn inland(at: Vec2) -> F32 {
   max(coast.x - at.x, at.x - coast.y)
 }
 
-// The knots of a coast that are no farther north or south than this.
-pub fn coastline(side: Side, limit: F32) -> List<Vec2> {
-  all = List.filled_by(knot_count, k => {
+// The knots of a coast, from north to south.
+pub fn coastline(side: Side) -> List<Vec2> {
+  List.filled_by(knot_count, k => {
     vec2(if side == :west { knots[k].x } else { knots[k].y }, F32(k) * knot_spacing - length / 2)
   })
-
-  all.filter(at => at.y.abs() <= limit)
 }
 
 // The start of a straight line, and each point of it that's level with a knot of the coasts.

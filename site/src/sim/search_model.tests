@@ -1,5 +1,5 @@
-// A slow, plain search over the floes afloat, to compare surveys with. It has its own geometry, and
-// uses no contact, no rounded outline and none of the rules' code.
+// A slow, plain search over the floes afloat, to compare surveys and shortfalls with. It has its
+// own geometry, and uses no contact, no rounded outline and none of the rules' code.
 import shading { Vec2, vec2 }
 import ../rules/chart { Side, east_coast, west_coast }
 import ../rules/route { Survey }
@@ -86,7 +86,7 @@ fn touches(pack: Pack, one: Place, other: Place, margin: F32) -> Bool {
 }
 
 // Every place that the bear could stand on.
-fn firm_places(pack: Pack, need: Size) -> List<Place> {
+pub fn firm_places(pack: Pack, need: Size) -> List<Place> {
   var places: List<Place> = [:shore(:west), :shore(:east)]
   for id, floe in pack.floes {
     slab = pack.ice.slabs[id]
@@ -123,10 +123,10 @@ pub fn expect_same_links(survey: Survey, pack: Pack, need: Size) {
   }
 }
 
-// The straight pieces of a place's edge. Of a coast, they're the ones that every window shows.
+// The straight pieces of a place's edge.
 fn edges_of(place: Place, pack: Pack) -> List<(Vec2, Vec2)> {
   match place {
-    :shore(side) => List.filled_by(12, k => (knot(side, k + 4), knot(side, k + 5)))
+    :shore(side) => List.filled_by(19, k => (knot(side, k), knot(side, k + 1)))
     :floe(id) => {
       corners = pack.floes[id].outline.corners
       List.filled_by(corners.size, k => (corners[k], corners[(k + 1) % corners.size]))
@@ -134,22 +134,51 @@ fn edges_of(place: Place, pack: Pack) -> List<(Vec2, Vec2)> {
   }
 }
 
-// Points no more than 10 cm apart, all around the places that a survey links to a shore.
-fn rim(side: Side, survey: Survey, pack: Pack) -> List<Vec2> {
-  places = [Place.shore(side)] + survey.ways_to(side).next.keys()
-  places.flat_map(place => edges_of(place, pack)).flat_map(((from, to)) => {
-    count = ((to - from).length() * 10).ceil().to_int_clamped(1, 1000)
-    List.filled_by(count + 1, k => from.mix(to, F32(k) / F32(count)))
-  })
-}
-
-// The meters of water between the two arms of a bridge. It may be up to 10 cm too much.
-pub fn paced_gap(survey: Survey, pack: Pack) -> F32 {
-  eastern = rim(:east, survey, pack)
+// How far a point is from the nearest part of a place's edge.
+pub fn distance_to_edge(at: Vec2, place: Place, pack: Pack) -> F32 {
   var least = F32.max_value()
-  for west in rim(:west, survey, pack) {
-    for east in eastern { least = min(least, (east - west).length()) }
+  for (from, to) in edges_of(place, pack) {
+    least = min(least, min((at - from).length(), (at - to).length()))
+    if (at - from).dot(to - from) > 0 and (at - to).dot(from - to) > 0 {
+      least = min(least, (at - from).cross(to - from).abs() / (to - from).length())
+    }
   }
 
   least
+}
+
+// Two places that don't touch are nearest at a corner of one or the other.
+pub fn water_between(one: Place, other: Place, pack: Pack) -> F32 {
+  if touches(pack, one, other, 0) { return 0 }
+  var least = F32.max_value()
+  for (corner, _) in edges_of(one, pack) {
+    least = min(least, distance_to_edge(corner, other, pack))
+  }
+
+  for (corner, _) in edges_of(other, pack) {
+    least = min(least, distance_to_edge(corner, one, pack))
+  }
+
+  least
+}
+
+// The least water on any chain from shore to shore. It measures every pair of places, and then
+// tries each place as a stop between every two others.
+pub fn least_water(pack: Pack, need: Size) -> F32 {
+  places = firm_places(pack, need)
+  var water = places.map(one => places.map(other => if one == other {
+    0
+  } else {
+    water_between(one, other, pack)
+  }))
+
+  for stop in 0..places.size {
+    for from in 0..places.size {
+      for to in 0..places.size {
+        water[from][to] = min(water[from][to], water[from][stop] + water[stop][to])
+      }
+    }
+  }
+
+  water[0][1]
 }

@@ -4,6 +4,7 @@ import ../rules/route { Survey, is_bridge }
 import ./family { Family }
 import ./lookout
 import ./pack { Pack }
+import ./shortfall { Shortfall }
 import ./squall { Squall }
 import ./swell
 import ./weathering
@@ -18,6 +19,7 @@ const patience: F32 = 15
 pub type World {
   pub readonly pack: Pack,
   pub readonly survey: Survey,
+  pub readonly shortfall: Shortfall,
   pub readonly family: Family,
   pub readonly wind: Wind = Wind(),
   pub readonly bridged_seconds: F32 = 0,
@@ -36,9 +38,14 @@ pub type World {
   // No bear stands on a floe that's gone, or that would give way under her.
   claim every bear in @family.bears { bear.is_borne(@pack.ice, @family.need) }
 
-pub fn World.new(seed: Int) -> World {
-  (pack, family) = (Pack.scattered(seed), Family())
-  World { survey: lookout.survey(pack, family.need), pack, family }
+pub fn World.new(seed: Int) -> World { World.of(Pack.scattered(seed)) }
+
+pub fn World.of(take pack: Pack) -> World {
+  proved require pack.matches_ledger()
+
+  family = Family()
+  survey = lookout.survey(pack, family.need)
+  World { shortfall: Shortfall(pack, survey, family.need), survey, pack, family }
 }
 
 pub fn World.time(self) -> F32 { F32(@steps) * step_seconds }
@@ -56,6 +63,7 @@ pub fn World.step(edit self, pointer: Vec2?) {
   weathering.step(edit @pack, time, step_seconds)
   @pack.step(@wind, @family.need, time, step_seconds)
   @survey = lookout.survey(@pack, @family.need)
+  @shortfall = Shortfall(@pack, @survey, @family.need, marked: @shortfall.marked.places)
   @bridged_seconds = if @survey.route is none { 0 } else { @bridged_seconds + step_seconds }
   @family.step(@pack, @survey, step_seconds)
 }
