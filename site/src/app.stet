@@ -125,7 +125,7 @@ view Help() {
         " to whirl it together, so that thin floes ride over each other and thicken. A floe turns white once it will carry her."
       </p>
       <p>
-        "Drag slowly to tow white floes into a line, and let them rest until their edges freeze. Her route glows when they reach from shore to shore."
+        "Drag slowly to tow white floes into a line, and let them rest until their edges freeze. Pink rings mark the gaps that are left, and her route glows when they're all closed."
       </p>
       <p>
         "Close the gap at slack water. The tide strains the seams, which turn dark blue before they snap."

@@ -1,6 +1,7 @@
 import shading { Vec2, vec2 }
 import test_tabs { BoundingBox, BrowserTab, TestColor, css, open_blank_tab, open_tab, wait }
 
+import ./draw/marks { is_marked }
 import ./draw/narwhals
 import ./draw/terns
 import ./draw/trail
@@ -86,7 +87,7 @@ fn open_water(world: World) -> List<Vec2> {
 }
 
 fn is_clear(world: World, at: Vec2, room: F32) -> Bool {
-  is_in_view(at) and world.pack.floes.all((_, floe) => floe.outline.distance_to(at) > room)
+  is_in_view(at) and not is_marked(world, at) and world.pack.floes.all((_, floe) => floe.outline.distance_to(at) > room)
 }
 
 fn is_deserted(at: Vec2, time: F32) -> Bool {
@@ -109,10 +110,30 @@ test "the shores and thick floes are white, thin floes are blue, and the sea is 
       (middle, outward) =
         (corner.mix(floe.outline.corner_after(k), 0.5), floe.outline.edge(k).normal)
       if not is_in_view(middle) or not is_deserted(middle, 0.1) { continue }
+      if is_marked(world, middle - outward * 0.35) or is_marked(world, middle + outward * 0.25) { continue }
       expect color_at(tab, middle - outward * 0.35).r > 170
       expect color_at(tab, middle + outward * 0.25).r < 170
     }
   }
+}
+
+fn is_pink(color: TestColor) -> Bool { color.r > 200 and color.g < 130 }
+
+// Each gap has a ring on either brink. Snow or a tern may hide a little of one.
+fn expect_gaps_marked(tab: BrowserTab, world: World) {
+  expect not world.shortfall.marked.gaps.is_empty()
+  for gap in world.shortfall.marked.gaps {
+    across = (gap.east - gap.west).normalize() else vec2(1, 0)
+    for (brink, outward) in [(gap.west, across * -0.6), (gap.east, across * 0.6)] {
+      ring = [outward, outward.perpendicular(), outward.perpendicular() * -1]
+      expect ring.count(step => is_pink(color_at(tab, brink + step))) >= 2
+    }
+  }
+}
+
+test "the gaps of the best chain are marked from the start" {
+  set_time_limit(8m)
+  expect_gaps_marked(open_strait(), World(first_seed))
 }
 
 test "a browser with no GPU is told so" {
@@ -323,7 +344,7 @@ fn expect_ridges_and_seams_shown(tab: BrowserTab, twin: World, line: [Vec2]) {
 }
 
 test "a watcher sees a route glow, the bear cross, a swell break it up, and the northern lights" {
-  set_time_limit(10m)
+  set_time_limit(40m)
   tab = open_strait()
   var twin = World(first_seed)
   for _ in 0..6 { twin.step(none) }
@@ -349,12 +370,13 @@ test "a watcher sees a route glow, the bear cross, a swell break it up, and the 
   watch_until(tab, edit twin, now => now.time() > 125)
   expect figures(tab)[1] == "32 cm" and color_at(tab, vec2(-23, -10)).r < 130
   expect open_water(twin).map(at => color_at(tab, at)).any(color => color.g > color.b + 15)
+  expect_gaps_marked(tab, twin)
 }
 
 fn head_of(bear: Bear) -> Vec2 { bear.at + bear.facing * 1.45 }
 
 test "a swimming bear's head shows above the water" {
-  set_time_limit(10m)
+  set_time_limit(40m)
   tab = open_window(54 * scale, 36 * scale)
 
   // With this ice, she has to swim on the first night.

@@ -9,6 +9,7 @@ import ./bears
 import ./floes
 import ./frost
 import ./land
+import ./marks
 import ./narwhals
 import ./prints
 import ./ridges
@@ -64,6 +65,9 @@ fn Scene.draw_map(self, edit pass: RenderPass, world: World, sky: Sky) {
 
   claim before trail.draw(world: drawn) { identical(drawn, world) }
 
+  claim marks.draw.calls.size == 1
+  claim before marks.draw(gaps: marked) { identical(marked, world.shortfall.marked.gaps[..]) }
+
   pass.fill(pixel => water.color_at(pixel.position_2d(), @air.wind_at(pixel.position_2d()), sky))
   narwhals.draw(edit pass, sky)
   @slush.draw(edit pass, world.pack.ice, sky)
@@ -76,6 +80,7 @@ fn Scene.draw_map(self, edit pass: RenderPass, world: World, sky: Sky) {
   prints.draw(edit pass, world.family.prints, sky)
   ridges.draw(edit pass, world.pack, sky)
   trail.draw(edit pass, world, sky)
+  marks.draw(edit pass, world.shortfall.marked.gaps, sky)
   bears.draw(edit pass, world.family.bears.filter(bear => bear.footing is not none), sky)
   terns.draw(edit pass, sky)
   @air.draw(edit pass, sky)
