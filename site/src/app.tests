@@ -7,6 +7,7 @@ import ./draw/terns
 import ./draw/trail
 import ./draw/viewport { Viewport }
 import ./game { first_seed }
+import ./rules/chart { Side }
 import ./sim/bear { Bear }
 import ./sim/family { Family }
 import ./sim/floe { Floe }
@@ -87,7 +88,9 @@ fn open_water(world: World) -> List<Vec2> {
 }
 
 fn is_clear(world: World, at: Vec2, room: F32) -> Bool {
-  is_in_view(at) and not is_marked(world, at) and world.pack.floes.all((_, floe) => floe.outline.distance_to(at) > room)
+  is_in_view(at)
+    and not is_marked(world, at)
+    and world.pack.floes.all((_, floe) => floe.outline.distance_to(at) > room)
 }
 
 fn is_deserted(at: Vec2, time: F32) -> Bool {
@@ -110,7 +113,10 @@ test "the shores and thick floes are white, thin floes are blue, and the sea is 
       (middle, outward) =
         (corner.mix(floe.outline.corner_after(k), 0.5), floe.outline.edge(k).normal)
       if not is_in_view(middle) or not is_deserted(middle, 0.1) { continue }
-      if is_marked(world, middle - outward * 0.35) or is_marked(world, middle + outward * 0.25) { continue }
+      if is_marked(world, middle - outward * 0.35) or is_marked(world, middle + outward * 0.25) {
+        continue
+      }
+
       expect color_at(tab, middle - outward * 0.35).r > 170
       expect color_at(tab, middle + outward * 0.25).r < 170
     }
@@ -119,7 +125,7 @@ test "the shores and thick floes are white, thin floes are blue, and the sea is 
 
 fn is_pink(color: TestColor) -> Bool { color.r > 200 and color.g < 130 }
 
-// Each gap has a ring on either brink. Snow or a tern may hide a little of one.
+// Each gap has a ring on either brink. Where two rings cross, a border may hide a little of one.
 fn expect_gaps_marked(tab: BrowserTab, world: World) {
   expect not world.shortfall.marked.gaps.is_empty()
   for gap in world.shortfall.marked.gaps {
@@ -343,6 +349,17 @@ fn expect_ridges_and_seams_shown(tab: BrowserTab, twin: World, line: [Vec2]) {
   expect middles.filter(is_in_view)[..6].sum(at => color_at(tab, at).r) / 6 > 195
 }
 
+// After dark, a dot's rim is brighter than any snow, and its center is darker.
+fn expect_dots_lit(tab: BrowserTab, twin: World) {
+  dots = Side.all.flat_map(side => trail.dots(twin.survey.ways_to(side), twin.pack.floes))
+  lit = dots.count(dot => {
+    reds = List.filled_by(7, k => color_at(tab, dot + vec2(F32(k - 3) / scale, 0)).r)
+    reds.any(red => red > 200) and reds[2..5].any(red => red < 70)
+  })
+
+  expect lit > dots.size * 2 / 3
+}
+
 test "a watcher sees a route glow, the bear cross, a swell break it up, and the northern lights" {
   set_time_limit(40m)
   tab = open_strait()
@@ -371,6 +388,7 @@ test "a watcher sees a route glow, the bear cross, a swell break it up, and the 
   expect figures(tab)[1] == "32 cm" and color_at(tab, vec2(-23, -10)).r < 130
   expect open_water(twin).map(at => color_at(tab, at)).any(color => color.g > color.b + 15)
   expect_gaps_marked(tab, twin)
+  expect_dots_lit(tab, twin)
 }
 
 fn head_of(bear: Bear) -> Vec2 { bear.at + bear.facing * 1.45 }

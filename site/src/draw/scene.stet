@@ -80,10 +80,12 @@ fn Scene.draw_map(self, edit pass: RenderPass, world: World, sky: Sky) {
   prints.draw(edit pass, world.family.prints, sky)
   ridges.draw(edit pass, world.pack, sky)
   trail.draw(edit pass, world, sky)
-  marks.draw(edit pass, world.shortfall.marked.gaps, sky)
   bears.draw(edit pass, world.family.bears.filter(bear => bear.footing is not none), sky)
   terns.draw(edit pass, sky)
   @air.draw(edit pass, sky)
+
+  // Snow blows thickest where a gap is being closed, so the marks lie over it.
+  marks.draw(edit pass, world.shortfall.marked.gaps, sky)
 }
 
 // Darkens the corners, and lets bright colors fade gently to white.

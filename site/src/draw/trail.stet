@@ -14,10 +14,12 @@ import ./sky { Sky }
 
 const gold = rgb(1.5, 0.62, 0.06)
 const white_gold = rgb(3, 2.2, 0.7)
-const slate = rgb(0.08, 0.2, 0.36)
+const navy = rgb(0.002, 0.01, 0.06)
+const frost_white = rgb(1.1, 1.25, 1.4)
 const halo_radius: F32 = 2.2
 const strokes_per_floe = 5
-const dot_spacing: F32 = 0.55
+const dot_radius: F32 = 0.24
+const dot_spacing: F32 = 0.6
 
 pub fn draw(edit pass: RenderPass, world: World, sky: Sky) {
   // The glow is drawn just when the world has a route, and along that route.
@@ -37,11 +39,14 @@ pub fn draw(edit pass: RenderPass, world: World, sky: Sky) {
   pass.draw_quads(
     gpu.Buffer.of(dots(survey.ways_to(:west), floes) + dots(survey.ways_to(:east), floes)),
     :alpha,
-    dot => Quad.square(dot, 0.2),
-    (pixel, dot) => (slate * sky.level_light()).with_alpha(
-      sky.cover((pixel.position_2d() - dot).length() - 0.11) * 0.92
-    ),
+    dot => Quad.square(dot, dot_radius + sky.pixel),
+    (pixel, dot) => dot_at((pixel.position_2d() - dot).length(), sky),
   )
+}
+
+// A dot's dark center stands out by day, and its rim, which has its own light, by night.
+fn dot_at(distance: F32, sky: Sky) -> Rgba {
+  frost_white.mix(navy, sky.cover(distance - 0.135)).with_alpha(sky.cover(distance - dot_radius))
 }
 
 // The middle of a floe, or a little way up a shore from where a step meets it.

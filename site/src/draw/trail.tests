@@ -1,5 +1,6 @@
 import ../sim/helpers { bridge, run }
 import ../sim/lookout
+import ./snow
 
 test "the glowing line runs from shore to shore, and never over water" {
   var pack = bridge()
@@ -34,4 +35,12 @@ test "dots mark only the ice that would carry the bear" {
   pack = bridge()
   expect dots(lookout.survey(pack, 40).ways_to(:west), pack.floes).size > 50
   expect dots(lookout.survey(pack, 41).ways_to(:west), pack.floes).is_empty()
+}
+
+test "a dot stands out from the snow at every hour" {
+  sky = Sky(F32(each(0..21)) * 10, 0.05)
+  snow_light = (snow.color * sky.level_light()).g
+  (center, rim) = (dot_at(0, sky), dot_at(0.19, sky))
+  expect center.a == 1 and center.g < snow_light / 10
+  expect rim.a > 0.99 and (sky.night < 1 or rim.g > snow_light * 4)
 }
