@@ -128,6 +128,9 @@ view Help() {
         "Drag slowly to tow white floes into a line, and let them rest until their edges freeze. Pink rings mark the gaps that are left, and her route glows when they're all closed."
       </p>
       <p>
+        "Build between the two pale lines on the water. A floe whose center is beyond either one doesn't count, and turns gray if it was white."
+      </p>
+      <p>
         "Close the gap at slack water. The tide strains the seams, which turn dark blue before they snap."
       </p>
       <shortcuts.Sheet commands={commands}/>

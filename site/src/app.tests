@@ -55,6 +55,12 @@ fn color_at(tab: BrowserTab, at: Vec2) -> TestColor {
   tab.color_at(css("canvas"), F64((at.x + 27) * scale), F64((at.y + 18) * scale))
 }
 
+// The same, in a window of any shape.
+fn color_in(tab: BrowserTab, viewport: Viewport, at: Vec2) -> TestColor {
+  pixel = viewport.turn(at - viewport.camera.top_left) * scale
+  tab.color_at(css("canvas"), F64(pixel.x), F64(pixel.y))
+}
+
 fn colors_near(tab: BrowserTab, at: Vec2) -> List<TestColor> {
   [vec2(0.4, 0), vec2(-0.2, 0.35), vec2(-0.2, -0.35)].map(step => color_at(tab, at + step))
 }
@@ -140,6 +146,32 @@ fn expect_gaps_marked(tab: BrowserTab, world: World) {
 test "the gaps of the best chain are marked from the start" {
   set_time_limit(8m)
   expect_gaps_marked(open_strait(), World(first_seed))
+}
+
+test "a line on the water shows each limit, and a thick floe beyond it is gray" {
+  set_time_limit(8m)
+  window = each(vec2(54, 36), vec2(48, 54))
+  tab = open_window((window.x * scale).to_int_clamped(), (window.y * scale).to_int_clamped())
+  play_for(tab, 200ms)
+  (world, viewport) = (World(first_seed), Viewport(window.x / window.y))
+  for limit in [F32(-17), F32(17)] {
+    bare = List
+      .filled_by(80, k => vec2(F32(k) / 2 - 20, limit))
+      .filter(at => world.pack.floes.all((_, floe) => floe.outline.distance_to(at) > 0.5))
+    lined = bare.count(at => {
+      color_in(tab, viewport, at).r > color_in(tab, viewport, at + vec2(0, 0.3)).r + 40
+    })
+
+    expect lined > bare.size * 2 / 3
+  }
+
+  // Only the taller window shows enough beyond the limits to be sure of a thick floe.
+  if not viewport.is_turned { return }
+  floe = world.pack.floes.values()
+      .first_where(each => each.thickness >= 30 and 17 < each.at.y.abs() < 23)
+    else panic("no thick floe is beyond the limit")
+  color = color_in(tab, viewport, floe.at)
+  expect 120 < color.r < 180 and (color.b - color.r).abs() < 10
 }
 
 test "a browser with no GPU is told so" {
@@ -454,6 +486,7 @@ test "the help opens and closes" {
   tab = open_tab("/")
   tab.press("?")
   expect tab.is_visible("Build her a bridge")
+  expect tab.has_text(css("dialog"), "Build between the two pale lines on the water.")
   tab.click("Back to the ice")
   expect not tab.is_visible("Build her a bridge")
 }

@@ -5,6 +5,7 @@ import shading {
   Quad, Rgb, Rgba, Vec2, abs, direction, exp, mix, noise, rgb, saturate, smoothstep, vec2,
 }
 import ../rules/ice { FloeId }
+import ../sim/lookout
 import ../sim/pack { Pack }
 import ../sim/polygon { Line, most_corners }
 import ../sim/sea
@@ -26,6 +27,7 @@ data Plate {
   edges: [Line; most_corners],
   strength: F32,
   snow_cover: F32,
+  is_dimmed: Bool,
   height: F32,
   opacity: F32,
   grain: Vec2,
@@ -36,6 +38,9 @@ fn Plate.new(pack: Pack, id: FloeId, need: Size) -> Plate {
   claim if pack.ice.slabs.get(id) is some(slab) and slab.volume < need * slab.area {
     result.snow_cover == 0
   }
+
+  // Snow is dimmed just where a survey leaves its floe out.
+  claim if result.snow_cover > 0 { result.is_dimmed == not lookout.outlines(pack.floes).has(id) }
 
   floe = pack.floes[id]
   var edges = [Line { normal: Vec2.zero(), offset: 99 }; most_corners]
@@ -53,10 +58,16 @@ fn Plate.new(pack: Pack, id: FloeId, need: Size) -> Plate {
     edges,
     strength: floe.thickness / F32(need),
     snow_cover: if pack.ice.slab(id).carries(need) { whiteness } else { 0 },
+    is_dimmed: is_dimmed(pack, id, need),
     height: floe.thickness * 0.006,
     opacity: smoothstep(1, 0.75, floe.ride?.progress else 0),
     grain: floe.shape.corners[0] * 170,
   }
+}
+
+// Whether a floe would count, if it weren't beyond the limit.
+pub fn is_dimmed(pack: Pack, id: FloeId, need: Size) -> Bool {
+  pack.ice.slab(id).carries(need) and not lookout.is_in_range(pack.floes[id])
 }
 
 fn plates_of(pack: Pack, need: Size) -> List<Plate> {
@@ -156,5 +167,6 @@ fn Plate.snow_at(self, spot: Vec2, outside: F32, sky: Sky) -> Rgb {
   side = smoothstep(-0.2, -0.08, outside)
   slope = snow.slope(spot * 1.4 + @grain) * 1.3 - @nearest_edge(spot).normal * (side * 0.6)
   bare = smoothstep(0.42, 0.2, snow.lumps((spot + @grain) * 0.6)) * saturate(2 - @strength) * 0.25
-  snow.color.mix(blue_ice, max(side * 0.8, bare)) * sky.light(slope.rotate(@turn))
+  lit = snow.color.mix(blue_ice, max(side * 0.8, bare)) * sky.light(slope.rotate(@turn))
+  if @is_dimmed { snow.dimmed(lit) } else { lit }
 }

@@ -1,8 +1,9 @@
 import ../rules/ice { Slab }
 import ../sim/dice { Dice }
-import ../sim/helpers { add_square, bridge, open_water }
+import ../sim/helpers { add_square, bridge, move_to, open_water, southern_bridge }
 import ../sim/sea
 import ../sim/world { World }
+import ./sky { midnight, noon }
 import ./viewport { Viewport }
 
 // The corners of the shape that the shaders are given, on the map.
@@ -28,6 +29,33 @@ test "a floe stops being white as soon as it's too thin for her" {
   expect Plate(pack, 3, 40).snow_cover == 1
   pack.ice.wear(3, Slab { area: 160_000, volume: 160_000 * 40 - 1 })
   expect Plate(pack, 3, 40).snow_cover == 0
+}
+
+test "a floe that's moved beyond the limit is dimmed, and leaves a marked gap in its bridge" {
+  var pack = southern_bridge()
+  expect World.of(pack).survey.route is not none
+    and not plates_of(pack, 30).any(plate => plate.is_dimmed)
+
+  move_to(edit pack, 7, vec2(7.75, 17.5))
+  expect pack.contacts.count(contact => contact.pair.has(7)) == 2
+  expect pack.floes.keys().filter(id => Plate(pack, id, 30).is_dimmed) == [7]
+  world = World.of(pack)
+  [gap] = world.shortfall.marked.gaps else panic("there isn't just one gap")
+  expect world.survey.route is none
+  expect gap.west.x.is_near(5.9, 0.01) and gap.east.x.is_near(9.6, 0.01)
+}
+
+fn color_of_floe(y: F32, thickness: Size, sky: Sky) -> Rgb {
+  var pack = open_water()
+  id = add_square(edit pack, vec2(0, y), 4, thickness)
+  (Plate(pack, id, 30).top_at(vec2(0, y), sky) else panic("it isn't drawn")).rgb()
+}
+
+test "dimmed ice is darker than ice that counts, and isn't blue as thin ice is" {
+  (sky, y) = (Sky(each(noon, midnight), 0.05), F32(each(-17.5, 17.5)))
+  (dim, thin) = (color_of_floe(y, 40, sky), color_of_floe(y, 29, sky))
+  expect dim.g < color_of_floe(y * 0.96, 40, sky).g / 2
+  expect dim.b < dim.r * 1.5 and thin.b > thin.r * 2
 }
 
 fn is_drawn_at(pack: Pack, at: Vec2) -> Bool {

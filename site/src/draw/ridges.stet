@@ -4,17 +4,19 @@ import graphics { RenderPass }
 import shading { Quad, Rgba, Vec2, direction, fract, rgb, sign, smoothstep, vec2 }
 import ../sim/pack { Pack }
 import ../sim/sea
+import ./floes
 import ./sky { Sky }
 import ./snow
 
 const blue_ice = rgb(0.4, 0.76, 0.92)
 
 // `tint` is a random number from 0 to 1, which makes each block different.
-data Chunk { at: Vec2, radius: F32, angle: F32, tint: F32 }
+data Chunk { at: Vec2, radius: F32, angle: F32, tint: F32, is_dimmed: Bool }
 
-pub fn draw(edit pass: RenderPass, pack: Pack, sky: Sky) {
+pub fn draw(edit pass: RenderPass, pack: Pack, need: Size, sky: Sky) {
   var chunks = List<Chunk>()
-  for _, floe in pack.floes {
+  for id, floe in pack.floes {
+    is_dimmed = floes.is_dimmed(pack, id, need)
     for block in floe.ridge {
       radius = block.radius * smoothstep(-0.1, 0.3, block.age) * (1 - (floe.ride?.progress else 0))
       chunks.push(Chunk {
@@ -22,6 +24,7 @@ pub fn draw(edit pass: RenderPass, pack: Pack, sky: Sky) {
         radius,
         angle: floe.angle + block.angle,
         tint: fract(block.angle * 7),
+        is_dimmed,
       })
     }
   }
@@ -48,5 +51,6 @@ fn Chunk.color_at(self, offset: Vec2, sky: Sky) -> Rgba {
   side = smoothstep(-0.4, -0.25, outside / @radius)
   slope = direction(@angle + @tint * 9) * 0.22 - outward * (side * 0.55)
   lit = snow.color.mix(blue_ice, side * 0.45 + @tint * @tint * 0.5) * sky.light(slope)
-  (sky.shadow_color().opaque() * shadow).mix(lit.opaque(), sky.cover(outside))
+  shown = if @is_dimmed { snow.dimmed(lit) } else { lit }
+  (sky.shadow_color().opaque() * shadow).mix(shown.opaque(), sky.cover(outside))
 }

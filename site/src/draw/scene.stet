@@ -9,6 +9,7 @@ import ./bears
 import ./floes
 import ./frost
 import ./land
+import ./limits
 import ./marks
 import ./narwhals
 import ./prints
@@ -78,7 +79,8 @@ fn Scene.draw_map(self, edit pass: RenderPass, world: World, sky: Sky) {
   floes.draw(edit pass, world.pack, world.need(), sky)
   frost.draw(edit pass, world.pack, sky)
   prints.draw(edit pass, world.family.prints, sky)
-  ridges.draw(edit pass, world.pack, sky)
+  ridges.draw(edit pass, world.pack, world.need(), sky)
+  limits.draw(edit pass, sky)
   trail.draw(edit pass, world, sky)
   bears.draw(edit pass, world.family.bears.filter(bear => bear.footing is not none), sky)
   terns.draw(edit pass, sky)

@@ -1,7 +1,10 @@
 // The texture of snow, which lies on both the land and the thick floes.
-import shading { Rgb, Vec2, noise, rgb, vec2 }
+import shading { Rgb, Vec2, gray, noise, rgb, vec2 }
 
 pub const color: Rgb = rgb(0.93, 0.96, 1)
+
+// Snow that doesn't count is a plain gray in any light, unlike both white ice and blue.
+pub fn dimmed(lit: Rgb) -> Rgb { gray(lit.g * 0.33) }
 
 // Noise at three scales. Rotating by a long vector also scales, and hides the noise's grid.
 pub fn lumps(at: Vec2) -> F32 {

@@ -47,6 +47,17 @@ pub fn loose_span() -> Pack {
   pack
 }
 
+// Eleven floes, 40 cm thick, in a line from shore to shore that's 16 m south of the middle.
+pub fn southern_bridge() -> Pack {
+  var pack = open_water()
+  for k in 0..11 {
+    _ = add_square(edit pack, vec2(F32(k) * 3.85 - 19.2, 16), 4, 40)
+  }
+
+  pack.contacts = contacts.find(pack.floes)
+  pack
+}
+
 // Floes of many shapes lie across the strait, whole and cracked. Some are too thin for 30 cm.
 pub fn jumble(seed: Int, count: Int, scatter: F32) -> Pack {
   var pack = Pack { dice: Dice(seed) }
