@@ -357,6 +357,7 @@ fn is_gold(color: TestColor) -> Bool { color.r > 240 and color.r - color.b > 25 
 fn expect_crossing_shown(tab: BrowserTab, twin: World, line: [Vec2]) {
   bear = twin.family.mother().at
   expect news(tab) == "The bridge is whole. Keep it together!"
+  expect tab.count(css(".news.bridged")) == 1
   expect is_fur(color_at(tab, bear))
   for at in line.filter(at => (at - bear).length() > 3) { expect is_gold(color_at(tab, at)) }
 
@@ -402,7 +403,13 @@ test "a watcher sees a route glow, the bear cross, a swell break it up, and the 
   dots = trail.dots(twin.survey.ways_to(:west), twin.pack.floes).map(at => color_at(tab, at))
   expect dots.count(color => color.r < 180) > dots.size / 2 and not dots.any(is_gold)
 
-  watch_until(tab, edit twin, now => now.family.mother().at.x > -4 and now.bridged_seconds > 1)
+  watch_until(tab, edit twin, now => now.bridged_seconds > 0.7)
+  expect news(tab) == "The bridge is touch and go. Press it together!"
+  expect tab.count(css(".news.bridged")) == 0
+  first_line = trail.line(twin.survey.route else panic("no route"), twin.pack.floes)
+  expect is_gold(color_at(tab, first_line[first_line.size / 2]))
+
+  watch_until(tab, edit twin, now => now.family.mother().at.x > -4 and now.bridged_seconds > 1.1)
   line = trail.line(twin.survey.route else panic("no route"), twin.pack.floes)
   expect_crossing_shown(tab, twin, line)
   expect_ridges_and_seams_shown(tab, twin, line)

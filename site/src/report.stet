@@ -5,12 +5,21 @@ import ./sim/world { World }
 
 const cubic_meter = 1_000_000
 
-pub type News = hint | gap(meters: Int) | bridged | stranded | swimming | across | swell
+pub type News =
+  | hint
+  | gap(meters: Int)
+  | touch_and_go
+  | bridged
+  | stranded
+  | swimming
+  | across
+  | swell
 
 pub fn News.sentence(self) -> Text {
   match self {
     :hint => "Drag to blow the ice. Hold still to press it into white floes that will carry her."
     :gap(meters) => "{meters} m to go. Link white floes from shore to shore."
+    :touch_and_go => "The bridge is touch and go. Press it together!"
     :bridged => "The bridge is whole. Keep it together!"
     :stranded => "The bridge has parted ahead of her. Mend it!"
     :swimming => "She's in the water, and swimming back."
@@ -83,8 +92,12 @@ fn news_of(world: World) -> News {
   spec is_in_water = world.family.mother().footing is none
   claim (result == :swimming) == (is_in_water and not is_across)
 
-  // Unless she's across or swimming, the bridge is called whole just when its route glows.
-  claim (result == :bridged) == (world.survey.route is not none and not (is_across or is_in_water))
+  // Unless she's across or swimming, the bridge is touch and go until it has settled. After that,
+  // it's called whole just when its route glows.
+  spec is_about_bridge = not (is_across or is_in_water)
+  claim (result == :touch_and_go) == (is_about_bridge and world.unsettled_steps > 0)
+  claim (result == :bridged)
+    == (is_about_bridge and world.unsettled_steps == 0 and world.survey.route is not none)
 
   // The player is never asked to build or mend a bridge that's whole.
   claim if result is :hint | :gap(_) | :stranded { world.survey.route is none }
@@ -94,6 +107,7 @@ fn news_of(world: World) -> News {
   }
 
   footing = world.family.mother().footing else return :swimming
+  if world.unsettled_steps > 0 { return :touch_and_go }
   if world.survey.route is not none { return :bridged }
   if footing is :floe(_) and not world.survey.ways_to(world.family.goal).lead_from(footing) {
     return :stranded

@@ -16,14 +16,16 @@ test "the figures for the ice add up, however they're rounded" {
   expect in_cubic_meters(tally) == Tally { thick: 1, thin: 3, slush: 4 }
 }
 
-// This goes by the words, as a player does.
-fn expect_true_news(world: World) {
+// This goes by the words, as a player does. `routes` says whether there was one after each step.
+fn expect_true_news(world: World, routes: [Bool]) {
   (words, footing) = (Report(world).news.sentence(), world.family.mother().footing)
   is_whole = world.survey.route is not none
   if world.family.rested is not none {
     expect words == "She's across!" or words.starts_with("A swell")
   } else if footing is none {
     expect words.starts_with("She's in the water")
+  } else if routes[max(routes.size - 61, 0)..].has(not is_whole) {
+    expect words == "The bridge is touch and go. Press it together!"
   } else if is_whole {
     expect words.starts_with("The bridge is whole")
   } else if footing is :floe(id)
@@ -56,17 +58,40 @@ test "the meters to go are the water that's left, rounded up" {
   }
 }
 
+// The news about the bridge, whatever the meters are.
+fn kind_of_news(world: World) -> News {
+  if news_of(world) is :gap(_) { News.gap(1) } else { news_of(world) }
+}
+
+test "a route that brushes shut is never called whole, and one that lasts is after a second" {
+  set_time_limit(2m)
+  var world = World(3), spells = List<(News, Int)>()
+  while world.time() < 76 { world.step(none) }
+  while world.time() < 85 {
+    world.step(none)
+    news = kind_of_news(world)
+    if spells.last()?.0 != news { spells.push((news, 0)) }
+    spells[spells.size - 1].1 += 1
+  }
+
+  // These are in steps. The two routes last 7 and 257 of them.
+  expect spells[1..6] == [
+    (:touch_and_go, 67), (:gap(1), 65), (:touch_and_go, 60), (:bridged, 197), (:touch_and_go, 60),
+  ]
+}
+
 test "the news follows a crossing from the first hint to the swell" {
   set_time_limit(2m)
 
   // With this ice, a bridge parts while she's on it, and she has to swim.
-  var world = World(5), story = List<News>()
+  var world = World(5), story = List<News>(), routes = List<Bool>()
   while story.last() != :swell and world.time() < 600 {
     world.step(none)
-    news = if news_of(world) is :gap(_) { News.gap(1) } else { news_of(world) }
-    expect_true_news(world)
+    news = kind_of_news(world)
+    routes.push(world.survey.route is not none)
+    expect_true_news(world, routes)
     if not story.has(news) { story.push(news) }
   }
 
-  expect story == [:hint, :gap(1), :bridged, :stranded, :swimming, :across, :swell]
+  expect story == [:hint, :gap(1), :touch_and_go, :bridged, :stranded, :swimming, :across, :swell]
 }

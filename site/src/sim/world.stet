@@ -12,6 +12,9 @@ import ./wind { Wind }
 
 pub const step_seconds: F32 = 1.0 / 60.0
 
+// The bridge is unsettled for a second after its route comes or goes.
+const settling_steps = 60
+
 // A squall takes over once the wind has been left alone for this many seconds.
 const patience: F32 = 15
 
@@ -23,6 +26,7 @@ pub type World {
   pub readonly family: Family,
   pub readonly wind: Wind = Wind(),
   pub readonly bridged_seconds: F32 = 0,
+  pub readonly unsettled_steps: Size = 0,
   squall: Squall = Squall(),
   idle_seconds: F32 = 0,
   steps: Int = 0,
@@ -55,6 +59,13 @@ pub fn World.need(self) -> Size { @family.need }
 
 // `pointer` is where the player is holding the wind, if they are.
 pub fn World.step(edit self, pointer: Vec2?) {
+  claim if (@survey.route is none) == ((old @survey).route is none) {
+    @unsettled_steps == max(old @unsettled_steps - 1, 0)
+  } else {
+    @unsettled_steps == 60
+  }
+
+  had_route = @survey.route is not none
   @steps += 1
   @blow(pointer)
   time = @time()
@@ -65,6 +76,7 @@ pub fn World.step(edit self, pointer: Vec2?) {
   @survey = lookout.survey(@pack, @family.need)
   @shortfall = Shortfall(@pack, @survey, @family.need, marked: @shortfall.marked.places)
   @bridged_seconds = if @survey.route is none { 0 } else { @bridged_seconds + step_seconds }
+  @unsettled_steps = if (@survey.route is not none) == had_route { max(@unsettled_steps - 1, 0) } else { settling_steps }
   @family.step(@pack, @survey, step_seconds)
 }
 
