@@ -24,7 +24,11 @@ pub data Floe {
   ride: Ride? = none,
   is_ridden: Bool = false,
   ridge: List<Block> = [],
+  wash: Wash = :unmet,
 }
+
+// How a floe stands with the latest swell. It's `unmet` until it has been ahead of a crest.
+pub type Wash = unmet | due | passed
 
 // A floe's slide onto another, from one spot of that base to another. `progress` runs up to 1.
 pub data Ride { base: FloeId, from: Vec2, to: Vec2, progress: F32 = 0 }

@@ -94,7 +94,7 @@ fn fragment(whole: Floe, take part: Polygon, slab: Slab) -> Floe {
   middle = part.center() * whole.size
   var piece = Floe(part.normalized(), slab, whole.place_of(middle), whole.angle)
   piece.velocity = whole.velocity_at(piece.at) + (piece.at - whole.at).normalize_or_zero() * 0.5
-  piece.spin = whole.spin
+  (piece.spin, piece.wash) = (whole.spin, whole.wash)
   blocks = whole.ridge.filter(block => part.distance_to(block.spot / whole.size) < -0.04)
   piece.ridge = blocks.map(block => Block { ..block, spot: block.spot - middle })
   piece
