@@ -1,4 +1,6 @@
+import ../sim/bear { Bear }
 import ../sim/sea
+import ../sim/world { World, run_until }
 
 test "any window shows both shores, and neither end of the loop" {
   aspect: F32 = each(0.4, 0.99, 1.0, 1.6, 3.5)
@@ -9,4 +11,23 @@ test "any window shows both shores, and neither end of the loop" {
 test "west is on the left of a wide window, and at the top of a tall one" {
   expect Viewport(2).place(vec2(0, 0.5)) == vec2(-36, 0)
   expect Viewport(0.5).place(vec2(0.5, 0)) == vec2(-36, 0)
+}
+
+// All that's drawn of a bear, with her shadow, is within 2.8 times her size of her middle.
+fn shows(viewport: Viewport, bear: Bear) -> Bool {
+  beyond = bear.at.abs() - viewport.camera.size / 2
+  max(beyond.x, beyond.y) < bear.size() * 2.8
+}
+
+test "with the first ice, the second cub walks in from out of sight" {
+  set_time_limit(2m)
+  viewports = [F32(1200) / 800, F32(1720) / 680, F32(1920) / 540].map(Viewport.new)
+  var world = World(3)
+  expect run_until(edit world, 120, now => now.family.bears.size == 3)
+  expect not viewports.any(viewport => shows(viewport, world.family.bears[2]))
+  expect run_until(
+    edit world,
+    14,
+    now => (now.family.bears[2].at - vec2(-18.7, -1.2)).length() < 1.6,
+  )
 }
