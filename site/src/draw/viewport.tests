@@ -1,4 +1,9 @@
+import ../rules/route { Survey }
 import ../sim/bear { Bear }
+import ../sim/family { Family }
+import ../sim/helpers { bridge }
+import ../sim/lookout
+import ../sim/pack { Pack }
 import ../sim/sea
 import ../sim/world { World, run_until }
 
@@ -30,4 +35,33 @@ test "with the first ice, the second cub walks in from out of sight" {
     14,
     now => (now.family.bears[2].at - vec2(-18.7, -1.2)).length() < 1.6,
   )
+}
+
+type Pixels = Int where 1 <= it <= 8000
+
+test "every new cub starts outside a window of any shape, and walks in over land" (
+  width: Pixels,
+  height: Pixels,
+) {
+  (viewport, pack) = (Viewport(F32(width) / F32(height)), bridge())
+  survey = lookout.survey(pack, 40)
+  var family = Family()
+  for rank in 2..4 {
+    while family.bears.size == rank { live_a_step(edit family, pack, survey) }
+    expect not shows(viewport, family.bears[rank])
+
+    // She's at her place before her mother can have crossed to her.
+    for _ in 0..12 * 60 {
+      before = family.bears[rank].at
+      live_a_step(edit family, pack, survey)
+      expect (family.bears[rank].at - before).length() < 0.051 and sea.inland(before) > 1
+    }
+
+    expect (family.bears[rank].at - lookout.headland(family.goal)).length() < 9
+  }
+}
+
+fn live_a_step(edit family: Family, pack: Pack, survey: Survey) {
+  family.rest(1.0 / 60.0)
+  family.step(pack, survey, 1.0 / 60.0)
 }
