@@ -12,7 +12,7 @@ A polar bear waits on one shore of a strait, and her cub on the other. You have 
 - **Tow white floes into a line,** and let them rest until their edges freeze. Plain dots show how far the thick ice reaches from each shore. When the two arms meet, the route glows and she sets out.
 - **Mind the tide,** which surges south and then north. Strained seams turn blue, and snap. If the bridge parts, she waits a while for you to mend it, and then walks or swims back.
 
-After each crossing a swell breaks up the bridge. It washes a tenth off each floe, just once, unless that floe is rafting as the crest passes. She wants to go back, for another cub until she has three, and needs 2 cm more ice each time, from 30 up to 40. Leave the wind alone for 15 seconds and a squall takes it, and builds bridges while you watch. Narwhals and terns pass by, and each short night has northern lights.
+After each crossing a swell breaks up the bridge. It washes a tenth off each floe, just once, unless that floe is rafting as the crest passes. She wants to go back, for another cub until she has three, and needs 2 cm more ice each time, from 30 up to 40. A new cub walks in from the north, out of sight of a window of any shape, so there's no widest window. Leave the wind alone for 15 seconds and a squall takes it, and builds bridges while you watch. Narwhals and terns pass by, and each short night has northern lights.
 
 The arrow keys take the wind in the middle of the window, and hold it until Escape lets it go. To start it somewhere else, let it go, and then move it while paused. P pauses, N starts again with new ice, and ? shows the help. Of several fingers, the first has the wind until it lifts.
 

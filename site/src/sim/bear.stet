@@ -51,6 +51,18 @@ pub fn Bear.new(rank: Rank, home: Side, inland: F32) -> Bear {
   }
 }
 
+// A new cub comes down the shore from the north end of the loop. A window may show any distance
+// inland, but none shows that end.
+pub fn Bear.from_afar(rank: Rank, home: Side) -> Bear {
+  Bear {
+    rank,
+    at: sea.toward(home) * 29 - vec2(0, sea.length / 2),
+    facing: vec2(0, 1),
+    footing: :shore(home),
+    home,
+  }
+}
+
 pub fn Bear.size(self) -> F32 {
   if @rank == 0 { 1.5 } else { 0.8 }
 }

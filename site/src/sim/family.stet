@@ -54,5 +54,5 @@ pub fn Family.rest(edit self, seconds: F32) {
   @rested = rested + seconds
   if rested < rest_seconds { return }
   (@rested, @goal, @need) = (none, @goal.opposite(), thickness_needed(@crossings))
-  if Rank.of(@bears.size) is some(rank) { @bears.push(Bear(rank, @goal, 24)) }
+  if Rank.of(@bears.size) is some(rank) { @bears.push(Bear.from_afar(rank, @goal)) }
 }
