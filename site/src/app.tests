@@ -279,6 +279,32 @@ test "each arrow key moves the wind its own way for as long as it's held, and Es
   expect tab.is_visible("A squall has the wind. Drag to take it back.")
 }
 
+// The middle of the keys' marker, to the nearest pixel.
+fn marker_in(tab: BrowserTab) -> (Int, Int)? {
+  if tab.count(css(".marker")) == 0 { return none }
+  box = tab.bounding_box(css(".marker"))
+  expect 10 < box.width < 40 and 10 < box.height < 40
+  (
+    (box.x + box.width / 2).round().to_int_clamped(),
+    (box.y + box.height / 2).round().to_int_clamped(),
+  )
+}
+
+test "a marker shows where the keys have put the wind, paused or not, until Escape" {
+  set_time_limit(8m)
+  tab = open_window(900, 600)
+  wait(300ms)
+  tab.press("p")
+  expect marker_in(tab) is none
+  for _ in 0..4 { tab.press("right") }
+  expect marker_in(tab) == (540, 300)
+  tab.press("p")
+  wait(1s)
+  expect marker_in(tab) == (540, 300)
+  tab.press("escape")
+  expect marker_in(tab) is none
+}
+
 test "a finger keeps the wind when another one brushes the screen" {
   set_time_limit(8m)
   tab = open_window(600, 400)
