@@ -9,6 +9,7 @@ import ./draw/viewport { Viewport }
 import ./game { first_seed }
 import ./rules/chart { Side }
 import ./sim/bear { Bear }
+import ./sim/dice { Dice }
 import ./sim/family { Family }
 import ./sim/floe { Floe }
 import ./sim/sea
@@ -303,6 +304,46 @@ test "a marker shows where the keys have put the wind, paused or not, until Esca
   expect marker_in(tab) == (540, 300)
   tab.press("escape")
   expect marker_in(tab) is none
+}
+
+const arrows: [(Str, Int, Int); 4] = [
+  ("left", -1, 0), ("right", 1, 0), ("up", 0, -1), ("down", 0, 1),
+]
+
+test "whatever the keys and a finger do, the marker is on the wind just when the keys moved it last" {
+  set_time_limit(8m)
+  (width, height) = each((800, 400), (400, 800))
+  tab = open_window(width, height)
+  wait(300ms)
+  tab.press("p")
+
+  // The wind's place is in fortieths of the window.
+  var dice = Dice(width), wind: (Int, Int)? = none, is_keyed = false, is_touched = false
+  for _ in 0..40 {
+    match dice.roll(0, 5) {
+      0 => {
+        if is_touched { tab.finger_up() }
+        tab.press("escape")
+        (wind, is_keyed, is_touched) = (none, false, false)
+      }
+      1 if is_touched => {
+        tab.finger_up()
+        (wind, is_keyed, is_touched) = (none, false, false)
+      }
+      1 => {
+        tab.finger_down(css("canvas"), F64(width * 39 / 40), F64(height / 2))
+        (wind, is_keyed, is_touched) = ((39, 20), false, true)
+      }
+      else => {
+        ((key, right, down), (x, y)) = (arrows[dice.roll(0, 3)], wind else (20, 20))
+        tab.press(key)
+        (wind, is_keyed) = (((x + right).clamp(0, 40), (y + down).clamp(0, 40)), true)
+      }
+    }
+
+    place = wind.map(((x, y)) => (x * width / 40, y * height / 40))
+    expect marker_in(tab) == if is_keyed { place } else { none }
+  }
 }
 
 test "a finger keeps the wind when another one brushes the screen" {
