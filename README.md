@@ -14,7 +14,7 @@ A polar bear waits on one shore of a strait, and her cub on the other. You have 
 
 After each crossing a swell breaks up the bridge. It washes a tenth off each floe, just once, unless that floe is rafting as the crest passes. She wants to go back, for another cub until she has three, and needs 2 cm more ice each time, from 30 up to 40. A new cub walks in from the north, out of sight of a window of any shape, so there's no widest window. Leave the wind alone for 15 seconds and a squall takes it, and builds bridges while you watch. Narwhals and terns pass by, and each short night has northern lights.
 
-The arrow keys take the wind in the middle of the window, and hold it until Escape lets it go. To start it somewhere else, let it go, and then move it while paused. P pauses, N starts again with new ice, and ? shows the help. Of several fingers, the first has the wind until it lifts.
+The arrow keys take the wind in the middle of the window, and hold it until Escape lets it go. A small diamond shows where they have it, paused or not. To start it somewhere else, let it go, and then move it while paused. P pauses, N starts again with new ice, and ? shows the help. Of several fingers, the first has the wind until it lifts.
 
 ## What the page shows
 - **The meters to go are the open water that's left.** Of all the chains from shore to shore, over floes that could be part of a route, take the one whose gaps add up to the least. A gap is the shortest distance between two outlines, or an outline and a coast. Thin ice, and floes beyond the limit, count as water. The total is rounded up, and is at least 1.

@@ -17,6 +17,17 @@ canvas:active { cursor: grabbing; }
   user-select: none;
 }
 
+/* The keys' hold on the wind. It's a diamond, so that it isn't taken for a dot or a gap's ring. */
+.marker {
+  position: fixed;
+  width: 16px;
+  height: 16px;
+  border: 3px solid #fff;
+  box-shadow: 0 0 0 2px #0a2238, inset 0 0 0 2px #0a2238;
+  transform: translate(-50%, -50%) rotate(45deg);
+  pointer-events: none;
+}
+
 .buttons { top: 12px; right: 12px; display: flex; padding: 2px; pointer-events: auto; }
 
 .news {

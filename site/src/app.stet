@@ -67,6 +67,9 @@ view Page() {
         }
       </p>
       <Buttons/>
+      if game.marker is some(at) {
+        <div class="marker" style.left="{at.x * 100}%" style.top="{at.y * 100}%"></div>
+      }
     }
     if @shows_help { <Help/> }
     <Tooltips/>

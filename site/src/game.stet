@@ -19,6 +19,7 @@ var screen: HTMLCanvasElement? = none
 var seed = first_seed
 var gpus_lost = 0
 var grip = Grip()
+pub live marker = @grip.marker()
 
 pub fn show_on(canvas: HTMLCanvasElement) { @screen = canvas }
 

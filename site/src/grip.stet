@@ -2,8 +2,8 @@
 import shading { Vec2, saturate, vec2 }
 
 // `at` runs from (0, 0) to (1, 1) across the window. `holder` is the id of the mouse, pen or finger
-// that has the wind, and that keeps it until it lifts.
-pub type Grip { pub readonly at: Vec2? = none, holder: Int? = none }
+// that has the wind, and that keeps it until it lifts. It `is_by_keys` if they moved it last.
+pub type Grip { pub readonly at: Vec2? = none, holder: Int? = none, is_by_keys: Bool = false }
 
 pub fn Grip.new() -> Grip { Grip {} }
 
@@ -24,7 +24,7 @@ pub fn Grip.drag(edit self, pointer: Int, at: Vec2) {
     if old @holder == pointer { Grip { at, holder: pointer } } else { old self },
   )
 
-  if @holder == pointer { @at = at }
+  if @holder == pointer { self = Grip { at, holder: pointer } }
 }
 
 pub fn Grip.lift(edit self, pointer: Int) {
@@ -35,5 +35,11 @@ pub fn Grip.lift(edit self, pointer: Int) {
 
 // The keys take hold of the wind in the middle of the window.
 pub fn Grip.nudge(edit self, heading: Vec2) {
+  claim @at is not none and identical(@marker(), @at)
+
   @at = ((@at else vec2(0.5, 0.5)) + heading * 0.025).map(saturate)
+  @is_by_keys = true
 }
+
+// A pointer shows for itself where it has the wind, but the keys need a marker.
+pub fn Grip.marker(self) -> Vec2? { if @is_by_keys { @at } else { none } }
