@@ -499,15 +499,37 @@ test "a watcher sees a route glow, the bear cross, a swell break it up, and the 
 
 fn head_of(bear: Bear) -> Vec2 { bear.at + bear.facing * 1.45 }
 
-test "a swimming bear's head shows above the water" {
-  set_time_limit(40m)
-  tab = open_window(54 * scale, 36 * scale)
-
-  // With this ice, she has to swim on the first night.
-  seed = 5
+// Opens the page on ice where she has to swim on the first night, and runs it for a minute.
+fn open_before_swim() -> (BrowserTab, World) {
+  (tab, seed) = (open_window(54 * scale, 36 * scale), 5)
   for _ in first_seed..seed { tab.press("n") }
   var twin = World(seed)
   watch_until(tab, edit twin, now => now.time() > 60)
+  (tab, twin)
+}
+
+// Under ice she's a deep teal, which is like neither snow, nor thin ice, nor her fur.
+fn is_submerged(color: TestColor) -> Bool {
+  color.r < 90 and color.g > color.r + 25 and color.b < color.g + 35
+}
+
+test "a bear who swims under a white floe shows through it" {
+  set_time_limit(40m)
+  (tab, start) = open_before_swim()
+  var twin = start
+  watch_until(tab, edit twin, now => {
+    bear = now.family.mother()
+    bear.footing is none
+      and floes_of(now, 31, 99).any(floe => floe.outline.distance_to(bear.at) < -1)
+  })
+
+  expect is_submerged(color_at(tab, twin.family.mother().at))
+}
+
+test "a swimming bear's head shows above the water" {
+  set_time_limit(40m)
+  (tab, start) = open_before_swim()
+  var twin = start
   watch_until(tab, edit twin, now => {
     now.family.mother().footing is none and is_clear(now, head_of(now.family.mother()), 0.5)
   })
