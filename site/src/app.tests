@@ -513,17 +513,33 @@ fn is_submerged(color: TestColor) -> Bool {
   color.r < 90 and color.g > color.r + 25 and color.b < color.g + 35
 }
 
-test "a bear who swims under a white floe shows through it" {
+test "all along a swim, she shows through any ice that's over her, and as herself where there's none" {
   set_time_limit(40m)
   (tab, start) = open_before_swim()
-  var twin = start
-  watch_until(tab, edit twin, now => {
-    bear = now.family.mother()
-    bear.footing is none
-      and floes_of(now, 31, 99).any(floe => floe.outline.distance_to(bear.at) < -1)
-  })
+  var twin = start, under_snow = 0, in_the_open = 0
+  watch_until(tab, edit twin, now => now.family.mother().footing is none)
+  while twin.family.mother().footing is none {
+    bear = twin.family.mother()
+    for at in [bear.at - bear.facing * 0.7, bear.at, head_of(bear)].filter(
+      at => not is_marked(twin, at)
+    ) {
+      if floes_of(twin, 0, 99).any(floe => floe.outline.distance_to(at) < -0.1) {
+        expect is_submerged(color_at(tab, at))
+      } else if is_clear(twin, at, 0.6) {
+        expect color_at(tab, at).r > 130
+        in_the_open += 1
+      }
+    }
 
-  expect is_submerged(color_at(tab, twin.family.mother().at))
+    if floes_of(twin, 31, 99).any(floe => floe.outline.distance_to(bear.at) < -0.8) {
+      under_snow += 1
+    }
+
+    later = twin.time() + 0.25
+    watch_until(tab, edit twin, now => now.time() > later)
+  }
+
+  expect under_snow > 0 and in_the_open > 0
 }
 
 test "a swimming bear's head shows above the water" {
