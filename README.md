@@ -10,7 +10,7 @@ A polar bear waits on one shore of a strait, and her cub on the other. You have 
 - **Drag** to blow the ice along. Thin ice runs before the wind, and thick ice lags.
 - **Hold still** to whirl it together. Thin floes ride over each other into ridges, and a floe turns white once it will carry her.
 - **Tow white floes into a line,** and let them rest until their edges freeze. Plain dots show how far the thick ice reaches from each shore. When the two arms meet, the route glows and she sets out.
-- **Mind the tide,** which surges south and then north. Strained seams turn blue, and snap. If the bridge parts, she waits a while for you to mend it, and then walks or swims back.
+- **Mind the tide,** which surges south and then north. Strained seams turn blue, and snap. If the bridge parts, she waits a while for you to mend it, and then walks or swims back. A swimmer dives under any ice in her way, and shows through it as a dark shape.
 
 After each crossing a swell breaks up the bridge. It washes a tenth off each floe, just once, unless that floe is rafting as the crest passes. She wants to go back, for another cub until she has three, and needs 2 cm more ice each time, from 30 up to 40. A new cub walks in from the north, out of sight of a window of any shape, so there's no widest window. Leave the wind alone for 15 seconds and a squall takes it, and builds bridges while you watch. Narwhals and terns pass by, and each short night has northern lights.
 

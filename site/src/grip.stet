@@ -42,4 +42,6 @@ pub fn Grip.nudge(edit self, heading: Vec2) {
 }
 
 // A pointer shows for itself where it has the wind, but the keys need a marker.
-pub fn Grip.marker(self) -> Vec2? { if @is_by_keys { @at } else { none } }
+pub fn Grip.marker(self) -> Vec2? {
+  if @is_by_keys { @at } else { none }
+}

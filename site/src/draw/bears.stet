@@ -5,6 +5,8 @@ import shading {
   Quad, Rgb, Rgba, Vec2, direction, noise, rgb, saturate, sign, sin, smoothstep, vec2,
 }
 import ../sim/bear { Bear }
+import ../sim/floe { Floe, Floes }
+import ../sim/polygon { Line, most_corners }
 import ./shapes { blend, limb }
 import ./sky { Sky }
 import ./water
@@ -12,6 +14,8 @@ import ./water
 const cream = rgb(1.1, 0.93, 0.62)
 const tawny = rgb(0.42, 0.28, 0.14)
 const soot = rgb(0.01, 0.01, 0.015)
+const submerged = rgb(0.003, 0.11, 0.14)
+const bubbles = rgb(0.45, 1.2, 1.3)
 
 // Bears get more than their share of the moon, so that they're easy to find at night.
 const moonshine = rgb(0.3, 0.32, 0.42)
@@ -40,10 +44,13 @@ pub fn draw(edit pass: RenderPass, bears: [Bear], sky: Sky) {
   pass.draw_quads(
     gpu.Buffer.of(bears.map(Pose.new)),
     :premultiplied,
-    pose => Quad.square(pose.at, pose.size * 2.8),
+    pose => Quad.square(pose.at, pose.reach()),
     (pixel, pose) => pose.color_at(pixel.position_2d(), sky),
   )
 }
+
+// How far from her middle anything of hers is drawn.
+fn Pose.reach(self) -> F32 { @size * 2.8 }
 
 fn Pose.local(self, at: Vec2) -> Vec2 { shapes.unturn(at - @at, @facing) / @size }
 
@@ -117,4 +124,49 @@ fn Pose.shadow_at(self, at: Vec2, sky: Sky) -> Rgba {
   low = @local(at - sky.shadow(@size * 0.15))
   outside = min(min(@body(low), @legs(low)), @body(@local(at - sky.shadow(@size * 0.42))))
   sky.shadow_color().opaque() * (smoothstep(0.1, -0.08, outside) * 0.6)
+}
+
+// A swimmer, and the edges of a floe that may be over her. Its keel reaches `keel` beyond them.
+data Glimpse { pose: Pose, edges: [Line; most_corners], keel: F32 }
+
+fn Glimpse.new(pose: Pose, floe: Floe) -> Glimpse {
+  var edges = [Line { normal: Vec2.zero(), offset: 99 }; most_corners]
+  for k in 0..floe.outline.corners.size { edges[k] = floe.outline.edge(k) }
+  Glimpse { pose, edges, keel: floe.thickness * 0.005 }
+}
+
+fn glimpses_of(swimmers: [Bear], floes: Floes) -> List<Glimpse> {
+  swimmers.map(Pose.new).flat_map(pose => {
+    floes
+      .filter((_, floe) => (floe.at - pose.at).length() < floe.reach + pose.reach())
+      .map((_, floe) => Glimpse(pose, floe))
+  })
+}
+
+// Shows the parts of each swimmer that the floes have hidden.
+pub fn draw_through_ice(edit pass: RenderPass, swimmers: [Bear], floes: Floes, sky: Sky) {
+  pass.draw_quads(
+    gpu.Buffer.of(glimpses_of(swimmers, floes)),
+    :premultiplied,
+    glimpse => Quad.square(glimpse.pose.at, glimpse.pose.reach()),
+    (pixel, glimpse) => glimpse.color_at(pixel.position_2d(), sky),
+  )
+}
+
+fn Glimpse.color_at(self, at: Vec2, sky: Sky) -> Rgba {
+  var beyond = @edges[0].distance_to(at)
+  for k in 1..most_corners { beyond = max(beyond, @edges[k].distance_to(at)) }
+  @pose.silhouette_at(at, sky) * smoothstep(0.15, 0, beyond - @keel)
+}
+
+// Under ice she's a dark shape that wavers, with no fur and no shadow, and ripples spread from her.
+// Her outline has its own light, so that she shows at night and under dark ice.
+fn Pose.silhouette_at(self, at: Vec2, sky: Sky) -> Rgba {
+  local = @local(at + vec2(sin(at.y * 5 + sky.time * 4), sin(at.x * 5 + sky.time * 3)) * 0.04)
+  body = @body(local)
+  outside = min(body, @legs(local)) * @size
+  ripples = smoothstep(0.5, 1, sin(body * 13 - sky.time * 6)) * smoothstep(1.3, 0.3, body) * 0.6
+  (submerged.opaque() * ripples)
+    .mix(bubbles.opaque(), sky.cover(outside - max(0.07, sky.pixel)))
+    .mix(submerged.opaque() * 0.95, sky.cover(outside))
 }

@@ -74,19 +74,21 @@ fn Scene.draw_map(self, edit pass: RenderPass, world: World, sky: Sky) {
   @slush.draw(edit pass, world.pack.ice, sky)
   pass.fill_with_alpha(:premultiplied, pixel => land.color_at(pixel.position_2d(), sky))
 
-  // A swimmer dives under any ice that's in her way.
-  bears.draw(edit pass, world.family.bears.filter(bear => bear.footing is none), sky)
+  // A swimmer dives under any ice that's in her way, and then shows through it.
+  swimmers = world.family.bears.filter(bear => bear.footing is none)
+  bears.draw(edit pass, swimmers, sky)
   floes.draw(edit pass, world.pack, world.need(), sky)
   frost.draw(edit pass, world.pack, sky)
   prints.draw(edit pass, world.family.prints, sky)
   ridges.draw(edit pass, world.pack, world.need(), sky)
   limits.draw(edit pass, sky)
   trail.draw(edit pass, world, sky)
-  bears.draw(edit pass, world.family.bears.filter(bear => bear.footing is not none), sky)
-  terns.draw(edit pass, sky)
   @air.draw(edit pass, sky)
 
-  // Snow blows thickest where a gap is being closed, so the marks lie over it.
+  // Blown snow is thick enough to hide things, so what the player has to find lies over it.
+  bears.draw_through_ice(edit pass, swimmers, world.pack.floes, sky)
+  bears.draw(edit pass, world.family.bears.filter(bear => bear.footing is not none), sky)
+  terns.draw(edit pass, sky)
   marks.draw(edit pass, world.shortfall.marked.gaps, sky)
 }
 

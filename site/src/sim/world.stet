@@ -76,7 +76,12 @@ pub fn World.step(edit self, pointer: Vec2?) {
   @survey = lookout.survey(@pack, @family.need)
   @shortfall = Shortfall(@pack, @survey, @family.need, marked: @shortfall.marked.places)
   @bridged_seconds = if @survey.route is none { 0 } else { @bridged_seconds + step_seconds }
-  @unsettled_steps = if (@survey.route is not none) == had_route { max(@unsettled_steps - 1, 0) } else { settling_steps }
+  @unsettled_steps = if (@survey.route is not none) == had_route {
+    max(@unsettled_steps - 1, 0)
+  } else {
+    settling_steps
+  }
+
   @family.step(@pack, @survey, step_seconds)
 }
 
