@@ -18,7 +18,7 @@ The arrow keys take the wind in the middle of the window, and hold it until Esca
 
 ## What the page shows
 - **The meters to go are the open water that's left.** Of all the chains from shore to shore, over floes that could be part of a route, take the one whose gaps add up to the least. A gap is the shortest distance between two outlines, or an outline and a coast. Thin ice, and floes beyond the limit, count as water. The total is rounded up, and is at least 1.
-- **Whenever there's no route, each gap of that chain is marked,** even a hairline. So that they don't flicker, the marks keep to their chain while it's within half a meter of the best.
+- **Whenever there's no route, each gap of that chain is marked,** even a hairline. So that they don't flicker, the marks keep to their chain while it's within half a meter of the best. In a wide window, the news turns sheer while a gap or a swimmer may be behind it.
 - **A floe counts only while its center is within 17 m north or south of the middle,** so that she stays in sight. A quiet line on the water shows each limit, and a thick floe whose center is beyond it is dimmed.
 - **The news doesn't flash.** From any moment when the route comes or goes, until it has stayed one way for a full second of play, the bridge is "touch and go". A swim, an arrival or a swell is told first. The glow and the bears follow the route at once.
 - **A cub may be left behind.** A crossing counts when the mother lands, and each cub goes by itself.

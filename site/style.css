@@ -40,6 +40,13 @@ canvas:active { cursor: grabbing; }
   text-align: center;
 }
 .news small { display: block; color: #a9c8db; }
+
+/* The news lets a gap's mark or a swimmer show through it. In a tall window it lies over land. */
+@media (orientation: landscape) {
+  .news { transition: background 0.4s; }
+  .news.sheer { background: rgb(8 32 54 / 0.45); text-shadow: 0 0 2px #082036, 0 0 3px #082036, 0 0 4px #082036; }
+}
+
 .bridged, .ledger .running { color: var(--gold); }
 
 .ledger { top: 12px; left: 12px; display: grid; gap: 8px; width: 12rem; padding: 10px 14px 12px; font-size: 0.78rem; }

@@ -60,7 +60,11 @@ view Page() {
       <p class="glass news">"This page needs a browser that has WebGPU."</p>
     } else if game.latest is some(latest) {
       <Ledger latest={latest}/>
-      <p class="glass news" class.bridged={latest.news is :bridged | :across}>
+      <p
+        class="glass news"
+        class.bridged={latest.news is :bridged | :across}
+        class.sheer={latest.needs_sheer_news}
+      >
         <span role="status">{latest.news.sentence()}</span>
         if latest.is_unattended {
           <small>"A squall has the wind. Drag to take it back."</small>

@@ -252,6 +252,22 @@ test "the page gives a hint, the figures, and then the gap and who has the wind"
   expect not tab.is_visible("A squall has the wind. Drag to take it back.")
 }
 
+test "the news turns sheer while there's a gap in the far south" {
+  set_time_limit(8m)
+  tab = open_window(900, 600)
+  wait(200ms)
+  expect tab.count(css(".news.sheer")) == 0
+  var seed = first_seed
+  while not World(seed).shortfall.marked.gaps.any(gap => min(gap.west.y, gap.east.y) > 10.5) {
+    tab.press("n")
+    seed += 1
+    expect seed < 100
+  }
+
+  wait(200ms)
+  expect tab.count(css(".news.sheer")) == 1
+}
+
 // Runs the page for 6 seconds, and a twin whose wind is held here. Their ice has to end up alike.
 fn expect_wind_at(tab: BrowserTab, edit twin: World, at: Vec2?) {
   wait(6s)

@@ -4,6 +4,7 @@ import ./sim/sea
 import ./sim/world { World }
 
 const cubic_meter = 1_000_000
+const far_south: F32 = 10
 
 pub type News =
   | hint
@@ -52,6 +53,7 @@ pub data Report {
   need: Size,
   crossings: Size,
   is_unattended: Bool,
+  needs_sheer_news: Bool,
 }
 
 pub fn Report.new(world: World) -> Report {
@@ -72,7 +74,14 @@ pub fn Report.new(world: World) -> Report {
     need: world.need(),
     crossings: world.family.crossings,
     is_unattended: world.is_unattended(),
+    needs_sheer_news: needs_sheer_news(world),
   }
+}
+
+// In a wide window, the news lies over the far south, where it mustn't hide a gap or a swimmer.
+fn needs_sheer_news(world: World) -> Bool {
+  world.shortfall.marked.gaps.any(gap => min(gap.west.y, gap.east.y) > far_south)
+    or world.family.bears.any(bear => bear.footing is none and bear.at.y > far_south)
 }
 
 spec fn is_rounded(figure: Int, volume: Int) -> Bool {

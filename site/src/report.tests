@@ -1,5 +1,6 @@
 import shading { vec2 }
-import ./sim/helpers { add_square, loose_span, open_water }
+import ./sim/family { with_cub_swimming }
+import ./sim/helpers { add_square, loose_span, move_to, open_water, southern_bridge }
 import ./sim/search_model { least_water }
 import ./sim/world { world_with }
 
@@ -45,6 +46,15 @@ test "a lone floe takes its width off the meters to go, unless it's too thin" {
 
 test "a span that's adrift by a hand at each end has a meter to go" {
   expect news_of(world_with(loose_span())) == :gap(1)
+}
+
+test "the page is told of a gap or a swimmer that the news could hide" {
+  var pack = southern_bridge()
+  move_to(edit pack, 5, vec2(0, 17.5))
+  expect Report(world_with(pack)).needs_sheer_news
+  expect not Report(world_with(loose_span())).needs_sheer_news
+  expect Report(world_with(loose_span(), family: with_cub_swimming(vec2(0, 15)))).needs_sheer_news
+  expect not Report(world_with(loose_span(), family: with_cub_swimming(vec2(0, 5)))).needs_sheer_news
 }
 
 test "the meters to go are the water that's left, rounded up" {

@@ -1,3 +1,4 @@
+import shading { Vec2 }
 import ./helpers { bridge }
 
 fn live_for(edit family: Family, seconds: Int) {
@@ -38,4 +39,11 @@ test "a cub crosses behind her mother, and doesn't tread on her" {
   live_for(edit family, 34)
   behind = family.bears[1].at - family.mother().at
   expect family.bears[1].footing is :floe(_) and 3.3 < behind.x < 5
+}
+
+// The family, with its first cub in the water.
+pub fn with_cub_swimming(at: Vec2) -> Family {
+  var family = Family()
+  (family.bears[1].at, family.bears[1].footing) = (at, none)
+  family
 }
