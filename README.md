@@ -9,7 +9,7 @@ A polar bear waits on one shore of a strait, and her cub on the other. You have 
 ## What you can do
 - **Drag** to blow the ice along. Thin ice runs before the wind, and thick ice lags.
 - **Hold still** to whirl it together. Thin floes ride over each other into ridges, and a floe turns white once it will carry her.
-- **Tow white floes into a line,** and let them rest until their edges freeze. Plain dots show how far the thick ice reaches from each shore. When the two arms meet, the route glows and she sets out.
+- **Tow white floes into a line,** and let them rest until their edges freeze. Plain dots show how far the thick ice reaches from each shore. Pink rings mark the gaps. When those are closed, the route glows and she sets out.
 - **Mind the tide,** which surges south and then north. Strained seams turn blue, and snap. If the bridge parts, she waits a while for you to mend it, and then walks or swims back. A swimmer dives under any ice in her way, and shows through it as a dark shape.
 
 After each crossing a swell breaks up the bridge. It washes a tenth off each floe, just once, unless that floe is rafting as the crest passes. She wants to go back, for another cub until she has three, and needs 2 cm more ice each time, from 30 up to 40. A new cub walks in from the north, out of sight of a window of any shape, so there's no widest window. Leave the wind alone for 15 seconds and a squall takes it, and builds bridges while you watch. Narwhals and terns pass by, and each short night has northern lights.
@@ -38,16 +38,18 @@ The arrow keys take the wind in the middle of the window, and hold it until Esca
 
 **The page doesn't mislead you about the ice.**
 - Proved: a floe that's too thin for her is given no snow to draw, and after every step no bear is on such a floe, or on one that's gone. No bear falls through land, or through a thick floe that she's on, while she's inside its outline. Working out whether she's inside is only tested. The ways that the bears and the dots follow use only thick floes that touch. She needs from 30 to 40 cm.
-- Proved: unless she's swimming or resting after a crossing, the news is that the bridge is whole just when there's a route. It never asks you to build or mend a whole one.
-- Only tested: the words of the news, at each step of a crossing; that the meters to go are the distance between what's linked to each shore, rounded up; that thick ice does turn white; and that a bear is no more than 40 cm past any edge of the floe that she's on.
+- Proved: a floe that's given snow to draw is marked as dimmed just when a survey leaves it out. That the limit is at 17 m is only tested.
+- Proved: the news never calls the bridge whole without a route, and never gives the hint, the meters to go or "Mend it!" with one. Unless she's swimming or resting after a crossing, it's "touch and go" for just the 60 steps from when a route comes or goes, and otherwise "whole" just when there's a route.
+- Only tested: the meters to go, and the gaps that are marked. They're compared with a plain search that has its own geometry, to 2 mm, on random ice and through a crossing and its swell. Two places that the survey doesn't link have a marked gap, even if they overlap a little. It's proved that the gaps given to be drawn are the world's, and that a survey links only firm places that touch.
+- Only tested: the words of the news, at each step of a crossing; that thick ice does turn white; that a bear is no more than 40 cm past any edge of the floe that she's on; that a swimmer shows through ice; that a new cub starts out of sight; that a swell washes each floe once; and that the keys' marker is drawn where the wind is.
 
 The proofs are about calls that return, and none says that a step can't panic or hang. The ledger checks at run time that a floe exists, that it doesn't raft onto itself, that a piece is smaller than its floe, that wear adds no volume, and that there's a seam to snap. It panics if not.
 
 The proofs stop at what the shaders are given. The motion, the bears' walking and the picture are only tested. The page's tests look in the picture for each kind of thing, and one watches a whole crossing. They run on a software GPU, and the frame rate on a real one hasn't been measured.
 
 ## The code
-In site/src, rules/ has the proved parts, in whole numbers. sim/ moves the world on the CPU, from world.stet. draw/ has the shaders, from scene.stet, and there are no images. game.stet runs the two, grip.stet says where the wind is held, report.stet says what's happening, and app.stet is the page.
+In site/src, rules/ has the proved parts, in whole numbers. sim/ moves the world on the CPU, from world.stet, and sim/shortfall.stet finds the gaps. draw/ has the shaders, from scene.stet, and there are no images. game.stet runs the two, grip.stet says where the wind is held, report.stet says what's happening, and app.stet is the page.
 
-The world repeats exactly from its seed, but any change to sim/ changes how it plays out. The page's longest test needs a crossing before sunset, and two tests need a swim with seed 5, so after such a change you may have to choose other seeds.
+The world repeats exactly from its seed, but any change to sim/ changes how it plays out. The page's longest test needs a crossing before sunset, and three tests need a swim with seed 5, and one needs the first ice's two short routes at 77 and 79 s, so after such a change you may have to choose other seeds.
 
 The page uses Stet's look, icons, dialog, tooltips and shortcuts. It leaves out toasts, since its line of news is a state that lasts, and not a notice.

@@ -54,7 +54,9 @@ test "the page is told of a gap or a swimmer that the news could hide" {
   expect Report(world_with(pack)).needs_sheer_news
   expect not Report(world_with(loose_span())).needs_sheer_news
   expect Report(world_with(loose_span(), family: with_cub_swimming(vec2(0, 15)))).needs_sheer_news
-  expect not Report(world_with(loose_span(), family: with_cub_swimming(vec2(0, 5)))).needs_sheer_news
+  expect not Report(
+    world_with(loose_span(), family: with_cub_swimming(vec2(0, 5)))
+  ).needs_sheer_news
 }
 
 test "the meters to go are the water that's left, rounded up" {

@@ -95,6 +95,7 @@ pub spec fn Survey.has_sound_ways(self, ice: Ice, outlines: Outlines, need: Size
 pub fn Survey.new(touches: [Step], ice: Ice, outlines: Outlines, need: Size) -> Survey {
   claim if result.route is some(route) { is_bridge(route.steps, ice, outlines, need) }
   claim result.has_sound_ways(ice, outlines, need)
+  claim every step in result.links { is_sound(step, ice, outlines, need) }
 
   // The bear is never led onto a floe that's gone, or that would give way under her.
   claim if result.route is some(route) {
