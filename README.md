@@ -1,6 +1,6 @@
 # Bear on the Floes
 
-A polar bear waits on one shore of a strait, and her cub on the other. You have the wind. Blow the drifting ice together into a bridge that will carry her, before the tide pulls it apart. It's written in Stet, and drawn by WebGPU.
+A polar bear waits on one shore of a strait, and her cub on the other. You have the wind. Blow the drifting ice together into a bridge that will carry her, before the tide pulls it apart, and bring the whole family home before spring. It's written in Stet, and drawn by WebGPU.
 
     stet run      # serves it on this computer
     stet test     # runs the tests, some of them in Chromium
@@ -12,18 +12,29 @@ A polar bear waits on one shore of a strait, and her cub on the other. You have 
 - **Tow white floes into a line,** and let them rest until their edges freeze. Plain dots show how far the thick ice reaches from each shore. Pink rings mark the gaps. When those are closed, the route glows and she sets out.
 - **Mind the tide,** which surges south and then north. Strained seams turn blue, and snap. If the bridge parts, she waits a while for you to mend it, and then walks or swims back. A swimmer dives under any ice in her way, and shows through it as a dark shape.
 
-After each crossing a swell breaks up the bridge. It washes a tenth off each floe, just once, unless that floe is rafting as the crest passes. She wants to go back, for another cub until she has three, and needs 2 cm more ice each time, from 30 up to 40. A new cub walks in from the north, out of sight of a window of any shape, so there's no widest window. Leave the wind alone for 15 seconds and a squall takes it, and builds bridges while you watch. Narwhals and terns pass by, and each short night has northern lights.
+The arrow keys take the wind in the middle of the window, and hold it until Escape lets it go. A small diamond shows where they have it, paused or not. To start it somewhere else, let it go, and then move it while paused. P pauses, R starts the same ice afresh, N goes to the next, and ? shows the help. Of several fingers, the first has the wind until it lifts. Narwhals and terns pass by, and each short night has northern lights.
 
-The arrow keys take the wind in the middle of the window, and hold it until Escape lets it go. A small diamond shows where they have it, paused or not. To start it somewhere else, let it go, and then move it while paused. P pauses, N starts again with new ice, and ? shows the help. Of several fingers, the first has the wind until it lifts.
+## The journey
+- **There are four crossings, on 30, 32, 34 and 36 cm.** The first three each fetch a cub, and the fourth brings everyone to the den on the west shore. A new cub walks in from the north, out of sight of a window of any shape, so there's no widest window.
+- **A crossing counts only when every bear is on the shore that she's making for.** Each cub goes by itself, and those who land first wait there. Then they rest for 15 seconds, while a swell breaks up the bridge. It washes a tenth off each floe, just once, unless that floe is rafting as the crest passes.
+- **You have 10:00 of play.** A pause, the help and a hidden tab all stop the clock. The fourth crossing wins, even at exactly 10:00. No swell follows it, and the family curls up in the den. Otherwise spring comes, and the world stands still. A card gives the result, which nothing later changes.
+- **Take the wind in the first 15 seconds, and the journey is yours,** however long you rest after that. Otherwise a squall takes it, and the journey is helped. The squall gives way to you, and comes back whenever you leave the wind for 15 seconds. If you haven't taken the wind by the end, the next ice starts 10 seconds later. A pause or the help holds that back.
+- **A win of your own earns a star,** another if no bear ever swam, and another if it took less than 7:00. A helped or lost journey earns none, and saves nothing.
+- **For each ice, the browser keeps your least time and, separately, your most stars.** Times are shown rounded down to a second but compared to a sixtieth, so a "New best!" may read the same as the last. If bests can't be read or saved, the game still plays.
+- **Each ice has a number from 1 to 999999,** which is its seed, and after the last comes 1. The address keeps it, as in `?ice=7`. Anything there but digits for such a number opens the first ice, which is 3. A fresh start ends a pause, closes the help and lets go of the keys' wind, so it's the same as a reload.
 
 ## What the page shows
 - **The meters to go are the open water that's left.** Of all the chains from shore to shore, over floes that could be part of a route, take the one whose gaps add up to the least. A gap is the shortest distance between two outlines, or an outline and a coast. Thin ice, and floes beyond the limit, count as water. The total is rounded up, and is at least 1.
-- **Whenever there's no route, each gap of that chain is marked,** even a hairline. So that they don't flicker, the marks keep to their chain while it's within half a meter of the best. In a wide window, the news turns sheer while a gap or a swimmer may be behind it.
+- **Whenever there's no route, each gap of that chain is marked,** even a hairline. So that they don't flicker, the marks keep to their chain while it's within half a meter of the best. In a wide window, the news turns sheer while a gap or a swimmer may be behind it. In any window, the panel does while one is.
 - **A floe counts only while its center is within 17 m north or south of the middle,** so that she stays in sight. A quiet line on the water shows each limit, and a thick floe whose center is beyond it is dimmed.
-- **The news doesn't flash.** From any moment when the route comes or goes, until it has stayed one way for a full second of play, the bridge is "touch and go". A swim, an arrival or a swell is told first. The glow and the bears follow the route at once.
-- **A cub may be left behind.** A crossing counts when the mother lands, and each cub goes by itself.
+- **The news doesn't flash.** From any moment when the route comes or goes, until it has stayed one way for a full second of play, the bridge is "touch and go", and "Press it together!" is meant for a whole route's first second too. A swim, an arrival or a swell is told first. The glow and the bears follow the route at once.
+- **The news covers the cubs.** A cub's swim is told just after her mother's would be, and so is a bridge that has parted ahead of her. While the mother waits across, the meters to go say that a cub is still on the other side, even if that cub is already on ice that leads to her.
 
 ## The rules
+**No crossing counts, and no journey is won, with any bear on ice, swimming or left behind.**
+
+**Your bests come only from wins of your own on that ice, and never get worse.**
+
 **There are always exactly 260 m³ of ice.**
 - Proved: the ledger's floes, seams and slush add up to that, to the cubic centimeter, through freezing, rafting, joining, breaking and wear. After every step, the floes afloat are just the ones in the ledger, and there are as many seams. The three figures that are worked out for the page add up to 260, and each is less than 1 m³ from the ledger's.
 - Proved, of the ledger: rafting puts all of the rider's ice into the floe below, and never thins or shrinks it. That floe widens by a given share of the rider's area, or else by as much as still leaves it a centimeter thicker, which may be nothing. A break shares out a floe's area and volume exactly, and leaves neither piece thinner. Wear never widens or thickens a floe. Thickness is in whole centimeters.
@@ -37,7 +48,7 @@ The arrow keys take the wind in the middle of the window, and hold it until Esca
 - Only tested: that a floe's outline is where it's drawn, and that the glowing line keeps to thick ice and land. Edges are drawn chipped, about 10 cm in or out, and a coast up to 28 cm out.
 
 **The page doesn't mislead you about the ice.**
-- Proved: a floe that's too thin for her is given no snow to draw, and after every step no bear is on such a floe, or on one that's gone. No bear falls through land, or through a thick floe that she's on, while she's inside its outline. Working out whether she's inside is only tested. The ways that the bears and the dots follow use only thick floes that touch. She needs from 30 to 40 cm.
+- Proved: a floe that's too thin for her is given no snow to draw, and after every step no bear is on such a floe, or on one that's gone. No bear falls through land, or through a thick floe that she's on, while she's inside its outline. Working out whether she's inside is only tested. The ways that the bears and the dots follow use only thick floes that touch. She needs from 30 to 36 cm.
 - Proved: a floe that's given snow to draw is marked as dimmed just when a survey leaves it out. That the limit is at 17 m is only tested.
 - Proved: the news never calls the bridge whole without a route, and never gives the hint, the meters to go or "Mend it!" with one. Unless she's swimming or resting after a crossing, it's "touch and go" for just the 60 steps from when a route comes or goes, and otherwise "whole" just when there's a route.
 - Only tested: the meters to go, and the gaps that are marked. They're compared with a plain search that has its own geometry, to 2 mm, on random ice and through a crossing and its swell. Two places that the survey doesn't link have a marked gap, even if they overlap a little. It's proved that the gaps given to be drawn are the world's, and that a survey links only firm places that touch.
