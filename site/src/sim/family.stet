@@ -8,8 +8,8 @@ import ./tracks { Print }
 
 const rest_seconds: F32 = 15
 
-// The mother is the first of `bears`. `rested` is how long ago she arrived, until she's ready to
-// set out again.
+// The mother is the first of `bears`. `rested` is how long ago the last of them arrived, until
+// she's ready to set out again.
 pub type Family {
   pub readonly bears: List<Bear>,
   pub readonly prints: List<Print> = [],
@@ -23,12 +23,20 @@ pub type Family {
 // She feeds after each crossing, and then needs ice that's a few centimeters thicker.
 fn thickness_needed(crossings: Size) -> Size { 30 + 2 * min(crossings, 5) }
 
+pub spec fn are_all_on(side: Side, bears: [Bear]) -> Bool {
+  every bear in bears { bear.footing == :shore(side) }
+}
+
 pub fn Family.new() -> Family { Family { bears: [Bear(0, :west, 3), Bear(1, :east, 3)] } }
 
 pub fn Family.mother(self) -> Bear { @bears[0] }
 
 pub fn Family.step(edit self, pack: Pack, survey: Survey, seconds: F32) {
   claim @need == old @need
+
+  // A crossing counts just when every bear is on the shore that she's making for.
+  claim @crossings
+    == old @crossings + (if old @rested is none and are_all_on(@goal, @bears) { 1 } else { 0 })
   claim if survey.has_sound_ways(pack.ice, lookout.outlines(pack.floes), @need) {
     every bear in @bears { bear.is_borne(pack.ice, @need) }
   }
@@ -42,7 +50,7 @@ pub fn Family.step(edit self, pack: Pack, survey: Survey, seconds: F32) {
   }
 
   tracks.weather(edit @prints, pack.floes, seconds)
-  if @rested is none and @mother().home == @goal {
+  if @rested is none and @bears.all(bear => bear.footing == :shore(@goal)) {
     @crossings += 1
     @rested = 0
   }

@@ -1,8 +1,8 @@
-import shading { Vec2 }
-import ./helpers { bridge }
+import shading { Vec2, vec2 }
+import ../rules/ways { Place }
+import ./helpers { bridge, broken_bridge }
 
-fn live_for(edit family: Family, seconds: Int) {
-  pack = bridge()
+fn live_for(edit family: Family, seconds: Int, pack: Pack = bridge()) {
   for _ in 0..seconds * 60 {
     family.rest(1.0 / 60.0)
     family.step(pack, lookout.survey(pack, family.need), 1.0 / 60.0)
@@ -46,4 +46,42 @@ pub fn with_cub_swimming(at: Vec2) -> Family {
   var family = Family()
   (family.bears[1].at, family.bears[1].footing) = (at, none)
   family
+}
+
+// On the second crossing, the mother and the second cub are in the west, and the first cub is here.
+pub fn with_cub_behind(at: Vec2, footing: Place?) -> Family {
+  cub = Bear { ..Bear(1, :east, 3), at, footing }
+  Family { bears: [Bear(0, :west, 3), cub, Bear(2, :west, 6)], goal: :west, crossings: 1, need: 32 }
+}
+
+test "nothing follows her landing while a cub is left behind, on the ice or in the water" {
+  (at, footing) = each<(Vec2, Place?)>(
+    (vec2(18, -1.5), :shore(:east)),
+    (vec2(6, 0), :floe(5)),
+    (vec2(0, 5), none),
+  )
+  var family = with_cub_behind(at, footing)
+  for _ in 0..60 {
+    live_for(edit family, 1, pack: broken_bridge())
+    expect (family.crossings, family.need, family.bears.size) == (1, 32, 3)
+    expect family.rested is none and family.mother().footing == :shore(:west)
+  }
+}
+
+test "the crossing counts as the last cub lands, and the next cub sets out 15 seconds later" {
+  var family = with_cub_behind(vec2(18, -1.5), :shore(:east)), steps = 0
+  (pack, survey) = (bridge(), lookout.survey(bridge(), 32))
+  while family.bears[1].footing != :shore(:west) {
+    expect family.crossings == 1 and family.rested is none
+    family.step(pack, survey, 1.0 / 60.0)
+  }
+
+  expect family.crossings == 2 and family.rested == 0
+  while family.need == 32 {
+    expect family.bears.size == 3
+    family.rest(1.0 / 60.0)
+    steps += 1
+  }
+
+  expect (family.need, family.bears.size, steps / 60) == (34, 4, 15)
 }

@@ -36,6 +36,15 @@ pub fn bridge() -> Pack {
   pack
 }
 
+// The same, but with a smaller floe for the fourth, which leaves 2.4 m of water in the middle.
+pub fn broken_bridge() -> Pack {
+  var pack = bridge()
+  move_to(edit pack, 3, vec2(0, 25))
+  _ = add_square(edit pack, vec2(-3.17, 0), 1.4, 40)
+  pack.contacts = contacts.find(pack.floes)
+  pack
+}
+
 // Eight touching floes make a strip 4 m wide along the middle, that stops just short of each shore.
 pub fn loose_span() -> Pack {
   var pack = open_water()

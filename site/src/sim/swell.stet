@@ -6,8 +6,7 @@ import ./weathering
 
 const speed: F32 = 8
 
-// How far south the crest is, this long after the bear arrived. It starts far enough away for her
-// cubs to get ashore.
+// How far south the crest is, this long after the last bear landed.
 pub fn crest(rested: F32) -> F32 { (rested - 9) * speed }
 
 pub fn step(edit pack: Pack, rested: F32, seconds: F32) {
