@@ -62,7 +62,7 @@ view Page() {
       <Ledger latest={latest}/>
       <p
         class="glass news"
-        class.bridged={latest.news is :bridged | :across}
+        class.bridged={latest.news is :bridged | :across | :all_across}
         class.sheer={latest.needs_sheer_news}
       >
         <span role="status">{latest.news.sentence()}</span>

@@ -1,5 +1,6 @@
 // What the page says about the world.
 import ./rules/ice { Tally, total_volume }
+import ./sim/bear { Bear }
 import ./sim/sea
 import ./sim/world { World }
 
@@ -9,22 +10,30 @@ const far_south: F32 = 10
 pub type News =
   | hint
   | gap(meters: Int)
+  | waiting(meters: Int)
   | touch_and_go
   | bridged
   | stranded
+  | cub_stranded
   | swimming
+  | cub_swimming
   | across
+  | all_across
   | swell
 
 pub fn News.sentence(self) -> Text {
   match self {
     :hint => "Drag to blow the ice. Hold still to press it into white floes that will carry her."
     :gap(meters) => "{meters} m to go. Link white floes from shore to shore."
+    :waiting(meters) => "{meters} m to go. A cub is still on the other side."
     :touch_and_go => "The bridge is touch and go. Press it together!"
     :bridged => "The bridge is whole. Keep it together!"
     :stranded => "The bridge has parted ahead of her. Mend it!"
+    :cub_stranded => "The bridge has parted ahead of a cub. Mend it!"
     :swimming => "She's in the water, and swimming back."
+    :cub_swimming => "A cub is in the water, and swimming back."
     :across => "She's across!"
+    :all_across => "They're all across!"
     :swell => "A swell is breaking the bridge. She'll soon want to go back."
   }
 }
@@ -101,27 +110,45 @@ fn news_of(world: World) -> News {
   spec is_in_water = world.family.mother().footing is none
   claim (result == :swimming) == (is_in_water and not is_across)
 
-  // Unless she's across or swimming, the bridge is touch and go until it has settled. After that,
-  // it's called whole just when its route glows.
-  spec is_about_bridge = not (is_across or is_in_water)
+  spec is_cub_in_water = any cub in world.family.cubs() { cub.footing is none }
+  claim (result == :cub_swimming) == (is_cub_in_water and not is_in_water and not is_across)
+  claim (result is :across | :all_across | :swell) == is_across
+
+  // Unless they're across or one is swimming, the bridge is touch and go until it has settled.
+  // After that, it's called whole just when its route glows.
+  spec is_about_bridge = not (is_across or is_in_water or is_cub_in_water)
   claim (result == :touch_and_go) == (is_about_bridge and world.unsettled_steps > 0)
   claim (result == :bridged)
     == (is_about_bridge and world.unsettled_steps == 0 and world.survey.route is not none)
 
   // The player is never asked to build or mend a bridge that's whole.
-  claim if result is :hint | :gap(_) | :stranded { world.survey.route is none }
+  claim if result is :hint | :gap(_) | :waiting(_) | :stranded | :cub_stranded {
+    world.survey.route is none
+  }
+
+  // She's said to wait for a cub only while she's across.
+  spec has_landed = world.family.mother().footing == :shore(world.family.goal)
+  claim if result is :waiting(_) { has_landed }
+  claim if result is :hint | :gap(_) { not has_landed }
 
   if world.family.rested is some(rested) {
-    return if rested < 7 { :across } else { :swell }
+    if rested >= 7 { return :swell }
+    return if world.family.crossings == 1 { :across } else { :all_across }
   }
 
-  footing = world.family.mother().footing else return :swimming
+  (mother, cubs) = (world.family.mother(), world.family.cubs())
+  if mother.footing is none { return :swimming }
+  if cubs.any(cub => cub.footing is none) { return :cub_swimming }
   if world.unsettled_steps > 0 { return :touch_and_go }
   if world.survey.route is not none { return :bridged }
-  if footing is :floe(_) and not world.survey.ways_to(world.family.goal).lead_from(footing) {
-    return :stranded
-  }
+  if is_stranded(mother, world) { return :stranded }
+  if cubs.any(cub => is_stranded(cub, world)) { return :cub_stranded }
 
-  if world.time() < 12 { return :hint }
-  :gap(world.shortfall.meters.ceil().to_int_clamped(1, 99))
+  meters = world.shortfall.meters.ceil().to_int_clamped(1, 99)
+  if mother.footing == :shore(world.family.goal) { return :waiting(meters) }
+  if world.time() < 12 { :hint } else { :gap(meters) }
+}
+
+fn is_stranded(bear: Bear, world: World) -> Bool {
+  bear.footing is :floe(id) and not world.survey.ways_to(world.family.goal).lead_from(:floe(id))
 }

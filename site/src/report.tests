@@ -1,8 +1,11 @@
 import shading { vec2 }
-import ./sim/family { with_cub_swimming }
-import ./sim/helpers { add_square, loose_span, move_to, open_water, southern_bridge }
+import ./rules/ways { Place }
+import ./sim/family { with_cub_behind, with_cub_swimming, with_mother_on }
+import ./sim/helpers {
+  add_square, bridge, broken_bridge, loose_span, move_to, open_water, southern_bridge,
+}
 import ./sim/search_model { least_water }
-import ./sim/world { world_with }
+import ./sim/world { run_until, world_with }
 
 test tide_at {
   0  => :slack
@@ -19,21 +22,27 @@ test "the figures for the ice add up, however they're rounded" {
 
 // This goes by the words, as a player does. `routes` says whether there was one after each step.
 fn expect_true_news(world: World, routes: [Bool]) {
-  (words, footing) = (Report(world).news.sentence(), world.family.mother().footing)
+  (words, family) = (Report(world).news.sentence(), world.family)
+  footings = family.bears.map(bear => bear.footing)
+  ways = world.survey.ways_to(family.goal).next
+  cut_off = footings.find_where(footing => footing is :floe(id) and not ways.has(:floe(id)))
   is_whole = world.survey.route is not none
-  if world.family.rested is not none {
-    expect words == "She's across!" or words.starts_with("A swell")
-  } else if footing is none {
-    expect words.starts_with("She's in the water")
+  if family.rested is not none {
+    arrival = if family.crossings == 1 { "She's across!" } else { "They're all across!" }
+    expect words == arrival or words.starts_with("A swell")
+  } else if footings.find(none) is some(rank) {
+    expect words.starts_with(if rank == 0 { "She's in the water" } else { "A cub is in the water" })
   } else if routes[max(routes.size - 61, 0)..].has(not is_whole) {
     expect words == "The bridge is touch and go. Press it together!"
   } else if is_whole {
     expect words.starts_with("The bridge is whole")
-  } else if footing is :floe(id)
-      and not world.survey.ways_to(world.family.goal).next.has(:floe(id)) {
-    expect words.starts_with("The bridge has parted")
+  } else if cut_off is some(rank) {
+    expect words
+      == "The bridge has parted ahead of {if rank == 0 { "her" } else { "a cub" }}. Mend it!"
+  } else if footings[0] == :shore(family.goal) {
+    expect words.ends_with(" m to go. A cub is still on the other side.")
   } else {
-    expect words.contains(if world.time() < 12 { "Drag to blow" } else { " m to go" })
+    expect words.contains(if world.time() < 12 { "Drag to blow" } else { " m to go. Link" })
   }
 }
 
@@ -46,6 +55,32 @@ test "a lone floe takes its width off the meters to go, unless it's too thin" {
 
 test "a span that's adrift by a hand at each end has a meter to go" {
   expect news_of(world_with(loose_span())) == :gap(1)
+}
+
+test "a cub's news is told just after the like news of her mother" {
+  (mother, cub, words) = each<(Place?, Place?, Str)>(
+    (:shore(:west), :shore(:east), "3 m to go. A cub is still on the other side."),
+    (:shore(:west), :floe(5), "The bridge has parted ahead of a cub. Mend it!"),
+    (:shore(:west), none, "A cub is in the water, and swimming back."),
+    (:floe(1), :shore(:east), "3 m to go. Link white floes from shore to shore."),
+    (:floe(1), :floe(5), "The bridge has parted ahead of a cub. Mend it!"),
+    (:floe(4), :floe(5), "The bridge has parted ahead of her. Mend it!"),
+    (:floe(4), none, "A cub is in the water, and swimming back."),
+    (none, :floe(5), "She's in the water, and swimming back."),
+    (none, none, "She's in the water, and swimming back."),
+  )
+  family = with_mother_on(mother, with_cub_behind(vec2(6, 0), cub))
+  expect news_of(world_with(broken_bridge(), family: family)).sentence() == words
+}
+
+test "a cub's swim is told before a whole bridge, and her landing as everyone's" {
+  swimming = world_with(bridge(), family: with_cub_behind(vec2(0, 5), none))
+  expect swimming.survey.route is not none and news_of(swimming) == :cub_swimming
+
+  var world = world_with(bridge(), family: with_cub_behind(vec2(-13, 0), :floe(0)))
+  expect run_until(edit world, 5, now => now.family.crossings == 2)
+  expect news_of(world).sentence() == "They're all across!"
+  expect run_until(edit world, 8, now => news_of(now) == :swell)
 }
 
 test "the page is told of a gap or a swimmer that the news could hide" {

@@ -31,6 +31,8 @@ pub fn Family.new() -> Family { Family { bears: [Bear(0, :west, 3), Bear(1, :eas
 
 pub fn Family.mother(self) -> Bear { @bears[0] }
 
+pub fn Family.cubs(self) -> [Bear] { @bears[1..] }
+
 pub fn Family.step(edit self, pack: Pack, survey: Survey, seconds: F32) {
   claim @need == old @need
 

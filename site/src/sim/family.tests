@@ -54,6 +54,11 @@ pub fn with_cub_behind(at: Vec2, footing: Place?) -> Family {
   Family { bears: [Bear(0, :west, 3), cub, Bear(2, :west, 6)], goal: :west, crossings: 1, need: 32 }
 }
 
+pub fn with_mother_on(footing: Place?, take family: Family) -> Family {
+  family.bears[0].footing = footing
+  family
+}
+
 test "nothing follows her landing while a cub is left behind, on the ice or in the water" {
   (at, footing) = each<(Vec2, Place?)>(
     (vec2(18, -1.5), :shore(:east)),

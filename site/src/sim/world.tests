@@ -31,7 +31,9 @@ test "a wild wind loses no ice, and strands no floe" {
 
 // A world whose ice lies just so, a minute into the game.
 pub fn world_with(take pack: Pack, take family: Family = Family()) -> World {
-  World { ..World.of(pack), family, steps: 3600 }
+  survey = lookout.survey(pack, family.need)
+  shortfall = Shortfall(pack, survey, family.need)
+  World { ..World.of(pack), survey, shortfall, family, steps: 3600 }
 }
 
 // Leaves the world alone until something is true, and says whether that came in time.
