@@ -6,6 +6,8 @@ import widgets/shortcuts { Command }
 import widgets/tooltips { Tooltips }
 import ./game
 import ./report { Report }
+import ./rules/journey { clock, spring }
+import ./sim/family { crossings_to_home }
 
 type Action = left | right | up | down | let_go | pause | start_over | help
 
@@ -84,7 +86,8 @@ view Ledger(latest: Report) {
   <section class="glass ledger">
     <h1>"Bear on the Floes"</h1>
     <dl>
-      <div><dt>"Crossings"</dt><dd>"{latest.crossings}"</dd></div>
+      <div><dt>"Crossings"</dt><dd>"{latest.crossings} of {crossings_to_home}"</dd></div>
+      <div><dt>"Time"</dt><dd>"{clock(latest.journey.steps)} of {clock(spring)}"</dd></div>
       <div><dt>"She needs"</dt><dd>"{latest.need} cm"</dd></div>
       <div>
         <dt>"Current"</dt><dd class.running={latest.tide != :slack}>{latest.tide.label}</dd>

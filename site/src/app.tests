@@ -232,6 +232,11 @@ test "terns fly over the water, narwhals swim under it, and slush floats on it" 
 
 fn figures(tab: BrowserTab) -> List<Text> { tab.texts(css(".ledger dd")) }
 
+// The panel's figure that has this label, if it shows one.
+fn figure(tab: BrowserTab, label: Str) -> Text? {
+  figures(tab)[try tab.texts(css(".ledger dt")).find(label)]
+}
+
 fn news(tab: BrowserTab) -> Text { tab.texts(css(".news span")).join("") }
 
 test "the page gives a hint, the figures, and then the gap and who has the wind" {
@@ -240,9 +245,11 @@ test "the page gives a hint, the figures, and then the gap and who has the wind"
   tab.press("p")
   wait(300ms)
   expect news(tab).starts_with("Drag to blow the ice.")
-  expect figures(tab) == ["0", "30 cm", "Slack water", "64 m³", "146 m³", "50 m³"]
+  expect figures(tab)
+    == ["0 of 4", "0:00 of 10:00", "30 cm", "Slack water", "64 m³", "146 m³", "50 m³"]
   tab.press("p")
   wait(13s)
+  expect figure(tab, "Time") == "0:13 of 10:00"
   expect news(tab) == "20 m to go. Link white floes from shore to shore."
   expect not tab.is_visible("A squall has the wind. Drag to take it back.")
   wait(3s)
@@ -273,7 +280,7 @@ fn expect_wind_at(tab: BrowserTab, edit twin: World, at: Vec2?) {
   wait(6s)
   for _ in 0..360 { twin.step(at) }
   ice = Report(twin).ice
-  expect figures(tab)[3..] == ["{ice.thick} m³", "{ice.thin} m³", "{ice.slush} m³"]
+  expect tab.texts(css(".volumes dd")) == ["{ice.thick} m³", "{ice.thin} m³", "{ice.slush} m³"]
 }
 
 test "each arrow key moves the wind its own way for as long as it's held, and Escape lets go" {
@@ -413,13 +420,13 @@ test "a pause or a lost GPU keeps the world, and new ice replaces it" {
   expect figures(tab) == at_first
   tab.click("Play")
   wait(7s)
-  expect figures(tab)[2] == "Tide coming"
+  expect figure(tab, "Current") == "Tide coming"
   tab.lose_gpu(missing_for: 1s)
   wait(6s)
-  expect figures(tab)[2] == "Running south"
+  expect figure(tab, "Current") == "Running south"
   tab.click("New ice")
   wait(300ms)
-  expect figures(tab)[2] == "Slack water" and figures(tab) != at_first
+  expect figure(tab, "Current") == "Slack water" and figures(tab) != at_first
 }
 
 // The world repeats exactly, so a twin of the page's says where to look. This runs both until
@@ -498,7 +505,8 @@ test "a watcher sees a route glow, the bear cross, a swell break it up, and the 
   expect_ridges_and_seams_shown(tab, twin, line)
 
   watch_until(tab, edit twin, now => swell.crest(now.family.rested else 0) > 12)
-  expect figures(tab)[0] == "1" and news(tab).starts_with("A swell is breaking the bridge.")
+  expect figure(tab, "Crossings") == "1 of 4"
+    and news(tab).starts_with("A swell is breaking the bridge.")
   expect not line.filter(at => at.x < 10).any(at => is_gold(color_at(tab, at)))
   crest = swell.crest(twin.family.rested else 0)
   along_crest = List
@@ -507,7 +515,7 @@ test "a watcher sees a route glow, the bear cross, a swell break it up, and the 
   expect along_crest.count(at => color_at(tab, at).r > 100) > along_crest.size / 2
 
   watch_until(tab, edit twin, now => now.time() > 125)
-  expect figures(tab)[1] == "32 cm" and color_at(tab, vec2(-23, -10)).r < 130
+  expect figure(tab, "She needs") == "32 cm" and color_at(tab, vec2(-23, -10)).r < 130
   expect open_water(twin).map(at => color_at(tab, at)).any(color => color.g > color.b + 15)
   expect_gaps_marked(tab, twin)
   expect_dots_lit(tab, twin)

@@ -87,7 +87,7 @@ fn play_on(canvas: HTMLCanvasElement, edit world: World) {
       unspent -= step_seconds
     }
 
-    scene.step(world, seconds)
+    scene.step(world, if world.journey.ending == :lost { 0 } else { seconds })
     scene.draw(world, viewport, canvas)
     @latest = Report(world)
   }

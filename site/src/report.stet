@@ -1,5 +1,6 @@
 // What the page says about the world.
 import ./rules/ice { Tally, total_volume }
+import ./rules/journey { Journey }
 import ./sim/bear { Bear }
 import ./sim/sea
 import ./sim/world { World }
@@ -61,6 +62,7 @@ pub data Report {
   ice: Tally,
   need: Size,
   crossings: Size,
+  journey: Journey,
   is_unattended: Bool,
   needs_sheer_news: Bool,
 }
@@ -69,6 +71,7 @@ pub fn Report.new(world: World) -> Report {
   claim result.ice.slush + result.ice.thin + result.ice.thick == total_volume / cubic_meter
 
   claim result.need == world.family.need
+  claim result.crossings == world.family.crossings and identical(result.journey, world.journey)
 
   // Each figure is less than 1 m³ from the ledger's, for what the bear needs now.
   spec exact = world.pack.ice.tally(world.family.need)
@@ -82,6 +85,7 @@ pub fn Report.new(world: World) -> Report {
     ice: in_cubic_meters(world.pack.ice.tally(world.need())),
     need: world.need(),
     crossings: world.family.crossings,
+    journey: world.journey,
     is_unattended: world.is_unattended(),
     needs_sheer_news: needs_sheer_news(world),
   }

@@ -104,6 +104,11 @@ pub fn Bear.step(edit self, goal: Side, pack: Pack, survey: Survey, need: Size, 
   // She never falls through land, or through ice that will carry her.
   claim if old @has_firm_footing(pack, need, seconds) { @footing is not none }
 
+  // Once she has landed, she waits there.
+  claim if old @footing == :shore(goal) and survey.ways_to(goal).goal == goal {
+    @footing == :shore(goal)
+  }
+
   @age += seconds
   @keep_footing(pack, need, seconds)
   place = @footing else return @head_home(seconds)

@@ -20,10 +20,27 @@ test "she reaches her cub and rests, and then another cub is waiting where she b
   expect family.crossings == 2 and family.bears.all(bear => bear.home == :west)
 }
 
-test "she has at most three cubs, and never needs more than 40 cm" {
-  var family = Family()
-  live_for(edit family, 240)
-  expect family.crossings > 6 and family.bears.size == 4 and family.need == 40
+test "four crossings, on 30, 32, 34 and 36 cm, fetch three cubs and bring them home for good" {
+  var family = Family(), arrivals = List<(Side, Size, Size)>()
+  for _ in 0..240 {
+    live_for(edit family, 1)
+    if family.crossings > arrivals.size {
+      arrivals.push((family.goal, family.need, family.bears.size))
+      expect family.bears.all(bear => bear.footing == :shore(family.goal))
+    }
+
+    if family.is_home() { expect family.rested is none and family.need == 36 }
+  }
+
+  expect arrivals == [(:east, 30, 2), (:west, 32, 3), (:east, 34, 4), (:west, 36, 4)]
+}
+
+// On the fourth crossing, three bears have landed, and the last cub is on the last floe of
+// `bridge`.
+pub fn nearly_home() -> Family {
+  last = Bear { ..Bear(3, :east, 3), at: vec2(-13, 0), facing: vec2(-1, 0), footing: :floe(0) }
+  bears = [Bear(0, :west, 6), Bear(1, :west, 8), Bear(2, :west, 10), last]
+  Family { bears, goal: :west, crossings: 3, need: 36 }
 }
 
 test "she leaves prints on both sides of her way, and they fade" {

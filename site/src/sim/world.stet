@@ -1,7 +1,8 @@
 // Everything that happens in the strait. None of it needs a GPU.
 import shading { Vec2 }
+import ../rules/journey { Journey, steps_per_second }
 import ../rules/route { Survey, is_bridge }
-import ./family { Family }
+import ./family { Family, are_all_on }
 import ./lookout
 import ./pack { Pack }
 import ./shortfall { Shortfall }
@@ -10,7 +11,7 @@ import ./swell
 import ./weathering
 import ./wind { Wind }
 
-pub const step_seconds: F32 = 1.0 / 60.0
+pub const step_seconds: F32 = 1 / F32(steps_per_second)
 
 // The bridge is unsettled for a second after its route comes or goes.
 const settling_steps = 60
@@ -24,6 +25,7 @@ pub type World {
   pub readonly survey: Survey,
   pub readonly shortfall: Shortfall,
   pub readonly family: Family,
+  pub readonly journey: Journey = Journey(),
   pub readonly wind: Wind = Wind(),
   pub readonly bridged_seconds: F32 = 0,
   pub readonly unsettled_steps: Size = 0,
@@ -41,6 +43,9 @@ pub type World {
   claim @survey.has_sound_ways(@pack.ice, lookout.outlines(@pack.floes), @family.need)
   // No bear stands on a floe that's gone, or that would give way under her.
   claim every bear in @family.bears { bear.is_borne(@pack.ice, @family.need) }
+  // The journey is won just when the fourth crossing has counted, with all four bears in the west.
+  claim (@journey.ending == :won) == (@family.crossings == 4)
+  claim if @journey.ending == :won { @family.bears.size == 4 and are_all_on(:west, @family.bears) }
 
 pub fn World.new(seed: Int) -> World { World.of(Pack.scattered(seed)) }
 
@@ -59,12 +64,28 @@ pub fn World.need(self) -> Size { @family.need }
 
 // `pointer` is where the player is holding the wind, if they are.
 pub fn World.step(edit self, pointer: Vec2?) {
-  claim if (@survey.route is none) == ((old @survey).route is none) {
+  // Each step of play is counted, and nothing later changes the result.
+  claim if (old @journey).ending is none {
+    @journey.steps == (old @journey).steps + 1
+  } else {
+    identical(@journey, old @journey) and @family.crossings == (old @family).crossings
+  }
+
+  // A crossing counts only with every bear on the shore that she's making for.
+  claim @family.crossings == (old @family).crossings
+    or (@family.crossings == (old @family).crossings + 1
+      and are_all_on(@family.goal, @family.bears))
+
+  // The world stands still once the journey is lost. Until then, the bridge settles step by step.
+  claim if (old @journey).ending == :lost {
+    identical(self, old self)
+  } else if (@survey.route is none) == ((old @survey).route is none) {
     @unsettled_steps == max(old @unsettled_steps - 1, 0)
   } else {
     @unsettled_steps == 60
   }
 
+  if @journey.ending == :lost { return }
   had_route = @survey.route is not none
   @steps += 1
   @blow(pointer)
@@ -83,6 +104,7 @@ pub fn World.step(edit self, pointer: Vec2?) {
   }
 
   @family.step(@pack, @survey, step_seconds)
+  @journey.step(@family.is_home())
 }
 
 pub fn World.is_unattended(self) -> Bool { @idle_seconds >= patience }

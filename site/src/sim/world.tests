@@ -1,7 +1,10 @@
 import shading { vec2 }
 import ../rules/ice { seam_volume }
+import ../rules/journey { Ending, under_way }
 import ../rules/ways { Place }
 import ./dice { Dice }
+import ./family { nearly_home }
+import ./helpers { bridge }
 import ./sea
 import ./search_model { expect_same_links }
 
@@ -30,10 +33,14 @@ test "a wild wind loses no ice, and strands no floe" {
 }
 
 // A world whose ice lies just so, a minute into the game.
-pub fn world_with(take pack: Pack, take family: Family = Family()) -> World {
+pub fn world_with(
+  take pack: Pack,
+  take family: Family = Family(),
+  journey: Journey = under_way(3600),
+) -> World {
   survey = lookout.survey(pack, family.need)
   shortfall = Shortfall(pack, survey, family.need)
-  World { ..World.of(pack), survey, shortfall, family, steps: 3600 }
+  World { ..World.of(pack), survey, shortfall, family, journey, steps: 3600 }
 }
 
 // Leaves the world alone until something is true, and says whether that came in time.
@@ -76,11 +83,42 @@ fn expect_rules_kept(world: World) {
   }
 }
 
-test "the wind alone gets the bear across and back, and every step keeps the rules" {
-  set_time_limit(5m)
-  var world = World(each(1, 2))
-  expect run_until(edit world, 900, now => {
+test "the wind alone plays a journey to its end, and every step keeps the rules" {
+  set_time_limit(10m)
+  (seed, ending, crossings) = each<(Int, Ending, Size)>((1, :lost, 0), (2, :lost, 3), (3, :won, 4))
+  var world = World(seed)
+  expect run_until(edit world, 600, now => {
     expect_rules_kept(now)
-    now.family.crossings == 2
+    now.journey.ending is not none
   })
+
+  expect world.journey.ending == ending and world.family.crossings == crossings
+}
+
+// The last cub lands in the step that brings the journey's time to this.
+pub fn landing_at(steps: Size) -> World {
+  var trial = world_with(bridge(), family: nearly_home(), journey: under_way(0))
+  expect run_until(edit trial, 5, now => now.family.bears[3].footing == :shore(:west))
+  world_with(bridge(), family: nearly_home(), journey: under_way(steps - trial.journey.steps))
+}
+
+test "a last cub who lands at exactly 10:00 wins, and no swell follows" {
+  var world = landing_at(36_000)
+  expect run_until(edit world, 5, now => now.journey.ending is not none)
+  expect not run_until(edit world, 60, now => {
+    expect_rules_kept(now)
+    (now.journey.ending, now.journey.steps, now.family.crossings) != (:won, 36_000, 4)
+      or now.family.rested is not none
+  })
+}
+
+test "a last cub who needs one step more never lands, and the world stands still" {
+  var world = landing_at(36_001)
+  expect run_until(edit world, 5, now => now.journey.ending is not none)
+  at_spring = copy world
+  for _ in 0..3600 { world.step(vec2(-10, 0)) }
+  expect (world.journey.ending, world.journey.steps, world.family.crossings) == (:lost, 36_000, 3)
+  expect world.family.bears[3].footing == :floe(0) and ice_afloat(world.pack) == 260_000_000
+  expect world.family == at_spring.family and world.pack.floes == at_spring.pack.floes
+  expect world.time() == at_spring.time() and world.wind == at_spring.wind
 }
