@@ -56,6 +56,8 @@ canvas:active { cursor: grabbing; }
 .ledger dt { color: var(--ice, #a9c8db); font-size: inherit; }
 .ledger dd { margin: 0; font-variant-numeric: tabular-nums; }
 
+.helped { margin: 0; color: #a9c8db; font-style: italic; }
+
 .thick { --ice: #ffffff; }
 .thin { --ice: #86c0dc; }
 .slush { --ice: #4fb3b0; }

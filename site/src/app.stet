@@ -93,6 +93,7 @@ view Ledger(latest: Report) {
         <dt>"Current"</dt><dd class.running={latest.tide != :slack}>{latest.tide.label}</dd>
       </div>
     </dl>
+    if latest.journey.is_helped() { <p class="helped">"Helped by the squall"</p> }
     <div class="shares" aria-hidden="true">
       <span class="thick" style.flex-grow="{latest.ice.thick}"></span>
       <span class="thin" style.flex-grow="{latest.ice.thin}"></span>

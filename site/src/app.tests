@@ -252,11 +252,13 @@ test "the page gives a hint, the figures, and then the gap and who has the wind"
   expect figure(tab, "Time") == "0:13 of 10:00"
   expect news(tab) == "20 m to go. Link white floes from shore to shore."
   expect not tab.is_visible("A squall has the wind. Drag to take it back.")
+  expect not tab.is_visible("Helped by the squall")
   wait(3s)
   expect tab.is_visible("A squall has the wind. Drag to take it back.")
   tab.press("left")
   wait(200ms)
   expect not tab.is_visible("A squall has the wind. Drag to take it back.")
+  expect tab.is_visible("Helped by the squall")
 }
 
 test "the news turns sheer while there's a gap in the far south" {
@@ -299,8 +301,10 @@ test "each arrow key moves the wind its own way for as long as it's held, and Es
   expect_wind_at(tab, edit twin, vec2(-6 * 54, 8 * 36) / 40)
   tab.press("escape")
   expect_wind_at(tab, edit twin, none)
+
+  // The keys took the wind first, so the journey is the player's own.
   wait(10s)
-  expect tab.is_visible("A squall has the wind. Drag to take it back.")
+  expect not tab.is_visible("A squall has the wind. Drag to take it back.")
 }
 
 // The middle of the keys' marker, to the nearest pixel.
@@ -372,6 +376,9 @@ test "whatever the keys and a finger do, the marker is on the wind just when the
 test "a finger keeps the wind when another one brushes the screen" {
   set_time_limit(8m)
   tab = open_window(600, 400)
+
+  // In a helped journey, the squall's return shows when the wind was let go.
+  wait(16s)
   tab.finger_down(css("canvas"), 300.0, 200.0)
   tab.finger_down(css("canvas"), 550.0, 200.0, finger: 2)
   tab.finger_up(finger: 2)

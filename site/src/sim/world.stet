@@ -16,7 +16,8 @@ pub const step_seconds: F32 = 1 / F32(steps_per_second)
 // The bridge is unsettled for a second after its route comes or goes.
 const settling_steps = 60
 
-// A squall takes over once the wind has been left alone for this many seconds.
+// A squall takes over once the wind has been left alone for this many seconds, unless the journey
+// is the player's own.
 const patience: F32 = 15
 
 // `survey` is taken afresh whenever the pack has moved, so a route never outlasts its ice.
@@ -71,6 +72,16 @@ pub fn World.step(edit self, pointer: Vec2?) {
     identical(@journey, old @journey) and @family.crossings == (old @family).crossings
   }
 
+  // A journey never changes hands, and it's the player's if they take the wind before the squall.
+  claim if (old @journey).first_holder is some(first) {
+    @journey.first_holder == first
+  } else if (old @journey).ending is none {
+    (@journey.first_holder == :player) == (pointer is not none)
+  }
+
+  // The squall has no part in a journey that isn't called helped.
+  claim if not @journey.is_helped() { Squall.step never called }
+
   // A crossing counts only with every bear on the shore that she's making for.
   claim @family.crossings == (old @family).crossings
     or (@family.crossings == (old @family).crossings + 1
@@ -107,10 +118,12 @@ pub fn World.step(edit self, pointer: Vec2?) {
   @journey.step(@family.is_home())
 }
 
-pub fn World.is_unattended(self) -> Bool { @idle_seconds >= patience }
+pub fn World.is_unattended(self) -> Bool { @journey.is_helped() and @idle_seconds >= patience }
 
 fn World.blow(edit self, pointer: Vec2?) {
   @idle_seconds = if pointer is none { @idle_seconds + step_seconds } else { 0 }
+  if pointer is not none { @journey.give_wind(:player) }
+  if @idle_seconds >= patience { @journey.give_wind(:squall) }
   hand = if @is_unattended() {
     @squall.step(@pack, @survey, @need(), step_seconds)
   } else {

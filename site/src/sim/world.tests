@@ -55,10 +55,27 @@ pub fn run_until(edit world: World, seconds: Int, is_done: fn(World) -> Bool) ->
 
 test "a squall takes over when the wind is left alone, and gives way to the player" {
   var world = World(1)
-  expect not run_until(edit world, 14, now => now.wind.hand is not none)
+  expect not run_until(edit world, 14, now => now.wind.hand is not none or now.journey.is_helped())
   expect run_until(edit world, 2, now => now.wind.hand is not none)
   world.step(vec2(0, 0))
   expect not run_until(edit world, 14, now => now.wind.hand is not none)
+  expect world.journey.is_helped()
+  expect run_until(edit world, 2, now => now.wind.hand is not none)
+}
+
+test "a moment's hold before the squall's first step keeps it away, and one after that doesn't" {
+  set_time_limit(2m)
+  var watched = World(1)
+  expect run_until(edit watched, 16, now => now.is_unattended())
+  expect watched.journey.steps / 60 == 15
+
+  squall_step = watched.journey.steps
+  (held_step, is_own) = each((300, true), (squall_step, true), (squall_step + 1, false))
+  var world = World(1)
+  for _ in 1..held_step { world.step(none) }
+  world.step(vec2(0, 0))
+  expect run_until(edit world, 60, now => now.wind.hand is not none) == not is_own
+  expect world.journey.is_helped() == not is_own
 }
 
 // These checks go by the floes as they're drawn, and not by the chart that the rules were given.
