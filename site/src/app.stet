@@ -23,7 +23,6 @@ const commands: List<Command<Action>> = [
 ]
 
 var listener = shortcuts.Listener()
-var shows_help = false
 
 fn perform(chosen: Action) {
   match chosen {
@@ -34,7 +33,7 @@ fn perform(chosen: Action) {
     :let_go => game.let_go()
     :pause => game.toggle_pause()
     :start_over => game.start_over()
-    :help => @shows_help = true
+    :help => game.open_help()
   }
 }
 
@@ -77,7 +76,7 @@ view Page() {
         <div class="marker" style.left="{at.x * 100}%" style.top="{at.y * 100}%"></div>
       }
     }
-    if @shows_help { <Help/> }
+    if game.shows_help { <Help/> }
     <Tooltips/>
   </main>
 }
@@ -126,7 +125,7 @@ view Button(does: Action, label: Str, icon: icons.Drawing) {
 }
 
 view Help() {
-  <Dialog aria-label="Help" on.close={@shows_help = false}>
+  <Dialog aria-label="Help" on.close={game.close_help()}>
     <div class="stack">
       <h2 tabindex="-1" autofocus>"Build her a bridge"</h2>
       <p>
@@ -145,7 +144,7 @@ view Help() {
         "Close the gap at slack water. The tide strains the seams, which turn dark blue before they snap."
       </p>
       <shortcuts.Sheet commands={commands}/>
-      <button class="primary" on.click={@shows_help = false}>"Back to the ice"</button>
+      <button class="primary" on.click={game.close_help()}>"Back to the ice"</button>
     </div>
   </Dialog>
 }

@@ -634,6 +634,22 @@ test "the help opens and closes" {
   expect not tab.is_visible("Build her a bridge")
 }
 
+test "the help stops the clock, and leaves the game playing or paused as it was" {
+  set_time_limit(8m)
+  tab = open_window(300, 200)
+  wait(2500ms)
+  tab.press("?")
+  wait(5s)
+  tab.click("Back to the ice")
+  expect figure(tab, "Time") == "0:02 of 10:00"
+  wait(1s)
+  tab.press("p")
+  tab.press("?")
+  tab.press("escape")
+  wait(2s)
+  expect figure(tab, "Time") == "0:03 of 10:00" and tab.is_visible("Play")
+}
+
 test "help that's too long for the window opens at its start" {
   tab = open_tab("/")
   tab.resize(667, 320)

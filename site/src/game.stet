@@ -15,6 +15,7 @@ pub const first_seed = 3
 pub var has_gpu: Bool? = none
 pub var latest: Report? = none
 pub var is_paused = false
+pub var shows_help = false
 var screen: HTMLCanvasElement? = none
 var seed = first_seed
 var gpus_lost = 0
@@ -38,6 +39,10 @@ pub fn nudge(x: F32, y: F32) { @grip.nudge(vec2(x, y)) }
 pub fn let_go() { @grip = Grip() }
 
 pub fn toggle_pause() { @is_paused = not @is_paused }
+
+pub fn open_help() { @shows_help = true }
+
+pub fn close_help() { @shows_help = false }
 
 pub fn start_over() {
   @seed += 1
@@ -78,7 +83,7 @@ fn play_on(canvas: HTMLCanvasElement, edit world: World) {
     if @gpus_lost != lost_before { return }
 
     // Steps are all the same length. A hidden tab gets no frames, so the gap is limited.
-    seconds = if @is_paused { 0 } else { min(F32(now - last_frame) / 1000, 0.1) }
+    seconds = if @is_paused or @shows_help { 0 } else { min(F32(now - last_frame) / 1000, 0.1) }
     (last_frame, unspent) = (now, unspent + seconds)
     graphics.resize_to_display(canvas, most_pixels: 2_200_000)
     viewport = Viewport(F32(max(canvas.width, 1)) / F32(max(canvas.height, 1)))
