@@ -9,7 +9,7 @@ import ./report { Report }
 import ./rules/journey { clock, spring }
 import ./sim/family { crossings_to_home }
 
-type Action = left | right | up | down | let_go | pause | start_over | help
+type Action = left | right | up | down | let_go | pause | same_ice | new_ice | help
 
 const commands: List<Command<Action>> = [
   Command { id: :left, label: "Move the wind left", keys: "left" },
@@ -18,7 +18,8 @@ const commands: List<Command<Action>> = [
   Command { id: :down, label: "Move the wind down", keys: "down" },
   Command { id: :let_go, label: "Let the wind go", keys: "escape" },
   Command { id: :pause, label: "Pause or play", keys: "p" },
-  Command { id: :start_over, label: "Start again with new ice", keys: "n" },
+  Command { id: :same_ice, label: "Start again with the same ice", keys: "r" },
+  Command { id: :new_ice, label: "Start again with new ice", keys: "n" },
   Command { id: :help, label: "Show this help", keys: "?" },
 ]
 
@@ -32,19 +33,20 @@ fn perform(chosen: Action) {
     :down => game.nudge(0, 1)
     :let_go => game.let_go()
     :pause => game.toggle_pause()
-    :start_over => game.start_over()
+    :same_ice => game.start_afresh()
+    :new_ice => game.start_next_ice()
     :help => game.open_help()
   }
 }
 
 // A key that's held down only goes on working if it moves the wind.
-fn press(event: KeyEvent) {
-  chosen = @listener.press(event, commands) else return
+fn press(event: KeyEvent, offered: [Command<Action>]) {
+  chosen = @listener.press(event, offered) else return
   if not event.repeat or chosen is :left | :right | :up | :down { perform(chosen) }
 }
 
 view Page() {
-  <main class="dark" on.keydown={press(event)}>
+  <main class="dark" on.keydown={press(event, commands)}>
     <canvas
       role="img"
       aria-label="A polar bear waits on one shore of a strait that's full of drifting ice."
@@ -85,6 +87,7 @@ view Ledger(latest: Report) {
   <section class="glass ledger">
     <h1>"Bear on the Floes"</h1>
     <dl>
+      <div><dt>"Ice"</dt><dd>"{latest.journey.seed}"</dd></div>
       <div><dt>"Crossings"</dt><dd>"{latest.crossings} of {crossings_to_home}"</dd></div>
       <div><dt>"Time"</dt><dd>"{clock(latest.journey.steps)} of {clock(spring)}"</dd></div>
       <div><dt>"She needs"</dt><dd>"{latest.need} cm"</dd></div>
@@ -113,7 +116,8 @@ view Buttons() {
       label={if game.is_paused { "Play" } else { "Pause" }}
       icon={if game.is_paused { icons.play } else { icons.pause }}
     />
-    <Button does={:start_over} label="New ice" icon={icons.rotate_ccw}/>
+    <Button does={:same_ice} label="Same ice" icon={icons.rotate_ccw}/>
+    <Button does={:new_ice} label="New ice" icon={icons.skip_forward}/>
     <Button does={:help} label="How to play" icon={icons.info}/>
   </div>
 }
@@ -124,8 +128,13 @@ view Button(does: Action, label: Str, icon: icons.Drawing) {
   </button>
 }
 
+// A dialog keeps its keys from the page, but a fresh start works at any time.
 view Help() {
-  <Dialog aria-label="Help" on.close={game.close_help()}>
+  <Dialog
+    aria-label="Help"
+    on.close={game.close_help()}
+    on.keydown={press(event, commands.filter(command => command.id is :same_ice | :new_ice))}
+  >
     <div class="stack">
       <h2 tabindex="-1" autofocus>"Build her a bridge"</h2>
       <p>

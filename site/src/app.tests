@@ -6,8 +6,8 @@ import ./draw/narwhals
 import ./draw/terns
 import ./draw/trail
 import ./draw/viewport { Viewport }
-import ./game { first_seed }
 import ./rules/chart { Side }
+import ./rules/seeds { first_seed }
 import ./sim/bear { Bear }
 import ./sim/dice { Dice }
 import ./sim/family { Family }
@@ -22,12 +22,12 @@ with test_tabs
 const scale = 12
 
 // Nothing is drawn in this tab until a test asks.
-fn open_window(width: Int, height: Int) -> BrowserTab {
+fn open_window(width: Int, height: Int, address: Str = "/") -> BrowserTab {
   tab = open_blank_tab()
   tab.add_gpu()
   tab.resize(width, height)
   tab.set_frame_rate(10)
-  tab.visit("/")
+  tab.visit(address)
   tab.set_gpu_drawing(false)
   tab
 }
@@ -246,7 +246,7 @@ test "the page gives a hint, the figures, and then the gap and who has the wind"
   wait(300ms)
   expect news(tab).starts_with("Drag to blow the ice.")
   expect figures(tab)
-    == ["0 of 4", "0:00 of 10:00", "30 cm", "Slack water", "64 m³", "146 m³", "50 m³"]
+    == ["3", "0 of 4", "0:00 of 10:00", "30 cm", "Slack water", "64 m³", "146 m³", "50 m³"]
   tab.press("p")
   wait(13s)
   expect figure(tab, "Time") == "0:13 of 10:00"
@@ -434,6 +434,64 @@ test "a pause or a lost GPU keeps the world, and new ice replaces it" {
   tab.click("New ice")
   wait(300ms)
   expect figure(tab, "Current") == "Slack water" and figures(tab) != at_first
+}
+
+test "the address names the ice, and anything but an ice's number opens the first" {
+  for (address, kept) in [("/?ice=7", 7), ("/?ice=999999", 999_999), ("/", 3), ("/?ice=", 3)] {
+    expect open_tab(address).address() == "/?ice={kept}"
+  }
+
+  for wrong in ["0", "1000000", "2.5", "bear"] {
+    expect open_tab("/?ice={wrong}").address() == "/?ice=3"
+  }
+
+  tab = open_tab("/?ice=999999")
+  tab.press("n")
+  expect tab.address() == "/?ice=1"
+}
+
+// Plays a new game for a little, and checks that it's this ice from its very start.
+fn expect_fresh_ice(tab: BrowserTab, seed: Int) {
+  wait(200ms)
+  expect figures(tab)[..4] == ["{seed}", "0 of 4", "0:00 of 10:00", "30 cm"]
+  expect tab.address() == "/?ice={seed}" and tab.count(css(".marker, dialog")) == 0
+  var twin = World(seed)
+  for _ in 0..12 { twin.step(none) }
+  expect_wind_at(tab, edit twin, none)
+}
+
+test "N goes to the next ice, and a reload, R or the button starts that one afresh" {
+  set_time_limit(8m)
+  tab = open_window(900, 600, address: "/?ice=7")
+  expect_fresh_ice(tab, 7)
+  tab.press("n")
+  expect_fresh_ice(tab, 8)
+  tab.reload()
+  tab.set_gpu_drawing(false)
+  expect_fresh_ice(tab, 8)
+  tab.press("left")
+  tab.click("Pause")
+  tab.click("Same ice")
+  expect_fresh_ice(tab, 8)
+  tab.press("?")
+  tab.press("r")
+  expect_fresh_ice(tab, 8)
+}
+
+test "a moment's hold at 5 s makes the journey mine, but after R, one at 16 s is too late" {
+  set_time_limit(12m)
+  tab = open_window(300, 200)
+  for (idle, rest, time, is_helped) in [(5s, 60s, "1:05", false), (16s, 1s, "0:17", true)] {
+    tab.press("r")
+    wait(idle)
+    tab.press("left")
+    wait(300ms)
+    tab.press("escape")
+    wait(rest)
+    expect figure(tab, "Time") == "{time} of 10:00"
+    expect tab.is_visible("Helped by the squall") == is_helped
+    expect not tab.is_visible("A squall has the wind. Drag to take it back.")
+  }
 }
 
 // The world repeats exactly, so a twin of the page's says where to look. This runs both until

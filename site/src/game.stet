@@ -2,22 +2,22 @@
 import browser
 import gpu
 import graphics
+import router
 import shading { Vec2, vec2 }
 import ./draw/scene { Scene }
 import ./draw/viewport { Viewport }
 import ./grip { Grip }
 import ./report { Report }
+import ./rules/seeds
 import ./sim/world { World, step_seconds }
-
-// With this ice, someone who only watches sees a crossing before sunset.
-pub const first_seed = 3
 
 pub var has_gpu: Bool? = none
 pub var latest: Report? = none
 pub var is_paused = false
 pub var shows_help = false
 var screen: HTMLCanvasElement? = none
-var seed = first_seed
+var seed = seeds.named(router.query("ice") else "")
+var fresh_starts = 0
 var gpus_lost = 0
 var grip = Grip()
 pub live marker = @grip.marker()
@@ -44,9 +44,22 @@ pub fn open_help() { @shows_help = true }
 
 pub fn close_help() { @shows_help = false }
 
-pub fn start_over() {
-  @seed += 1
-  @is_paused = false
+// If the keys kept the wind, they'd take it at once, and the journey could never be helped.
+pub fn start_afresh() {
+  @fresh_starts += 1
+  (@is_paused, @shows_help) = (false, false)
+  if @marker is not none { let_go() }
+}
+
+pub fn start_next_ice() {
+  @seed = seeds.after(@seed)
+  start_afresh()
+}
+
+task keep_address {
+  restart on @seed
+
+  router.replace("?ice={@seed}")
 }
 
 // A browser may take its GPU away, as after a long sleep, and then have none for a while.
@@ -66,7 +79,7 @@ task find_gpu {
 // The world outlasts a lost GPU. Only the scene has to be made again.
 task play {
   run while @screen is some(canvas)
-  restart on @seed
+  restart on @fresh_starts
 
   var world = World(@seed)
   loop {

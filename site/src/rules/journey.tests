@@ -8,11 +8,11 @@ test clock {
 }
 
 // A journey that has had this many steps of play.
-pub fn under_way(steps: Size) -> Journey { Journey { steps } }
+pub fn under_way(steps: Size) -> Journey { Journey { seed: 7, steps } }
 
 test "the last step before spring wins if they're home, and otherwise loses for good" {
   is_home = each(true, false)
-  var journey = Journey()
+  var journey = Journey(7)
   for _ in 1..36_000 { journey.step(false) }
   expect journey.ending is none
   journey.step(is_home)

@@ -2,6 +2,7 @@
 import shading { Vec2 }
 import ../rules/journey { Journey, steps_per_second }
 import ../rules/route { Survey, is_bridge }
+import ../rules/seeds { Seed, first_seed }
 import ./family { Family, are_all_on }
 import ./lookout
 import ./pack { Pack }
@@ -26,7 +27,7 @@ pub type World {
   pub readonly survey: Survey,
   pub readonly shortfall: Shortfall,
   pub readonly family: Family,
-  pub readonly journey: Journey = Journey(),
+  pub readonly journey: Journey,
   pub readonly wind: Wind = Wind(),
   pub readonly bridged_seconds: F32 = 0,
   pub readonly unsettled_steps: Size = 0,
@@ -48,14 +49,24 @@ pub type World {
   claim (@journey.ending == :won) == (@family.crossings == 4)
   claim if @journey.ending == :won { @family.bears.size == 4 and are_all_on(:west, @family.bears) }
 
-pub fn World.new(seed: Int) -> World { World.of(Pack.scattered(seed)) }
+pub fn World.new(seed: Seed) -> World {
+  claim identical(result.journey, Journey(seed))
 
-pub fn World.of(take pack: Pack) -> World {
+  World.of(Pack.scattered(seed), seed: seed)
+}
+
+pub fn World.of(take pack: Pack, seed: Seed = first_seed) -> World {
   proved require pack.matches_ledger()
 
   family = Family()
   survey = lookout.survey(pack, family.need)
-  World { shortfall: Shortfall(pack, survey, family.need), survey, pack, family }
+  World {
+    shortfall: Shortfall(pack, survey, family.need),
+    survey,
+    pack,
+    family,
+    journey: Journey(seed),
+  }
 }
 
 pub fn World.time(self) -> F32 { F32(@steps) * step_seconds }
@@ -65,6 +76,8 @@ pub fn World.need(self) -> Size { @family.need }
 
 // `pointer` is where the player is holding the wind, if they are.
 pub fn World.step(edit self, pointer: Vec2?) {
+  claim @journey.seed == (old @journey).seed
+
   // Each step of play is counted, and nothing later changes the result.
   claim if (old @journey).ending is none {
     @journey.steps == (old @journey).steps + 1
