@@ -9,6 +9,7 @@ import ./draw/viewport { Viewport }
 import ./rules/chart { Side }
 import ./rules/seeds { first_seed }
 import ./sim/bear { Bear }
+import ./sim/den
 import ./sim/dice { Dice }
 import ./sim/family { Family }
 import ./sim/floe { Floe }
@@ -584,6 +585,7 @@ test "a watcher sees a route glow, the bear cross, a swell break it up, and the 
   expect open_water(twin).map(at => color_at(tab, at)).any(color => color.g > color.b + 15)
   expect_gaps_marked(tab, twin)
   expect_dots_lit(tab, twin)
+  expect_empty_den_shown(tab)
 }
 
 fn head_of(bear: Bear) -> Vec2 { bear.at + bear.facing * 1.45 }
@@ -643,6 +645,45 @@ test "a swimming bear's head shows above the water" {
 
   // At night her fur is brighter than any snow.
   expect color_at(tab, head_of(twin.family.mother())).r > 160
+}
+
+const den_windows = [(1200, 800), (800, 800), (390, 844)]
+
+// The part of a window of this size that's within some meters of a place on the map.
+fn box_around(at: Vec2, meters: F32, width: Int, height: Int) -> BoundingBox {
+  window = vec2(F32(width), F32(height))
+  viewport = Viewport(window.x / window.y)
+  corner = viewport.turn((at - meters) / viewport.camera.size + 0.5) * window
+  side = F64(meters * 2 * max(window.x, window.y) / viewport.camera.size.x)
+  BoundingBox { x: F64(corner.x), y: F64(corner.y), width: side, height: side }
+}
+
+fn color_amid(tab: BrowserTab, box: BoundingBox) -> TestColor {
+  tab.color_at(css("canvas"), box.x + box.width / 2, box.y + box.height / 2)
+}
+
+// Resizes the window and draws a frame, and checks that all of the den is in it and uncovered.
+fn expect_den_in_view(tab: BrowserTab, width: Int, height: Int) {
+  tab.resize(width, height)
+  play_for(tab, 200ms)
+  box = box_around(den.middle, den.radius, width, height)
+  expect 0 < box.x < F64(width) - box.width and 0 < box.y < F64(height) - box.height
+  expect not tab.bounding_boxes(css(".glass")).any(panel => panel.overlaps(box))
+}
+
+// The den's floor is brown, where the snow beside it is white or blue.
+fn expect_empty_den_shown(tab: BrowserTab) {
+  for (width, height) in den_windows {
+    expect_den_in_view(tab, width, height)
+    floor = color_amid(tab, box_around(den.middle, 0, width, height))
+    snow = color_amid(tab, box_around(den.middle + vec2(0, 6), 0, width, height))
+    expect floor.r > floor.b + 15 and snow.b > floor.b + 60
+  }
+}
+
+test "the den is in view from the start" {
+  set_time_limit(8m)
+  expect_empty_den_shown(open_strait())
 }
 
 test "a tall window has the bear at the top, and nothing runs off its side" {

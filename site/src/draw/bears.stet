@@ -22,20 +22,22 @@ const moonshine = rgb(0.3, 0.32, 0.42)
 
 const neck = vec2(0.38, 0)
 
-// `step` runs from -1 to 1 as her legs swing, and `gaze` is the way that her head is turned.
-data Pose { at: Vec2, facing: Vec2, size: F32, step: F32, gaze: Vec2, is_swimming: Bool }
+// `step` runs from -1 to 1 as her legs swing, and `gaze` is the way that her head is turned. Her
+// spine turns by `bend` radians for each unit of its length, as she curls up.
+data Pose { at: Vec2, facing: Vec2, size: F32, step: F32, gaze: Vec2, bend: F32, is_swimming: Bool }
 
 // She looks about and sniffs the air while she stands.
 fn Pose.new(bear: Bear) -> Pose {
   (walking, mood) = (saturate(bear.speed), bear.age * 0.7 + F32(bear.rank) * 2)
   step = sin(bear.stride) * walking
-  glance = (sin(mood) * 0.4 + sin(mood * 2.3) * 0.2) * (1 - walking)
+  glance = (sin(mood) * 0.4 + sin(mood * 2.3) * 0.2) * (1 - walking) * (1 - bear.curl)
   Pose {
     at: bear.at,
     facing: bear.facing,
     size: bear.size(),
     step,
     gaze: direction(glance + step * 0.1),
+    bend: smoothstep(0, 1, bear.curl) * 1.75,
     is_swimming: bear.footing is none,
   }
 }
@@ -52,7 +54,12 @@ pub fn draw(edit pass: RenderPass, bears: [Bear], sky: Sky) {
 // How far from her middle anything of hers is drawn.
 fn Pose.reach(self) -> F32 { @size * 2.8 }
 
-fn Pose.local(self, at: Vec2) -> Vec2 { shapes.unturn(at - @at, @facing) / @size }
+fn Pose.local(self, at: Vec2) -> Vec2 {
+  straight = shapes.unturn(at - @at, @facing) / @size
+  if @bend < 0.01 { return straight }
+  spoke = vec2(straight.x, 1 / @bend - straight.y)
+  vec2(spoke.x.atan2(spoke.y) / @bend, 1 / @bend - spoke.length())
+}
 
 // The head's frame starts at the neck, and is mirrored, since both sides are alike. A cub's head is
 // large for her size.
@@ -77,12 +84,12 @@ fn Pose.body(self, local: Vec2) -> F32 {
 
 fn ear(head: Vec2) -> F32 { (head - vec2(0.42, 0.225)).length() - 0.078 }
 
-// Each front paw swings with the hind one on the other side.
+// Each front paw swings with the hind one on the other side. She tucks them in as she curls up.
 fn Pose.legs(self, local: Vec2) -> F32 {
   (mirrored, swing) = (vec2(local.x, local.y.abs()), @step * sign(local.y) * 0.34)
   front = limb(mirrored, vec2(0.28, 0.22), vec2(0.5 + swing, 0.41), 0.2, 0.15)
   hind = limb(mirrored, vec2(-0.62, 0.27), vec2(-0.66 - swing, 0.48), 0.25, 0.155)
-  min(front, hind)
+  min(front, hind) + @bend * 0.1
 }
 
 fn Pose.color_at(self, at: Vec2, sky: Sky) -> Rgba {
@@ -120,10 +127,11 @@ fn Pose.fur_at(self, at: Vec2, sky: Sky) -> Rgb {
   lit.mix(soot, sky.cover(features * @size))
 }
 
+// She casts less of a shadow once she's lying down.
 fn Pose.shadow_at(self, at: Vec2, sky: Sky) -> Rgba {
   low = @local(at - sky.shadow(@size * 0.15))
   outside = min(min(@body(low), @legs(low)), @body(@local(at - sky.shadow(@size * 0.42))))
-  sky.shadow_color().opaque() * (smoothstep(0.1, -0.08, outside) * 0.6)
+  sky.shadow_color().opaque() * (smoothstep(0.1, -0.08, outside) * (0.6 - @bend * 0.28))
 }
 
 // A swimmer, and the edges of a floe that may be over her. Its keel reaches `keel` beyond them.

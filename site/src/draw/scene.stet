@@ -6,6 +6,7 @@ import ../sim/swell
 import ../sim/world { World }
 import ./air { Air }
 import ./bears
+import ./den
 import ./floes
 import ./frost
 import ./land
@@ -73,6 +74,7 @@ fn Scene.draw_map(self, edit pass: RenderPass, world: World, sky: Sky) {
   narwhals.draw(edit pass, sky)
   @slush.draw(edit pass, world.pack.ice, sky)
   pass.fill_with_alpha(:premultiplied, pixel => land.color_at(pixel.position_2d(), sky))
+  den.draw(edit pass, sky)
 
   // A swimmer dives under any ice that's in her way, and then shows through it.
   swimmers = world.family.bears.filter(bear => bear.footing is none)

@@ -4,6 +4,7 @@ import ../rules/chart { Side }
 import ../rules/ice { FloeId, Ice }
 import ../rules/route { Survey }
 import ../rules/ways { Place, Step }
+import ./den
 import ./lookout { headland, place_of }
 import ./pack { Pack }
 import ./sea
@@ -11,6 +12,7 @@ import ./sea
 const trotting_speed: F32 = 3
 const strolling_speed: F32 = 1.1
 const swimming_speed: F32 = 2.2
+const curling_seconds: F32 = 1.5
 
 // She's still on the ice when her middle is this far past its edge.
 pub const overhang: F32 = 0.3
@@ -26,7 +28,8 @@ pub type Rank = Int where 0 <= it < 4
 
 // `footing` is none while she swims, and `home` is the last shore that she stood on. `waited` is
 // how long she's been waiting to go on, and `stride` is the angle that her legs have reached in
-// their cycle. She `is_crowded` while she has to give way to another.
+// their cycle. She `is_crowded` while she has to give way to another. `curl` runs up to 1 as she
+// lies down in the den.
 pub data Bear {
   rank: Rank,
   at: Vec2,
@@ -38,6 +41,7 @@ pub data Bear {
   waited: F32 = 0,
   is_crowded: Bool = false,
   age: F32 = 0,
+  curl: F32 = 0,
 }
 
 // She starts this far inland from a headland.
@@ -169,13 +173,26 @@ fn Bear.pace(edit self, seconds: F32) {
   turn = (@age / 11).floor()
   lookout_post = headland(@home) + posts[@rank] * vec2(sea.toward(@home).x, 1)
   spot = lookout_post + direction(turn * 2.4) * vec2(1.3, 0.8)
-  distance = (spot - @at).length()
-  if distance > 0.2 {
-    return @walk(spot, mix(strolling_speed, trotting_speed, smoothstep(3, 6, distance)), seconds)
-  }
-
+  if (spot - @at).length() > 0.2 { return @stroll(spot, seconds) }
   @stand(seconds)
   @turn_to(sea.toward(@home.opposite()), seconds * 0.25)
+}
+
+// She walks to her bed in the den, and curls up there with her back to its wall.
+pub fn Bear.go_to_bed(edit self, seconds: F32) {
+  claim @footing == old @footing
+
+  @age += seconds
+  bed = den.bed(@rank)
+  if (bed - @at).length() > 0.1 { return @stroll(bed, seconds) }
+  @stand(seconds)
+  @turn_to((bed - den.middle).perpendicular(), seconds * 0.6)
+  @curl = min(@curl + seconds / curling_seconds, 1)
+}
+
+// She trots until she's near.
+fn Bear.stroll(edit self, spot: Vec2, seconds: F32) {
+  @walk(spot, mix(strolling_speed, trotting_speed, smoothstep(3, 6, (spot - @at).length())), seconds)
 }
 
 // She slows down until she's facing the right way.

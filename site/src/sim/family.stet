@@ -63,16 +63,16 @@ pub fn Family.step(edit self, pack: Pack, survey: Survey, seconds: F32) {
     every bear in @bears { bear.is_borne(pack.ice, @need) }
   }
 
-  before = copy @bears
+  (before, is_home) = (copy @bears, @is_home())
   for edit bear in @bears {
     bear.is_crowded = before.any(other => bear.gives_way_to(other))
     stride = bear.stride
-    bear.step(@goal, pack, survey, @need, seconds)
+    if is_home { bear.go_to_bed(seconds) } else { bear.step(@goal, pack, survey, @need, seconds) }
     if tracks.footfall(bear, stride) is some(print) { @prints.push(print) }
   }
 
   tracks.weather(edit @prints, pack.floes, seconds)
-  is_crossing = @rested is none and not @is_home()
+  is_crossing = @rested is none and not is_home
   if is_crossing and @bears.all(bear => bear.footing == :shore(@goal)) {
     @crossings += 1
     if not @is_home() { @rested = 0 }

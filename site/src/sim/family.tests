@@ -1,6 +1,8 @@
 import shading { Vec2, vec2 }
 import ../rules/ways { Place }
+import ./den
 import ./helpers { bridge, broken_bridge }
+import ./sea
 
 fn live_for(edit family: Family, seconds: Int, pack: Pack = bridge()) {
   for _ in 0..seconds * 60 {
@@ -106,4 +108,19 @@ test "the crossing counts as the last cub lands, and the next cub sets out 15 se
   }
 
   expect (family.need, family.bears.size, steps / 60) == (34, 4, 15)
+}
+
+test "from wherever they landed, they walk over land to the den, and curl up there apart" {
+  y = F32(each(-19, -9, 0, 7, 19))
+  bears = List.filled_by(4, rank => Bear { ..Bear(rank, :west, 0), at: vec2(sea.coasts(y).x, y) })
+  var family = Family { bears, goal: :west, crossings: 4, need: 36 }
+  for _ in 0..16 {
+    live_for(edit family, 1)
+    expect family.bears.all(bear => sea.inland(bear.at) > 0 and bear.footing == :shore(:west))
+  }
+
+  for bear in family.bears {
+    expect bear.curl == 1 and (bear.at - den.middle).length() < den.radius - 0.5
+    expect family.bears.count(other => (other.at - bear.at).length() < 1.8) == 1
+  }
 }
