@@ -47,6 +47,29 @@ canvas:active { cursor: grabbing; }
   .news.sheer { background: rgb(8 32 54 / 0.45); text-shadow: 0 0 2px #082036, 0 0 3px #082036, 0 0 4px #082036; }
 }
 
+/* The card takes the news's place. */
+.ending {
+  inset: auto 0 14px;
+  display: grid;
+  gap: 6px;
+  width: min(21rem, 100% - 24px);
+  margin-inline: auto;
+  padding: 14px 16px 16px;
+  text-align: center;
+  outline: none;
+}
+.ending h2, .ending p, .ending ul { margin: 0; }
+.ending h2 { font-family: var(--font-heading); font-size: 1.5rem; font-weight: 400; }
+.ending ul { padding: 0; list-style: none; font-size: 0.8rem; color: #a9c8db; }
+.ending li { margin: 0; }
+.ending .row { justify-content: center; margin-top: 6px; }
+.ending button { pointer-events: auto; }
+
+.stars { display: inline-flex; vertical-align: -0.125em; color: #a9c8db; }
+.stars svg { width: 1em; height: 1em; }
+.stars .lit { color: var(--gold); fill: currentColor; }
+.earned { font-size: 1.8rem; line-height: 1; }
+
 .bridged, .ledger .running { color: var(--gold); }
 
 .ledger { top: 12px; left: 12px; display: grid; gap: 8px; width: 12rem; padding: 10px 14px 12px; font-size: 0.78rem; }
@@ -65,9 +88,20 @@ canvas:active { cursor: grabbing; }
 .shares span { border-radius: 3px; background: var(--ice); }
 
 @media (max-width: 700px), (max-height: 500px) {
-  .ledger { gap: 4px; padding-block: 6px 9px; font-size: 0.7rem; }
+  .ledger { gap: 4px; padding-block: 6px 9px; font-size: 0.7rem; line-height: 1.25; }
   .ledger .volumes { display: none; }
   .news { font-size: 0.85rem; }
+  .ending { gap: 3px; padding: 8px 10px 10px; font-size: 0.8rem; line-height: 1.25; }
+  .ending h2 { font-size: 1.2rem; }
+  .ending ul { font-size: 0.72rem; }
+}
+
+/* In a small window, the card and the buttons move aside from the panel and the den. */
+@media (orientation: portrait) and (max-width: 700px) and (min-aspect-ratio: 5 / 9) {
+  .buttons { flex-direction: column; }
+}
+@media (orientation: landscape) and ((max-width: 780px) or (max-height: 500px)) {
+  .ending { left: auto; right: 12px; width: min(21rem, 100% - 12rem - 36px); }
 }
 
 /* A narrow window has the bears at the middle of its top and bottom, so the panels make room. */

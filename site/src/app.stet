@@ -6,7 +6,7 @@ import widgets/shortcuts { Command }
 import widgets/tooltips { Tooltips }
 import ./game
 import ./report { Report }
-import ./rules/journey { clock, spring }
+import ./rules/journey { Star, clock, spring }
 import ./sim/family { crossings_to_home }
 
 type Action = left | right | up | down | let_go | pause | same_ice | new_ice | help
@@ -63,19 +63,14 @@ view Page() {
       <p class="glass news">"This page needs a browser that has WebGPU."</p>
     } else if game.latest is some(latest) {
       <Ledger latest={latest}/>
-      <p
-        class="glass news"
-        class.bridged={latest.news is :bridged | :across | :all_across}
-        class.sheer={latest.needs_sheer_news}
-      >
-        <span role="status">{latest.news.sentence()}</span>
-        if latest.is_unattended {
-          <small>"A squall has the wind. Drag to take it back."</small>
-        }
-      </p>
       <Buttons/>
       if game.marker is some(at) {
         <div class="marker" style.left="{at.x * 100}%" style.top="{at.y * 100}%"></div>
+      }
+      if latest.journey.ending is none {
+        <NewsLine latest={latest}/>
+      } else {
+        <Card latest={latest}/>
       }
     }
     if game.shows_help { <Help/> }
@@ -107,6 +102,50 @@ view Ledger(latest: Report) {
       <div class="slush"><dt>"Slush"</dt><dd>"{latest.ice.slush} m³"</dd></div>
     </dl>
   </section>
+}
+
+view NewsLine(latest: Report) {
+  <p
+    class="glass news"
+    class.bridged={latest.news is :bridged | :across | :all_across}
+    class.sheer={latest.needs_sheer_news}
+  >
+    <span role="status">{latest.news.sentence()}</span>
+    if latest.is_unattended {
+      <small>"A squall has the wind. Drag to take it back."</small>
+    }
+  </p>
+}
+
+view Card(latest: Report) {
+  journey = latest.journey
+
+  <section class="glass ending" aria-label="The end of the journey" tabindex="-1" autofocus>
+    if journey.ending == :won {
+      <h2>"They're home!"</h2>
+      <p>"It took {clock(journey.steps)}."</p>
+    } else {
+      <h2>"Spring came first."</h2>
+      <p>"They made {latest.crossings} of {crossings_to_home} crossings."</p>
+    }
+    if journey.is_helped() { <p class="helped">"Helped by the squall"</p> }
+    if journey.is_own_win() { <p class="earned"><Stars count={journey.stars()}/></p> }
+    <ul>
+      for star in Star.all if not journey.has_earned(star) {
+        <li>"A star needs {star.need}."</li>
+      }
+    </ul>
+    <div class="row">
+      <button on.click={perform(:same_ice)}>"Same ice"</button>
+      <button class="primary" on.click={perform(:new_ice)}>"New ice"</button>
+    </div>
+  </section>
+}
+
+view Stars(count: Size) {
+  <span class="stars" role="img" aria-label={count.with_noun("star", "stars")}>
+    for k in 0..Star.all.size { <Icon name={icons.star} class.lit={k < count}/> }
+  </span>
 }
 
 view Buttons() {

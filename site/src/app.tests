@@ -23,7 +23,7 @@ with test_tabs
 const scale = 12
 
 // Nothing is drawn in this tab until a test asks.
-fn open_window(width: Int, height: Int, address: Str = "/") -> BrowserTab {
+pub fn open_window(width: Int, height: Int, address: Str = "/") -> BrowserTab {
   tab = open_blank_tab()
   tab.add_gpu()
   tab.resize(width, height)
@@ -40,7 +40,7 @@ fn open_strait() -> BrowserTab {
 }
 
 // Drawing is slow in a test, so only the last frame is drawn.
-fn play_for(tab: BrowserTab, time: Duration) {
+pub fn play_for(tab: BrowserTab, time: Duration) {
   tab.set_gpu_drawing(false)
   wait(time - 100ms)
   tab.set_gpu_drawing(true)
@@ -231,10 +231,10 @@ test "terns fly over the water, narwhals swim under it, and slush floats on it" 
   expect 1 < specks < open_water(world).size / 3
 }
 
-fn figures(tab: BrowserTab) -> List<Text> { tab.texts(css(".ledger dd")) }
+pub fn figures(tab: BrowserTab) -> List<Text> { tab.texts(css(".ledger dd")) }
 
 // The panel's figure that has this label, if it shows one.
-fn figure(tab: BrowserTab, label: Str) -> Text? {
+pub fn figure(tab: BrowserTab, label: Str) -> Text? {
   figures(tab)[try tab.texts(css(".ledger dt")).find(label)]
 }
 
@@ -647,10 +647,10 @@ test "a swimming bear's head shows above the water" {
   expect color_at(tab, head_of(twin.family.mother())).r > 160
 }
 
-const den_windows = [(1200, 800), (800, 800), (390, 844)]
+pub const den_windows = [(1200, 800), (800, 800), (390, 844)]
 
 // The part of a window of this size that's within some meters of a place on the map.
-fn box_around(at: Vec2, meters: F32, width: Int, height: Int) -> BoundingBox {
+pub fn box_around(at: Vec2, meters: F32, width: Int, height: Int) -> BoundingBox {
   window = vec2(F32(width), F32(height))
   viewport = Viewport(window.x / window.y)
   corner = viewport.turn((at - meters) / viewport.camera.size + 0.5) * window
@@ -658,12 +658,12 @@ fn box_around(at: Vec2, meters: F32, width: Int, height: Int) -> BoundingBox {
   BoundingBox { x: F64(corner.x), y: F64(corner.y), width: side, height: side }
 }
 
-fn color_amid(tab: BrowserTab, box: BoundingBox) -> TestColor {
+pub fn color_amid(tab: BrowserTab, box: BoundingBox) -> TestColor {
   tab.color_at(css("canvas"), box.x + box.width / 2, box.y + box.height / 2)
 }
 
 // Resizes the window and draws a frame, and checks that all of the den is in it and uncovered.
-fn expect_den_in_view(tab: BrowserTab, width: Int, height: Int) {
+pub fn expect_den_in_view(tab: BrowserTab, width: Int, height: Int) {
   tab.resize(width, height)
   play_for(tab, 200ms)
   box = box_around(den.middle, den.radius, width, height)
@@ -702,7 +702,7 @@ test "on a small phone, the figures don't hide the bear" {
   expect not tab.bounding_box(css(".ledger")).overlaps(bear)
 }
 
-test "no panel lies over a bear's place on either shore, from a phone to a desktop" {
+test "no panel lies over the den or a bear's place on either shore, from a phone to a desktop" {
   set_time_limit(8m)
   tab = open_window(600, 400)
   wait(16s)  // The news is at its tallest once the squall has the wind.
@@ -720,6 +720,9 @@ test "no panel lies over a bear's place on either shore, from a phone to a deskt
           expect not tab.overflows_horizontally(css(panel))
         }
       }
+
+      hollow = box_around(den.middle, den.radius, width, height)
+      expect not tab.bounding_boxes(css(".glass")).any(panel => panel.overlaps(hollow))
     }
   }
 }

@@ -45,7 +45,10 @@ fn color_at(at: Vec2, sky: Sky) -> Rgba {
 
 // It's strewn with dry grass, and darkest where it runs in under the bank.
 fn floor_at(at: Vec2, sky: Sky) -> Rgb {
-  stalks = max(noise(at.rotate(vec2(0.8, 0.6)) * vec2(2.5, 14)), noise(at.rotate(vec2(0.5, -0.9)) * vec2(2.5, 14)))
+  stalks = max(
+    noise(at.rotate(vec2(0.8, 0.6)) * vec2(2.5, 14)),
+    noise(at.rotate(vec2(0.5, -0.9)) * vec2(2.5, 14)),
+  )
   strewn = peat.mix(straw, smoothstep(0.55, 1, stalks) * 0.7 + snow.lumps(at * 2) * 0.3)
   overhang = smoothstep(radius + 0.2, radius - 1, (at - vec2(0.9, 0)).length())
   strewn * (sky.level_light() + warmth * sky.night) * (0.12 + overhang * 0.88)

@@ -1,10 +1,13 @@
-// The journey's clock, whose journey it is, and how it ends. Time is in steps of play.
+// The journey's clock, whose journey it is, how it ends, and the stars that it earns. Time is in
+// steps of play.
 import ./seeds { Seed }
 
 pub const steps_per_second = 60
 
 // Spring comes at 10:00.
 pub const spring = 10 * 60 * steps_per_second
+
+const time_to_beat = 7 * 60 * steps_per_second
 
 pub type Ending = won | lost
 
@@ -15,6 +18,7 @@ pub type Journey {
   pub readonly steps: Size = 0,
   pub readonly ending: Ending? = none,
   pub readonly first_holder: Holder? = none,
+  pub readonly has_had_swim: Bool = false,
 }
   // No journey outlasts spring, and none is lost before it.
   claim @steps <= 36_000 and (@steps < 36_000 or @ending is not none)
@@ -36,17 +40,48 @@ pub fn Journey.give_wind(edit self, holder: Holder) {
 }
 
 // Counts a step of play. The family `is_home` if it had made its last crossing by the end of it.
-pub fn Journey.step(edit self, is_home: Bool) {
+pub fn Journey.step(edit self, is_home: Bool, has_swimmer: Bool) {
   claim @seed == old @seed
   claim if old @ending is none {
-    @steps == old @steps + 1 and (@ending == :won) == is_home and @first_holder == old @first_holder
+    @steps == old @steps + 1
+      and (@ending == :won) == is_home
+      and @first_holder == old @first_holder
+      and @has_had_swim == (old @has_had_swim or has_swimmer)
   } else {
     identical(self, old self)
   }
 
   if @ending is not none { return }
   @steps += 1
+  if has_swimmer { @has_had_swim = true }
   if is_home { @ending = :won } else if @steps == spring { @ending = :lost }
+}
+
+pub table Star | need: Str {
+  home         | "a win of your own"
+  dry          | "a win of your own with no swim"
+  quick        | "a win of your own in under 7:00"
+}
+
+pub fn Journey.is_own_win(self) -> Bool { @ending == :won and @first_holder == :player }
+
+pub fn Journey.has_earned(self, star: Star) -> Bool {
+  @is_own_win() and match star {
+    :home => true
+    :dry => not @has_had_swim
+    :quick => @steps < time_to_beat
+  }
+}
+
+pub fn Journey.stars(self) -> Size {
+  claim result
+    == if @ending == :won and @first_holder == :player {
+      1 + (if @has_had_swim { 0 } else { 1 }) + (if @steps < 25_200 { 1 } else { 0 })
+    } else {
+      0
+    }
+
+  Star.all.count(star => @has_earned(star))
 }
 
 // A time as the page shows it, which is rounded down to a second.

@@ -192,7 +192,11 @@ pub fn Bear.go_to_bed(edit self, seconds: F32) {
 
 // She trots until she's near.
 fn Bear.stroll(edit self, spot: Vec2, seconds: F32) {
-  @walk(spot, mix(strolling_speed, trotting_speed, smoothstep(3, 6, (spot - @at).length())), seconds)
+  @walk(
+    spot,
+    mix(strolling_speed, trotting_speed, smoothstep(3, 6, (spot - @at).length())),
+    seconds,
+  )
 }
 
 // She slows down until she's facing the right way.

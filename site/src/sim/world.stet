@@ -78,9 +78,11 @@ pub fn World.need(self) -> Size { @family.need }
 pub fn World.step(edit self, pointer: Vec2?) {
   claim @journey.seed == (old @journey).seed
 
-  // Each step of play is counted, and nothing later changes the result.
+  // Each step of play is counted, and so is any bear's swim, and nothing later changes the result.
   claim if (old @journey).ending is none {
     @journey.steps == (old @journey).steps + 1
+      and @journey.has_had_swim
+        == ((old @journey).has_had_swim or any bear in @family.bears { bear.footing is none })
   } else {
     identical(@journey, old @journey) and @family.crossings == (old @family).crossings
   }
@@ -128,7 +130,7 @@ pub fn World.step(edit self, pointer: Vec2?) {
   }
 
   @family.step(@pack, @survey, step_seconds)
-  @journey.step(@family.is_home())
+  @journey.step(@family.is_home(), @family.bears.any(bear => bear.footing is none))
 }
 
 pub fn World.is_unattended(self) -> Bool { @journey.is_helped() and @idle_seconds >= patience }

@@ -3,7 +3,7 @@ import ../rules/ice { seam_volume }
 import ../rules/journey { Ending, under_way }
 import ../rules/ways { Place }
 import ./dice { Dice }
-import ./family { nearly_home }
+import ./family { nearly_home, with_cub_behind }
 import ./helpers { bridge }
 import ./sea
 import ./search_model { expect_same_links }
@@ -110,6 +110,13 @@ test "the wind alone plays a journey to its end, and every step keeps the rules"
   })
 
   expect world.journey.ending == ending and world.family.crossings == crossings
+}
+
+test "a cub's swim is remembered after she's ashore" {
+  var world = world_with(bridge(), family: with_cub_behind(vec2(14, 5), none))
+  expect run_until(edit world, 10, now => now.family.bears[1].footing is not none)
+  world.step(none)
+  expect world.journey.has_had_swim
 }
 
 // The last cub lands in the step that brings the journey's time to this.

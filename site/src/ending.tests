@@ -1,0 +1,113 @@
+// Whole journeys, played on the page to their cards.
+import shading { Vec2, floor, vec2 }
+import test_tabs { BrowserTab, css, wait }
+
+import ./app {
+  box_around, color_amid, den_windows, expect_den_in_view, figure, figures, open_window, play_for,
+}
+import ./draw/viewport { Viewport }
+import ./sim/den
+import ./sim/squall { Squall }
+import ./sim/world { World }
+
+with test_tabs
+
+const window = vec2(648, 432)
+
+// A player who does as the squall would, but from the start, and moves twice a second. This takes
+// the twin through one move, and returns the pixel where the pointer was held.
+fn play_a_move(edit twin: World, edit player: Squall) -> Vec2? {
+  pixel = player.step(twin.pack, twin.survey, twin.need(), 0.5)
+    .map(at => ((at * 12).map(floor) + window / 2).min(window - 1).max(vec2(0, 60)))
+  for _ in 0..30 { twin.step(pixel.map(at => Viewport(1.5).place(at / window))) }
+  pixel
+}
+
+// Plays the page and its twin alike, until the twin's journey has ended.
+fn play_to_end(tab: BrowserTab, edit twin: World) {
+  var player = Squall(), is_held = false
+  wait(200ms)
+  for _ in 0..12 { twin.step(none) }
+  while twin.journey.ending is none {
+    pixel = play_a_move(edit twin, edit player)
+    if pixel is some(at) { tab.point_at(css("canvas"), F64(at.x), F64(at.y)) }
+    if is_held != (pixel is not none) {
+      if is_held { tab.pointer_up() } else { tab.pointer_down() }
+      is_held = not is_held
+    }
+
+    wait(500ms)
+  }
+
+  if is_held { tab.pointer_up() }
+}
+
+fn card(tab: BrowserTab) -> List<Text> { tab.texts(css(".ending h2, .ending p, .ending li")) }
+
+fn stars_in(tab: BrowserTab, part: Str) -> Int { tab.count(css("{part} .stars .lit")) }
+
+test "a win of my own gets its card, and leaves the whole family in sight in the den" {
+  set_time_limit(60m)
+  tab = open_window(648, 432, address: "/?ice=20")
+  var twin = World(20)
+  play_to_end(tab, edit twin)
+  expect twin.journey.has_had_swim and twin.journey.steps / 60 == 359
+  words = card(tab)
+  expect words
+    == ["They're home!", "It took 5:59.", "", "A star needs a win of your own with no swim."]
+  expect stars_in(tab, ".ending") == 2 and tab.count(css(".news")) == 0
+
+  wait(15s)
+  for (width, height) in den_windows {
+    expect_den_in_view(tab, width, height)
+    expect color_amid(tab, box_around(den.middle + vec2(0.3, 0), 0, width, height)).r < 130
+    for rank in 0..4 {
+      expect color_amid(tab, box_around(den.bed(rank), 0, width, height)).r > 160
+    }
+  }
+
+  tab.set_gpu_drawing(false)
+  expect card(tab) == words and figures(tab)[..4] == ["20", "4 of 4", "5:59 of 10:00", "36 cm"]
+  tab.focus(css(".ending"))
+  tab.press("tab")
+  tab.press("enter")
+  wait(300ms)
+  expect card(tab) == [] and figures(tab)[..4] == ["20", "0 of 4", "0:00 of 10:00", "30 cm"]
+}
+
+test "when spring comes first, the world stands still behind the card" {
+  set_time_limit(60m)
+  tab = open_window(390, 844)
+  tab.press("left")
+  wait(300ms)
+  tab.press("escape")
+  wait(599600ms)
+  expect card(tab) == [] and figure(tab, "Time") == "9:59 of 10:00"
+  play_for(tab, 300ms)
+  words = card(tab)
+  expect words == [
+    "Spring came first.",
+    "They made 0 of 4 crossings.",
+    "A star needs a win of your own.",
+    "A star needs a win of your own with no swim.",
+    "A star needs a win of your own in under 7:00.",
+  ]
+
+  expect tab.count(css(".stars, .news")) == 0 and figure(tab, "Time") == "10:00 of 10:00"
+  picture = List.filled_by(60, k => tab.color_at(css("canvas"), F64(k * 6), 400.0))
+  play_for(tab, 1m)
+  expect List.filled_by(60, k => tab.color_at(css("canvas"), F64(k * 6), 400.0)) == picture
+  expect card(tab) == words
+
+  tab.set_gpu_drawing(false)
+  for (width, height) in den_windows[..] + [(320, 480), (480, 320), (667, 375)] {
+    tab.resize(width, height)
+    box = tab.bounding_box(css(".ending"))
+    expect not box.overlaps(box_around(den.middle, den.radius, width, height))
+    expect not tab.bounding_boxes(css(".ledger, .buttons")).any(panel => panel.overlaps(box))
+  }
+
+  tab.tap(css(".ending button", text: "New ice"))
+  wait(300ms)
+  expect card(tab) == [] and figures(tab)[..3] == ["4", "0 of 4", "0:00 of 10:00"]
+}
