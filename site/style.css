@@ -70,7 +70,7 @@ canvas:active { cursor: grabbing; }
 .stars .lit { color: var(--gold); fill: currentColor; }
 .earned { font-size: 1.8rem; line-height: 1; }
 
-.bridged, .ledger .running { color: var(--gold); }
+.bridged, .ending strong, .ledger .running { color: var(--gold); }
 
 .ledger { top: 12px; left: 12px; display: grid; gap: 8px; width: 12rem; padding: 10px 14px 12px; font-size: 0.78rem; }
 .ledger h1 { margin: 0; font-size: 1.1rem; font-weight: 400; white-space: nowrap; }

@@ -6,6 +6,7 @@ import widgets/shortcuts { Command }
 import widgets/tooltips { Tooltips }
 import ./game
 import ./report { Report }
+import ./rules/bests { Best }
 import ./rules/journey { Star, clock, spring }
 import ./sim/family { crossings_to_home }
 
@@ -89,6 +90,9 @@ view Ledger(latest: Report) {
       <div>
         <dt>"Current"</dt><dd class.running={latest.tide != :slack}>{latest.tide.label}</dd>
       </div>
+      if game.best_on(latest.journey.seed) is some(best) {
+        <div><dt>"Best"</dt><dd><BestFigures best={best}/></dd></div>
+      }
     </dl>
     if latest.journey.is_helped() { <p class="helped">"Helped by the squall"</p> }
     <div class="shares" aria-hidden="true">
@@ -135,11 +139,23 @@ view Card(latest: Report) {
         <li>"A star needs {star.need}."</li>
       }
     </ul>
+    if game.best_on(journey.seed) is some(best) {
+      <p class="best">
+        if game.is_new_best { <strong>"New best! "</strong> } else { "Your best: " }
+        <BestFigures best={best}/>
+      </p>
+    }
+    if game.is_new_best and game.has_failed_to_save { <p>"This browser couldn't save it."</p> }
     <div class="row">
       <button on.click={perform(:same_ice)}>"Same ice"</button>
       <button class="primary" on.click={perform(:new_ice)}>"New ice"</button>
     </div>
   </section>
+}
+
+view BestFigures(best: Best) {
+  "{clock(best.steps)} "
+  <Stars count={best.stars}/>
 }
 
 view Stars(count: Size) {

@@ -495,6 +495,31 @@ test "a moment's hold at 5 s makes the journey mine, but after R, one at 16 s is
   }
 }
 
+// Stores what a player would have, whose only best is on this ice.
+pub fn store_best(tab: BrowserTab, seed: Int, steps: Int, stars: Int, is_heard: Bool = true) {
+  best = "\{\"steps\":{steps},\"stars\":{stars}\}"
+  tab.store(:local, "bests", "\{\"by_seed\":[[{seed},{best}]]\}", is_heard: is_heard)
+}
+
+pub fn stars_in(tab: BrowserTab, part: Str) -> Int { tab.count(css("{part} .stars .lit")) }
+
+test "after a reload, the panel shows this ice's bests and no other's, or none if they're unreadable" {
+  set_time_limit(8m)
+  tab = open_window(300, 200, address: "/?ice=7")
+  store_best(tab, 7, 19_800, 3)
+  tab.reload()
+  wait(200ms)
+  expect figure(tab, "Best") == "5:30" and stars_in(tab, ".ledger") == 3
+  tab.press("n")
+  wait(200ms)
+  expect figure(tab, "Ice") == "8" and figure(tab, "Best") is none
+
+  store_best(tab, 8, -1, 9)
+  tab.reload()
+  wait(1200ms)
+  expect figure(tab, "Time") == "0:01 of 10:00" and figure(tab, "Best") is none
+}
+
 // The world repeats exactly, so a twin of the page's says where to look. This runs both until
 // something is true of the twin, and draws that frame.
 fn watch_until(tab: BrowserTab, edit twin: World, is_time: fn(World) -> Bool) {
@@ -705,7 +730,8 @@ test "on a small phone, the figures don't hide the bear" {
 test "no panel lies over the den or a bear's place on either shore, from a phone to a desktop" {
   set_time_limit(8m)
   tab = open_window(600, 400)
-  wait(16s)  // The news is at its tallest once the squall has the wind.
+  store_best(tab, first_seed, 36_000, 1)
+  wait(16s)  // The panels are at their tallest with a best, once the squall has the wind.
   tab.press("p")
   for (short, long) in [(320, 480), (360, 560), (375, 553), (412, 780), (600, 900), (768, 1024)] {
     for (width, height) in [(short, long), (long, short)] {

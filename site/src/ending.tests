@@ -4,6 +4,7 @@ import test_tabs { BrowserTab, css, wait }
 
 import ./app {
   box_around, color_amid, den_windows, expect_den_in_view, figure, figures, open_window, play_for,
+  stars_in, store_best,
 }
 import ./draw/viewport { Viewport }
 import ./sim/den
@@ -44,18 +45,26 @@ fn play_to_end(tab: BrowserTab, edit twin: World) {
 
 fn card(tab: BrowserTab) -> List<Text> { tab.texts(css(".ending h2, .ending p, .ending li")) }
 
-fn stars_in(tab: BrowserTab, part: Str) -> Int { tab.count(css("{part} .stars .lit")) }
-
-test "a win of my own gets its card, and leaves the whole family in sight in the den" {
+test "a win of my own gets its card, is saved, and leaves the whole family in sight in the den" {
   set_time_limit(60m)
   tab = open_window(648, 432, address: "/?ice=20")
   var twin = World(20)
+
+  // Another tab has saved a slower win with more stars, and this one hasn't heard.
+  store_best(tab, 20, 23_400, 3, is_heard: false)
   play_to_end(tab, edit twin)
   expect twin.journey.has_had_swim and twin.journey.steps / 60 == 359
   words = card(tab)
-  expect words
-    == ["They're home!", "It took 5:59.", "", "A star needs a win of your own with no swim."]
-  expect stars_in(tab, ".ending") == 2 and tab.count(css(".news")) == 0
+  expect words == [
+    "They're home!",
+    "It took 5:59.",
+    "",
+    "A star needs a win of your own with no swim.",
+    "New best! 5:59",
+  ]
+  expect stars_in(tab, ".earned") == 2
+    and stars_in(tab, ".best") == 3
+    and tab.count(css(".news")) == 0
 
   wait(15s)
   for (width, height) in den_windows {
@@ -73,6 +82,9 @@ test "a win of my own gets its card, and leaves the whole family in sight in the
   tab.press("enter")
   wait(300ms)
   expect card(tab) == [] and figures(tab)[..4] == ["20", "0 of 4", "0:00 of 10:00", "30 cm"]
+  tab.reload()
+  wait(200ms)
+  expect figure(tab, "Best") == "5:59" and stars_in(tab, ".ledger") == 3
 }
 
 test "when spring comes first, the world stands still behind the card" {
@@ -97,7 +109,7 @@ test "when spring comes first, the world stands still behind the card" {
   picture = List.filled_by(60, k => tab.color_at(css("canvas"), F64(k * 6), 400.0))
   play_for(tab, 1m)
   expect List.filled_by(60, k => tab.color_at(css("canvas"), F64(k * 6), 400.0)) == picture
-  expect card(tab) == words
+  expect card(tab) == words and tab.stored_keys(:local) == []
 
   tab.set_gpu_drawing(false)
   for (width, height) in den_windows[..] + [(320, 480), (480, 320), (667, 375)] {

@@ -4,11 +4,14 @@ import gpu
 import graphics
 import router
 import shading { Vec2, vec2 }
+import storage
 import ./draw/scene { Scene }
 import ./draw/viewport { Viewport }
 import ./grip { Grip }
 import ./report { Report }
-import ./rules/seeds
+import ./rules/bests { Best, Bests }
+import ./rules/journey { Journey }
+import ./rules/seeds { Seed }
 import ./sim/world { World, step_seconds }
 
 pub var has_gpu: Bool? = none
@@ -21,6 +24,12 @@ var fresh_starts = 0
 var gpus_lost = 0
 var grip = Grip()
 pub live marker = @grip.marker()
+
+live saved = storage.slot("bests", Bests(), shows_notice: false)
+pub var is_new_best = false
+pub live has_failed_to_save = @saved.has_failed
+
+pub fn best_on(ice: Seed) -> Best? { @saved.value.by_seed.get(ice) }
 
 pub fn show_on(canvas: HTMLCanvasElement) { @screen = canvas }
 
@@ -101,7 +110,9 @@ fn play_on(canvas: HTMLCanvasElement, edit world: World) {
     graphics.resize_to_display(canvas, most_pixels: 2_200_000)
     viewport = Viewport(F32(max(canvas.width, 1)) / F32(max(canvas.height, 1)))
     while unspent >= step_seconds {
+      was_playing = world.journey.ending is none
       world.step(@grip.at.map(uv => viewport.place(uv)))
+      if was_playing and world.journey.ending is not none { finish(world.journey) }
       unspent -= step_seconds
     }
 
@@ -109,4 +120,8 @@ fn play_on(canvas: HTMLCanvasElement, edit world: World) {
     scene.draw(world, viewport, canvas)
     @latest = Report(world)
   }
+}
+
+fn finish(ended: Journey) {
+  @is_new_best = ended.is_own_win() and @saved.change(it => it.record(ended))
 }

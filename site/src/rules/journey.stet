@@ -23,6 +23,7 @@ pub type Journey {
   // No journey outlasts spring, and none is lost before it.
   claim @steps <= 36_000 and (@steps < 36_000 or @ending is not none)
   claim if @ending == :lost { @steps == 36_000 }
+  claim if @ending == :won { @steps >= 1 }
 
 pub fn Journey.new(seed: Seed) -> Journey { Journey { seed } }
 
