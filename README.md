@@ -18,7 +18,7 @@ The arrow keys take the wind in the middle of the window, and hold it until Esca
 - **There are four crossings, on 30, 32, 34 and 36 cm.** The first three each fetch a cub, and the fourth brings everyone to the den on the west shore. A new cub walks in from the north, out of sight of a window of any shape, so there's no widest window.
 - **A crossing counts only when every bear is on the shore that she's making for.** Each cub goes by itself, and those who land first wait there. Then they rest for 15 seconds, while a swell breaks up the bridge. It washes a tenth off each floe, just once, unless that floe is rafting as the crest passes.
 - **You have 10:00 of play.** A pause, the help and a hidden tab all stop the clock. The fourth crossing wins, even at exactly 10:00. No swell follows it, and the family curls up in the den. Otherwise spring comes, and the world stands still. A card gives the result, which nothing later changes.
-- **Take the wind in the first 15 seconds, and the journey is yours,** however long you rest after that. Otherwise a squall takes it, and the journey is helped. The squall gives way to you, and comes back whenever you leave the wind for 15 seconds. If you haven't taken the wind by the end, the next ice starts 10 seconds later. A pause or the help holds that back.
+- **Take the wind in the first 15 seconds, and the journey is yours,** however long you rest after that. Otherwise a squall takes it, and the journey is helped. The squall gives way to you, and comes back whenever you leave the wind for 15 seconds. If you never take the wind, the next ice starts 10 seconds after the end. Taking it in those seconds stops that, and a pause or the help holds it back.
 - **A win of your own earns a star,** another if no bear ever swam, and another if it took less than 7:00. A helped or lost journey earns none, and saves nothing.
 - **For each ice, the browser keeps your least time and, separately, your most stars.** Times are shown rounded down to a second but compared to a sixtieth, so a "New best!" may read the same as the last. If bests can't be read or saved, the game still plays.
 - **Each ice has a number from 1 to 999999,** which is its seed, and after the last comes 1. The address keeps it, as in `?ice=7`. Anything there but digits for such a number opens the first ice, which is 3. A fresh start ends a pause, closes the help and lets go of the keys' wind, so it's the same as a reload.

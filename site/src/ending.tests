@@ -87,6 +87,23 @@ test "a win of my own gets its card, is saved, and leaves the whole family in si
   expect figure(tab, "Best") == "5:59" and stars_in(tab, ".ledger") == 3
 }
 
+test "a watcher's journey is helped, earns and saves nothing, and is followed by the next ice" {
+  set_time_limit(60m)
+  tab = open_window(300, 200)
+  wait(95s)
+  expect figures(tab)[..2] == ["3", "0 of 4"]
+  wait(1s)
+  expect figure(tab, "Crossings") == "1 of 4" and tab.is_visible("She's across!")
+  wait(438s)
+  expect card(tab)[..3] == ["They're home!", "It took 8:53.", "Helped by the squall"]
+  expect tab.count(css(".stars")) == 0 and tab.stored_keys(:local) == []
+  wait(9s)
+  expect figure(tab, "Ice") == "3"
+  wait(1200ms)
+  expect card(tab) == [] and figures(tab)[..3] == ["4", "0 of 4", "0:00 of 10:00"]
+  expect tab.address() == "/?ice=4"
+}
+
 test "when spring comes first, the world stands still behind the card" {
   set_time_limit(60m)
   tab = open_window(390, 844)

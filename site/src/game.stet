@@ -119,6 +119,7 @@ fn play_on(canvas: HTMLCanvasElement, edit world: World) {
     scene.step(world, if world.journey.ending == :lost { 0 } else { seconds })
     scene.draw(world, viewport, canvas)
     @latest = Report(world)
+    if world.steps_to_next_ice == 0 { start_next_ice() }
   }
 }
 

@@ -21,7 +21,11 @@ const settling_steps = 60
 // is the player's own.
 const patience: F32 = 15
 
+// Someone who only watches gets the next ice this long after the end.
+const lingering_steps = 10 * steps_per_second
+
 // `survey` is taken afresh whenever the pack has moved, so a route never outlasts its ice.
+// `steps_to_next_ice` is none once the player has taken the wind.
 pub type World {
   pub readonly pack: Pack,
   pub readonly survey: Survey,
@@ -31,6 +35,7 @@ pub type World {
   pub readonly wind: Wind = Wind(),
   pub readonly bridged_seconds: F32 = 0,
   pub readonly unsettled_steps: Size = 0,
+  pub readonly steps_to_next_ice: Size? = lingering_steps,
   squall: Squall = Squall(),
   idle_seconds: F32 = 0,
   steps: Int = 0,
@@ -104,13 +109,14 @@ pub fn World.step(edit self, pointer: Vec2?) {
 
   // The world stands still once the journey is lost. Until then, the bridge settles step by step.
   claim if (old @journey).ending == :lost {
-    identical(self, old self)
+    identical(self, World { ..old self, steps_to_next_ice: @steps_to_next_ice })
   } else if (@survey.route is none) == ((old @survey).route is none) {
     @unsettled_steps == max(old @unsettled_steps - 1, 0)
   } else {
     @unsettled_steps == 60
   }
 
+  @count_down(pointer is not none)
   if @journey.ending == :lost { return }
   had_route = @survey.route is not none
   @steps += 1
@@ -131,6 +137,13 @@ pub fn World.step(edit self, pointer: Vec2?) {
 
   @family.step(@pack, @survey, step_seconds)
   @journey.step(@family.is_home(), @family.bears.any(bear => bear.footing is none))
+}
+
+fn World.count_down(edit self, is_held: Bool) {
+  if is_held { @steps_to_next_ice = none }
+  if @journey.ending is not none and @steps_to_next_ice is some(left) and left > 0 {
+    @steps_to_next_ice = left - 1
+  }
 }
 
 pub fn World.is_unattended(self) -> Bool { @journey.is_helped() and @idle_seconds >= patience }

@@ -146,3 +146,15 @@ test "a last cub who needs one step more never lands, and the world stands still
   expect world.family == at_spring.family and world.pack.floes == at_spring.pack.floes
   expect world.time() == at_spring.time() and world.wind == at_spring.wind
 }
+
+test "the next ice is due 10 seconds after either end, unless the player has ever taken the wind" {
+  (last_step, held_step) = (each(36_000, 36_001), each<Int?>(none, 1, 300))
+  var world = landing_at(last_step), steps = 0, steps_since_end = 0
+  while world.steps_to_next_ice != 0 and steps < 900 {
+    steps += 1
+    if world.journey.ending is not none { steps_since_end += 1 }
+    world.step(if held_step == steps { vec2(0, 10) } else { none })
+  }
+
+  expect if held_step is none { steps_since_end == 600 } else { world.steps_to_next_ice is none }
+}
