@@ -1,7 +1,7 @@
 @import "stet/look";
 @palette { color: #3d9fc4; gray: cool }
 
-:root { --font-heading: Georgia, "Times New Roman", serif; --gold: #ffd27a; }
+:root { --font-heading: Georgia, "Times New Roman", serif; --gold: #ffd27a; --glass: rgb(8 32 54 / 0.86); }
 html, body { height: 100%; overflow: hidden; background: #0a2238; }
 canvas { position: fixed; inset: 0; width: 100%; height: 100%; touch-action: none; cursor: grab; }
 canvas:active { cursor: grabbing; }
@@ -12,7 +12,7 @@ canvas:active { cursor: grabbing; }
   margin: 0;
   border-radius: 12px;
   color: #eef7fc;
-  background: rgb(8 32 54 / 0.86);
+  background: var(--glass);
   pointer-events: none;
   user-select: none;
 }
@@ -41,10 +41,12 @@ canvas:active { cursor: grabbing; }
 }
 .news small { display: block; color: #a9c8db; }
 
-/* The news lets a gap's mark or a swimmer show through it. In a tall window it lies over land. */
-@media (orientation: landscape) {
-  .news { transition: background 0.4s; }
-  .news.sheer { background: rgb(8 32 54 / 0.45); text-shadow: 0 0 2px #082036, 0 0 3px #082036, 0 0 4px #082036; }
+/* The news and the panel let a gap's mark or a swimmer show through. In a tall window, the news lies over land. */
+.news, .ledger { transition: background 0.4s; }
+.sheer { background: rgb(8 32 54 / 0.45); text-shadow: 0 0 2px #082036, 0 0 3px #082036, 0 0 4px #082036; }
+.ledger.sheer :is(dt, .helped) { color: inherit; }
+@media (orientation: portrait) {
+  .news.sheer { background: var(--glass); text-shadow: none; }
 }
 
 /* The card takes the news's place. */

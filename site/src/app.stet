@@ -80,7 +80,7 @@ view Page() {
 }
 
 view Ledger(latest: Report) {
-  <section class="glass ledger">
+  <section class="glass ledger" class.sheer={latest.needs_sheer_panel}>
     <h1>"Bear on the Floes"</h1>
     <dl>
       <div><dt>"Ice"</dt><dd>"{latest.journey.seed}"</dd></div>

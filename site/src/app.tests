@@ -278,6 +278,23 @@ test "the news turns sheer while there's a gap in the far south" {
   expect tab.count(css(".news.sheer")) == 1
 }
 
+test "the panel turns sheer just in a window where it lies over a gap" {
+  set_time_limit(8m)
+  tab = open_window(600, 400, address: "/?ice=28")
+  wait(200ms)
+  tab.press("p")
+  gap = World(28).shortfall.marked.gaps[0]
+  for (width, height, covers) in [
+    (1920, 800, false), (800, 600, true), (390, 844, false), (320, 480, true),
+  ] {
+    tab.resize(width, height)
+    wait(200ms)
+    ring = box_around(gap.west, 0.9, width, height)
+    expect tab.bounding_box(css(".ledger")).overlaps(ring) == covers
+    expect tab.count(css(".ledger.sheer")) == (if covers { 1 } else { 0 })
+  }
+}
+
 // Runs the page for 6 seconds, and a twin whose wind is held here. Their ice has to end up alike.
 fn expect_wind_at(tab: BrowserTab, edit twin: World, at: Vec2?) {
   wait(6s)

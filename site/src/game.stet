@@ -2,6 +2,7 @@
 import browser
 import gpu
 import graphics
+import page
 import router
 import shading { Vec2, vec2 }
 import storage
@@ -41,6 +42,12 @@ pub fn lift(event: PointerEvent) { @grip.lift(event.id) }
 
 fn place_in_window(event: PointerEvent) -> Vec2 {
   vec2(F32(event.x / max(event.width, 1.0)), F32(event.y / max(event.height, 1.0)))
+}
+
+// The panel's bottom right corner, which depends on the window and on what the panel has to say.
+fn panel_corner() -> Vec2? {
+  (panel, (width, height)) = (try page.rect(".ledger"), Window.size())
+  vec2(F32(panel.x + panel.width) / F32(max(width, 1)), F32(panel.y + panel.height) / F32(max(height, 1)))
 }
 
 pub fn nudge(x: F32, y: F32) { @grip.nudge(vec2(x, y)) }
@@ -118,7 +125,7 @@ fn play_on(canvas: HTMLCanvasElement, edit world: World) {
 
     scene.step(world, if world.journey.ending == :lost { 0 } else { seconds })
     scene.draw(world, viewport, canvas)
-    @latest = Report(world)
+    @latest = Report(world, panel_corner: panel_corner().map(uv => viewport.place(uv)))
     if world.steps_to_next_ice == 0 { start_next_ice() }
   }
 }

@@ -94,6 +94,31 @@ test "the page is told of a gap or a swimmer that the news could hide" {
   ).needs_sheer_news
 }
 
+test "the page is told of a gap or a swimmer behind the panel, but not of a bear who stands there" {
+  // The span's western gap is at about (-15, 2).
+  span = world_with(loose_span())
+  expect needs_sheer_panel(span, vec2(-13, 3))
+  expect not needs_sheer_panel(span, vec2(-13, -5)) and not needs_sheer_panel(span, vec2(-17, 9))
+  for (at, is_behind) in [(vec2(-16, -12), true), (vec2(-10, -12), false), (vec2(-15, -2), false)] {
+    world = world_with(loose_span(), family: with_cub_swimming(at))
+    expect needs_sheer_panel(world, vec2(-13, -5)) == is_behind
+  }
+}
+
+test "a line is behind the panel just when some point along it is" (
+  x: i8,
+  y: i8,
+  far_x: i8,
+  far_y: i8,
+) {
+  (from, to) = (vec2(F32(x), F32(y)) / 8, vec2(F32(far_x), F32(far_y)) / 8)
+  points = List.filled_by(201, k => from.mix(to, F32(k) / 200))
+  depth = points.map(at => min(-1 - at.x, 2 - at.y)).max() else 0
+  if depth.abs() > 0.1 {
+    expect passes_northwest_of(vec2(-1, 2), from, to) == (depth > 0)
+  }
+}
+
 test "the meters to go are the water that's left, rounded up" {
   set_time_limit(2m)
   var world = World(each(1, 2))
