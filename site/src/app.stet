@@ -207,6 +207,16 @@ view Help() {
       <p>
         "Close the gap at slack water. The tide strains the seams, which turn dark blue before they snap."
       </p>
+      <h3>"Bring them all home"</h3>
+      <p>
+        "You have 10:00 before spring, for four crossings on 30, 32, 34 and 36 cm of ice. The first three each fetch a cub, and the fourth brings everyone to the den. A crossing counts only when every bear has landed. The clock stops while you pause or read this."
+      </p>
+      <p>
+        "Take the wind in the first 15 seconds, and the journey is yours. Otherwise a squall helps, and it earns no stars. A win of your own earns a star, another if no bear ever swam, and another if it took less than 7:00."
+      </p>
+      <p>
+        "This browser keeps your least time and most stars for each ice. To share an ice, share its address."
+      </p>
       <shortcuts.Sheet commands={commands}/>
       <button class="primary" on.click={game.close_help()}>"Back to the ice"</button>
     </div>

@@ -775,6 +775,7 @@ test "the help opens and closes" {
   tab.press("?")
   expect tab.is_visible("Build her a bridge")
   expect tab.has_text(css("dialog"), "Build between the two pale lines on the water.")
+  expect tab.has_text(css("dialog"), "A crossing counts only when every bear has landed.")
   tab.click("Back to the ice")
   expect not tab.is_visible("Build her a bridge")
 }
