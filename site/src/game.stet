@@ -47,7 +47,8 @@ fn place_in_window(event: PointerEvent) -> Vec2 {
 // The panel's bottom right corner, which depends on the window and on what the panel has to say.
 fn panel_corner() -> Vec2? {
   (panel, (width, height)) = (try page.rect(".ledger"), Window.size())
-  vec2(F32(panel.x + panel.width) / F32(max(width, 1)), F32(panel.y + panel.height) / F32(max(height, 1)))
+  window = vec2(F32(max(width, 1)), F32(max(height, 1)))
+  vec2(F32(panel.x + panel.width), F32(panel.y + panel.height)) / window
 }
 
 pub fn nudge(x: F32, y: F32) { @grip.nudge(vec2(x, y)) }
@@ -130,6 +131,7 @@ fn play_on(canvas: HTMLCanvasElement, edit world: World) {
   }
 }
 
+// `change` starts from what's saved now, so a best from another tab isn't lost.
 fn finish(ended: Journey) {
   @is_new_best = ended.is_own_win() and @saved.change(it => it.record(ended))
 }

@@ -75,7 +75,7 @@ pub fn Family.step(edit self, pack: Pack, survey: Survey, seconds: F32) {
   is_crossing = @rested is none and not is_home
   if is_crossing and @bears.all(bear => bear.footing == :shore(@goal)) {
     @crossings += 1
-    if not @is_home() { @rested = 0 }
+    if @crossings < crossings_to_home { @rested = 0 }
   }
 }
 
