@@ -99,7 +99,7 @@ canvas:active { cursor: grabbing; }
 }
 
 /* In a small window, the card and the buttons move aside from the panel and the den. */
-@media (orientation: portrait) and (max-width: 700px) and (min-aspect-ratio: 5 / 9) {
+@media (orientation: portrait) and (max-width: 700px) and (min-aspect-ratio: 5 / 9), (max-width: 350px) {
   .buttons { flex-direction: column; }
 }
 @media (orientation: landscape) and ((max-width: 780px) or (max-height: 500px)) {

@@ -770,6 +770,22 @@ test "no panel lies over the den or a bear's place on either shore, from a phone
   }
 }
 
+test "on a phone, buttons that are wide enough for a finger keep clear of the panel and the den" {
+  set_time_limit(8m)
+  tab = open_blank_tab()
+  tab.add_gpu()
+  tab.add_touch_screen()
+  tab.visit("/")
+  tab.set_gpu_drawing(false)
+  wait(100ms)
+  for (width, height) in [(320, 480), (320, 600), (360, 740), (375, 667), (390, 844)] {
+    tab.resize(width, height)
+    buttons = tab.bounding_box(css(".buttons"))
+    expect not buttons.overlaps(tab.bounding_box(css(".ledger")))
+    expect not buttons.overlaps(box_around(den.middle, den.radius, width, height))
+  }
+}
+
 test "the help opens and closes" {
   tab = open_tab("/")
   tab.press("?")
