@@ -32,8 +32,15 @@ The arrow keys take the wind in the middle of the window, and hold it until Esca
 
 ## The rules
 **No crossing counts, and no journey is won, with any bear on ice, swimming or left behind.**
+- Proved: a crossing counts in just the step when every bear's footing is the shore that she's making for, and a bear who has landed stays on that shore until they set out again. The four crossings go east and west in turn, on 30, 32, 34 and 36 cm, with two, three, four and four bears. They rest only while all are on that shore, and never after the fourth.
+- Proved: the journey is won just when the fourth crossing has counted, with all four bears on the west shore. Each step of play adds one to its time, and it's lost just when that reaches 10:00 without a win. After either end, no step changes its time, its crossings, whose it is or whether a bear swam. After a loss, nothing in the world moves.
+- Only tested: that a bear whose footing is a shore is within 40 cm of it; that the swell comes only in a rest, which lasts 15 seconds; that a pause and the help stop the steps; the walk to the den; the panel and the card; and the 10 seconds before the next ice.
 
 **Your bests come only from wins of your own on that ice, and never get worse.**
+- Proved: a journey keeps the number of its ice. It's yours just when the world is given your wind before the squall has had it, and it never changes hands. The squall takes no step in a journey that isn't called helped. A swim is noted just when some bear ends a step of play in the water, and the stars follow their rule.
+- Proved: recording a journey changes nothing unless it's a win of your own, and then only that ice's bests, to the lesser time and the more stars. No best is lost or made worse, and it's called new just when one was set or bettered.
+- Only tested: that the squall waits 15 seconds, that the address opens the right ice, and that the page records each journey as it ends, starting from what the browser has saved by then. Play after a failed save was only tried by hand.
+- Not covered: the browser's storage itself. Bests that can't be read count as none, and the next win copies their text to "bests.unread" and starts again. If two tabs save within a few milliseconds, one win may be lost.
 
 **There are always exactly 260 m³ of ice.**
 - Proved: the ledger's floes, seams and slush add up to that, to the cubic centimeter, through freezing, rafting, joining, breaking and wear. After every step, the floes afloat are just the ones in the ledger, and there are as many seams. The three figures that are worked out for the page add up to 260, and each is less than 1 m³ from the ledger's.
@@ -50,17 +57,17 @@ The arrow keys take the wind in the middle of the window, and hold it until Esca
 **The page doesn't mislead you about the ice.**
 - Proved: a floe that's too thin for her is given no snow to draw, and after every step no bear is on such a floe, or on one that's gone. No bear falls through land, or through a thick floe that she's on, while she's inside its outline. Working out whether she's inside is only tested. The ways that the bears and the dots follow use only thick floes that touch. She needs from 30 to 36 cm.
 - Proved: a floe that's given snow to draw is marked as dimmed just when a survey leaves it out. That the limit is at 17 m is only tested.
-- Proved: the news never calls the bridge whole without a route, and never gives the hint, the meters to go or "Mend it!" with one. Unless she's swimming or resting after a crossing, it's "touch and go" for just the 60 steps from when a route comes or goes, and otherwise "whole" just when there's a route.
+- Proved: the news never calls the bridge whole without a route, and never gives the hint, the meters to go or "Mend it!" with one. Unless they're resting after a crossing, it tells of her swim just when she's in the water, and otherwise of a cub's just when one is. Unless a bear is swimming or they're resting, it's "touch and go" for just the 60 steps from when a route comes or goes, and otherwise "whole" just when there's a route. The meters say that a cub is on the other side just when the mother is across.
 - Only tested: the meters to go, and the gaps that are marked. They're compared with a plain search that has its own geometry, to 2 mm, on random ice and through a crossing and its swell. Two places that the survey doesn't link have a marked gap, even if they overlap a little. It's proved that the gaps given to be drawn are the world's, and that a survey links only firm places that touch.
-- Only tested: the words of the news, at each step of a crossing; that thick ice does turn white; that a bear is no more than 40 cm past any edge of the floe that she's on; that a swimmer shows through ice; that a new cub starts out of sight; that a swell washes each floe once; and that the keys' marker is drawn where the wind is.
+- Only tested: the words of the news, at each step of a crossing; whom the bridge has parted ahead of; that the news and the panel turn sheer; that thick ice does turn white; that a bear is no more than 40 cm past any edge of the floe that she's on; that a swimmer shows through ice; that a new cub starts out of sight; that a swell washes each floe once; and that the keys' marker is drawn where the wind is.
 
 The proofs are about calls that return, and none says that a step can't panic or hang. The ledger checks at run time that a floe exists, that it doesn't raft onto itself, that a piece is smaller than its floe, that wear adds no volume, and that there's a seam to snap. It panics if not.
 
-The proofs stop at what the shaders are given. The motion, the bears' walking and the picture are only tested. The page's tests look in the picture for each kind of thing, and one watches a whole crossing. They run on a software GPU, and the frame rate on a real one hasn't been measured.
+The proofs stop at what the shaders are given. The motion, the bears' walking and the picture are only tested. The page's tests look in the picture for each kind of thing, and three play whole journeys to their cards. They run on a software GPU, and the frame rate on a real one hasn't been measured.
 
 ## The code
-In site/src, rules/ has the proved parts, in whole numbers. sim/ moves the world on the CPU, from world.stet, and sim/shortfall.stet finds the gaps. draw/ has the shaders, from scene.stet, and there are no images. game.stet runs the two, grip.stet says where the wind is held, report.stet says what's happening, and app.stet is the page.
+In site/src, rules/ has the proved parts, in whole numbers, including the journey's clock and stars, and the bests. sim/ moves the world on the CPU, from world.stet, and sim/shortfall.stet finds the gaps. draw/ has the shaders, from scene.stet, and there are no images. game.stet runs the two, grip.stet says where the wind is held, report.stet says what's happening, and app.stet is the page. The folder saved/, at the top, records the type that the bests are kept as.
 
-The world repeats exactly from its seed, but any change to sim/ changes how it plays out. The page's longest test needs a crossing before sunset, and three tests need a swim with seed 5, and one needs the first ice's two short routes at 77 and 79 s, so after such a change you may have to choose other seeds.
+The world repeats exactly from its seed, but any change to sim/ changes how it plays out. One page test needs a crossing before sunset, three tests need a swim with seed 5, and one needs the first ice's two short routes at 77 and 79 s. Others need the way that journeys end on ice 1, 2 and 3, and a scripted player's win on ice 20. So after such a change you may have to choose other seeds.
 
-The page uses Stet's look, icons, dialog, tooltips and shortcuts. It leaves out toasts, since its line of news is a state that lasts, and not a notice.
+The page uses Stet's look, icons, dialog, tooltips, shortcuts, router and storage. It leaves out toasts, since its line of news is a state that lasts, and not a notice. The card isn't a dialog, since that would dim the den and block the page's keys and buttons.
