@@ -136,6 +136,13 @@ test "through a wild wind, a crossing and its swell, each floe is drawn as the l
   set_time_limit(5m)
   var world = World(3), dice = Dice(3), history = Map<FloeId, List<Record>>()
   expect_drawn_as_in_ledger(world, edit history)
+
+  // The squall only comes back to build the bridge if it had the wind first.
+  while not world.journey.is_helped() {
+    world.step(none)
+    expect_drawn_as_in_ledger(world, edit history)
+  }
+
   for _ in 0..10 {
     pointer = dice.within(15)
     for _ in 0..90 {
