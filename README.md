@@ -11,6 +11,7 @@ A polar bear waits on one shore of a strait, and her cub on the other. You have 
 - **Hold still** to whirl it together. Thin floes ride over each other into ridges, and a floe turns white once it will carry her.
 - **Tow white floes into a line,** and let them rest until their edges freeze. Plain dots show how far the thick ice reaches from each shore. Pink rings mark the gaps. When those are closed, the route glows and she sets out.
 - **Mind the tide,** which surges south and then north. Strained seams turn blue, and snap. If the bridge parts, she waits a while for you to mend it, and then walks or swims back. A swimmer dives under any ice in her way, and shows through it as a dark shape.
+- **Call a hard frost** with F or its button, once for each crossing. Every floe gets 5 cm thicker where it lies, so far as the slush goes.
 
 The arrow keys take the wind in the middle of the window, and hold it until Escape lets it go. A small diamond shows where they have it, paused or not. To start it somewhere else, let it go, and then move it while paused. P pauses, R starts the same ice afresh, N goes to the next, and ? shows the help. Of several fingers, the first has the wind until it lifts. Narwhals and terns pass by, and each short night has northern lights.
 
@@ -19,13 +20,21 @@ The arrow keys take the wind in the middle of the window, and hold it until Esca
 - **A crossing counts only when every bear is on the shore that she's making for.** Each cub goes by itself, and those who land first wait there. Then they rest for 15 seconds, while a swell breaks up the bridge. It washes a tenth off each floe, just once, unless that floe is rafting as the crest passes.
 - **You have 10:00 of play.** A pause, the help and a hidden tab all stop the clock. The fourth crossing wins, even at exactly 10:00. No swell follows it, and the family curls up in the den. Otherwise spring comes, and the world stands still. A card gives the result, which nothing later changes.
 - **Take the wind in the first 15 seconds, and the journey is yours,** however long you rest after that. Otherwise a squall takes it, and the journey is helped. The squall gives way to you, and comes back whenever you leave the wind for 15 seconds. If you never take the wind, the next ice starts 10 seconds after the end. Taking it in those seconds stops that, and a pause or the help holds it back.
-- **A win of your own earns a star,** another if no bear ever swam, and another if it took less than 7:00. A helped or lost journey earns none, and saves nothing.
+- **A win of your own earns a star,** another if no bear ever swam, and another if it took less than 7:00. A helped or lost journey earns none, saves nothing, and its card says just "Stars need a win of your own." of them.
 - **For each ice, the browser keeps your least time and, separately, your most stars.** Times are shown rounded down to a second but compared to a sixtieth, so a "New best!" may read the same as the last. If bests can't be read or saved, the game still plays.
 - **Each ice has a number from 1 to 999999,** which is its seed, and after the last comes 1. The address keeps it, as in `?ice=7`. Anything there but digits for such a number opens the first ice, which is 3. A fresh start ends a pause, closes the help and lets go of the keys' wind, so it's the same as a reload.
 
+## The frost
+- **A frost makes every floe 5 cm thicker at once,** beyond the limits too. Each keeps its outline and its place, counts as thick from that moment if it will carry her, and wears as before. Rime sparkles over the ice for two seconds.
+- **Its ice comes out of the slush, and there often isn't enough for every floe.** The ticket asks for 5 cm on all of them, but the spec's rule that no ice is made outranks it. So the floes are served from the middle of the strait outward, north and south, and each gets the whole 5 cm unless the slush that's left won't cover it. Then it gets nothing. Those that miss out are the farthest, which are normally well beyond the limits. No young ice forms until the slush is back to an eighth of all the ice.
+- **You get one for each crossing.** The first is ready at 0:00, and the next when a rest ends. An unused one isn't carried over. The panel says "Ready" or "Used", or shows a dash in a rest and after the end.
+- **Whenever one can't be called, its button is dimmed,** and asking does nothing, then or later. That's once it's used, in a rest, a pause or the help, while the GPU is lost, and after the end.
+- **Calling one isn't taking the wind,** and costs no star. It works in a helped journey too, and the squall never calls one.
+- **A floe that's already riding up onto another goes on breaking up.** It gets its 5 cm, which end up in the ridge, but in its last second it's no part of a route, however thick it is.
+
 ## What the page shows
 - **The meters to go are the open water that's left.** Of all the chains from shore to shore, over floes that could be part of a route, take the one whose gaps add up to the least. A gap is the shortest distance between two outlines, or an outline and a coast. Thin ice, and floes beyond the limit, count as water. The total is rounded up, and is at least 1.
-- **Whenever there's no route, each gap of that chain is marked,** even a hairline. So that they don't flicker, the marks keep to their chain while it's within half a meter of the best. In a wide window, the news turns sheer while a gap or a swimmer may be behind it. In any window, the panel does while one is.
+- **Whenever there's no route, each gap of that chain is marked,** even a hairline. After a win nobody needs a bridge, so there are no marks or plain dots. So that they don't flicker, the marks keep to their chain while it's within half a meter of the best. In a wide window, the news turns sheer while a gap or a swimmer may be behind it. In any window, the panel does while one is.
 - **A floe counts only while its center is within 17 m north or south of the middle,** so that she stays in sight. A quiet line on the water shows each limit, and a thick floe whose center is beyond it is dimmed.
 - **The news doesn't flash.** From any moment when the route comes or goes, until it has stayed one way for a full second of play, the bridge is "touch and go", and "Press it together!" is meant for a whole route's first second too. A swim, an arrival or a swell is told first. The glow and the bears follow the route at once.
 - **The news covers the cubs.** A cub's swim is told just after her mother's would be, and so is a bridge that has parted ahead of her. While the mother waits across, the meters to go say that a cub is still on the other side, even if that cub is already on ice that leads to her.
