@@ -100,16 +100,23 @@ fn expect_rules_kept(world: World) {
   }
 }
 
+// The step of each crossing, and the slush at the end, show the least change in how it plays out.
 test "the wind alone plays a journey to its end, and every step keeps the rules" {
   set_time_limit(10m)
-  (seed, ending, crossings) = each<(Int, Ending, Size)>((1, :lost, 0), (2, :lost, 3), (3, :won, 4))
-  var world = World(seed)
+  (seed, ending, crossings, slush) = each<(Int, Ending, List<Size>, Size)>(
+    (1, :lost, [], 32_281_522),
+    (2, :lost, [9043, 18_489, 28_410], 35_324_530),
+    (3, :won, [5722, 9044, 14_064, 32_000], 31_779_057),
+  )
+  var world = World(seed), landings = List<Size>()
   expect run_until(edit world, 600, now => {
     expect_rules_kept(now)
+    if now.family.crossings > landings.size { landings.push(now.journey.steps) }
     now.journey.ending is not none
   })
 
-  expect world.journey.ending == ending and world.family.crossings == crossings
+  expect world.journey.ending == ending and world.family.crossings == crossings.size
+  expect landings == crossings and world.pack.ice.slush == slush
 }
 
 test "a cub's swim is remembered after she's ashore" {
