@@ -135,8 +135,8 @@ view Card(latest: Report) {
     if journey.is_helped() { <p class="helped">"Helped by the squall"</p> }
     if journey.is_own_win() { <p class="earned"><Stars count={journey.stars()}/></p> }
     <ul>
-      for star in Star.all if not journey.has_earned(star) {
-        <li>"A star needs {star.need}."</li>
+      for line in journey.what_stars_need() {
+        <li>{line}</li>
       }
     </ul>
     if game.best_on(journey.seed) is some(best) {

@@ -95,7 +95,8 @@ test "a watcher's journey is helped, earns and saves nothing, and is followed by
   wait(1s)
   expect figure(tab, "Crossings") == "1 of 4" and tab.is_visible("She's across!")
   wait(438s)
-  expect card(tab)[..3] == ["They're home!", "It took 8:53.", "Helped by the squall"]
+  expect card(tab)
+    == ["They're home!", "It took 8:53.", "Helped by the squall", "Stars need a win of your own."]
   expect tab.count(css(".stars")) == 0 and tab.stored_keys(:local) == []
   wait(9s)
   expect figure(tab, "Ice") == "3"
@@ -117,9 +118,7 @@ test "when spring comes first, the world stands still behind the card" {
   expect words == [
     "Spring came first.",
     "They made 0 of 4 crossings.",
-    "A star needs a win of your own.",
-    "A star needs a win of your own with no swim.",
-    "A star needs a win of your own in under 7:00.",
+    "Stars need a win of your own.",
   ]
 
   expect tab.count(css(".stars, .news")) == 0 and figure(tab, "Time") == "10:00 of 10:00"

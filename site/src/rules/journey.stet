@@ -85,6 +85,12 @@ pub fn Journey.stars(self) -> Size {
   Star.all.count(star => @has_earned(star))
 }
 
+// What the card says of the stars that weren't earned.
+pub fn Journey.what_stars_need(self) -> List<Text> {
+  if not @is_own_win() { return ["Stars need {Star.home.need}."] }
+  Star.all.filter(star => not @has_earned(star)).map(star => "A star needs {star.need}.")
+}
+
 // A time as the page shows it, which is rounded down to a second.
 pub fn clock(steps: Size) -> Text {
   seconds = steps / steps_per_second

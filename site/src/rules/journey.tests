@@ -38,3 +38,13 @@ test "a win of my own earns a star, another with no swim, and another in less th
   expect stars_of(won_in(36_000, swims: true)) == [:home]
   expect won_in(36_001).stars() == 0 and won_in(14_400, holder: :squall).stars() == 0
 }
+
+test "a journey with no stars is told so once, and a win of my own what each other star needed" {
+  expect won_in(36_001).what_stars_need() == ["Stars need a win of your own."]
+  expect won_in(14_400, holder: :squall).what_stars_need() == ["Stars need a win of your own."]
+  expect won_in(25_200, swims: true).what_stars_need() == [
+    "A star needs a win of your own with no swim.",
+    "A star needs a win of your own in under 7:00.",
+  ]
+  expect won_in(25_199).what_stars_need() == []
+}
