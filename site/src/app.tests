@@ -1,4 +1,4 @@
-import shading { Vec2, vec2 }
+import shading { Vec2, direction, vec2 }
 import test_tabs { BoundingBox, BrowserTab, TestColor, css, open_blank_tab, open_tab, wait }
 
 import ./draw/marks { is_marked }
@@ -14,6 +14,7 @@ import ./sim/dice { Dice }
 import ./sim/family { Family }
 import ./sim/floe { Floe }
 import ./sim/sea
+import ./sim/shortfall { Shortfall }
 import ./sim/swell
 import ./sim/world { World }
 
@@ -578,6 +579,18 @@ fn expect_ridges_and_seams_shown(tab: BrowserTab, twin: World, line: [Vec2]) {
 
   // Some needles of frost are in shade, so this goes by the mean.
   expect middles.filter(is_in_view)[..6].sum(at => color_at(tab, at).r) / 6 > 195
+}
+
+// Looks where the marks and the dots would be, if a bridge were still needed.
+pub fn expect_no_bridge_asked_for(tab: BrowserTab, twin: World) {
+  gaps = Shortfall(twin.pack, twin.survey, twin.need()).marked.gaps
+  dots = Side.all.flat_map(side => trail.dots(twin.survey.ways_to(side), twin.pack.floes))
+  expect not gaps.is_empty() and dots.size > 10
+  for brink in gaps.flat_map(gap => [gap.west, gap.east]) {
+    for k in 0..6 { expect not is_pink(color_at(tab, brink + direction(F32(k)) * 0.6)) }
+  }
+
+  expect dots.filter(is_in_view).all(dot => color_at(tab, dot).b > 110)
 }
 
 // After dark, a dot's rim is brighter than any snow, and its center is darker.

@@ -3,7 +3,7 @@ import shading { Vec2, floor, vec2 }
 import test_tabs { BrowserTab, css, wait }
 
 import ./app {
-  box_around, color_amid, den_windows, expect_den_in_view, figure, figures, open_window, play_for,
+  box_around, color_amid, den_windows, expect_den_in_view, expect_no_bridge_asked_for, figure, figures, open_window, play_for,
   stars_in, store_best,
 }
 import ./draw/viewport { Viewport }
@@ -66,7 +66,14 @@ test "a win of my own gets its card, is saved, and leaves the whole family in si
     and stars_in(tab, ".best") == 3
     and tab.count(css(".news")) == 0
 
-  wait(15s)
+  var frames = 0
+  while frames < 150 or twin.survey.route is not none {
+    for _ in 0..6 { twin.step(none) }
+    frames += 1
+  }
+
+  play_for(tab, 100ms * frames)
+  expect_no_bridge_asked_for(tab, twin)
   for (width, height) in den_windows {
     expect_den_in_view(tab, width, height)
     expect color_amid(tab, box_around(den.middle + vec2(0.3, 0), 0, width, height)).r < 130

@@ -5,7 +5,7 @@ import ./sim/helpers {
   add_square, bridge, broken_bridge, loose_span, move_to, open_water, southern_bridge,
 }
 import ./sim/search_model { least_water }
-import ./sim/world { run_until, world_with }
+import ./sim/world { landing_at, run_until, world_with }
 
 test tide_at {
   0  => :slack
@@ -103,6 +103,13 @@ test "the page is told of a gap or a swimmer behind the panel, but not of a bear
     world = world_with(loose_span(), family: with_cub_swimming(at))
     expect needs_sheer_panel(world, vec2(-13, -5)) == is_behind
   }
+}
+
+test "after a win no gap is marked, and the panel doesn't turn sheer, though the bridge has parted" {
+  var world = landing_at(23_400)
+  expect run_until(edit world, 5, now => now.journey.ending == :won)
+  expect run_until(edit world, 120, now => now.survey.route is none)
+  expect world.shortfall.marked.gaps.is_empty() and not needs_sheer_panel(world, vec2(30, 30))
 }
 
 test "a line is behind the panel just when some point along it is" (

@@ -1,5 +1,5 @@
 // The golden line of a whole route. Until there is one, plain dots show how far the thick ice
-// reaches from each shore.
+// reaches from each shore, unless they're all home.
 import gpu
 import graphics { RenderPass }
 import shading { Quad, Rgba, Vec2, exp, rgb, saturate, sin, smoothstep }
@@ -28,6 +28,9 @@ pub fn draw(edit pass: RenderPass, world: World, sky: Sky) {
     world.survey.route is some(route) and identical(glowing, line(route, world.pack.floes))
   }
 
+  claim draw_dots.calls.size
+    == (if world.survey.route is none and world.journey.ending != :won { 1 } else { 0 })
+
   survey = world.survey
   floes = world.pack.floes
 
@@ -36,8 +39,13 @@ pub fn draw(edit pass: RenderPass, world: World, sky: Sky) {
     return draw_glow(edit pass, line(route, floes), smoothstep(0, 0.6, world.bridged_seconds), sky)
   }
 
+  if world.journey.ending == :won { return }
+  draw_dots(edit pass, dots(survey.ways_to(:west), floes) + dots(survey.ways_to(:east), floes), sky)
+}
+
+fn draw_dots(edit pass: RenderPass, places: [Vec2], sky: Sky) {
   pass.draw_quads(
-    gpu.Buffer.of(dots(survey.ways_to(:west), floes) + dots(survey.ways_to(:east), floes)),
+    gpu.Buffer.of(places),
     :alpha,
     dot => Quad.square(dot, dot_radius + sky.pixel),
     (pixel, dot) => dot_at((pixel.position_2d() - dot).length(), sky),

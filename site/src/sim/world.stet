@@ -53,6 +53,8 @@ pub type World {
   // The journey is won just when the fourth crossing has counted, with all four bears in the west.
   claim (@journey.ending == :won) == (@family.crossings == 4)
   claim if @journey.ending == :won { @family.bears.size == 4 and are_all_on(:west, @family.bears) }
+  // After that, nobody needs a bridge, so no gap is marked.
+  claim if @journey.ending == :won { @shortfall.marked.gaps.is_empty() }
 
 pub fn World.new(seed: Seed) -> World {
   claim identical(result.journey, Journey(seed))
@@ -127,7 +129,6 @@ pub fn World.step(edit self, pointer: Vec2?) {
   weathering.step(edit @pack, time, step_seconds)
   @pack.step(@wind, @family.need, time, step_seconds)
   @survey = lookout.survey(@pack, @family.need)
-  @shortfall = Shortfall(@pack, @survey, @family.need, marked: @shortfall.marked.places)
   @bridged_seconds = if @survey.route is none { 0 } else { @bridged_seconds + step_seconds }
   @unsettled_steps = if (@survey.route is not none) == had_route {
     max(@unsettled_steps - 1, 0)
@@ -137,6 +138,11 @@ pub fn World.step(edit self, pointer: Vec2?) {
 
   @family.step(@pack, @survey, step_seconds)
   @journey.step(@family.is_home(), @family.bears.any(bear => bear.footing is none))
+  @shortfall = if @journey.ending == :won {
+    Shortfall {}
+  } else {
+    Shortfall(@pack, @survey, @family.need, marked: @shortfall.marked.places)
+  }
 }
 
 fn World.count_down(edit self, is_held: Bool) {
