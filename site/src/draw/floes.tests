@@ -1,5 +1,6 @@
 import ../rules/ice { Slab }
 import ../sim/dice { Dice }
+import ../sim/hard_frost
 import ../sim/helpers { add_square, bridge, move_to, open_water, southern_bridge }
 import ../sim/sea
 import ../sim/world { World }
@@ -43,6 +44,23 @@ test "a floe that's moved beyond the limit is dimmed, and leaves a marked gap in
   [gap] = world.shortfall.marked.gaps else panic("there isn't just one gap")
   expect world.survey.route is none
   expect gap.west.x.is_near(5.9, 0.01) and gap.east.x.is_near(9.6, 0.01)
+}
+
+test "a frost turns a floe white at once if it will now carry her, or gray if it's beyond the limit" {
+  y = F32(each(0, 18))
+  var pack = open_water()
+  for k, thickness in [19, 24, 27, 40] {
+    _ = add_square(edit pack, vec2(F32(k) * 5 - 8, if k == 2 { y } else { 0 }), 4, thickness)
+  }
+
+  outlines = pack.floes.values().map(floe => floe.outline)
+  hard_frost.strike(edit pack)
+  plates = pack.floes.keys().map(id => Plate(pack, id, 30))
+  expect pack.ice.slabs.values().map(slab => slab.thickness()) == [24, 29, 32, 45]
+  expect pack.floes.values().map(floe => floe.outline) == outlines
+  expect plates.map(plate => plate.snow_cover) == [0, 0, 1, 1]
+  expect plates.map(plate => plate.is_dimmed) == [false, false, y == 18, false]
+  expect World.of(pack).shortfall.marked.places.has(:floe(2)) == (y == 0)
 }
 
 fn color_of_floe(y: F32, thickness: Size, sky: Sky) -> Rgb {

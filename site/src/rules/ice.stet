@@ -54,6 +54,21 @@ pub fn Ice.freeze(edit self, area: Area, thickness: Size) -> FloeId? {
   @next_id - 1
 }
 
+// Freezes this many more centimeters onto all of a floe, if there's enough slush for it.
+pub fn Ice.thicken(edit self, floe: FloeId, growth: Size) -> Bool {
+  spec before = old @slab(floe)
+  claim result == (old @slush >= before.area * growth)
+  claim @slab(floe).area == before.area and @seams == old @seams
+  claim @slab(floe).volume == before.volume + (if result { before.area * growth } else { 0 })
+  claim every id, slab in old @slabs { id == floe or @slabs.get(id) == slab }
+
+  volume = @slab(floe).area * growth
+  if volume > @slush { return false }
+  @slush -= volume
+  @slabs[floe].volume += volume
+  true
+}
+
 // One floe rides over another, and becomes part of it. The base widens by `spread` of the rider's
 // area, or by less if it wouldn't then be a centimeter thicker.
 pub fn Ice.raft(edit self, rider: FloeId, base: FloeId, spread: Percent) {

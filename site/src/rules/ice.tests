@@ -44,6 +44,14 @@ test "nothing freezes once the slush has run out" {
   expect ice.slush == total_volume
 }
 
+test "a floe thickens with the very last of the slush, and not with less" {
+  spare = each(5000, 4999)
+  var ice = Ice()
+  (floe, _) = (add_floe(edit ice, 1000, 27), add_floe(edit ice, total_volume - 27_000 - spare, 1))
+  expect ice.thicken(floe, 5) == (spare == 5000)
+  expect (ice.slab(floe).thickness(), ice.slush) == if spare == 5000 { (32, 0) } else { (27, 4999) }
+}
+
 test "the tally sorts floes by whether they carry the bear" {
   var ice = Ice()
   _ = (add_floe(edit ice, 1000, 29), add_floe(edit ice, 1000, 30), ice.join())

@@ -85,12 +85,13 @@ fn touches(pack: Pack, one: Place, other: Place, margin: F32) -> Bool {
   }
 }
 
-// Every place that the bear could stand on.
+// Every place that could be part of a route. A floe that's breaking up on another can't.
 pub fn firm_places(pack: Pack, need: Size) -> List<Place> {
   var places: List<Place> = [:shore(:west), :shore(:east)]
   for id, floe in pack.floes {
     slab = pack.ice.slabs[id]
-    if floe.at.y.abs() < 17 and slab.volume >= need * slab.area { places.push(:floe(id)) }
+    is_thick = slab.volume >= need * slab.area
+    if floe.at.y.abs() < 17 and is_thick and floe.ride is none { places.push(:floe(id)) }
   }
 
   places

@@ -46,10 +46,12 @@ pub fn Shortfall.new(pack: Pack, survey: Survey, need: Size, marked: [Place] = [
   Shortfall { meters, marked: if kept.meters() <= meters + leeway { kept } else { best } }
 }
 
-// The west shore comes first, and the east shore second.
+// The west shore comes first, and the east shore second. A frost can make a rider thick, but it's
+// breaking up, and a survey never links it.
 fn firm_places(pack: Pack, need: Size) -> List<Place> {
   var places: List<Place> = [:shore(:west), :shore(:east)]
   for id, floe in pack.floes {
+    if floe.ride is not none { continue }
     if lookout.is_in_range(floe) and pack.ice.slab(id).carries(need) { places.push(:floe(id)) }
   }
 
