@@ -2,7 +2,7 @@ import shading { vec2 }
 import ./rules/ways { Place }
 import ./sim/family { with_cub_behind, with_cub_swimming, with_mother_on }
 import ./sim/helpers {
-  add_square, bridge, broken_bridge, loose_span, move_to, open_water, southern_bridge,
+  add_square, bridge, broken_bridge, loose_span, move_to, open_water, southern_bridge, weak_bridge,
 }
 import ./sim/search_model { least_water }
 import ./sim/world { landing_at, run_until, world_with }
@@ -157,6 +157,17 @@ test "a route that brushes shut is never called whole, and one that lasts is aft
   expect spells[1..6] == [
     (:touch_and_go, 67), (:gap(1), 65), (:touch_and_go, 60), (:bridged, 197), (:touch_and_go, 60),
   ]
+}
+
+test "a bridge that a frost completes is touch and go for a second, and then whole" {
+  var world = world_with(weak_bridge(27))
+  world.call_frost()
+  for _ in 0..60 {
+    expect news_of(world) == :touch_and_go
+    world.step(none)
+  }
+
+  expect news_of(world) == :bridged
 }
 
 test "the news follows a crossing from the first hint to the swell" {

@@ -37,6 +37,12 @@ test "four crossings, on 30, 32, 34 and 36 cm, fetch three cubs and bring them h
   expect arrivals == [(:east, 30, 2), (:west, 32, 3), (:east, 34, 4), (:west, 36, 4)]
 }
 
+// All four are still on the east shore.
+pub fn on_last_crossing() -> Family {
+  bears = List.filled_by(4, rank => Bear(rank, :east, 3 + F32(rank) * 2))
+  Family { bears, goal: :west, crossings: 3, need: 36 }
+}
+
 // On the fourth crossing, three bears have landed, and the last cub is on the last floe of
 // `bridge`.
 pub fn nearly_home() -> Family {

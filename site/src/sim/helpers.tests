@@ -1,5 +1,5 @@
 import shading { Vec2, vec2 }
-import ../rules/ice { FloeId }
+import ../rules/ice { FloeId, Slab }
 import ./contacts
 import ./dice { Dice }
 import ./floe { Floe }
@@ -33,6 +33,14 @@ pub fn bridge() -> Pack {
   }
 
   pack.contacts = contacts.find(pack.floes)
+  pack
+}
+
+// The same, but the fourth floe is only this thick.
+pub fn weak_bridge(thickness: Size) -> Pack {
+  var pack = bridge()
+  pack.ice.wear(3, Slab { area: 160_000, volume: 160_000 * thickness })
+  pack.floes[3].thickness = F32(thickness)
   pack
 }
 

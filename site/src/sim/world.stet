@@ -4,6 +4,7 @@ import ../rules/journey { Journey, steps_per_second }
 import ../rules/route { Survey, is_bridge }
 import ../rules/seeds { Seed, first_seed }
 import ./family { Family, are_all_on }
+import ./hard_frost
 import ./lookout
 import ./pack { Pack }
 import ./shortfall { Shortfall }
@@ -24,6 +25,15 @@ const patience: F32 = 15
 // Someone who only watches gets the next ice this long after the end.
 const lingering_steps = 10 * steps_per_second
 
+// A frost that was called when this many crossings had been made.
+pub data Frost { crossings: Size, time: F32 }
+
+pub table FrostState | label: Str {
+  ready              | "Ready"
+  used               | "Used"
+  no_crossing        | "–"
+}
+
 // `survey` is taken afresh whenever the pack has moved, so a route never outlasts its ice.
 // `steps_to_next_ice` is none once the player has taken the wind.
 pub type World {
@@ -36,6 +46,7 @@ pub type World {
   pub readonly bridged_seconds: F32 = 0,
   pub readonly unsettled_steps: Size = 0,
   pub readonly steps_to_next_ice: Size? = lingering_steps,
+  pub readonly frosts: List<Frost> = [],
   squall: Squall = Squall(),
   idle_seconds: F32 = 0,
   steps: Int = 0,
@@ -55,6 +66,10 @@ pub type World {
   claim if @journey.ending == :won { @family.bears.size == 4 and are_all_on(:west, @family.bears) }
   // After that, nobody needs a bridge, so no gap is marked.
   claim if @journey.ending == :won { @shortfall.marked.gaps.is_empty() }
+  // No crossing ever has two frosts.
+  claim every later in 0..@frosts.size {
+    every earlier in 0..later { @frosts[earlier].crossings != @frosts[later].crossings }
+  }
 
 pub fn World.new(seed: Seed) -> World {
   claim identical(result.journey, Journey(seed))
@@ -80,6 +95,22 @@ pub fn World.time(self) -> F32 { F32(@steps) * step_seconds }
 
 // How thick a floe has to be to carry the bear, in centimeters.
 pub fn World.need(self) -> Size { @family.need }
+
+pub fn World.frost_state(self) -> FrostState {
+  if @journey.ending is not none or @family.rested is not none { return :no_crossing }
+  if @frosts.any(frost => frost.crossings == @family.crossings) { :used } else { :ready }
+}
+
+// This comes between two steps, and does nothing unless a frost is ready.
+pub fn World.call_frost(edit self) {
+  if @frost_state() != :ready { return }
+  had_route = @survey.route is not none
+  @frosts.push(Frost { crossings: @family.crossings, time: @time() })
+  hard_frost.strike(edit @pack)
+  @survey = lookout.survey(@pack, @family.need)
+  @shortfall = Shortfall(@pack, @survey, @family.need, marked: @shortfall.marked.places)
+  if (@survey.route is not none) != had_route { @unsettled_steps = settling_steps }
+}
 
 // `pointer` is where the player is holding the wind, if they are.
 pub fn World.step(edit self, pointer: Vec2?) {

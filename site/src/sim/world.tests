@@ -3,8 +3,9 @@ import ../rules/ice { seam_volume }
 import ../rules/journey { Ending, under_way }
 import ../rules/ways { Place }
 import ./dice { Dice }
-import ./family { nearly_home, with_cub_behind }
-import ./helpers { bridge }
+import ./family { nearly_home, on_last_crossing, with_cub_behind }
+import ./hard_frost { expect_frosted }
+import ./helpers { bridge, weak_bridge }
 import ./sea
 import ./search_model { expect_same_links }
 
@@ -164,4 +165,88 @@ test "the next ice is due 10 seconds after either end, unless the player has eve
   }
 
   expect if held_step is none { steps_since_end == 600 } else { world.steps_to_next_ice is none }
+}
+
+test "a frost completes a line at once, if it brings the thinnest floe up to what she needs" {
+  (is_last, thickness, completes) =
+    each((false, 27, true), (false, 24, false), (true, 33, true), (true, 30, false))
+  family = if is_last { on_last_crossing() } else { Family() }
+  var world = world_with(weak_bridge(thickness), family: family)
+  expect world.survey.route is none
+  world.call_frost()
+  expect_rules_kept(world)
+  expect (world.survey.route is not none) == completes
+  expect world.shortfall.marked.gaps.is_empty() == completes
+  expect run_until(edit world, 4, now => now.family.mother().footing is :floe(_)) == completes
+}
+
+// Asks for a frost, and checks that nothing comes of it.
+fn expect_no_frost(edit world: World, state: FrostState) {
+  before = copy world
+  world.call_frost()
+  expect before.frost_state() == state
+  expect world.pack.ice == before.pack.ice and world.frosts == before.frosts
+}
+
+test "there's one frost for each crossing, none in a rest, and an unused one isn't carried over" {
+  set_time_limit(4m)
+  var world = World(3)
+  expect not run_until(edit world, 95, now => now.frost_state() != :ready)
+  expect run_until(edit world, 1, now => now.family.crossings == 1)
+  for need in [32, 34] {
+    while world.need() < need {
+      expect_no_frost(edit world, :no_crossing)
+      world.step(none)
+    }
+
+    expect world.frost_state() == :ready
+    before = copy world.pack
+    world.call_frost()
+    expect_frosted(before, world.pack)
+    while world.family.rested is none and need == 32 {
+      expect_no_frost(edit world, :used)
+      world.step(none)
+      expect_rules_kept(world)
+    }
+  }
+
+  expect world.frosts.map(frost => frost.crossings) == [1, 2]
+}
+
+test "there's no frost after either end" {
+  var world = landing_at(each(36_000, 36_001))
+  expect world.frost_state() == :ready
+  expect run_until(edit world, 5, now => now.journey.ending is not none)
+  expect_no_frost(edit world, :no_crossing)
+}
+
+test "a frost isn't taking the wind, and its ice wears like any other" {
+  var world = World(7)
+  for _ in 0..60 { world.step(none) }
+  world.call_frost()
+  slush = world.pack.ice.slush
+  expect run_until(edit world, 15, now => now.journey.is_helped())
+  expect world.journey.steps / 60 == 15 and world.steps_to_next_ice is not none
+  expect world.pack.ice.slush > slush + 5_000_000
+}
+
+test "a frost in a wild wind, with thick floes left riding, keeps every rule" {
+  set_time_limit(2m)
+  seed = each(1, 2)
+  var world = World(seed), dice = Dice(seed), pointer = vec2(0, 0)
+  while not world.pack.floes.any((id, floe) => {
+    floe.ride is not none and floe.at.y.abs() < 17 and world.pack.ice.slab(id).thickness() >= 25
+  }) {
+    if world.journey.steps % 240 == 0 { pointer = dice.within(12) }
+    world.step(pointer)
+    expect world.time() < 120
+  }
+
+  before = copy world.pack
+  world.call_frost()
+  expect_frosted(before, world.pack)
+  for _ in 0..300 {
+    expect_rules_kept(world)
+    world.step(pointer)
+  }
 }
