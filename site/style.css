@@ -98,8 +98,13 @@ canvas:active { cursor: grabbing; }
   .ending ul { font-size: 0.72rem; }
 }
 
-/* In a small window, the card and the buttons move aside from the panel and the den. */
-@media (orientation: portrait) and (max-width: 700px) and (min-aspect-ratio: 5 / 9), (max-width: 350px) {
+/* In a very short window, the panel's rows close up to stay above the bear. */
+@media (max-height: 350px) {
+  .ledger { line-height: 1.1; }
+}
+
+/* In a tall or small window, the card and the buttons move aside from the panel and the den. */
+@media (orientation: portrait), (max-width: 440px) {
   .buttons { flex-direction: column; }
 }
 @media (orientation: landscape) and ((max-width: 780px) or (max-height: 500px)) {

@@ -10,7 +10,7 @@ import ./rules/bests { Best }
 import ./rules/journey { Star, clock, spring }
 import ./sim/family { crossings_to_home }
 
-type Action = left | right | up | down | let_go | pause | same_ice | new_ice | help
+type Action = left | right | up | down | let_go | frost | pause | same_ice | new_ice | help
 
 const commands: List<Command<Action>> = [
   Command { id: :left, label: "Move the wind left", keys: "left" },
@@ -18,6 +18,7 @@ const commands: List<Command<Action>> = [
   Command { id: :up, label: "Move the wind up", keys: "up" },
   Command { id: :down, label: "Move the wind down", keys: "down" },
   Command { id: :let_go, label: "Let the wind go", keys: "escape" },
+  Command { id: :frost, label: "Call a hard frost", keys: "f" },
   Command { id: :pause, label: "Pause or play", keys: "p" },
   Command { id: :same_ice, label: "Start again with the same ice", keys: "r" },
   Command { id: :new_ice, label: "Start again with new ice", keys: "n" },
@@ -33,6 +34,7 @@ fn perform(chosen: Action) {
     :up => game.nudge(0, -1)
     :down => game.nudge(0, 1)
     :let_go => game.let_go()
+    :frost => game.ask_for_frost()
     :pause => game.toggle_pause()
     :same_ice => game.start_afresh()
     :new_ice => game.start_next_ice()
@@ -90,6 +92,7 @@ view Ledger(latest: Report) {
       <div>
         <dt>"Current"</dt><dd class.running={latest.tide != :slack}>{latest.tide.label}</dd>
       </div>
+      <div><dt>"Frost"</dt><dd>{latest.frost.label}</dd></div>
       if game.best_on(latest.journey.seed) is some(best) {
         <div><dt>"Best"</dt><dd><BestFigures best={best}/></dd></div>
       }
@@ -166,6 +169,14 @@ view Stars(count: Size) {
 
 view Buttons() {
   <div class="glass buttons">
+    // A disabled button would drop the focus. This one keeps it, so Enter mustn't repeat there.
+    <Button
+      does={:frost}
+      label="Frost"
+      icon={icons.snowflake}
+      aria-disabled={not game.can_call_frost}
+      on.keydown.enter={if event.repeat { event.prevent_default() }}
+    />
     <Button
       does={:pause}
       label={if game.is_paused { "Play" } else { "Pause" }}
@@ -177,8 +188,8 @@ view Buttons() {
   </div>
 }
 
-view Button(does: Action, label: Str, icon: icons.Drawing) {
-  <button class="ghost icon" aria-label={label} data-tip={label} on.click={perform(does)}>
+view Button(does: Action, label: Str, icon: icons.Drawing, ...button) {
+  <button class="ghost icon" aria-label={label} data-tip={label} on.click={perform(does)} ...>
     <Icon name={icon}/>
   </button>
 }

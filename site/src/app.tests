@@ -248,7 +248,7 @@ test "the page gives a hint, the figures, and then the gap and who has the wind"
   wait(300ms)
   expect news(tab).starts_with("Drag to blow the ice.")
   expect figures(tab)
-    == ["3", "0 of 4", "0:00 of 10:00", "30 cm", "Slack water", "64 m³", "146 m³", "50 m³"]
+    == ["3", "0 of 4", "0:00 of 10:00", "30 cm", "Slack water", "Ready", "64 m³", "146 m³", "50 m³"]
   tab.press("p")
   wait(13s)
   expect figure(tab, "Time") == "0:13 of 10:00"
@@ -297,7 +297,7 @@ test "the panel turns sheer just in a window where it lies over a gap" {
 }
 
 // Runs the page for 6 seconds, and a twin whose wind is held here. Their ice has to end up alike.
-fn expect_wind_at(tab: BrowserTab, edit twin: World, at: Vec2?) {
+pub fn expect_wind_at(tab: BrowserTab, edit twin: World, at: Vec2?) {
   wait(6s)
   for _ in 0..360 { twin.step(at) }
   ice = Report(twin).ice

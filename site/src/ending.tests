@@ -101,15 +101,20 @@ test "a watcher's journey is helped, earns and saves nothing, and is followed by
   expect figures(tab)[..2] == ["3", "0 of 4"]
   wait(1s)
   expect figure(tab, "Crossings") == "1 of 4" and tab.is_visible("She's across!")
+
+  // A frost that's asked for in a rest never comes, so the journey takes as long as ever.
+  expect figure(tab, "Frost") == "–" and tab.is_disabled("Frost")
+  tab.press("f")
   wait(438s)
   expect card(tab)
     == ["They're home!", "It took 8:53.", "Helped by the squall", "Stars need a win of your own."]
   expect tab.count(css(".stars")) == 0 and tab.stored_keys(:local) == []
+  tab.press("f")
   wait(9s)
-  expect figure(tab, "Ice") == "3"
+  expect figure(tab, "Ice") == "3" and figure(tab, "Frost") == "–" and tab.is_disabled("Frost")
   wait(1200ms)
   expect card(tab) == [] and figures(tab)[..3] == ["4", "0 of 4", "0:00 of 10:00"]
-  expect tab.address() == "/?ice=4"
+  expect tab.address() == "/?ice=4" and figure(tab, "Frost") == "Ready"
 }
 
 test "when spring comes first, the world stands still behind the card" {

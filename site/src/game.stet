@@ -25,6 +25,9 @@ var fresh_starts = 0
 var gpus_lost = 0
 var grip = Grip()
 pub live marker = @grip.marker()
+var is_frost_asked = false
+live is_running = @has_gpu == true and not @is_paused and not @shows_help
+pub live can_call_frost = @is_running and @latest?.frost == :ready
 
 live saved = storage.slot("bests", Bests(), shows_notice: false)
 pub var is_new_best = false
@@ -55,6 +58,11 @@ pub fn nudge(x: F32, y: F32) { @grip.nudge(vec2(x, y)) }
 
 pub fn let_go() { @grip = Grip() }
 
+// The world hears of this before its next step, and refuses it unless a frost is ready by now.
+pub fn ask_for_frost() {
+  if @is_running { @is_frost_asked = true }
+}
+
 pub fn toggle_pause() { @is_paused = not @is_paused }
 
 pub fn open_help() { @shows_help = true }
@@ -64,7 +72,7 @@ pub fn close_help() { @shows_help = false }
 // If the keys kept the wind, they'd take it at once, and the journey could never be helped.
 pub fn start_afresh() {
   @fresh_starts += 1
-  (@is_paused, @shows_help) = (false, false)
+  (@is_paused, @shows_help, @is_frost_asked) = (false, false, false)
   if @marker is not none { let_go() }
 }
 
@@ -112,8 +120,11 @@ fn play_on(canvas: HTMLCanvasElement, edit world: World) {
     now = await Window.next_frame()
     if @gpus_lost != lost_before { return }
 
+    if @is_frost_asked { world.call_frost() }
+    @is_frost_asked = false
+
     // Steps are all the same length. A hidden tab gets no frames, so the gap is limited.
-    seconds = if @is_paused or @shows_help { 0 } else { min(F32(now - last_frame) / 1000, 0.1) }
+    seconds = if @is_running { min(F32(now - last_frame) / 1000, 0.1) } else { 0 }
     (last_frame, unspent) = (now, unspent + seconds)
     graphics.resize_to_display(canvas, most_pixels: 2_200_000)
     viewport = Viewport(F32(max(canvas.width, 1)) / F32(max(canvas.height, 1)))

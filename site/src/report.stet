@@ -4,7 +4,7 @@ import ./rules/ice { Tally, total_volume }
 import ./rules/journey { Journey }
 import ./sim/bear { Bear }
 import ./sim/sea
-import ./sim/world { World }
+import ./sim/world { FrostState, World }
 
 const cubic_meter = 1_000_000
 const far_south: F32 = 10
@@ -64,6 +64,7 @@ pub data Report {
   need: Size,
   crossings: Size,
   journey: Journey,
+  frost: FrostState,
   is_unattended: Bool,
   needs_sheer_news: Bool,
   needs_sheer_panel: Bool,
@@ -89,6 +90,7 @@ pub fn Report.new(world: World, panel_corner: Vec2? = none) -> Report {
     need: world.need(),
     crossings: world.family.crossings,
     journey: world.journey,
+    frost: world.frost_state(),
     is_unattended: world.is_unattended(),
     needs_sheer_news: needs_sheer_news(world),
     needs_sheer_panel: panel_corner is some(corner) and needs_sheer_panel(world, corner),
