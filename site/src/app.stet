@@ -218,6 +218,10 @@ view Help() {
       <p>
         "Close the gap at slack water. The tide strains the seams, which turn dark blue before they snap."
       </p>
+      <p>
+        <b>"Call a hard frost"</b>
+        " with F or the snowflake, once for each crossing, and every floe gets 5 cm thicker where it lies. The ice comes from the slush, so if that runs out, the floes farthest north and south go without. A frost costs no star, and an unused one isn't carried over."
+      </p>
       <h3>"Bring them all home"</h3>
       <p>
         "You have 10:00 before spring, for four crossings on 30, 32, 34 and 36 cm of ice. The first three each fetch a cub, and the fourth brings everyone to the den. A crossing counts only when every bear has landed. The clock stops while you pause or read this."

@@ -3,6 +3,7 @@ import test_tabs { BoundingBox, BrowserTab, TestColor, css, open_blank_tab, open
 
 import ./draw/marks { is_marked }
 import ./draw/narwhals
+import ./draw/rime
 import ./draw/terns
 import ./draw/trail
 import ./draw/viewport { Viewport }
@@ -149,6 +150,24 @@ fn expect_gaps_marked(tab: BrowserTab, world: World) {
 test "the gaps of the best chain are marked from the start" {
   set_time_limit(8m)
   expect_gaps_marked(open_strait(), World(first_seed))
+}
+
+fn is_glint(color: TestColor) -> Bool { min(color.r, color.g) > 245 }
+
+test "rime sparkles after a frost, under the gaps' marks, and is gone in two seconds" {
+  set_time_limit(8m)
+  tab = open_strait()
+  var twin = World(first_seed)
+  for _ in 0..12 { twin.step(none) }
+  tab.press("f")
+  twin.call_frost()
+  watch_until(tab, edit twin, now => now.time() > 1.15)
+  glints = rime.glints(twin).filter(glint => glint.radius > 0.5 and is_in_view(glint.at))
+  expect glints.count(glint => is_glint(color_at(tab, glint.at))) > glints.size * 2 / 3
+  expect_gaps_marked(tab, twin)
+
+  watch_until(tab, edit twin, now => now.time() > 2.25)
+  expect not glints.any(glint => is_glint(color_at(tab, glint.at)))
 }
 
 test "a line on the water shows each limit, and a thick floe beyond it is gray" {
@@ -587,7 +606,9 @@ pub fn expect_no_bridge_asked_for(tab: BrowserTab, twin: World) {
   dots = Side.all.flat_map(side => trail.dots(twin.survey.ways_to(side), twin.pack.floes))
   expect not gaps.is_empty() and dots.size > 10
   for brink in gaps.flat_map(gap => [gap.west, gap.east]) {
-    for k in 0..6 { expect not is_pink(color_at(tab, brink + direction(F32(k)) * 0.6)) }
+    for k in 0..6 {
+      expect not is_pink(color_at(tab, brink + direction(F32(k)) * 0.6))
+    }
   }
 
   expect dots.filter(is_in_view).all(dot => color_at(tab, dot).b > 110)
@@ -805,6 +826,7 @@ test "the help opens and closes" {
   expect tab.is_visible("Build her a bridge")
   expect tab.has_text(css("dialog"), "Build between the two pale lines on the water.")
   expect tab.has_text(css("dialog"), "A crossing counts only when every bear has landed.")
+  expect tab.has_text(css("dialog"), "once for each crossing, and every floe gets 5 cm thicker")
   tab.click("Back to the ice")
   expect not tab.is_visible("Build her a bridge")
 }

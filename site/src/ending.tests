@@ -3,8 +3,8 @@ import shading { Vec2, floor, vec2 }
 import test_tabs { BrowserTab, css, wait }
 
 import ./app {
-  box_around, color_amid, den_windows, expect_den_in_view, expect_no_bridge_asked_for, figure, figures, open_window, play_for,
-  stars_in, store_best,
+  box_around, color_amid, den_windows, expect_den_in_view, expect_no_bridge_asked_for, figure,
+  figures, open_window, play_for, stars_in, store_best,
 }
 import ./draw/viewport { Viewport }
 import ./sim/den
@@ -127,11 +127,8 @@ test "when spring comes first, the world stands still behind the card" {
   expect card(tab) == [] and figure(tab, "Time") == "9:59 of 10:00"
   play_for(tab, 300ms)
   words = card(tab)
-  expect words == [
-    "Spring came first.",
-    "They made 0 of 4 crossings.",
-    "Stars need a win of your own.",
-  ]
+  expect words
+    == ["Spring came first.", "They made 0 of 4 crossings.", "Stars need a win of your own."]
 
   expect tab.count(css(".stars, .news")) == 0 and figure(tab, "Time") == "10:00 of 10:00"
   picture = List.filled_by(60, k => tab.color_at(css("canvas"), F64(k * 6), 400.0))

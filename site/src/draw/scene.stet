@@ -15,6 +15,7 @@ import ./marks
 import ./narwhals
 import ./prints
 import ./ridges
+import ./rime
 import ./roller
 import ./sky { Sky }
 import ./slush { Slush }
@@ -83,6 +84,7 @@ fn Scene.draw_map(self, edit pass: RenderPass, world: World, sky: Sky) {
   frost.draw(edit pass, world.pack, sky)
   prints.draw(edit pass, world.family.prints, sky)
   ridges.draw(edit pass, world.pack, world.need(), sky)
+  rime.draw(edit pass, world, sky)
   limits.draw(edit pass, sky)
   trail.draw(edit pass, world, sky)
   @air.draw(edit pass, sky)
