@@ -20,7 +20,7 @@ The arrow keys take the wind in the middle of the window, and hold it until Esca
 - **A crossing counts only when every bear is on the shore that she's making for.** Each cub goes by itself, and those who land first wait there. Then they rest for 15 seconds, while a swell breaks up the bridge. It washes a tenth off each floe, just once, unless that floe is rafting as the crest passes.
 - **You have 10:00 of play.** A pause, the help and a hidden tab all stop the clock. The fourth crossing wins, even at exactly 10:00. No swell follows it, and the family curls up in the den. Otherwise spring comes, and the world stands still. A card gives the result, which nothing later changes.
 - **Take the wind in the first 15 seconds, and the journey is yours,** however long you rest after that. Otherwise a squall takes it, and the journey is helped. The squall gives way to you, and comes back whenever you leave the wind for 15 seconds. If you never take the wind, the next ice starts 10 seconds after the end. Taking it in those seconds stops that, and a pause or the help holds it back.
-- **A win of your own earns a star,** another if no bear ever swam, and another if it took less than 7:00. A helped or lost journey earns none, saves nothing, and its card says just "Stars need a win of your own." of them.
+- **A win of your own earns a star,** another if no bear ever swam, and another if it took less than 7:00. A helped or lost journey earns none and saves nothing, and its card's one line about stars is "Stars need a win of your own."
 - **For each ice, the browser keeps your least time and, separately, your most stars.** Times are shown rounded down to a second but compared to a sixtieth, so a "New best!" may read the same as the last. If bests can't be read or saved, the game still plays.
 - **Each ice has a number from 1 to 999999,** which is its seed, and after the last comes 1. The address keeps it, as in `?ice=7`. Anything there but digits for such a number opens the first ice, which is 3. A fresh start ends a pause, closes the help and lets go of the keys' wind, so it's the same as a reload.
 
@@ -34,7 +34,7 @@ The arrow keys take the wind in the middle of the window, and hold it until Esca
 
 ## What the page shows
 - **The meters to go are the open water that's left.** Of all the chains from shore to shore, over floes that could be part of a route, take the one whose gaps add up to the least. A gap is the shortest distance between two outlines, or an outline and a coast. Thin ice, and floes beyond the limit, count as water. The total is rounded up, and is at least 1.
-- **Whenever there's no route, each gap of that chain is marked,** even a hairline. After a win nobody needs a bridge, so there are no marks or plain dots. So that they don't flicker, the marks keep to their chain while it's within half a meter of the best. In a wide window, the news turns sheer while a gap or a swimmer may be behind it. In any window, the panel does while one is.
+- **Until a win, whenever there's no route, each gap of that chain is marked,** even a hairline. After a win nobody needs a bridge, so neither marks nor plain dots are drawn. So that they don't flicker, the marks keep to their chain while it's within half a meter of the best. In a wide window, the news turns sheer while a gap or a swimmer may be behind it. In any window, the panel does while one is.
 - **A floe counts only while its center is within 17 m north or south of the middle,** so that she stays in sight. A quiet line on the water shows each limit, and a thick floe whose center is beyond it is dimmed.
 - **The news doesn't flash.** From any moment when the route comes or goes, until it has stayed one way for a full second of play, the bridge is "touch and go", and "Press it together!" is meant for a whole route's first second too. A swim, an arrival or a swell is told first. The glow and the bears follow the route at once.
 - **The news covers the cubs.** A cub's swim is told just after her mother's would be, and so is a bridge that has parted ahead of her. While the mother waits across, the meters to go say that a cub is still on the other side, even if that cub is already on ice that leads to her.
@@ -45,6 +45,11 @@ The arrow keys take the wind in the middle of the window, and hold it until Esca
 - Proved: the journey is won just when the fourth crossing has counted, with all four bears on the west shore. Each step of play adds one to its time, and it's lost just when that reaches 10:00 without a win. After either end, no step changes its time, its crossings, whose it is or whether a bear swam. After a loss, nothing in the world moves.
 - Only tested: that a bear whose footing is a shore is within 40 cm of it; that the swell comes only in a rest, which lasts 15 seconds; that a pause and the help stop the steps; the walk to the den; the panel and the card; and the 10 seconds before the next ice.
 
+**You never get more than one frost for a crossing, and with none, nothing plays out differently.**
+- Proved: no crossing has two frosts. One is ready at 0:00 and whenever a rest ends, and is used just by a call while it's ready. Any other call changes nothing in the world. No step of play calls one, so neither does the squall.
+- Proved: a frost gives each floe exactly 5 cm, or else nothing, and nothing only if the slush that's left over wouldn't cover it. It changes no floe's outline, place or speed, no seam, no bear, and nothing of the journey or the wind. What's proved below of the ice, the glow and the news holds after a frost, as it does after a step.
+- Only tested: that the floes nearest the middle are served first, and that this reaches all those between the limits, as it has in every game tried; that F and the button ask for one, except while play is stopped; the panel's words; and the rime. With no frost, three journeys have each crossing at the same step, and end with the same slush, as before there were frosts.
+
 **Your bests come only from wins of your own on that ice, and never get worse.**
 - Proved: a journey keeps the number of its ice. It's yours just when the world is given your wind before the squall has had it, and it never changes hands. The squall takes no step in a journey that isn't called helped. A swim is noted just when some bear ends a step of play in the water, and the stars follow their rule.
 - Proved: recording a journey changes nothing unless it's a win of your own, and then only that ice's bests, to the lesser time and the more stars. No best is lost or made worse, and it's called new just when one was set or bettered.
@@ -52,9 +57,9 @@ The arrow keys take the wind in the middle of the window, and hold it until Esca
 - Not covered: the browser's storage itself. Bests that can't be read count as none, and the next win copies their text to "bests.unread" and starts again. If two tabs save within a few milliseconds, one win may be lost.
 
 **There are always exactly 260 m³ of ice.**
-- Proved: the ledger's floes, seams and slush add up to that, to the cubic centimeter, through freezing, rafting, joining, breaking and wear. After every step, the floes afloat are just the ones in the ledger, and there are as many seams. The three figures that are worked out for the page add up to 260, and each is less than 1 m³ from the ledger's.
+- Proved: the ledger's floes, seams and slush add up to that, to the cubic centimeter, through freezing, frost, rafting, joining, breaking and wear. After every step, the floes afloat are just the ones in the ledger, and there are as many seams. The three figures that are worked out for the page add up to 260, and each is less than 1 m³ from the ledger's.
 - Proved, of the ledger: rafting puts all of the rider's ice into the floe below, and never thins or shrinks it. That floe widens by a given share of the rider's area, or else by as much as still leaves it a centimeter thicker, which may be nothing. A break shares out a floe's area and volume exactly, and leaves neither piece thinner. Wear never widens or thickens a floe. Thickness is in whole centimeters.
-- Only tested: that a floe is drawn with the ledger's area and thickness. It eases toward them, so that nothing jumps. At each step of a long game, its area has to be within 1% of the range that the ledger gave in the last 4 seconds, and its thickness within 2 mm of that of the last 1.5. Young ice grows from nothing, and a rider shrinks as it breaks up.
+- Only tested: that a floe is drawn with the ledger's area and thickness. It eases toward them, so that nothing jumps, except in a frost. At each step of a long game, its area has to be within 1% of the range that the ledger gave in the last 4 seconds, and its thickness within 2 mm of that of the last 1.5. Young ice grows from nothing, and a rider shrinks as it breaks up.
 - Not measured: crumbs of slush and the blocks of a ridge, which are for show.
 
 **A route glows only when touching floes connect both shores, and each is thick enough for the bear.**
@@ -67,7 +72,7 @@ The arrow keys take the wind in the middle of the window, and hold it until Esca
 - Proved: a floe that's too thin for her is given no snow to draw, and after every step no bear is on such a floe, or on one that's gone. No bear falls through land, or through a thick floe that she's on, while she's inside its outline. Working out whether she's inside is only tested. The ways that the bears and the dots follow use only thick floes that touch. She needs from 30 to 36 cm.
 - Proved: a floe that's given snow to draw is marked as dimmed just when a survey leaves it out. That the limit is at 17 m is only tested.
 - Proved: the news never calls the bridge whole without a route, and never gives the hint, the meters to go or "Mend it!" with one. Unless they're resting after a crossing, it tells of her swim just when she's in the water, and otherwise of a cub's just when one is. Unless a bear is swimming or they're resting, it's "touch and go" for just the 60 steps from when a route comes or goes, and otherwise "whole" just when there's a route. The meters say that a cub is on the other side just when the mother is across.
-- Only tested: the meters to go, and the gaps that are marked. They're compared with a plain search that has its own geometry, to 2 mm, on random ice and through a crossing and its swell. Two places that the survey doesn't link have a marked gap, even if they overlap a little. It's proved that the gaps given to be drawn are the world's, and that a survey links only firm places that touch.
+- Only tested: the meters to go, and the gaps that are marked. They're compared with a plain search that has its own geometry, to 2 mm, on random ice and through a crossing and its swell. Two places that the survey doesn't link have a marked gap, even if they overlap a little. It's proved that the gaps given to be drawn are the world's, that there are none after a win, nor any dots, and that a survey links only firm places that touch.
 - Only tested: the words of the news, at each step of a crossing; whom the bridge has parted ahead of; that the news and the panel turn sheer; that thick ice does turn white; that a bear is no more than 40 cm past any edge of the floe that she's on; that a swimmer shows through ice; that a new cub starts out of sight; that a swell washes each floe once; and that the keys' marker is drawn where the wind is.
 
 The proofs are about calls that return, and none says that a step can't panic or hang. The ledger checks at run time that a floe exists, that it doesn't raft onto itself, that a piece is smaller than its floe, that wear adds no volume, and that there's a seam to snap. It panics if not.
@@ -75,8 +80,8 @@ The proofs are about calls that return, and none says that a step can't panic or
 The proofs stop at what the shaders are given. The motion, the bears' walking and the picture are only tested. The page's tests look in the picture for each kind of thing, and three play whole journeys to their cards. They run on a software GPU, and the frame rate on a real one hasn't been measured.
 
 ## The code
-In site/src, rules/ has the proved parts, in whole numbers, including the journey's clock and stars, and the bests. sim/ moves the world on the CPU, from world.stet, and sim/shortfall.stet finds the gaps. draw/ has the shaders, from scene.stet, and there are no images. game.stet runs the two, grip.stet says where the wind is held, report.stet says what's happening, and app.stet is the page. The folder saved/, at the top, records the type that the bests are kept as.
+In site/src, rules/ has the proved parts, in whole numbers, including the journey's clock and stars, and the bests. sim/ moves the world on the CPU, from world.stet, sim/shortfall.stet finds the gaps, and sim/hard_frost.stet shares out a frost. draw/ has the shaders, from scene.stet, and there are no images. game.stet runs the two, grip.stet says where the wind is held, report.stet says what's happening, and app.stet is the page. The folder saved/, at the top, records the type that the bests are kept as.
 
-The world repeats exactly from its seed, but any change to sim/ changes how it plays out. One page test needs a crossing before sunset, three tests need a swim with seed 5, and one needs the first ice's two short routes at 77 and 79 s. Others need the way that journeys end on ice 1, 2 and 3, and a scripted player's win on ice 20. So after such a change you may have to choose other seeds.
+The world repeats exactly from its seed, but any change to sim/ changes how it plays out. One page test needs a crossing before sunset, three tests need a swim with seed 5, and one needs the first ice's two short routes at 77 and 79 s. Others need the way that journeys play out on ice 1, 2 and 3, the slush on ice 7, and a scripted player's win on ice 20. So after such a change you may have to choose other seeds.
 
 The page uses Stet's look, icons, dialog, tooltips, shortcuts, router and storage. It leaves out toasts, since its line of news is a state that lasts, and not a notice. The card isn't a dialog, since that would dim the den and block the page's keys and buttons.

@@ -74,7 +74,7 @@ pub data Report {
 pub fn Report.new(world: World, panel_corner: Vec2? = none) -> Report {
   claim result.ice.slush + result.ice.thin + result.ice.thick == total_volume / cubic_meter
 
-  claim result.need == world.family.need
+  claim result.need == world.family.need and result.frost == world.frost_state()
   claim result.crossings == world.family.crossings and identical(result.journey, world.journey)
 
   // Each figure is less than 1 m³ from the ledger's, for what the bear needs now.

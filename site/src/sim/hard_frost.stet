@@ -1,4 +1,6 @@
 // A hard frost freezes slush onto every floe at once.
+import ../rules/ice { FloeId, Ice, Slab }
+import ./floe { Floe }
 import ./pack { Pack }
 
 // This is in centimeters.
@@ -9,8 +11,33 @@ const growth = 5
 pub fn strike(edit pack: Pack) {
   claim if old pack.matches_ledger() { pack.matches_ledger() }
 
-  for id in pack.ice.slabs.keys().sorted_by(id => pack.floes[id].at.y.abs()) {
+  // Each floe gets just 5 cm, or else nothing, but only if there's too little slush left for it.
+  claim every id, slab in old pack.ice.slabs { has_had_its_turn(id, slab, pack.ice) }
+
+  // It doesn't disturb the bridge.
+  claim identical(pack.seams, old pack.seams) and identical(pack.contacts, old pack.contacts)
+  claim every id, floe in old pack.floes {
+    pack.floes.get(id) is some(now) and identical(now, Floe { ..floe, thickness: now.thickness })
+  }
+
+  order = pack.ice.slabs.keys().sorted_by(id => pack.floes[id].at.y.abs())
+  for k, id in order {
+    invariant every each, slab in old pack.ice.slabs {
+      if order[..k].has(each) {
+        has_had_its_turn(each, slab, pack.ice)
+      } else {
+        pack.ice.slabs.get(each) == slab
+      }
+    }
+
     // The drawn thickness doesn't ease up to this, so a floe is white as soon as it counts.
     if pack.ice.thicken(id, growth) { pack.floes[id].thickness += F32(growth) }
   }
+}
+
+spec fn has_had_its_turn(id: FloeId, before: Slab, ice: Ice) -> Bool {
+  ice.slabs.get(id) is some(now)
+    and now.area == before.area
+    and (now.volume == before.volume + 5 * before.area
+      or (now.volume == before.volume and ice.slush < 5 * before.area))
 }

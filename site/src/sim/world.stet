@@ -1,5 +1,6 @@
 // Everything that happens in the strait. None of it needs a GPU.
 import shading { Vec2 }
+import ../rules/ice { Ice }
 import ../rules/journey { Journey, steps_per_second }
 import ../rules/route { Survey, is_bridge }
 import ../rules/seeds { Seed, first_seed }
@@ -70,9 +71,14 @@ pub type World {
   claim every later in 0..@frosts.size {
     every earlier in 0..later { @frosts[earlier].crossings != @frosts[later].crossings }
   }
+  // None is spent on a crossing that hasn't begun.
+  claim every frost in @frosts {
+    frost.crossings < @family.crossings
+      or (frost.crossings == @family.crossings and @family.rested is none)
+  }
 
 pub fn World.new(seed: Seed) -> World {
-  claim identical(result.journey, Journey(seed))
+  claim identical(result.journey, Journey(seed)) and result.frost_state() == :ready
 
   World.of(Pack.scattered(seed), seed: seed)
 }
@@ -97,12 +103,41 @@ pub fn World.time(self) -> F32 { F32(@steps) * step_seconds }
 pub fn World.need(self) -> Size { @family.need }
 
 pub fn World.frost_state(self) -> FrostState {
+  spec is_crossing = @journey.ending is none and @family.rested is none
+  spec has_had_one = any frost in @frosts { frost.crossings == @family.crossings }
+  claim (result == :ready) == (is_crossing and not has_had_one)
+  claim (result == :used) == (is_crossing and has_had_one)
+
   if @journey.ending is not none or @family.rested is not none { return :no_crossing }
   if @frosts.any(frost => frost.crossings == @family.crossings) { :used } else { :ready }
 }
 
 // This comes between two steps, and does nothing unless a frost is ready.
 pub fn World.call_frost(edit self) {
+  spec was_ready = old @frost_state() == :ready
+  claim hard_frost.strike.calls.size == (if was_ready { 1 } else { 0 })
+  claim if was_ready { @frost_state() == :used } else { identical(self, old self) }
+  claim every frost in old @frosts {
+    any kept in @frosts { kept.crossings == frost.crossings }
+  }
+
+  // It isn't taking the wind, and it leaves the clock, the stars and the bears alone.
+  claim identical(self, World {
+    ..old self,
+    pack: @pack,
+    survey: @survey,
+    shortfall: @shortfall,
+    unsettled_steps: @unsettled_steps,
+    frosts: @frosts,
+  })
+
+  claim @unsettled_steps
+    == if (@survey.route is none) == ((old @survey).route is none) {
+      old @unsettled_steps
+    } else {
+      60
+    }
+
   if @frost_state() != :ready { return }
   had_route = @survey.route is not none
   @frosts.push(Frost { crossings: @family.crossings, time: @time() })
@@ -134,6 +169,15 @@ pub fn World.step(edit self, pointer: Vec2?) {
 
   // The squall has no part in a journey that isn't called helped.
   claim if not @journey.is_helped() { Squall.step never called }
+
+  // Only the player calls a frost, and no step gives back one that's been used.
+  claim Ice.thicken never called
+  claim identical(@frosts, old @frosts)
+
+  // The next is ready as soon as a rest ends.
+  claim if (old @family).rested is not none and @family.rested is none and @journey.ending is none {
+    @frost_state() == :ready
+  }
 
   // A crossing counts only with every bear on the shore that she's making for.
   claim @family.crossings == (old @family).crossings

@@ -1,4 +1,5 @@
 import shading { vec2 }
+import ../rules/bests { Best, Bests }
 import ../rules/ice { seam_volume }
 import ../rules/journey { Ending, under_way }
 import ../rules/ways { Place }
@@ -129,6 +130,8 @@ test "a cub's swim is remembered after she's ashore" {
 
 // The last cub lands in the step that brings the journey's time to this.
 pub fn landing_at(steps: Size) -> World {
+  require 3600 <= steps <= 36_001
+
   var trial = world_with(bridge(), family: nearly_home(), journey: under_way(0))
   expect run_until(edit trial, 5, now => now.family.bears[3].footing == :shore(:west))
   world_with(bridge(), family: nearly_home(), journey: under_way(steps - trial.journey.steps))
@@ -228,6 +231,21 @@ test "a frost isn't taking the wind, and its ice wears like any other" {
   expect run_until(edit world, 15, now => now.journey.is_helped())
   expect world.journey.steps / 60 == 15 and world.steps_to_next_ice is not none
   expect world.pack.ice.slush > slush + 5_000_000
+}
+
+test "a win in 6:30 with a frost on the first crossing earns three stars, and is a best" {
+  var first = world_with(weak_bridge(27), journey: under_way(300))
+  first.step(vec2(0, 25))
+  first.call_frost()
+  expect run_until(edit first, 10, now => now.family.mother().footing is :floe(_))
+
+  // This skips to the last landing.
+  var journey = first.journey, last = landing_at(23_400), bests = Bests()
+  while journey.steps < last.journey.steps { journey.step(false, false) }
+  last = World { ..last, journey, frosts: first.frosts }
+  expect run_until(edit last, 5, now => now.journey.ending is not none)
+  expect last.frosts.size == 1 and bests.record(last.journey)
+  expect bests.by_seed.get(7) == Best { steps: 23_400, stars: 3 }
 }
 
 test "a frost in a wild wind, with thick floes left riding, keeps every rule" {
