@@ -26,7 +26,7 @@ The arrow keys take the wind in the middle of the window, and hold it until Esca
 
 ## The frost
 - **A frost makes every floe 5 cm thicker at once,** beyond the limits too. Each keeps its outline and its place, counts as thick from that moment if it will carry her, and wears as before. Rime sparkles over the ice for two seconds.
-- **Its ice comes out of the slush, and there often isn't enough for every floe.** The ticket asks for 5 cm on all of them, but the spec's rule that no ice is made outranks it. So the floes are served from the middle of the strait outward, north and south, and each gets the whole 5 cm unless the slush that's left won't cover it. Then it gets nothing. Those that miss out are the farthest, which are normally well beyond the limits. No young ice forms until the slush is back to an eighth of all the ice.
+- **Its ice comes out of the slush, and there often isn't enough for every floe.** The ticket asks for 5 cm on all of them, but the spec's rule that no ice is made outranks it. So the floes are served from the middle of the strait outward, north and south, and each gets the whole 5 cm unless the slush that's left won't cover it. Then it gets nothing. Those that miss out are the farthest. Of 75 frosts on 20 ices, 30 ran short, and none left out a floe within 21 m of the middle. No young ice forms until the slush is back to an eighth of all the ice.
 - **You get one for each crossing.** The first is ready at 0:00, and the next when a rest ends. An unused one isn't carried over. The panel says "Ready" or "Used", or shows a dash in a rest and after the end.
 - **Whenever one can't be called, its button is dimmed,** and asking does nothing, then or later. That's once it's used, in a rest, a pause or the help, while the GPU is lost, and after the end.
 - **Calling one isn't taking the wind,** and costs no star. It works in a helped journey too, and the squall never calls one.

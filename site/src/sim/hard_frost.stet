@@ -10,15 +10,7 @@ const growth = 5
 // middle of the strait, where the bridge is, and any floes that miss out are far away.
 pub fn strike(edit pack: Pack) {
   claim if old pack.matches_ledger() { pack.matches_ledger() }
-
-  // Each floe gets just 5 cm, or else nothing, but only if there's too little slush left for it.
-  claim every id, slab in old pack.ice.slabs { has_had_its_turn(id, slab, pack.ice) }
-
-  // It doesn't disturb the bridge.
-  claim identical(pack.seams, old pack.seams) and identical(pack.contacts, old pack.contacts)
-  claim every id, floe in old pack.floes {
-    pack.floes.get(id) is some(now) and identical(now, Floe { ..floe, thickness: now.thickness })
-  }
+  claim is_frosted(old pack, pack)
 
   order = pack.ice.slabs.keys().sorted_by(id => pack.floes[id].at.y.abs())
   for k, id in order {
@@ -35,6 +27,17 @@ pub fn strike(edit pack: Pack) {
   }
 }
 
+// Each floe has had its turn, and nothing has disturbed the bridge.
+pub spec fn is_frosted(before: Pack, after: Pack) -> Bool {
+  identical(after.seams, before.seams)
+    and identical(after.contacts, before.contacts)
+    and (every id, slab in before.ice.slabs { has_had_its_turn(id, slab, after.ice) })
+    and every id, floe in before.floes {
+      after.floes.get(id) is some(now) and identical(now, Floe { ..floe, thickness: now.thickness })
+    }
+}
+
+// A floe gets just 5 cm, or else nothing, but only if there's too little slush left for it.
 spec fn has_had_its_turn(id: FloeId, before: Slab, ice: Ice) -> Bool {
   ice.slabs.get(id) is some(now)
     and now.area == before.area

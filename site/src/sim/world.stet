@@ -115,7 +115,7 @@ pub fn World.frost_state(self) -> FrostState {
 // This comes between two steps, and does nothing unless a frost is ready.
 pub fn World.call_frost(edit self) {
   spec was_ready = old @frost_state() == :ready
-  claim hard_frost.strike.calls.size == (if was_ready { 1 } else { 0 })
+  claim if was_ready { hard_frost.is_frosted(old @pack, @pack) }
   claim if was_ready { @frost_state() == :used } else { identical(self, old self) }
   claim every frost in old @frosts {
     any kept in @frosts { kept.crossings == frost.crossings }
