@@ -26,7 +26,7 @@ The arrow keys take the wind in the middle of the window, and hold it until Esca
 
 ## The frost
 - **A frost makes every floe 5 cm thicker at once,** beyond the limits too. Each keeps its outline and its place, counts as thick from that moment if it will carry her, and wears as before. Rime sparkles over the ice for two seconds.
-- **Its ice comes out of the slush, and there often isn't enough for every floe.** The ticket asks for 5 cm on all of them, but the spec's rule that no ice is made outranks it. So the floes are served from the middle of the strait outward, north and south, and each gets the whole 5 cm unless the slush that's left won't cover it. Then it gets nothing. Those that miss out are the farthest. Of 75 frosts on 20 ices, 30 ran short, and none left out a floe within 21 m of the middle. No young ice forms until the slush is back to an eighth of all the ice.
+- **Its ice comes out of the slush, and there often isn't enough for every floe.** The ticket asks for 5 cm on all of them, but the spec's rule that no ice is made outranks it. So the floes are served from the middle of the strait outward, north and south, and each gets the whole 5 cm unless the slush that's left won't cover it. Then it gets nothing. Those that miss out are nearly always beyond the limits. But if you've swept a lot of ice to the middle, a few just inside them can miss out too, even while a smaller one farther out is served. No young ice forms until the slush is back to an eighth of all the ice.
 - **You get one for each crossing.** The first is ready at 0:00, and the next when a rest ends. An unused one isn't carried over. The panel says "Ready" or "Used", or shows a dash in a rest and after the end.
 - **Whenever one can't be called, its button is dimmed,** and asking does nothing, then or later. That's once it's used, in a rest, a pause or the help, while the GPU is lost, and after the end.
 - **Calling one isn't taking the wind,** and costs no star. It works in a helped journey too, and the squall never calls one.
@@ -40,44 +40,50 @@ The arrow keys take the wind in the middle of the window, and hold it until Esca
 - **The news covers the cubs.** A cub's swim is told just after her mother's would be, and so is a bridge that has parted ahead of her. While the mother waits across, the meters to go say that a cub is still on the other side, even if that cub is already on ice that leads to her.
 
 ## The rules
+A *step* is a sixtieth of a second of play. The *ledger* is the game's account of how much ice each floe has. A *survey* works out, at each step, where a bear could walk.
+
+The proofs are about the world, and the news and figures that are worked out from it. That the page shows those, and passes on your keys and touches, is only tested. So are the picture, the motion of the ice and the bears' walking.
+
 **No crossing counts, and no journey is won, with any bear on ice, swimming or left behind.**
-- Proved: a crossing counts in just the step when every bear's footing is the shore that she's making for, and a bear who has landed stays on that shore until they set out again. The four crossings go east and west in turn, on 30, 32, 34 and 36 cm, with two, three, four and four bears. They rest only while all are on that shore, and never after the fourth.
-- Proved: the journey is won just when the fourth crossing has counted, with all four bears on the west shore. Each step of play adds one to its time, and it's lost just when that reaches 10:00 without a win. After either end, no step changes its time, its crossings, whose it is or whether a bear swam. After a loss, nothing in the world moves.
-- Only tested: that a bear whose footing is a shore is within 40 cm of it; that the swell comes only in a rest, which lasts 15 seconds; that a pause and the help stop the steps; the walk to the den; the panel and the card; and the 10 seconds before the next ice.
+- Proved: a crossing counts as soon as every bear has landed on the shore that the mother is making for, and never before. A bear who has landed stays there until they set out again. The four crossings go east and west in turn, on 30, 32, 34 and 36 cm, with two, three, four and four bears. They rest only while all are on that shore, and never after the fourth.
+- Proved: the journey is won just when the fourth crossing has counted, with all four bears on the west shore. Each step of play adds one to its time, and it's lost just when that reaches 10:00 without a win. After either end, the result never changes. After a loss, nothing in the world moves.
+- Only tested: that a bear who counts as ashore is within 40 cm of land; that the swell comes only in a rest, which lasts 15 seconds; that a pause and the help stop the steps; the walk to the den; the panel and the card; and the 10 seconds before the next ice.
 
 **You never get more than one frost for a crossing, and with none, nothing plays out differently.**
-- Proved: no crossing has two frosts. One is ready at 0:00 and whenever a rest ends, and is used just by a call while it's ready. Any other call changes nothing in the world. No step of play calls one, so neither does the squall.
-- Proved: a frost gives each floe exactly 5 cm, or else nothing, and nothing only if the slush that's left over wouldn't cover it. It changes no floe's outline, place or speed, no seam, no bear, and nothing of the journey or the wind. What's proved below of the ice, the glow and the news holds after a frost, as it does after a step.
-- Only tested: that the floes nearest the middle are served first, and that this reaches all those between the limits, as it has in every game tried; that F and the button ask for one, except while play is stopped; the panel's words; and the rime. With no frost, three journeys have each crossing at the same step, and end with the same slush, as before there were frosts.
+- Proved: no crossing has two frosts. One is ready at 0:00 and whenever a rest ends, and stays yours until you call it or the crossing ends. A call when none is ready changes nothing. No frost comes by itself, or from the squall.
+- Proved: a frost gives each floe exactly 5 cm, unless too little slush is left for it, and then it gets nothing. It leaves alone the floes' outlines, places and speeds, the seams, the bears, the journey and the wind. What's proved below also holds after a frost.
+- Only tested: that the floes nearest the middle are served first; that F and the button call one, except while play is stopped; and the rime. That nothing plays out differently without a frost is tested on three journeys.
+- Not covered: that a frost reaches every floe between the limits. Sometimes it doesn't, as REVIEWS.md shows.
 
 **Your bests come only from wins of your own on that ice, and never get worse.**
-- Proved: a journey keeps the number of its ice. It's yours just when the world is given your wind before the squall has had it, and it never changes hands. The squall takes no step in a journey that isn't called helped. A swim is noted just when some bear ends a step of play in the water, and the stars follow their rule.
-- Proved: recording a journey changes nothing unless it's a win of your own, and then only that ice's bests, to the lesser time and the more stars. No best is lost or made worse, and it's called new just when one was set or bettered.
+- Proved: a journey keeps the number of its ice. It's yours just when you take the wind before the squall does, and it never changes hands. The squall only blows in a journey that's called helped. A swim is noted just when a bear is in the water, and the stars follow their rule.
+- Proved: only a win of your own changes your bests, and only for that ice, which keeps its least time and its most stars. No best is lost or made worse. A best is called new just when it was set or bettered.
 - Only tested: that the squall waits 15 seconds, that the address opens the right ice, and that the page records each journey as it ends, starting from what the browser has saved by then. Play after a failed save was only tried by hand.
-- Not covered: the browser's storage itself. Bests that can't be read count as none, and the next win copies their text to "bests.unread" and starts again. If two tabs save within a few milliseconds, one win may be lost.
+- Not covered: the browser's storage itself. If any saved best can't be read, they all count as none, and the next win copies their text to "bests.unread" and starts again. If two tabs save within a few milliseconds, one win may be lost.
 
 **There are always exactly 260 m³ of ice.**
 - Proved: the ledger's floes, seams and slush add up to that, to the cubic centimeter, through freezing, frost, rafting, joining, breaking and wear. After every step, the floes afloat are just the ones in the ledger, and there are as many seams. The three figures that are worked out for the page add up to 260, and each is less than 1 m³ from the ledger's.
-- Proved, of the ledger: rafting puts all of the rider's ice into the floe below, and never thins or shrinks it. That floe widens by a given share of the rider's area, or else by as much as still leaves it a centimeter thicker, which may be nothing. A break shares out a floe's area and volume exactly, and leaves neither piece thinner. Wear never widens or thickens a floe. Thickness is in whole centimeters.
+- Proved, of the ledger: rafting puts all of the rider's ice into the floe below, and never thins or shrinks it. That floe widens by a share of the rider's area, but only so far as leaves it a centimeter thicker. A break shares out a floe's area and volume exactly, and leaves neither piece thinner. Wear never widens or thickens a floe. Thickness is in whole centimeters.
 - Only tested: that a floe is drawn with the ledger's area and thickness. It eases toward them, so that nothing jumps, except in a frost. At each step of a long game, its area has to be within 1% of the range that the ledger gave in the last 4 seconds, and its thickness within 2 mm of that of the last 1.5. Young ice grows from nothing, and a rider shrinks as it breaks up.
 - Not measured: crumbs of slush and the blocks of a ridge, which are for show.
 
 **A route glows only when touching floes connect both shores, and each is thick enough for the bear.**
-- Proved: after every step, any route that the world holds runs without a break from the west shore to the east. Each of its steps is at a point that's within both the place it leaves and the one it enters, by the outlines that the floes have now, and each floe is at least as thick as she needs now. A proved check looks over what the search proposes, at every survey. The glow is drawn just when there's a route, along the line that's worked out from it.
-- Proved: if any bridge can be made of the points of contact that a survey is given, it finds a route.
+- Proved: after every step, any route that the world holds runs without a break from the west shore to the east. Each floe on it touches the next, as they lie now, and is at least as thick as she needs now. Nothing glows unless there's such a route.
+- Proved: if the points of contact that were found make a bridge between the limits, then there's a route.
 - Only tested: finding those points, rounding an outline to centimeters, and the geometry that says whether a point is inside an edge or on a shore. Surveys are compared with a plain search that has its own geometry (sim/search_model.tests), on random ice and at each step of whole crossings. They have to link two places where some point is 3 cm inside both, and mustn't unless some point is within 1 cm of both. Between those, either answer passes.
-- Only tested: that a floe's outline is where it's drawn, and that the glowing line keeps to thick ice and land. Edges are drawn chipped, about 10 cm in or out, and a coast up to 28 cm out.
+- Only tested: that a route does glow, which takes 0.6 seconds to fade in; that a floe's outline is where it's drawn; and that the glowing line keeps to thick ice and land. Edges are drawn chipped, about 10 cm in or out, and a coast up to 28 cm out.
 
 **The page doesn't mislead you about the ice.**
-- Proved: a floe that's too thin for her is given no snow to draw, and after every step no bear is on such a floe, or on one that's gone. No bear falls through land, or through a thick floe that she's on, while she's inside its outline. Working out whether she's inside is only tested. The ways that the bears and the dots follow use only thick floes that touch. She needs from 30 to 36 cm.
-- Proved: a floe that's given snow to draw is marked as dimmed just when a survey leaves it out. That the limit is at 17 m is only tested.
-- Proved: the news never calls the bridge whole without a route, and never gives the hint, the meters to go or "Mend it!" with one. Unless they're resting after a crossing, it tells of her swim just when she's in the water, and otherwise of a cub's just when one is. Unless a bear is swimming or they're resting, it's "touch and go" for just the 60 steps from when a route comes or goes, and otherwise "whole" just when there's a route. The meters say that a cub is on the other side just when the mother is across.
-- Only tested: the meters to go, and the gaps that are marked. They're compared with a plain search that has its own geometry, to 2 mm, on random ice and through a crossing and its swell. Two places that the survey doesn't link have a marked gap, even if they overlap a little. It's proved that the gaps given to be drawn are the world's, that there are none after a win, nor any dots, and that a survey links only firm places that touch.
+- Proved: a floe that's too thin for her never has a cover of snow, and no bear ever stands on such a floe, or on one that's gone. No bear falls through land, or through a thick floe that she's on, while she's inside its outline. Working out whether she's inside is only tested. The ways that a survey finds, for the bears and the dots to follow, use only thick floes that touch. She needs from 30 to 36 cm.
+- Proved: a floe with snow is dimmed just when it's beyond a limit. That the limits are at 17 m is only tested. One white floe isn't dimmed and still doesn't count: a rider that a frost has made thick, for its last second.
+- Proved: the news tells the first of these that's true: they're resting; she's in the water; a cub is; a route came or went in the last second ("touch and go"); or there's a route ("whole"). Only when none is true does it give the hint, the meters to go or "Mend it!". The meters add that a cub is on the other side just when the mother is across.
+- Proved: after a win, no gaps are marked and no dots are drawn.
+- Only tested: the meters to go, and the gaps that are marked. They're compared with a plain search that has its own geometry, to 2 mm, on random ice and through a crossing and its swell. Two places that the survey doesn't link have a marked gap, even if they overlap a little.
 - Only tested: the words of the news, at each step of a crossing; whom the bridge has parted ahead of; that the news and the panel turn sheer; that thick ice does turn white; that a bear is no more than 40 cm past any edge of the floe that she's on; that a swimmer shows through ice; that a new cub starts out of sight; that a swell washes each floe once; and that the keys' marker is drawn where the wind is.
 
-The proofs are about calls that return, and none says that a step can't panic or hang. The ledger checks at run time that a floe exists, that it doesn't raft onto itself, that a piece is smaller than its floe, that wear adds no volume, and that there's a seam to snap. It panics if not.
+No proof says that the game can't panic or hang. The ledger checks at run time that a floe exists, that it doesn't raft onto itself, that a piece is smaller than its floe, that wear adds no volume, and that there's a seam to snap. It panics if not.
 
-The proofs stop at what the shaders are given. The motion, the bears' walking and the picture are only tested. The page's tests look in the picture for each kind of thing, and three play whole journeys to their cards. They run on a software GPU, and the frame rate on a real one hasn't been measured.
+The page's tests look in the picture for each kind of thing, and three play whole journeys to their cards. They run on a software GPU, and the frame rate on a real one hasn't been measured.
 
 ## The code
 In site/src, rules/ has the proved parts, in whole numbers, including the journey's clock and stars, and the bests. sim/ moves the world on the CPU, from world.stet, sim/shortfall.stet finds the gaps, and sim/hard_frost.stet shares out a frost. draw/ has the shaders, from scene.stet, and there are no images. game.stet runs the two, grip.stet says where the wind is held, report.stet says what's happening, and app.stet is the page. The folder saved/, at the top, records the type that the bests are kept as.
