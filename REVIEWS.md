@@ -19,3 +19,24 @@
    - A floe of 29 cm, 16.6 m north of the middle, stayed at 29 cm and didn't turn white, though she needs 30. A floe at 17.7 m, beyond the limit, got its 5 cm.
    - In 12 of 80 such games, there was a second when a frost would have missed from one to four floes between the limits. In each game's worst, those were 15.8 m or more from the middle. With strokes that start within 17.5 m, as in a wide window, I saw none missed there.
 2. **Should one damaged best hide all the others?** With a good best saved for ice 7, and 4 stars for ice 8, ice 7 shows no best, and the page says nothing. README.md allows this, and I found no way for the game itself to write such a best.
+
+## 2027-01-08, a second review, at a53b22a
+The code is as it was, so the first review's bug and questions are still open.
+
+### What I tried
+- **In Chromium:** phones on their side, a very wide window and a dense screen; a win's card in ten small windows; a win whose save fails, and then one that saves; F with modifiers; keys in and after the help; a held Enter; and 100 fresh starts, which leaked no memory.
+- **On the world:** 156 whole journeys on ices 25 to 64, by a watcher and six scripted players, and 40 more by a watcher on ices 1 to 40. None panicked. In the 156, I followed each bear's place and each swim, and drove ice at the coast. No bear jumped, and no floe's center got over 20 cm inland. None of their 426 frosts missed a floe between the limits, even when one was called just before a crossing and the next just after its rest. I also timed how long a frost's white floes last, on ices 1 to 80.
+- **Not tried:** a real phone, a real GPU, or a context menu that opens while the mouse holds the wind.
+
+### Bugs
+1. **The news can hide the whole family while they're stranded on the ice.** It's a fault of the display alone.
+   - Input: open `?ice=8` at 844 by 390, which is a phone on its side. Touch nothing, and look at 9:23.
+   - Right answer: the bears can be seen, as a swimmer in the same place would be. README.md keeps the bridge within 17 m "so that she stays in sight", and a player has to know where she is to mend it ahead of her.
+   - What it did: the news said "The bridge has parted ahead of her. Mend it!", lay over all four bears, and didn't turn sheer. Only a sliver of the mother showed, at the window's edge. Each cub was behind it for over 12 seconds. At 1200 by 800, the cubs showed but the mother was hidden.
+   - In 11 of the 40 watched journeys, a bear on the ice spent 3 seconds or more where the news lies at 844 by 390, with the news not sheer. That includes bears who were walking a glowing route, as on ice 4 at 7:30. I worked those out from the bears' places, without pictures.
+
+### For the owner to decide
+1. **Should most of the floes that a first frost turns white be thin again within 3 seconds?** They were exactly 25 cm, so the frost brings them to just the 30 that she needs, and their first wear undoes it. The ticket allows that, since they "wear like any others". But a player can't tell them from the ones that will last, and has spent the crossing's only frost.
+   - Input: open `?ice=7`, and press F at 0:01. "Thick" goes from 33 m³ to 51, and is back to 40 by 0:04.
+   - On the world, I tried a frost at each half minute of a watcher's first crossing, up to 2:30, on 80 ices. Of the 1,038 floes between the limits that became thick, 655 were thin again 3 seconds later.
+   - It seldom breaks a route. Of 29 routes that a frost completed on those ices, one ran over such a floe, and it lasted half a second. That's ice 73, with F at 1:35.
