@@ -78,6 +78,12 @@ test "a second finger calls a frost, pauses and reads the help, while the first 
   expect not tab.is_visible("Build her a bridge")
   tab.finger_move(css("canvas"), 292.5, 422.0)
   expect_wind_at(tab, edit twin, vec2(0.75, 0.5))
+
+  // The first finger lets go of the wind even if it lifts while the help is open.
+  tap_with(tab, "How to play", 2)
+  tab.finger_up()
+  tap_with(tab, "Back to the ice", 2)
+  expect_wind_at(tab, edit twin, none)
 }
 
 test "New ice moves on by just one, however it's pressed, and by none if the finger slides off" {
@@ -102,4 +108,84 @@ test "New ice moves on by just one, however it's pressed, and by none if the fin
 fn expect_ice(tab: BrowserTab, seed: Int) {
   wait(500ms)
   expect figure(tab, "Ice") == "{seed}"
+}
+
+// What the finger on the button does, and what any others are doing on the ice.
+type Stroke = tap | long_press | slide_off | slide_off_and_back | interrupted
+type Company = alone | one_before | two_before | one_after | one_that_leaves
+
+fn make_stroke(tab: BrowserTab, button: Str, stroke: Stroke, company: Company) {
+  if company is :one_before | :two_before | :one_that_leaves { touch_ice(tab, 1) }
+  if company == :two_before { touch_ice(tab, 2) }
+  touch(tab, button, 3)
+  if company == :one_after { touch_ice(tab, 1) }
+  if company == :one_that_leaves { tab.finger_up() }
+  match stroke {
+    :tap => {}
+    :long_press => wait(700ms)
+    :slide_off | :slide_off_and_back => tab.finger_move(button, -40.0, 10.0, finger: 3)
+    :interrupted => return tab.cancel_touch()
+  }
+
+  if stroke == :slide_off_and_back { tab.finger_move(button, 10.0, 10.0, finger: 3) }
+  tab.finger_up(finger: 3)
+  if company is :one_before | :two_before | :one_after { tab.finger_up() }
+  if company == :two_before { tab.finger_up(finger: 2) }
+}
+
+fn drag_mouse_off(tab: BrowserTab, button: Str) {
+  tab.hover(button)
+  tab.pointer_down()
+  tab.point_at(button, -10.0, 10.0)
+  tab.pointer_up()
+}
+
+// While the help is open, the finger lands on that instead.
+fn touch_ice(tab: BrowserTab, finger: Int) {
+  surface = if tab.count(css("dialog")) == 0 { css("canvas") } else { css("dialog") }
+  tab.finger_down(surface, F64(finger) * 80, 400.0, finger: finger)
+}
+
+// What the page shows after something is done on a fresh ice, once these keys have been pressed.
+fn outcome_of(tab: BrowserTab, keys: [Text], act: fn()) -> (Int, Text?, List<Text>) {
+  tab.press("r")
+  wait(100ms)
+  for key in keys { tab.press(key) }
+  before = ice_shown(tab)
+  act()
+  wait(100ms)
+  labels = tab.screen().lines().filter(line => line.starts_with("[")).map(line => Text(line))
+  (ice_shown(tab) - before, figure(tab, "Frost"), labels)
+}
+
+fn ice_shown(tab: BrowserTab) -> Int { figure(tab, "Ice")?.to_int() else panic("no ice is shown") }
+
+// Each button, and the keys after which it has something to do. The card's are in ending.tests.
+const buttons: List<(Text, List<Text>)> = [
+  ("Frost", []),
+  ("Pause", []),
+  ("Same ice", ["p"]),
+  ("New ice", []),
+  ("How to play", []),
+  ("Back to the ice", ["?"]),
+]
+
+test "each button does for any finger just what it does for a click, unless the finger leaves it" {
+  set_time_limit(20m)
+  tab = open_phone()
+  tab.press("?")
+  expect tab.count(css("button")) == buttons.size
+  for (button, keys) in buttons {
+    clicked = outcome_of(tab, keys, () => tab.click(button))
+    untouched = outcome_of(tab, keys, () => {})
+    expect clicked != untouched
+    expect outcome_of(tab, keys, () => drag_mouse_off(tab, button)) == untouched
+    for company in Company.all {
+      for stroke in Stroke.all {
+        outcome = outcome_of(tab, keys, () => make_stroke(tab, button, stroke, company))
+        right = if stroke is :tap | :long_press { clicked } else { untouched }
+        expect (button, company, stroke, outcome) == (button, company, stroke, right)
+      }
+    }
+  }
 }

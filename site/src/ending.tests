@@ -144,7 +144,18 @@ test "when spring comes first, the world stands still behind the card" {
     expect not tab.bounding_boxes(css(".ledger, .buttons")).any(panel => panel.overlaps(box))
   }
 
-  tab.tap(css(".ending button", text: "New ice"))
+  // The card's buttons work with a second finger too, unless it slides off.
+  tab.finger_down(css("canvas"), 250.0, 100.0)
+  for label in ["Same ice", "New ice"] {
+    tab.finger_down(css(".ending button", text: label), 20.0, 20.0, finger: 2)
+    tab.finger_move(css("canvas"), 250.0, 200.0, finger: 2)
+    tab.finger_up(finger: 2)
+    wait(300ms)
+    expect card(tab) == words
+  }
+
+  tab.finger_down(css(".ending button", text: "New ice"), 20.0, 20.0, finger: 2)
+  tab.finger_up(finger: 2)
   wait(300ms)
   expect card(tab) == [] and figures(tab)[..3] == ["4", "0 of 4", "0:00 of 10:00"]
 }
