@@ -67,6 +67,11 @@ canvas:active { cursor: grabbing; }
 .ending .row { justify-content: center; margin-top: 6px; }
 .ending button { pointer-events: auto; }
 
+/* The help can't be scrolled while a finger holds the wind, so its button stays in reach. */
+.help[open] { display: flex; flex-direction: column; gap: 12px; }
+.help > .stack { overflow-y: auto; border-bottom: 1px solid #fff3; }
+.help > button { flex: none; align-self: start; }
+
 .stars { display: inline-flex; vertical-align: -0.125em; color: #a9c8db; }
 .stars svg { width: 1em; height: 1em; }
 .stars .lit { color: var(--gold); fill: currentColor; }

@@ -4,6 +4,7 @@ import icons { Icon }
 import widgets/dialog { Dialog }
 import widgets/shortcuts { Command }
 import widgets/tooltips { Tooltips }
+import ./button { Button }
 import ./game
 import ./report { Report }
 import ./rules/bests { Best }
@@ -150,8 +151,8 @@ view Card(latest: Report) {
     }
     if game.is_new_best and game.has_failed_to_save { <p>"This browser couldn't save it."</p> }
     <div class="row">
-      <button on.click={perform(:same_ice)}>"Same ice"</button>
-      <button class="primary" on.click={perform(:new_ice)}>"New ice"</button>
+      <Button on.press={perform(:same_ice)}>"Same ice"</Button>
+      <Button class="primary" on.press={perform(:new_ice)}>"New ice"</Button>
     </div>
   </section>
 }
@@ -170,33 +171,33 @@ view Stars(count: Size) {
 view Buttons() {
   <div class="glass buttons">
     // A disabled button would drop the focus. This one keeps it, so Enter mustn't repeat there.
-    <Button
+    <IconButton
       does={:frost}
       label="Frost"
-      icon={icons.snowflake}
       aria-disabled={not game.can_call_frost}
       on.keydown.enter={if event.repeat { event.prevent_default() }}
-    />
-    <Button
-      does={:pause}
-      label={if game.is_paused { "Play" } else { "Pause" }}
-      icon={if game.is_paused { icons.play } else { icons.pause }}
-    />
-    <Button does={:same_ice} label="Same ice" icon={icons.rotate_ccw}/>
-    <Button does={:new_ice} label="New ice" icon={icons.skip_forward}/>
-    <Button does={:help} label="How to play" icon={icons.info}/>
+    >
+      <Icon name={icons.snowflake}/>
+    </IconButton>
+    <IconButton does={:pause} label={if game.is_paused { "Play" } else { "Pause" }}>
+      <Icon name={if game.is_paused { icons.play } else { icons.pause }}/>
+    </IconButton>
+    <IconButton does={:same_ice} label="Same ice"><Icon name={icons.rotate_ccw}/></IconButton>
+    <IconButton does={:new_ice} label="New ice"><Icon name={icons.skip_forward}/></IconButton>
+    <IconButton does={:help} label="How to play"><Icon name={icons.info}/></IconButton>
   </div>
 }
 
-view Button(does: Action, label: Str, icon: icons.Drawing, ...button) {
-  <button class="ghost icon" aria-label={label} data-tip={label} on.click={perform(does)} ...>
-    <Icon name={icon}/>
-  </button>
+view IconButton(does: Action, label: Str, children: view(), ...button) {
+  <Button class="ghost icon" aria-label={label} data-tip={label} on.press={perform(does)} ...>
+    children()
+  </Button>
 }
 
 // A dialog keeps its keys from the page, but a fresh start works at any time.
 view Help() {
   <Dialog
+    class="help"
     aria-label="Help"
     on.close={game.close_help()}
     on.keydown={press(event, commands.filter(command => command.id is :same_ice | :new_ice))}
@@ -233,7 +234,7 @@ view Help() {
         "This browser keeps your least time and most stars for each ice. To share an ice, share its address."
       </p>
       <shortcuts.Sheet commands={commands}/>
-      <button class="primary" on.click={game.close_help()}>"Back to the ice"</button>
     </div>
+    <Button class="primary" on.press={game.close_help()}>"Back to the ice"</Button>
   </Dialog>
 }
