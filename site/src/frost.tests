@@ -48,6 +48,15 @@ test "F calls one frost, which doesn't take the wind, and R brings back the ice 
   expect_frost(tab, "Ready", false)
 }
 
+test "the ice that a frost makes thick is still thick three seconds later" {
+  set_time_limit(8m)
+  (tab, _) = open_at_one_second()
+  tab.press("f")
+  wait(3s)
+  volumes = tab.texts(css(".volumes dd")).filter_map(text => text.strip_suffix(" m³")?.to_int())
+  expect figure(tab, "Time") == "0:04 of 10:00" and volumes[0] >= 53 and volumes.sum() == 260
+}
+
 type Stop = pause | help | lost_gpu
 
 test "a frost that's asked for while play is stopped never comes, and isn't spent" {

@@ -6,7 +6,7 @@ import ../rules/ways { Place }
 import ./dice { Dice }
 import ./family { nearly_home, on_last_crossing, with_cub_behind }
 import ./hard_frost { expect_frosted }
-import ./helpers { bridge, weak_bridge }
+import ./helpers { add_square, bridge, open_water, weak_bridge }
 import ./sea
 import ./search_model { expect_same_links }
 
@@ -266,5 +266,30 @@ test "a frost in a wild wind, with thick floes left riding, keeps every rule" {
   for _ in 0..300 {
     expect_rules_kept(world)
     world.step(pointer)
+  }
+}
+
+fn run_for(edit world: World, seconds: Int) { _ = run_until(edit world, seconds, _ => false) }
+
+test "the three floes that a frost turns white on ice 7 are still white half a minute later" {
+  set_time_limit(2m)
+  var world = World(7)
+  run_for(edit world, 1)
+  before = copy world.pack.ice
+  world.call_frost()
+  whitened = world.pack.floes.keys().filter(id => {
+    lookout.is_in_range(world.pack.floes[id])
+      and world.pack.ice.slab(id).carries(30)
+      and not before.slab(id).carries(30)
+  })
+
+  expect whitened.size == 3
+  for seconds in [3, 26] {
+    run_for(edit world, seconds)
+    for id in whitened {
+      expect world.pack.ice.slab(id).carries(30) and world.pack.floes[id].thickness > 29.9
+    }
+
+    expect world.pack.ice.tally(30).thick >= 53_000_000 and ice_afloat(world.pack) == 260_000_000
   }
 }
