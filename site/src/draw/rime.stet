@@ -31,7 +31,7 @@ pub fn draw(edit pass: RenderPass, world: World, sky: Sky) {
 // Time stops at a loss, so rime that was drawn then would stay for good.
 pub fn glints(world: World) -> List<Glint> {
   frost = world.frosts.last() else return []
-  age = world.time() - frost.time
+  age = world.time() - frost.time()
   if age >= rime_seconds or world.journey.ending == :lost { return [] }
   world.pack.floes.keys().flat_map(id => {
     floe = world.pack.floes[id]

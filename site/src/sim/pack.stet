@@ -28,6 +28,21 @@ pub spec fn Pack.matches_ledger(self) -> Bool {
   @seams.size == @ice.seams and every id: FloeId { @floes.has(id) == @ice.slabs.has(id) }
 }
 
+// Each floe that would carry her is still there, and still would, unless it was already riding up
+// onto another.
+pub spec fn Pack.keeps_thick_floes_of(self, before: Pack, need: Size) -> Bool {
+  every id: FloeId {
+    if before.has_thick_floe(id, need) { @has_thick_floe(id, need) }
+  }
+}
+
+spec fn Pack.has_thick_floe(self, id: FloeId, need: Size) -> Bool {
+  @ice.slabs.get(id) is some(slab)
+    and slab.volume >= need * slab.area
+    and @floes.get(id) is some(floe)
+    and floe.ride is none
+}
+
 // A strait full of broken ice. The large floes are laid first, and the small ones fill the gaps.
 pub fn Pack.scattered(seed: Int) -> Pack {
   claim result.matches_ledger()

@@ -26,8 +26,10 @@ const patience: F32 = 15
 // Someone who only watches gets the next ice this long after the end.
 const lingering_steps = 10 * steps_per_second
 
-// A frost that was called when this many crossings had been made.
-pub data Frost { crossings: Size, time: F32 }
+// A frost that was called when this many crossings had been made, after this many steps.
+pub data Frost { crossings: Size, steps: Int }
+
+pub fn Frost.time(self) -> F32 { F32(@steps) * step_seconds }
 
 pub table FrostState | label: Str {
   ready              | "Ready"
@@ -140,7 +142,7 @@ pub fn World.call_frost(edit self) {
 
   if @frost_state() != :ready { return }
   had_route = @survey.route is not none
-  @frosts.push(Frost { crossings: @family.crossings, time: @time() })
+  @frosts.push(Frost { crossings: @family.crossings, steps: @steps })
   hard_frost.strike(edit @pack)
   @survey = lookout.survey(@pack, @family.need)
   @shortfall = Shortfall(@pack, @survey, @family.need, marked: @shortfall.marked.places)
@@ -173,6 +175,13 @@ pub fn World.step(edit self, pointer: Vec2?) {
   // Only the player calls a frost, and no step gives back one that's been used.
   claim Ice.thicken never called
   claim identical(@frosts, old @frosts)
+
+  // For 30 seconds after a frost, or until that crossing counts, no thick floe turns thin.
+  spec is_after_frost = any frost in old @frosts {
+    frost.crossings == (old @family).crossings and old @steps < frost.steps + 1800
+  }
+
+  claim if is_after_frost { @pack.keeps_thick_floes_of(old @pack, @family.need) }
 
   // The next is ready as soon as a rest ends.
   claim if (old @family).rested is not none and @family.rested is none and @journey.ending is none {
