@@ -11,7 +11,7 @@ A polar bear waits on one shore of a strait, and her cub on the other. You have 
 - **Hold still** to whirl it together. Thin floes ride over each other into ridges, and a floe turns white once it will carry her.
 - **Tow white floes into a line,** and let them rest until their edges freeze. Plain dots show how far the thick ice reaches from each shore. Pink rings mark the gaps. When those are closed, the route glows and she sets out.
 - **Mind the tide,** which surges south and then north. Strained seams turn blue, and snap. If the bridge parts, she waits a while for you to mend it, and then walks or swims back. A swimmer dives under any ice in her way, and shows through it as a dark shape.
-- **Call a hard frost** with F or its button, once for each crossing. Every floe gets 5 cm thicker where it lies, so far as the slush goes.
+- **Call a hard frost** with F or its button, once for each crossing. Every floe gets 5 cm thicker where it lies, so far as the slush goes, and for 30 seconds no white floe wears too thin for her.
 
 The arrow keys take the wind in the middle of the window, and hold it until Escape lets it go. A small diamond shows where they have it, paused or not. To start it somewhere else, let it go, and then move it while paused. P pauses, R starts the same ice afresh, N goes to the next, and ? shows the help. Narwhals and terns pass by, and each short night has northern lights.
 
@@ -27,7 +27,8 @@ Of several fingers on the ice, the first has the wind until it lifts. Any finger
 - **Each ice has a number from 1 to 999999,** which is its seed, and after the last comes 1. The address keeps it, as in `?ice=7`. Anything there but digits for such a number opens the first ice, which is 3. A fresh start ends a pause, closes the help and lets go of the keys' wind, so it's the same as a reload.
 
 ## The frost
-- **A frost makes every floe 5 cm thicker at once,** beyond the limits too. Each keeps its outline and its place, counts as thick from that moment if it will carry her, and wears as before. Rime sparkles over the ice for two seconds.
+- **A frost makes every floe 5 cm thicker at once,** beyond the limits too. Each keeps its outline and its place, and counts as thick from that moment if it will carry her. Rime sparkles over the ice for two seconds.
+- **For 30 seconds of play after it, or until that crossing counts if that's sooner, wear never makes a floe that will carry her too thin for her.** That goes for every such floe, however it got thick, and even for a scrap that's small enough to crumble. Above what she needs, it wears as usual. Thin floes wear, and floes raft and crack, as at any other time. Afterward, wear and the swell spare nothing.
 - **Its ice comes out of the slush, and there often isn't enough for every floe.** The ticket asks for 5 cm on all of them, but the spec's rule that no ice is made outranks it. So the floes are served from the middle of the strait outward, north and south, and each gets the whole 5 cm unless the slush that's left won't cover it. Then it gets nothing. Those that miss out are nearly always beyond the limits. But if you've swept a lot of ice to the middle, a few just inside them can miss out too, even while a smaller one farther out is served. No young ice forms until the slush is back to an eighth of all the ice.
 - **You get one for each crossing.** The first is ready at 0:00, and the next when a rest ends. An unused one isn't carried over. The panel says "Ready" or "Used", or shows a dash in a rest and after the end.
 - **Whenever one can't be called, its button is dimmed,** and asking does nothing, then or later. That's once it's used, in a rest, a pause or the help, while the GPU is lost, and after the end.
@@ -54,7 +55,8 @@ The proofs are about the world, and the news and figures that are worked out fro
 **You never get more than one frost for a crossing, and with none, nothing plays out differently.**
 - Proved: no crossing has two frosts. One is ready at 0:00 and whenever a rest ends, and stays yours until you call it or the crossing ends. A call when none is ready changes nothing. No frost comes by itself, or from the squall.
 - Proved: a frost gives each floe exactly 5 cm, unless too little slush is left for it, and then it gets nothing. It leaves alone the floes' outlines, places and speeds, the seams, the bears, the journey and the wind. What's proved below also holds after a frost.
-- Only tested: that the floes nearest the middle are served first; that F and the button call one, except while play is stopped; and the rime. That nothing plays out differently without a frost is tested on three journeys.
+- Proved: in each of the 1,800 steps after a frost, until that crossing counts, every floe that will carry her is still there after the step, and still will. The one exception is a floe that was already riding up onto another. At no other time is the wear told to spare anything.
+- Only tested: that thin floes, and thick ones above what she needs, wear as usual meanwhile; that the floes nearest the middle are served first; that F and the button call one, except while play is stopped; and the rime. That nothing plays out differently without a frost is tested on three journeys.
 - Not covered: that a frost reaches every floe between the limits. Sometimes it doesn't, as REVIEWS.md shows.
 
 **Your bests come only from wins of your own on that ice, and never get worse.**

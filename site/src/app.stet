@@ -223,6 +223,9 @@ view Help() {
         <b>"Call a hard frost"</b>
         " with F or the snowflake, once for each crossing, and every floe gets 5 cm thicker where it lies. The ice comes from the slush, so if that runs out, the floes farthest north and south go without. A frost costs no star, and an unused one isn't carried over."
       </p>
+      <p>
+        "For 30 seconds after a frost, or until that crossing counts, no floe that will carry her wears too thin for her. Floes can still crack and drift apart."
+      </p>
       <h3>"Bring them all home"</h3>
       <p>
         "You have 10:00 before spring, for four crossings on 30, 32, 34 and 36 cm of ice. The first three each fetch a cub, and the fourth brings everyone to the den. A crossing counts only when every bear has landed. The clock stops while you pause or read this."

@@ -827,6 +827,7 @@ test "the help opens and closes" {
   expect tab.has_text(css("dialog"), "Build between the two pale lines on the water.")
   expect tab.has_text(css("dialog"), "A crossing counts only when every bear has landed.")
   expect tab.has_text(css("dialog"), "once for each crossing, and every floe gets 5 cm thicker")
+  expect tab.has_text(css("dialog"), "For 30 seconds after a frost, or until that crossing counts")
   tab.click("Back to the ice")
   expect not tab.is_visible("Build her a bridge")
 }

@@ -111,6 +111,7 @@ pub fn Pack.loosen(edit self, id: FloeId) {
 // `need` is how thick a floe has to be to carry the bear.
 pub fn Pack.step(edit self, wind: Wind, need: Size, time: F32, seconds: F32) {
   claim if old @matches_ledger() { @matches_ledger() }
+  claim @keeps_thick_floes_of(old self, need)
 
   rafting.step(edit self, wind, need, seconds)
   seams.step(edit self, seconds)

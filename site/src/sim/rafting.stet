@@ -16,8 +16,11 @@ const most_blocks = 60
 
 pub fn step(edit pack: Pack, wind: Wind, need: Size, seconds: F32) {
   claim if old pack.matches_ledger() { pack.matches_ledger() }
+  claim pack.keeps_thick_floes_of(old pack, need)
 
   for contact in copy pack.contacts {
+    invariant pack.keeps_thick_floes_of(old pack, need)
+
     (rider, base) = rider_and_base(pack, contact, need) else continue
     squeeze = pressure(pack.floes[rider], pack.floes[base], contact.overlap.depth, wind)
     if pack.dice.chance(squeeze * seconds * 60 / (10 + pack.floes[rider].thickness)) {
@@ -25,7 +28,11 @@ pub fn step(edit pack: Pack, wind: Wind, need: Size, seconds: F32) {
     }
   }
 
-  for id in pack.floes.keys() { carry_on(edit pack, id, seconds) }
+  for id in pack.floes.keys() {
+    invariant pack.keeps_thick_floes_of(old pack, need)
+
+    carry_on(edit pack, id, seconds)
+  }
 }
 
 // How hard the wind presses two floes, from 0 to 1. It may blow them toward each other, or drive
@@ -66,6 +73,7 @@ fn start_ride(edit pack: Pack, rider: FloeId, base: FloeId) {
 
 fn carry_on(edit pack: Pack, id: FloeId, seconds: F32) {
   claim if old pack.matches_ledger() { pack.matches_ledger() }
+  claim every need: Size { pack.keeps_thick_floes_of(old pack, need) }
 
   var ride = pack.floes[id].ride else return
   ride.progress += seconds / ride_seconds
@@ -81,7 +89,9 @@ fn carry_on(edit pack: Pack, id: FloeId, seconds: F32) {
 }
 
 fn finish_ride(edit pack: Pack, rider: FloeId, ride: Ride) {
+  proved require pack.floes.get(rider)?.ride is not none
   claim if old pack.matches_ledger() { pack.matches_ledger() }
+  claim every need: Size { pack.keeps_thick_floes_of(old pack, need) }
 
   pile_ridge(edit pack, ride, floe.size_of(pack.ice.slab(rider)))
   pack.ice.raft(rider, ride.base, spread(pack.ice.slab(ride.base)))

@@ -11,27 +11,37 @@ const young_thickness = 19
 const smallest = square_meter / 2
 const widest_safe = 15 * square_meter
 
-// Each floe is weathered about once a second.
-pub fn step(edit pack: Pack, time: F32, seconds: F32) {
+// Each floe is weathered about once a second. One that's at least `spared` centimeters thick wears
+// no thinner than that, and doesn't crumble, however small it is.
+pub fn step(edit pack: Pack, time: F32, seconds: F32, spared: Size? = none) {
   claim if old pack.matches_ledger() { pack.matches_ledger() }
+  claim if spared is some(need) { pack.keeps_thick_floes_of(old pack, need) }
 
   for id in pack.floes.keys() {
-    if pack.dice.chance(seconds) and not pack.is_rafting(id) { weather(edit pack, id, time) }
+    invariant if spared is some(need) { pack.keeps_thick_floes_of(old pack, need) }
+
+    if pack.dice.chance(seconds) and not pack.is_rafting(id) {
+      weather(edit pack, id, time, spared)
+    }
   }
 
   if pack.dice.chance(seconds * 24) { grow_floe(edit pack) }
 }
 
-fn weather(edit pack: Pack, id: FloeId, time: F32) {
+fn weather(edit pack: Pack, id: FloeId, time: F32, spared: Size?) {
   claim if old pack.matches_ledger() { pack.matches_ledger() }
+  claim if spared is some(need) { pack.keeps_thick_floes_of(old pack, need) }
 
   slab = pack.ice.slab(id)
-  if slab.area < smallest {
+  least = if spared is some(need) and slab.carries(need) { spared } else { none }
+  if slab.area < smallest and least is none {
     pack.loosen(id)
     pack.ice.crumble(id)
     pack.floes.swap_remove(id)
   } else if slab.area > widest_safe and pack.dice.chance(sea.tide(time).abs() * 0.02) {
     crack(edit pack, id)
+  } else if least is some(need) and not worn(slab).carries(need) {
+    pack.ice.wear(id, Slab { ..slab, volume: need * slab.area })
   } else {
     pack.ice.wear(id, worn(slab))
   }

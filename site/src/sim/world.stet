@@ -26,6 +26,9 @@ const patience: F32 = 15
 // Someone who only watches gets the next ice this long after the end.
 const lingering_steps = 10 * steps_per_second
 
+// For this long after a frost, the sea spares the ice that will carry her.
+const cold_steps = 30 * steps_per_second
+
 // A frost that was called when this many crossings had been made, after this many steps.
 pub data Frost { crossings: Size, steps: Int }
 
@@ -114,6 +117,11 @@ pub fn World.frost_state(self) -> FrostState {
   if @frosts.any(frost => frost.crossings == @family.crossings) { :used } else { :ready }
 }
 
+// A frost's cold ends early if its crossing counts.
+fn World.is_cold(self) -> Bool {
+  @frosts.any(frost => frost.crossings == @family.crossings and @steps - frost.steps < cold_steps)
+}
+
 // This comes between two steps, and does nothing unless a frost is ready.
 pub fn World.call_frost(edit self) {
   spec was_ready = old @frost_state() == :ready
@@ -183,6 +191,9 @@ pub fn World.step(edit self, pointer: Vec2?) {
 
   claim if is_after_frost { @pack.keeps_thick_floes_of(old @pack, @family.need) }
 
+  // At any other time, nothing is spared.
+  claim before weathering.step(spared: thickness) { (thickness is not none) == is_after_frost }
+
   // The next is ready as soon as a rest ends.
   claim if (old @family).rested is not none and @family.rested is none and @journey.ending is none {
     @frost_state() == :ready
@@ -205,12 +216,13 @@ pub fn World.step(edit self, pointer: Vec2?) {
   @count_down(pointer is not none)
   if @journey.ending == :lost { return }
   had_route = @survey.route is not none
+  spared = if @is_cold() { some(@family.need) } else { none }
   @steps += 1
   @blow(pointer)
   time = @time()
   @family.rest(step_seconds)
   if @family.rested is some(rested) { swell.step(edit @pack, rested, step_seconds) }
-  weathering.step(edit @pack, time, step_seconds)
+  weathering.step(edit @pack, time, step_seconds, spared: spared)
   @pack.step(@wind, @family.need, time, step_seconds)
   @survey = lookout.survey(@pack, @family.need)
   @bridged_seconds = if @survey.route is none { 0 } else { @bridged_seconds + step_seconds }

@@ -223,7 +223,7 @@ test "there's no frost after either end" {
   expect_no_frost(edit world, :no_crossing)
 }
 
-test "a frost isn't taking the wind, and its ice wears like any other" {
+test "a frost isn't taking the wind, and its ice goes on wearing" {
   var world = World(7)
   for _ in 0..60 { world.step(none) }
   world.call_frost()
@@ -292,4 +292,76 @@ test "the three floes that a frost turns white on ice 7 are still white half a m
 
     expect world.pack.ice.tally(30).thick >= 53_000_000 and ice_afloat(world.pack) == 260_000_000
   }
+}
+
+// Floes 3 m across lie far apart in open water. A block too thick to matter takes up the slush, so
+// that no young ice forms to jostle them.
+fn lone_floes(thicknesses: [Size]) -> Pack {
+  var pack = open_water()
+  for k, thickness in thicknesses {
+    _ = add_square(edit pack, vec2(F32(k) * 8 - 8, 0), 3, thickness)
+  }
+
+  _ = add_square(edit pack, vec2(0, 25), 3, 2500)
+  pack
+}
+
+fn thickness_of(world: World, id: Int) -> Size { world.pack.ice.slab(id).thickness() }
+
+test "after a frost, a thin floe wears as ever, and a thick one only down to what she needs" {
+  var world = world_with(lone_floes([20, 25, 40]))
+  world.call_frost()
+  expect [0, 1, 2].map(id => thickness_of(world, id)) == [25, 30, 45]
+
+  // The twin has the same ice, but no frost to remember.
+  var twin = World { ..world, frosts: [] }
+  run_for(edit world, 29)
+  run_for(edit twin, 29)
+  expect world.pack.ice.slab(0) == twin.pack.ice.slab(0) and world.pack.ice.slab(0).area < 90_000
+  expect thickness_of(world, 1) == 30 and thickness_of(twin, 1) < 30
+  expect world.pack.ice.slab(2) == twin.pack.ice.slab(2)
+  expect thickness_of(world, 2) == 42  // Wear comes at random, and leaves 42.7 cm on average.
+  run_for(edit world, 11)
+  expect thickness_of(world, 1) < 30
+}
+
+test "a frost spares even a scrap that would have crumbled, and for just 30 seconds" {
+  var pack = lone_floes([])
+  scrap = add_square(edit pack, vec2(0, 0), 0.6, 25)
+  var world = world_with(pack)
+  world.call_frost()
+  run_for(edit world, 29)
+  for _ in 0..60 {
+    expect world.is_cold()
+    world.step(none)
+  }
+
+  expect not world.is_cold() and thickness_of(world, scrap) == 30
+  expect run_until(edit world, 10, now => not now.pack.floes.has(scrap))
+}
+
+// The same world, with one more floe, which is too small for the swell to crack.
+fn with_floe(world: World, at: Vec2, thickness: Size) -> (World, Int) {
+  var pack = copy world.pack
+  id = add_square(edit pack, at, 2.5, thickness)
+  (World { ..world, survey: lookout.survey(pack, world.need()), pack }, id)
+}
+
+test "a frost spares nothing once its crossing has counted, in the rest or on the next crossing" {
+  set_time_limit(2m)
+  var walking = world_with(bridge())
+  expect run_until(edit walking, 20, now => now.family.mother().at.x > 9)
+  (start, floe) = with_floe(walking, vec2(0, -12), 25)
+  var world = start
+  world.call_frost()
+  expect run_until(edit world, 3, now => now.family.crossings == 1)
+  expect thickness_of(world, floe) == 30
+  expect run_until(edit world, 5, now => thickness_of(now, floe) == 29)
+  expect run_until(edit world, 15, now => now.need() == 32)
+  expect thickness_of(world, floe) == 26
+
+  (later, exact) = with_floe(world, vec2(0, 12), 32)
+  world = copy later
+  expect run_until(edit world, 5, now => now.pack.ice.slab(exact) != later.pack.ice.slab(exact))
+  expect thickness_of(world, exact) == 31 and world.time() < world.frosts[0].time() + 30
 }
