@@ -33,3 +33,11 @@ test "a swimmer's back shows through a floe of any shape, and is left clear besi
     expect if beyond < 0 { shows } else { beyond < 0.6 or not shows }
   }
 }
+
+// Places all over a bear as she's drawn, a tenth of her size apart.
+pub fn places_on(bear: Bear) -> List<Vec2> {
+  pose = Pose(bear)
+  grid =
+    List.filled_by(57 * 57, k => bear.at + (vec2(F32(k % 57), F32(k / 57)) - 28) * (pose.size / 10))
+  grid.filter(at => min(pose.body(pose.local(at)), pose.legs(pose.local(at))) <= 0)
+}
