@@ -37,7 +37,8 @@ Of several fingers on the ice, the first has the wind until it lifts. Any finger
 
 ## What the page shows
 - **The meters to go are the open water that's left.** Of all the chains from shore to shore, over floes that could be part of a route, take the one whose gaps add up to the least. A gap is the shortest distance between two outlines, or an outline and a coast. Thin ice, and floes beyond the limit, count as water. The total is rounded up, and is at least 1.
-- **Until a win, whenever there's no route, each gap of that chain is marked,** even a hairline. After a win nobody needs a bridge, so neither marks nor plain dots are drawn. So that they don't flicker, the marks keep to their chain while it's within half a meter of the best. In a wide window, the news turns sheer while a gap or a swimmer may be behind it. In any window, the panel does while one is.
+- **Until a win, whenever there's no route, each gap of that chain is marked,** even a hairline. After a win nobody needs a bridge, so neither marks nor plain dots are drawn. So that they don't flicker, the marks keep to their chain while it's within half a meter of the best.
+- **Neither the news nor the panel hides a bear who's on the ice or in the water,** in a window of any shape. While any part of her is behind one, or nearly, it's sheer, and its words fade too, since they could hide a cub. For a gap, only the background turns sheer: the panel's when the gap is within about 1 m, and the news's within about 4 m. Otherwise they're solid. The buttons and the card are never sheer.
 - **A floe counts only while its center is within 17 m north or south of the middle,** so that she stays in sight. A quiet line on the water shows each limit, and a thick floe whose center is beyond it is dimmed.
 - **The news doesn't flash.** From any moment when the route comes or goes, until it has stayed one way for a full second of play, the bridge is "touch and go", and "Press it together!" is meant for a whole route's first second too. A swim, an arrival or a swell is told first. The glow and the bears follow the route at once.
 - **The news covers the cubs.** A cub's swim is told just after her mother's would be, and so is a bridge that has parted ahead of her. While the mother waits across, the meters to go say that a cub is still on the other side, even if that cub is already on ice that leads to her.
@@ -83,15 +84,16 @@ The proofs are about the world, and the news and figures that are worked out fro
 - Proved: the news tells the first of these that's true: they're resting; she's in the water; a cub is; a route came or went in the last second ("touch and go"); or there's a route ("whole"). Only when none is true does it give the hint, the meters to go or "Mend it!". The meters add that a cub is on the other side just when the mother is across.
 - Proved: after a win, no gaps are marked and no dots are drawn.
 - Only tested: the meters to go, and the gaps that are marked. They're compared with a plain search that has its own geometry, to 2 mm, on random ice and through a crossing and its swell. Two places that the survey doesn't link have a marked gap, even if they overlap a little.
-- Only tested: the words of the news, at each step of a crossing; whom the bridge has parted ahead of; that the news and the panel turn sheer; that thick ice does turn white; that a bear is no more than 40 cm past any edge of the floe that she's on; that a swimmer shows through ice; that a new cub starts out of sight; that a swell washes each floe once; and that the keys' marker is drawn where the wind is.
+- Only tested: the words of the news, at each step of a crossing; whom the bridge has parted ahead of; that the news and the panel turn sheer, which is compared with the bears as they're drawn in eleven windows; that thick ice does turn white; that a bear is no more than 40 cm past any edge of the floe that she's on; that a swimmer shows through ice; that a new cub starts out of sight; that a swell washes each floe once; and that the keys' marker is drawn where the wind is.
+- Only seen in pictures: that a bear can be made out through the news or the panel when it's sheer.
 
 No proof says that the game can't panic or hang. The ledger checks at run time that a floe exists, that it doesn't raft onto itself, that a piece is smaller than its floe, that wear adds no volume, and that there's a seam to snap. It panics if not.
 
 The page's tests look in the picture for each kind of thing, and three play whole journeys to their cards. They run on a software GPU, and the frame rate on a real one hasn't been measured.
 
 ## The code
-In site/src, rules/ has the proved parts, in whole numbers, including the journey's clock and stars, and the bests. sim/ moves the world on the CPU, from world.stet, sim/shortfall.stet finds the gaps, and sim/hard_frost.stet shares out a frost. draw/ has the shaders, from scene.stet, and there are no images. game.stet runs the two, grip.stet says where the wind is held, button.stet has the button that any finger can press, report.stet says what's happening, and app.stet is the page. The folder saved/, at the top, records the type that the bests are kept as.
+In site/src, rules/ has the proved parts, in whole numbers, including the journey's clock and stars, and the bests. sim/ moves the world on the CPU, from world.stet, sim/shortfall.stet finds the gaps, and sim/hard_frost.stet shares out a frost. draw/ has the shaders, from scene.stet, and there are no images. game.stet runs the two, grip.stet says where the wind is held, button.stet has the button that any finger can press, report.stet says what's happening, cover.stet says when the news and the panel are sheer, and app.stet is the page. The folder saved/, at the top, records the type that the bests are kept as.
 
-The world repeats exactly from its seed, but any change to sim/ changes how it plays out. One page test needs a crossing before sunset, three tests need a swim with seed 5, and one needs the first ice's two short routes at 77 and 79 s. Others need the way that journeys play out on ice 1, 2 and 3, the slush on ice 7, and a scripted player's win on ice 20. So after such a change you may have to choose other seeds.
+The world repeats exactly from its seed, but any change to sim/ changes how it plays out. One page test needs a crossing before sunset, three tests need a swim with seed 5, and one needs the first ice's two short routes at 77 and 79 s. Others need the way that journeys play out on ice 1 to 5, 8 and 24, the slush and the floes on ice 7, and a scripted player's win on ice 20. So after such a change you may have to choose other seeds.
 
 The page uses Stet's look, icons, dialog, tooltips, shortcuts, router and storage. It leaves out toasts, since its line of news is a state that lasts, and not a notice. The card isn't a dialog, since that would dim the den and block the page's keys and buttons.

@@ -41,13 +41,15 @@ canvas:active { cursor: grabbing; }
 }
 .news small { display: block; color: #a9c8db; }
 
-/* The news and the panel let a gap's mark or a swimmer show through. In a tall window, the news lies over land. */
-.news, .ledger { transition: background 0.4s; }
-.sheer { background: rgb(8 32 54 / 0.45); text-shadow: 0 0 2px #082036, 0 0 3px #082036, 0 0 4px #082036; }
-.ledger.sheer :is(dt, .helped) { color: inherit; }
-@media (orientation: portrait) {
-  .news.sheer { background: var(--glass); text-shadow: none; }
+/* The news and the panel let a gap's mark or a bear show through. They turn sheer at once, and solid gently. */
+.news, .ledger { transition: background 0.4s, opacity 0.4s; }
+.sheer {
+  background: rgb(8 32 54 / 0.45);
+  text-shadow: 0 0 2px #082036, 0 0 3px #082036, 0 0 4px #082036;
+  transition: none;
 }
+.faint { background: rgb(8 32 54 / 0.25); text-shadow: 0 0 1px #082036, 0 0 2px #082036, 0 0 2px #082036; opacity: 0.6; }
+.ledger.sheer :is(dt, .helped) { color: inherit; }
 
 /* The card takes the news's place. */
 .ending {

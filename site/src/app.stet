@@ -83,7 +83,11 @@ view Page() {
 }
 
 view Ledger(latest: Report) {
-  <section class="glass ledger" class.sheer={latest.needs_sheer_panel}>
+  <section
+    class="glass ledger"
+    class.sheer={game.panel_look != :solid}
+    class.faint={game.panel_look == :faint}
+  >
     <h1>"Bear on the Floes"</h1>
     <dl>
       <div><dt>"Ice"</dt><dd>"{latest.journey.seed}"</dd></div>
@@ -116,7 +120,8 @@ view NewsLine(latest: Report) {
   <p
     class="glass news"
     class.bridged={latest.news is :bridged | :across | :all_across}
-    class.sheer={latest.needs_sheer_news}
+    class.sheer={game.news_look != :solid}
+    class.faint={game.news_look == :faint}
   >
     <span role="status">{latest.news.sentence()}</span>
     if latest.is_unattended {

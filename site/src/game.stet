@@ -6,6 +6,7 @@ import page
 import router
 import shading { Vec2, vec2 }
 import storage
+import ./cover { Cover, Look, news_berth, panel_berth }
 import ./draw/scene { Scene }
 import ./draw/viewport { Viewport }
 import ./grip { Grip }
@@ -17,6 +18,8 @@ import ./sim/world { World, step_seconds }
 
 pub var has_gpu: Bool? = none
 pub var latest: Report? = none
+pub var news_look = Look.solid
+pub var panel_look = Look.solid
 pub var is_paused = false
 pub var shows_help = false
 var screen: HTMLCanvasElement? = none
@@ -47,11 +50,15 @@ fn place_in_window(event: PointerEvent) -> Vec2 {
   vec2(F32(event.x / max(event.width, 1.0)), F32(event.y / max(event.height, 1.0)))
 }
 
-// The panel's bottom right corner, which depends on the window and on what the panel has to say.
-fn panel_corner() -> Vec2? {
-  (panel, (width, height)) = (try page.rect(".ledger"), Window.size())
+// What a part of the page lies over depends on the window, and on what that part has to say.
+fn cover_of(selector: Str, viewport: Viewport) -> Cover? {
+  (box, (width, height)) = (try page.rect(selector), Window.size())
   window = vec2(F32(max(width, 1)), F32(max(height, 1)))
-  vec2(F32(panel.x + panel.width), F32(panel.y + panel.height)) / window
+  (corner, size) = (vec2(F32(box.x), F32(box.y)), vec2(F32(box.width), F32(box.height)))
+  Cover {
+    northwest: viewport.place(corner / window),
+    southeast: viewport.place((corner + size) / window),
+  }
 }
 
 pub fn nudge(x: F32, y: F32) { @grip.nudge(vec2(x, y)) }
@@ -137,7 +144,12 @@ fn play_on(canvas: HTMLCanvasElement, edit world: World) {
 
     scene.step(world, if world.journey.ending == :lost { 0 } else { seconds })
     scene.draw(world, viewport, canvas)
-    @latest = Report(world, panel_corner: panel_corner().map(uv => viewport.place(uv)))
+    @latest = Report(world)
+
+    // They're measured with their new words, before the browser shows them.
+    await next_draw()
+    @news_look = cover_of(".news", viewport)?.look(world, news_berth) else :solid
+    @panel_look = cover_of(".ledger", viewport)?.look(world, panel_berth) else :solid
     if world.steps_to_next_ice == 0 { start_next_ice() }
   }
 }

@@ -1,5 +1,4 @@
 // What the page says about the world.
-import shading { Vec2 }
 import ./rules/ice { Tally, total_volume }
 import ./rules/journey { Journey }
 import ./sim/bear { Bear }
@@ -7,7 +6,6 @@ import ./sim/sea
 import ./sim/world { FrostState, World }
 
 const cubic_meter = 1_000_000
-const far_south: F32 = 10
 
 pub type News =
   | hint
@@ -66,12 +64,9 @@ pub data Report {
   journey: Journey,
   frost: FrostState,
   is_unattended: Bool,
-  needs_sheer_news: Bool,
-  needs_sheer_panel: Bool,
 }
 
-// The panel lies over the northwest of the map in any window, and reaches to `panel_corner`.
-pub fn Report.new(world: World, panel_corner: Vec2? = none) -> Report {
+pub fn Report.new(world: World) -> Report {
   claim result.ice.slush + result.ice.thin + result.ice.thick == total_volume / cubic_meter
 
   claim result.need == world.family.need and result.frost == world.frost_state()
@@ -92,33 +87,7 @@ pub fn Report.new(world: World, panel_corner: Vec2? = none) -> Report {
     journey: world.journey,
     frost: world.frost_state(),
     is_unattended: world.is_unattended(),
-    needs_sheer_news: needs_sheer_news(world),
-    needs_sheer_panel: panel_corner is some(corner) and needs_sheer_panel(world, corner),
   }
-}
-
-// In a wide window, the news lies over the far south, where it mustn't hide a gap or a swimmer.
-fn needs_sheer_news(world: World) -> Bool {
-  world.shortfall.marked.gaps.any(gap => min(gap.west.y, gap.east.y) > far_south)
-    or world.family.bears.any(bear => bear.footing is none and bear.at.y > far_south)
-}
-
-// A gap's mark reaches less than a meter from its line.
-fn needs_sheer_panel(world: World, corner: Vec2) -> Bool {
-  world.shortfall.marked.gaps.any(gap => passes_northwest_of(corner + 1, gap.west, gap.east))
-    or world.family.bears.any(bear => {
-      bear.footing is none and is_northwest_of(corner + bear.size() * 1.3, bear.at)
-    })
-}
-
-fn is_northwest_of(corner: Vec2, at: Vec2) -> Bool { at.x < corner.x and at.y < corner.y }
-
-// A line that cuts the corner, with neither end behind it, crosses the corner's diagonal there.
-fn passes_northwest_of(corner: Vec2, from: Vec2, to: Vec2) -> Bool {
-  if is_northwest_of(corner, from) or is_northwest_of(corner, to) { return true }
-  (start, end) = (from - corner, to - corner)
-  (before, after) = (start.x - start.y, end.x - end.y)
-  before * after < 0 and is_northwest_of(corner, from.mix(to, before / (before - after)))
 }
 
 spec fn is_rounded(figure: Int, volume: Int) -> Bool {

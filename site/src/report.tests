@@ -1,11 +1,9 @@
 import shading { vec2 }
 import ./rules/ways { Place }
-import ./sim/family { with_cub_behind, with_cub_swimming, with_mother_on }
-import ./sim/helpers {
-  add_square, bridge, broken_bridge, loose_span, move_to, open_water, southern_bridge, weak_bridge,
-}
+import ./sim/family { with_cub_behind, with_mother_on }
+import ./sim/helpers { add_square, bridge, broken_bridge, loose_span, open_water, weak_bridge }
 import ./sim/search_model { least_water }
-import ./sim/world { landing_at, run_until, world_with }
+import ./sim/world { run_until, world_with }
 
 test tide_at {
   0  => :slack
@@ -81,49 +79,6 @@ test "a cub's swim is told before a whole bridge, and her landing as everyone's"
   expect run_until(edit world, 5, now => now.family.crossings == 2)
   expect news_of(world).sentence() == "They're all across!"
   expect run_until(edit world, 8, now => news_of(now) == :swell)
-}
-
-test "the page is told of a gap or a swimmer that the news could hide" {
-  var pack = southern_bridge()
-  move_to(edit pack, 5, vec2(0, 17.5))
-  expect Report(world_with(pack)).needs_sheer_news
-  expect not Report(world_with(loose_span())).needs_sheer_news
-  expect Report(world_with(loose_span(), family: with_cub_swimming(vec2(0, 15)))).needs_sheer_news
-  expect not Report(
-    world_with(loose_span(), family: with_cub_swimming(vec2(0, 5)))
-  ).needs_sheer_news
-}
-
-test "the page is told of a gap or a swimmer behind the panel, but not of a bear who stands there" {
-  // The span's western gap is at about (-15, 2).
-  span = world_with(loose_span())
-  expect needs_sheer_panel(span, vec2(-13, 3))
-  expect not needs_sheer_panel(span, vec2(-13, -5)) and not needs_sheer_panel(span, vec2(-17, 9))
-  for (at, is_behind) in [(vec2(-16, -12), true), (vec2(-10, -12), false), (vec2(-15, -2), false)] {
-    world = world_with(loose_span(), family: with_cub_swimming(at))
-    expect needs_sheer_panel(world, vec2(-13, -5)) == is_behind
-  }
-}
-
-test "after a win no gap is marked, and the panel doesn't turn sheer, though the bridge has parted" {
-  var world = landing_at(23_400)
-  expect run_until(edit world, 5, now => now.journey.ending == :won)
-  expect run_until(edit world, 120, now => now.survey.route is none)
-  expect world.shortfall.marked.gaps.is_empty() and not needs_sheer_panel(world, vec2(30, 30))
-}
-
-test "a line is behind the panel just when some point along it is" (
-  x: i8,
-  y: i8,
-  far_x: i8,
-  far_y: i8,
-) {
-  (from, to) = (vec2(F32(x), F32(y)) / 8, vec2(F32(far_x), F32(far_y)) / 8)
-  points = List.filled_by(201, k => from.mix(to, F32(k) / 200))
-  depth = points.map(at => min(-1 - at.x, 2 - at.y)).max() else 0
-  if depth.abs() > 0.1 {
-    expect passes_northwest_of(vec2(-1, 2), from, to) == (depth > 0)
-  }
 }
 
 test "the meters to go are the water that's left, rounded up" {

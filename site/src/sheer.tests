@@ -1,13 +1,19 @@
 // The news and the panel turn sheer on the page, so that they don't hide a bear.
+import shading { vec2 }
 import test_tabs { BrowserTab, css, wait }
 
-import ./app { box_around, figure, open_window }
+import ./app { box_around, figure, open_window, store_best }
+import ./cover { Cover, Look, news_berth, panel_berth }
 import ./draw/bears { places_on }
-import ./sim/world { World }
+import ./draw/viewport { Viewport }
+import ./sim/family { with_mother_at }
+import ./sim/helpers { add_square, bridge, loose_span }
+import ./sim/world { World, world_with }
 
 with test_tabs
 
-fn is_sheer(tab: BrowserTab, part: Str) -> Bool { tab.count(css("{part}.sheer")) == 1 }
+// Over a bear, the words have to fade as well as the background.
+fn is_sheer(tab: BrowserTab, part: Str) -> Bool { tab.count(css("{part}.sheer.faint")) == 1 }
 
 test "the news is sheer over a family that's stranded behind it" {
   set_time_limit(60m)
@@ -50,6 +56,7 @@ fn expect_no_bear_hidden(tab: BrowserTab, twin: World) -> List<(Text, Bool, Bool
       is_near = at_sea.any(bear => box.overlaps(box_around(bear.at, 3, width, height)))
       if is_over or (not is_near and twin.shortfall.marked.gaps.is_empty()) {
         expect (part, width, height, is_sheer(tab, part)) == (part, width, height, is_over)
+        expect tab.count(css("{part}.sheer")) == tab.count(css("{part}.faint"))
         judged.push((part, width < height, is_over))
       }
     }
@@ -79,4 +86,38 @@ test "all through a swim and a crossing, in any window, whatever lies over a bea
 
   // Each part has been both sheer and solid, in both wide windows and tall ones.
   expect Set.of(judged).size == 8
+}
+
+// How the news and the panel would look over a staged world, where they lie in this window.
+fn looks_over(tab: BrowserTab, world: World) -> List<Look> {
+  canvas = tab.bounding_box(css("canvas"))
+  window = vec2(F32(canvas.width), F32(canvas.height))
+  viewport = Viewport(window.x / window.y)
+  [(".news", news_berth), (".ledger", panel_berth)].map(((part, berth)) => {
+    box = tab.bounding_box(css(part))
+    northwest = viewport.place(vec2(F32(box.x), F32(box.y)) / window)
+    southeast = viewport.place(vec2(F32(box.x + box.width), F32(box.y + box.height)) / window)
+    Cover { northwest, southeast }.look(world, berth)
+  })
+}
+
+test "the panel is sheer over a bear on a floe, and neither is for bears and gaps near the middle" {
+  set_time_limit(8m)
+  tab = open_window(600, 400)
+  wait(200ms)
+  var pack = bridge()
+  floe = add_square(edit pack, vec2(-12, -10), 4, 40)
+  standing = world_with(pack, family: with_mother_at(vec2(-12, -10), :floe(floe)))
+  expect looks_over(tab, standing) == [:solid, :faint]
+
+  // They're at their tallest with a best, once the squall has the wind.
+  store_best(tab, 3, 36_000, 1)
+  tab.resize(1200, 800)
+  wait(16s)
+  for x in -17..=17 by 2 {
+    for y in [-2, 2] {
+      world = world_with(loose_span(), family: with_mother_at(vec2(F32(x), F32(y)), none))
+      expect looks_over(tab, world) == [:solid, :solid]
+    }
+  }
 }

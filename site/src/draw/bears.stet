@@ -51,6 +51,9 @@ pub fn draw(edit pass: RenderPass, bears: [Bear], sky: Sky) {
   )
 }
 
+// How far from her middle any part of her is, without her shadow or her ripples.
+pub fn extent(bear: Bear) -> F32 { bear.size() * 1.25 + 0.6 }
+
 // How far from her middle anything of hers is drawn.
 fn Pose.reach(self) -> F32 { @size * 2.8 }
 

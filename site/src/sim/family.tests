@@ -79,6 +79,12 @@ pub fn with_cub_behind(at: Vec2, footing: Place?) -> Family {
   Family { bears: [Bear(0, :west, 3), cub, Bear(2, :west, 6)], goal: :west, crossings: 1, need: 32 }
 }
 
+pub fn with_mother_at(at: Vec2, footing: Place?) -> Family {
+  var family = Family()
+  (family.bears[0].at, family.bears[0].footing) = (at, footing)
+  family
+}
+
 pub fn with_mother_on(footing: Place?, take family: Family) -> Family {
   family.bears[0].footing = footing
   family
