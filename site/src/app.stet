@@ -6,25 +6,11 @@ import widgets/shortcuts { Command }
 import widgets/tooltips { Tooltips }
 import ./button { Button }
 import ./game
+import ./keys { Action, commands }
 import ./report { Report }
 import ./rules/bests { Best }
 import ./rules/journey { Star, clock, spring }
 import ./sim/family { crossings_to_home }
-
-type Action = left | right | up | down | let_go | frost | pause | same_ice | new_ice | help
-
-const commands: List<Command<Action>> = [
-  Command { id: :left, label: "Move the wind left", keys: "left" },
-  Command { id: :right, label: "Move the wind right", keys: "right" },
-  Command { id: :up, label: "Move the wind up", keys: "up" },
-  Command { id: :down, label: "Move the wind down", keys: "down" },
-  Command { id: :let_go, label: "Let the wind go", keys: "escape" },
-  Command { id: :frost, label: "Call a hard frost", keys: "f" },
-  Command { id: :pause, label: "Pause or play", keys: "p" },
-  Command { id: :same_ice, label: "Start again with the same ice", keys: "r" },
-  Command { id: :new_ice, label: "Start again with new ice", keys: "n" },
-  Command { id: :help, label: "Show this help", keys: "?" },
-]
 
 var listener = shortcuts.Listener()
 
@@ -43,10 +29,8 @@ fn perform(chosen: Action) {
   }
 }
 
-// A key that's held down only goes on working if it moves the wind.
 fn press(event: KeyEvent, offered: [Command<Action>]) {
-  chosen = @listener.press(event, offered) else return
-  if not event.repeat or chosen is :left | :right | :up | :down { perform(chosen) }
+  if keys.action_for(event, offered, edit @listener) is some(chosen) { perform(chosen) }
 }
 
 view Page() {
