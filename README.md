@@ -13,7 +13,7 @@ A polar bear waits on one shore of a strait, and her cub on the other. You have 
 - **Mind the tide,** which surges south and then north. Strained seams turn blue, and snap. If the bridge parts, she waits a while for you to mend it, and then walks or swims back. A swimmer dives under any ice in her way, and shows through it as a dark shape.
 - **Call a hard frost** with F or its button, once for each crossing. Every floe gets 5 cm thicker where it lies, so far as the slush goes, and for 30 seconds no white floe wears too thin for her.
 
-The arrow keys take the wind in the middle of the window, and hold it until Escape lets it go. A small diamond shows where they have it, paused or not. To start it somewhere else, let it go, and then move it while paused. P pauses, R starts the same ice afresh, N goes to the next, and ? shows the help. Narwhals and terns pass by, and each short night has northern lights.
+The arrow keys take the wind in the middle of the window, and hold it until Escape lets it go. A small diamond shows where they have it, paused or not. To start it somewhere else, let it go, and then move it while paused. P pauses, R starts the same ice afresh, N goes to the next, and ? shows the help. When a key types a letter that isn't Latin, as on a Russian or Greek keyboard, F, P, R and N go by their places on a US keyboard. A Latin letter counts as itself, wherever its key is. Narwhals and terns pass by, and each short night has northern lights.
 
 Of several fingers on the ice, the first has the wind until it lifts. Any finger can press any button meanwhile, once for each tap. One that slides off a button does nothing, even if it slides back. The help can't be scrolled while a finger has the wind, so "Back to the ice" is always in view.
 
@@ -46,7 +46,7 @@ Of several fingers on the ice, the first has the wind until it lifts. Any finger
 ## The rules
 A *step* is a sixtieth of a second of play. The *ledger* is the game's account of how much ice each floe has. A *survey* works out, at each step, where a bear could walk.
 
-The proofs are about the world, and the news and figures that are worked out from it. That the page shows those, and passes on your keys and touches, is only tested. So are the picture, the motion of the ice and the bears' walking.
+The proofs are about the world, and the news and figures that are worked out from it. That the page shows those, and passes on your keys and touches, is only tested. So are the picture, the motion of the ice and the bears' walking. Fingers are tested in Chromium alone, and other alphabets with made-up key events.
 
 **No crossing counts, and no journey is won, with any bear on ice, swimming or left behind.**
 - Proved: a crossing counts as soon as every bear has landed on the shore that the mother is making for, and never before. A bear who has landed stays there until they set out again. The four crossings go east and west in turn, on 30, 32, 34 and 36 cm, with two, three, four and four bears. They rest only while all are on that shore, and never after the fourth.
@@ -92,7 +92,7 @@ No proof says that the game can't panic or hang. The ledger checks at run time t
 The page's tests look in the picture for each kind of thing, and three play whole journeys to their cards. They run on a software GPU, and the frame rate on a real one hasn't been measured.
 
 ## The code
-In site/src, rules/ has the proved parts, in whole numbers, including the journey's clock and stars, and the bests. sim/ moves the world on the CPU, from world.stet, sim/shortfall.stet finds the gaps, and sim/hard_frost.stet shares out a frost. draw/ has the shaders, from scene.stet, and there are no images. game.stet runs the two, grip.stet says where the wind is held, button.stet has the button that any finger can press, report.stet says what's happening, cover.stet says when the news and the panel are sheer, and app.stet is the page. The folder saved/, at the top, records the type that the bests are kept as.
+In site/src, rules/ has the proved parts, in whole numbers, including the journey's clock and stars, and the bests. sim/ moves the world on the CPU, from world.stet, sim/shortfall.stet finds the gaps, and sim/hard_frost.stet shares out a frost. draw/ has the shaders, from scene.stet, and there are no images. game.stet runs the two, keys.stet says what each key does, grip.stet says where the wind is held, button.stet has the button that any finger can press, report.stet says what's happening, cover.stet says when the news and the panel are sheer, and app.stet is the page. The folder saved/, at the top, records the type that the bests are kept as.
 
 The world repeats exactly from its seed, but any change to sim/ changes how it plays out. One page test needs a crossing before sunset, three tests need a swim with seed 5, and one needs the first ice's two short routes at 77 and 79 s. Others need the way that journeys play out on ice 1 to 5, 8 and 24, the slush and the floes on ice 7, and a scripted player's win on ice 20. So after such a change you may have to choose other seeds.
 
