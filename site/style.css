@@ -28,6 +28,10 @@ canvas:active { cursor: grabbing; }
   pointer-events: none;
 }
 
+/* A touch that starts on a button stays the button's, even if its icon changes or another finger moves. */
+button { touch-action: none; }
+button svg { pointer-events: none; }
+
 .buttons { top: 12px; right: 12px; display: flex; padding: 2px; pointer-events: auto; }
 
 .news {

@@ -8,7 +8,7 @@ pub view Button(on.press, children: view(), ...button) {
 
   <button
     on.click={if is_by_key_or_mouse(event) { on.press() }}
-    on.pointerdown={if is_finger(event) { @fingers.add(event.id) }}
+    on.pointerdown={if is_finger(event) and event.button == 0 { @fingers.add(event.id) }}
     on.pointermove={if not is_inside(event) { @fingers.swap_remove(event.id) }}
     on.pointercancel={@fingers.swap_remove(event.id)}
     on.pointerup={if @fingers.swap_remove(event.id) { on.press() }}
