@@ -131,6 +131,11 @@ pub fn World.call_frost(edit self) {
     any kept in @frosts { kept.crossings == frost.crossings }
   }
 
+  // Its 30 seconds start now.
+  claim if was_ready {
+    @frosts.last() == Frost { crossings: @family.crossings, steps: @steps }
+  }
+
   // It isn't taking the wind, and it leaves the clock, the stars and the bears alone.
   claim identical(self, World {
     ..old self,
@@ -160,6 +165,7 @@ pub fn World.call_frost(edit self) {
 // `pointer` is where the player is holding the wind, if they are.
 pub fn World.step(edit self, pointer: Vec2?) {
   claim @journey.seed == (old @journey).seed
+  claim if (old @journey).ending != :lost { @steps == old @steps + 1 }
 
   // Each step of play is counted, and so is any bear's swim, and nothing later changes the result.
   claim if (old @journey).ending is none {
