@@ -31,11 +31,11 @@ fn Cover.is_over(self, bear: Bear) -> Bool { @distance_to(bear.at) < bears.exten
 
 fn Cover.distance_to(self, at: Vec2) -> F32 { (at - at.max(@northwest).min(@southeast)).length() }
 
-// A ring that's beyond the limit may be much wider than the berth.
+// A ring that's beyond the limit may be much wider than the berth. Its line is under 40 cm thick.
 fn Cover.is_near(self, gap: Gap, berth: F32) -> Bool {
-  Cover { northwest: @northwest - berth, southeast: @southeast + berth }.is_crossed(
-    gap.west, gap.east,
-  ) or [gap.west, gap.east].any(brink => @distance_to(brink) < marks.radius_at(brink) + 0.4)
+  around = Cover { northwest: @northwest - berth, southeast: @southeast + berth }
+  around.is_crossed(gap.west, gap.east)
+    or [gap.west, gap.east].any(brink => @distance_to(brink) < marks.radius_at(brink) + 0.4)
 }
 
 // A line misses a rectangle just when it's wholly to one side, or has all four corners on one side.

@@ -271,6 +271,7 @@ test "a frost in a wild wind, with thick floes left riding, keeps every rule" {
 
 fn run_for(edit world: World, seconds: Int) { _ = run_until(edit world, seconds, _ => false) }
 
+// By then the tide has carried one of them beyond the limit, where its snow is dimmed.
 test "the three floes that a frost turns white on ice 7 are still white half a minute later" {
   set_time_limit(2m)
   var world = World(7)
