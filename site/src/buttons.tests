@@ -103,6 +103,8 @@ test "New ice moves on by just one, however it's pressed, and by none if the fin
   expect_ice(tab, 10)
   tab.press_in("New ice", "enter")
   expect_ice(tab, 11)
+  tab.press("space")  // The button still has the focus.
+  expect_ice(tab, 12)
 }
 
 fn expect_ice(tab: BrowserTab, seed: Int) {

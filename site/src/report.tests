@@ -92,6 +92,17 @@ test "the meters to go are the water that's left, rounded up" {
   }
 }
 
+test "a minute of my own wind on ice 12 always leaves the same ice, figures and news" {
+  set_time_limit(2m)
+  var world = World(12)
+  for _ in 0..1800 { world.step(vec2(-10, 0)) }
+  for _ in 0..1800 { world.step(vec2(10, 0)) }
+  expect world.journey.first_holder == :player
+  expect world.pack.floes.size == 162 and world.pack.ice.slush == 58_357_056
+  expect Report(world).ice == Tally { thick: 69, thin: 132, slush: 59 }
+  expect Report(world).news.sentence() == "15 m to go. Link white floes from shore to shore."
+}
+
 // The news about the bridge, whatever the meters are.
 fn kind_of_news(world: World) -> News {
   if news_of(world) is :gap(_) { News.gap(1) } else { news_of(world) }

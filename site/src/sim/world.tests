@@ -121,6 +121,23 @@ test "the wind alone plays a journey to its end, and every step keeps the rules"
   expect landings == crossings and world.pack.ice.slush == slush
 }
 
+test "with a frost as soon as each one is ready, the squall wins on ice 7, the same to the step" {
+  set_time_limit(10m)
+  var world = World(7), calls = List<Size>(), landings = List<Size>()
+  while world.journey.ending is none {
+    world.step(none)
+    if world.family.crossings > landings.size { landings.push(world.journey.steps) }
+    if world.journey.steps >= 60 and world.frost_state() == :ready {
+      world.call_frost()
+      calls.push(world.journey.steps)
+    }
+  }
+
+  expect calls == [60, 6396, 11_888, 19_249] and landings == [5494, 10_986, 18_347, 22_519]
+  expect world.journey.ending == :won and world.journey.is_helped()
+  expect world.pack.ice.slush == 31_890_090
+}
+
 test "a cub's swim is remembered after she's ashore" {
   var world = world_with(bridge(), family: with_cub_behind(vec2(14, 5), none))
   expect run_until(edit world, 10, now => now.family.bears[1].footing is not none)
