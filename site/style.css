@@ -6,7 +6,7 @@ html, body { height: 100%; overflow: hidden; background: #0a2238; }
 canvas { position: fixed; inset: 0; width: 100%; height: 100%; touch-action: none; cursor: grab; }
 canvas:active { cursor: grabbing; }
 
-/* The wind can be dragged through the panels. */
+/* The wind can be dragged through the glass. */
 .glass {
   position: fixed;
   margin: 0;
@@ -46,14 +46,14 @@ button svg { pointer-events: none; }
 .news small { display: block; color: #a9c8db; }
 
 /* The news and the panel let a gap's mark or a bear show through. They turn sheer at once, and solid gently. */
-.news, .ledger { transition: background 0.4s, opacity 0.4s; }
+.news, .panel { transition: background 0.4s, opacity 0.4s; }
 .sheer {
   background: rgb(8 32 54 / 0.45);
   text-shadow: 0 0 2px #082036, 0 0 3px #082036, 0 0 4px #082036;
   transition: none;
 }
 .faint { background: rgb(8 32 54 / 0.25); text-shadow: 0 0 1px #082036, 0 0 2px #082036, 0 0 2px #082036; opacity: 0.6; }
-.ledger.sheer :is(dt, .helped) { color: inherit; }
+.panel.sheer :is(dt, .helped) { color: inherit; }
 
 /* The card takes the news's place. */
 .ending {
@@ -83,14 +83,14 @@ button svg { pointer-events: none; }
 .stars .lit { color: var(--gold); fill: currentColor; }
 .earned { font-size: 1.8rem; line-height: 1; }
 
-.bridged, .ending strong, .ledger .running { color: var(--gold); }
+.bridged, .ending strong, .panel .running { color: var(--gold); }
 
-.ledger { top: 12px; left: 12px; display: grid; gap: 8px; width: 12rem; padding: 10px 14px 12px; font-size: 0.78rem; }
-.ledger h1 { margin: 0; font-size: 1.1rem; font-weight: 400; white-space: nowrap; }
-.ledger dl { display: block; margin: 0; }
-.ledger dl div { display: flex; justify-content: space-between; }
-.ledger dt { color: var(--ice, #a9c8db); font-size: inherit; }
-.ledger dd { margin: 0; font-variant-numeric: tabular-nums; }
+.panel { top: 12px; left: 12px; display: grid; gap: 8px; width: 12rem; padding: 10px 14px 12px; font-size: 0.78rem; }
+.panel h1 { margin: 0; font-size: 1.1rem; font-weight: 400; white-space: nowrap; }
+.panel dl { display: block; margin: 0; }
+.panel dl div { display: flex; justify-content: space-between; }
+.panel dt { color: var(--ice, #a9c8db); font-size: inherit; }
+.panel dd { margin: 0; font-variant-numeric: tabular-nums; }
 
 .helped { margin: 0; color: #a9c8db; font-style: italic; }
 
@@ -101,8 +101,8 @@ button svg { pointer-events: none; }
 .shares span { border-radius: 3px; background: var(--ice); }
 
 @media (max-width: 700px), (max-height: 500px) {
-  .ledger { gap: 4px; padding-block: 6px 9px; font-size: 0.7rem; line-height: 1.25; }
-  .ledger .volumes { display: none; }
+  .panel { gap: 4px; padding-block: 6px 9px; font-size: 0.7rem; line-height: 1.25; }
+  .panel .volumes { display: none; }
   .news { font-size: 0.85rem; }
   .ending { gap: 3px; padding: 8px 10px 10px; font-size: 0.8rem; line-height: 1.25; }
   .ending h2 { font-size: 1.2rem; }
@@ -111,7 +111,7 @@ button svg { pointer-events: none; }
 
 /* In a very short window, the panel's rows close up to stay above the bear. */
 @media (max-height: 350px) {
-  .ledger { line-height: 1.1; }
+  .panel { line-height: 1.1; }
 }
 
 /* In a tall or small window, the card and the buttons move aside from the panel and the den. */
@@ -122,10 +122,10 @@ button svg { pointer-events: none; }
   .ending { left: auto; right: 12px; width: min(21rem, 100% - 12rem - 36px); }
 }
 
-/* A narrow window has the bears at the middle of its top and bottom, so the panels make room. */
+/* A narrow window has the bears at the middle of its top and bottom, so the panel, the buttons and the news make room. */
 @media (max-width: 430px) {
-  .ledger { top: 6px; left: 6px; width: calc(50% - 18px); padding-inline: 9px; }
-  .ledger h1 { font-size: 0.9rem; white-space: normal; }
+  .panel { top: 6px; left: 6px; width: calc(50% - 18px); padding-inline: 9px; }
+  .panel h1 { font-size: 0.9rem; white-space: normal; }
   .buttons { top: 6px; right: 6px; }
   .news { bottom: 6px; max-width: calc(100% - 12px); padding: 5px 8px; font-size: 0.75rem; }
   .news small { font-size: inherit; }

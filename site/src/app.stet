@@ -50,7 +50,7 @@ view Page() {
     if game.has_gpu == false {
       <p class="glass news">"This page needs a browser that has WebGPU."</p>
     } else if game.latest is some(latest) {
-      <Ledger latest={latest}/>
+      <Panel latest={latest}/>
       <Buttons/>
       if game.marker is some(at) {
         <div class="marker" style.left="{at.x * 100}%" style.top="{at.y * 100}%"></div>
@@ -66,9 +66,9 @@ view Page() {
   </main>
 }
 
-view Ledger(latest: Report) {
+view Panel(latest: Report) {
   <section
-    class="glass ledger"
+    class="glass panel"
     class.sheer={game.panel_look != :solid}
     class.faint={game.panel_look == :faint}
   >

@@ -69,7 +69,7 @@ fn colors_near(tab: BrowserTab, at: Vec2) -> List<TestColor> {
   [vec2(0.4, 0), vec2(-0.2, 0.35), vec2(-0.2, -0.35)].map(step => color_at(tab, at + step))
 }
 
-// The middling color near a place, so that a speck of frost doesn't count.
+// The middling color near a place, so that a white speck doesn't count.
 fn color_around(tab: BrowserTab, at: Vec2) -> TestColor {
   colors_near(tab, at).sorted_by(color => color.r)[1]
 }
@@ -251,11 +251,11 @@ test "terns fly over the water, narwhals swim under it, and slush floats on it" 
   expect 1 < specks < open_water(world).size / 3
 }
 
-pub fn figures(tab: BrowserTab) -> List<Text> { tab.texts(css(".ledger dd")) }
+pub fn figures(tab: BrowserTab) -> List<Text> { tab.texts(css(".panel dd")) }
 
 // The panel's figure that has this label, if it shows one.
 pub fn figure(tab: BrowserTab, label: Str) -> Text? {
-  figures(tab)[try tab.texts(css(".ledger dt")).find(label)]
+  figures(tab)[try tab.texts(css(".panel dt")).find(label)]
 }
 
 fn news(tab: BrowserTab) -> Text { tab.texts(css(".news span")).join("") }
@@ -310,8 +310,8 @@ test "the panel turns sheer just in a window where it lies over a gap" {
     tab.resize(width, height)
     wait(200ms)
     ring = box_around(gap.west, 0.9, width, height)
-    expect tab.bounding_box(css(".ledger")).overlaps(ring) == covers
-    expect tab.count(css(".ledger.sheer")) == (if covers { 1 } else { 0 })
+    expect tab.bounding_box(css(".panel")).overlaps(ring) == covers
+    expect tab.count(css(".panel.sheer")) == (if covers { 1 } else { 0 })
   }
 }
 
@@ -546,7 +546,7 @@ test "after a reload, the panel shows this ice's bests and no other's, or none i
   store_best(tab, 7, 19_800, 3)
   tab.reload()
   wait(200ms)
-  expect figure(tab, "Best") == "5:30" and stars_in(tab, ".ledger") == 3
+  expect figure(tab, "Best") == "5:30" and stars_in(tab, ".panel") == 3
   tab.press("n")
   wait(200ms)
   expect figure(tab, "Ice") == "8" and figure(tab, "Best") is none
@@ -596,7 +596,7 @@ fn expect_ridges_and_seams_shown(tab: BrowserTab, twin: World, line: [Vec2]) {
     .map((pair, seam) => seam.ends(pair, twin.pack.floes))
     .map(((from, to)) => from.mix(to, 0.5))
 
-  // Some needles of frost are in shade, so this goes by the mean.
+  // Some of a seam's needles are in shade, so this goes by the mean.
   expect middles.filter(is_in_view)[..6].sum(at => color_at(tab, at).r) / 6 > 195
 }
 
@@ -775,7 +775,7 @@ test "on a small phone, the figures don't hide the bear" {
   tab = open_window(36 * 9, 54 * 9)
   wait(300ms)
   bear = BoundingBox { x: 19.5 * 9, y: 8.5 * 9, width: 1, height: 1 }
-  expect not tab.bounding_box(css(".ledger")).overlaps(bear)
+  expect not tab.bounding_box(css(".panel")).overlaps(bear)
 }
 
 test "no panel lies over the den or a bear's place on either shore, from a phone to a desktop" {
@@ -792,7 +792,7 @@ test "no panel lies over the den or a bear's place on either shore, from a phone
       for bear in Family().bears {
         at = viewport.turn(bear.at / viewport.camera.size + 0.5) * window
         back = BoundingBox { x: F64(at.x - 6), y: F64(at.y - 6), width: 12, height: 12 }
-        for panel in [".ledger", ".news", ".buttons"] {
+        for panel in [".panel", ".news", ".buttons"] {
           expect not tab.bounding_box(css(panel)).overlaps(back)
           expect not tab.overflows_horizontally(css(panel))
         }
@@ -815,7 +815,7 @@ test "on a phone, buttons that are wide enough for a finger keep clear of the pa
   for (width, height) in [(320, 480), (320, 600), (360, 740), (375, 667), (390, 844)] {
     tab.resize(width, height)
     buttons = tab.bounding_box(css(".buttons"))
-    expect not buttons.overlaps(tab.bounding_box(css(".ledger")))
+    expect not buttons.overlaps(tab.bounding_box(css(".panel")))
     expect not buttons.overlaps(box_around(den.middle, den.radius, width, height))
   }
 }

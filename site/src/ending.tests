@@ -91,7 +91,7 @@ test "a win of my own gets its card, is saved, and leaves the whole family in si
   expect card(tab) == [] and figures(tab)[..4] == ["20", "0 of 4", "0:00 of 10:00", "30 cm"]
   tab.reload()
   wait(200ms)
-  expect figure(tab, "Best") == "5:59" and stars_in(tab, ".ledger") == 3
+  expect figure(tab, "Best") == "5:59" and stars_in(tab, ".panel") == 3
 }
 
 test "a watcher's journey is helped, earns and saves nothing, and is followed by the next ice" {
@@ -141,7 +141,7 @@ test "when spring comes first, the world stands still behind the card" {
     tab.resize(width, height)
     box = tab.bounding_box(css(".ending"))
     expect not box.overlaps(box_around(den.middle, den.radius, width, height))
-    expect not tab.bounding_boxes(css(".ledger, .buttons")).any(panel => panel.overlaps(box))
+    expect not tab.bounding_boxes(css(".panel, .buttons")).any(panel => panel.overlaps(box))
   }
 
   // The card's buttons work with a second finger too, unless it slides off.

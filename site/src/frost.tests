@@ -131,7 +131,7 @@ test "in each window, the button works by touch and by keyboard, and all five ar
     expect boxes.size == 5
     for box in boxes {
       expect box.x > 0 and box.x + box.width < F64(width)
-      expect not box.overlaps(tab.bounding_box(css(".ledger")))
+      expect not box.overlaps(tab.bounding_box(css(".panel")))
       expect not box.overlaps(box_around(den.middle, den.radius, width, height))
     }
   }

@@ -149,7 +149,7 @@ fn play_on(canvas: HTMLCanvasElement, edit world: World) {
     // They're measured with their new words, before the browser shows them.
     await next_draw()
     @news_look = cover_of(".news", viewport)?.look(world, news_berth) else :solid
-    @panel_look = cover_of(".ledger", viewport)?.look(world, panel_berth) else :solid
+    @panel_look = cover_of(".panel", viewport)?.look(world, panel_berth) else :solid
     if world.steps_to_next_ice == 0 { start_next_ice() }
   }
 }

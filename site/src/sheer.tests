@@ -50,7 +50,7 @@ fn expect_no_bear_hidden(tab: BrowserTab, twin: World) -> List<(Text, Bool, Bool
   for (width, height) in windows {
     tab.resize(width, height)
     wait(100ms)
-    for part in [".news", ".ledger"] {
+    for part in [".news", ".panel"] {
       box = tab.bounding_box(css(part))
       is_over = places.any(at => box.overlaps(box_around(at, 0.01, width, height)))
       is_near = at_sea.any(bear => box.overlaps(box_around(bear.at, 3, width, height)))
@@ -93,7 +93,7 @@ fn looks_over(tab: BrowserTab, world: World) -> List<Look> {
   canvas = tab.bounding_box(css("canvas"))
   window = vec2(F32(canvas.width), F32(canvas.height))
   viewport = Viewport(window.x / window.y)
-  [(".news", news_berth), (".ledger", panel_berth)].map(((part, berth)) => {
+  [(".news", news_berth), (".panel", panel_berth)].map(((part, berth)) => {
     box = tab.bounding_box(css(part))
     northwest = viewport.place(vec2(F32(box.x), F32(box.y)) / window)
     southeast = viewport.place(vec2(F32(box.x + box.width), F32(box.y + box.height)) / window)

@@ -67,7 +67,7 @@ fn Plate.new(pack: Pack, id: FloeId, need: Size) -> Plate {
 
 // Whether a floe would count, if it weren't beyond the limit.
 pub fn is_dimmed(pack: Pack, id: FloeId, need: Size) -> Bool {
-  pack.ice.slab(id).carries(need) and not lookout.is_in_range(pack.floes[id])
+  pack.ice.slab(id).carries(need) and not lookout.is_within_limits(pack.floes[id])
 }
 
 fn plates_of(pack: Pack, need: Size) -> List<Plate> {
@@ -148,15 +148,15 @@ fn Plate.top_at(self, at: Vec2, sky: Sky) -> Rgba? {
   (color.rgb() + sky.aurora(at) * 0.15).with_alpha(color.a * @opacity * sky.cover(outside))
 }
 
-// Jostling gives thin ice a raised white rim. Inside, it has frost and hairline cracks.
+// Jostling gives thin ice a raised white rim. Inside, it has white specks and hairline cracks.
 fn Plate.thin_ice_at(self, spot: Vec2, outside: F32, sky: Sky) -> Rgba {
   grain = spot + @grain
   cloud = snow.lumps(grain * 0.8)
   rim = smoothstep(-0.07 - cloud * 0.12, -0.02, outside)
   margin = exp(min(outside, 0) * 2.5)
   crack = smoothstep(0.012, 0, abs(noise(grain * vec2(0.3, 0.5)) + cloud * 0.1 - 0.55))
-  frost = smoothstep(0.72, 0.95, noise(grain * 11)) * smoothstep(0.45, 0.7, cloud)
-  white = saturate(rim * (0.25 + @strength * 0.4) + margin * 0.08 + crack * 0.12 + frost * 0.3)
+  specks = smoothstep(0.72, 0.95, noise(grain * 11)) * smoothstep(0.45, 0.7, cloud)
+  white = saturate(rim * (0.25 + @strength * 0.4) + margin * 0.08 + crack * 0.12 + specks * 0.3)
   body = dark_ice.mix(gray_ice, saturate(@strength * 1.2 - 0.45 + cloud * 0.45))
   (body.mix(snow.color, white) * sky.level_light()).with_alpha(
     saturate(mix(0.35, 0.9, @strength) + white)

@@ -3,7 +3,7 @@
 import gpu
 import graphics { RenderPass }
 import shading { Quad, Rgba, Vec2, abs, rgb, vec2 }
-import ../sim/lookout { range }
+import ../sim/lookout { limit }
 import ../sim/sea
 import ./sky { Sky }
 
@@ -15,7 +15,7 @@ const half_length: F32 = 23
 
 pub fn draw(edit pass: RenderPass, sky: Sky) {
   pass.draw_quads(
-    gpu.Buffer.of([-range, range]),
+    gpu.Buffer.of([-limit, limit]),
     :alpha,
     y => Quad.stroke(vec2(-half_length, y), vec2(half_length, y), sky.pixel * 2),
     (pixel, _) => color_at(pixel.position_2d(), sky),
@@ -23,6 +23,6 @@ pub fn draw(edit pass: RenderPass, sky: Sky) {
 }
 
 fn color_at(at: Vec2, sky: Sky) -> Rgba {
-  outside = max(abs(abs(at.y) - range) - sky.pixel * 0.8, sea.inland(at))
+  outside = max(abs(abs(at.y) - limit) - sky.pixel * 0.8, sea.inland(at))
   pale.with_alpha(sky.cover(outside) * 0.7)
 }

@@ -23,7 +23,7 @@ pub fn draw(edit pass: RenderPass, gaps: [Gap], sky: Sky) {
 }
 
 // A brink that's beyond the limit may be out of the window, so its ring reaches back into view.
-pub fn radius_at(brink: Vec2) -> F32 { ring_radius + max(abs(brink.y) - lookout.range, 0) }
+pub fn radius_at(brink: Vec2) -> F32 { ring_radius + max(abs(brink.y) - lookout.limit, 0) }
 
 // Half the width of a line, which is never too fine for a small window.
 fn stroke(sky: Sky) -> F32 { max(0.08, sky.pixel) }

@@ -8,7 +8,7 @@ import ./air { Air }
 import ./bears
 import ./den
 import ./floes
-import ./frost
+import ./seams
 import ./land
 import ./limits
 import ./marks
@@ -81,7 +81,7 @@ fn Scene.draw_map(self, edit pass: RenderPass, world: World, sky: Sky) {
   swimmers = world.family.bears.filter(bear => bear.footing is none)
   bears.draw(edit pass, swimmers, sky)
   floes.draw(edit pass, world.pack, world.need(), sky)
-  frost.draw(edit pass, world.pack, sky)
+  seams.draw(edit pass, world.pack, sky)
   prints.draw(edit pass, world.family.prints, sky)
   ridges.draw(edit pass, world.pack, world.need(), sky)
   rime.draw(edit pass, world, sky)

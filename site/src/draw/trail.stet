@@ -15,7 +15,7 @@ import ./sky { Sky }
 const gold = rgb(1.5, 0.62, 0.06)
 const white_gold = rgb(3, 2.2, 0.7)
 const navy = rgb(0.002, 0.01, 0.06)
-const frost_white = rgb(1.1, 1.25, 1.4)
+const rim_white = rgb(1.1, 1.25, 1.4)
 const halo_radius: F32 = 2.2
 const strokes_per_floe = 5
 const dot_radius: F32 = 0.24
@@ -54,7 +54,7 @@ fn draw_dots(edit pass: RenderPass, places: [Vec2], sky: Sky) {
 
 // A dot's dark center stands out by day, and its rim, which has its own light, by night.
 fn dot_at(distance: F32, sky: Sky) -> Rgba {
-  frost_white.mix(navy, sky.cover(distance - 0.135)).with_alpha(sky.cover(distance - dot_radius))
+  rim_white.mix(navy, sky.cover(distance - 0.135)).with_alpha(sky.cover(distance - dot_radius))
 }
 
 // The middle of a floe, or a little way up a shore from where a step meets it.

@@ -159,7 +159,7 @@ fn Bear.take_step(edit self, step: Step, seconds: F32) {
 // In the end she gives up, and walks back if she can. She won't be carried out of sight.
 fn Bear.wait_on_ice(edit self, way_home: Step?, seconds: F32) {
   @waited += seconds
-  if @waited < patience and @at.y.abs() < lookout.range { return @stand(seconds) }
+  if @waited < patience and @at.y.abs() < lookout.limit { return @stand(seconds) }
   if way_home is some(step) { @take_step(step, seconds) } else { @head_home(seconds) }
 }
 

@@ -8,8 +8,8 @@ import ./contacts { Contact }
 import ./floe { Floe, Floes }
 import ./pack { Pack }
 
-// The bear keeps to the stretch of the strait that every window shows.
-pub const range: F32 = 17
+// A floe counts only within this many meters north or south of the middle. Every window shows that.
+pub const limit: F32 = 17
 
 const half_centimeters: [Vec2; 4] = [
   vec2(-0.005, -0.005), vec2(0.005, -0.005), vec2(-0.005, 0.005), vec2(0.005, 0.005),
@@ -23,20 +23,20 @@ pub fn place_of(point: Point) -> Vec2 { vec2(F32(point.x), F32(point.y)) / 100 }
 
 pub fn outlines(floes: Floes) -> Outlines {
   claim every id: FloeId {
-    result.has(id) == (floes.get(id) is some(floe) and is_in_range(floe))
+    result.has(id) == (floes.get(id) is some(floe) and is_within_limits(floe))
   }
 
   claim every id, outline in result { outline == outline_of(floes[id]) }
 
   var charted: Outlines = Map()
   for id, floe in floes {
-    if is_in_range(floe) { charted[id] = outline_of(floe) }
+    if is_within_limits(floe) { charted[id] = outline_of(floe) }
   }
 
   charted
 }
 
-pub fn is_in_range(floe: Floe) -> Bool { floe.at.y.abs() < range }
+pub fn is_within_limits(floe: Floe) -> Bool { floe.at.y.abs() < limit }
 
 fn outline_of(floe: Floe) -> Outline { Outline { corners: floe.outline.corners.map(point_of) } }
 

@@ -52,7 +52,7 @@ fn firm_places(pack: Pack, need: Size) -> List<Place> {
   var places: List<Place> = [:shore(:west), :shore(:east)]
   for id, floe in pack.floes {
     if floe.ride is not none { continue }
-    if lookout.is_in_range(floe) and pack.ice.slab(id).carries(need) { places.push(:floe(id)) }
+    if lookout.is_within_limits(floe) and pack.ice.slab(id).carries(need) { places.push(:floe(id)) }
   }
 
   places

@@ -44,7 +44,7 @@ fn is_adrift(pack: Pack, survey: Survey, id: FloeId) -> Bool {
   floe = pack.floes.get(id) else return false
   is_linked =
     survey.ways_to(:west).lead_from(:floe(id)) or survey.ways_to(:east).lead_from(:floe(id))
-  floe.at.y.abs() < lookout.range and not is_linked
+  floe.at.y.abs() < lookout.limit and not is_linked
 }
 
 // It goes farther for a floe that has more ice, and farther still for one that's already thick.

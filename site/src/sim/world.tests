@@ -296,7 +296,7 @@ test "the three floes that a frost turns white on ice 7 are still white half a m
   before = copy world.pack.ice
   world.call_frost()
   whitened = world.pack.floes.keys().filter(id => {
-    lookout.is_in_range(world.pack.floes[id])
+    lookout.is_within_limits(world.pack.floes[id])
       and world.pack.ice.slab(id).carries(30)
       and not before.slab(id).carries(30)
   })
