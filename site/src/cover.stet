@@ -3,7 +3,7 @@ import shading { Vec2, vec2 }
 import ./draw/bears
 import ./draw/marks
 import ./sim/bear { Bear }
-import ./sim/lookout { Gap }
+import ./sim/shortfall { Gap }
 import ./sim/world { World }
 
 // A gap's dashes reach less than a meter from its line. The news grows and shrinks with its words,

@@ -2,7 +2,8 @@
 import gpu
 import graphics { RenderPass }
 import shading { Quad, Rgba, Vec2, abs, fract, rgb }
-import ../sim/lookout { Gap }
+import ../sim/lookout
+import ../sim/shortfall { Gap }
 import ./shapes
 import ./sky { Sky }
 

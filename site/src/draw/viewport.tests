@@ -57,7 +57,7 @@ test "every new cub starts outside a window of any shape, and walks in over land
       expect (family.bears[rank].at - before).length() < 0.051 and sea.inland(before) > 1
     }
 
-    expect (family.bears[rank].at - lookout.headland(family.goal)).length() < 9
+    expect (family.bears[rank].at - sea.headland(family.goal)).length() < 9
   }
 }
 

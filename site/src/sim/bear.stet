@@ -5,9 +5,9 @@ import ../rules/ice { FloeId, Ice }
 import ../rules/route { Survey }
 import ../rules/ways { Place, Step }
 import ./den
-import ./lookout { headland, place_of }
+import ./lookout { place_of }
 import ./pack { Pack }
-import ./sea
+import ./sea { headland }
 
 const trotting_speed: F32 = 3
 const strolling_speed: F32 = 1.1

@@ -1,9 +1,9 @@
 // Measures the pack in whole centimeters, for the rules to say where the bear can go.
 import shading { Vec2, vec2 }
-import ../rules/chart { Outline, Outlines, Point, Side }
+import ../rules/chart { Outline, Outlines, Point }
 import ../rules/ice { FloeId }
 import ../rules/route { Survey, is_bridge }
-import ../rules/ways { Step, Ways }
+import ../rules/ways { Step }
 import ./contacts { Contact }
 import ./floe { Floe, Floes }
 import ./pack { Pack }
@@ -58,37 +58,4 @@ fn touches_at(contact: Contact) -> List<Step> {
   (pair, at) = (contact.pair, contact.overlap.at)
   offsets = if pair.other is :shore(_) { half_centimeters[..] } else { [Vec2.zero()][..] }
   offsets.map(offset => Step { from: :floe(pair.floe), to: pair.other, at: point_of(at + offset) })
-}
-
-// The tip of each shore, where the strait is narrowest.
-pub fn headland(side: Side) -> Vec2 {
-  if side == :west { vec2(-15.1, 1.5) } else { vec2(15.2, -1.5) }
-}
-
-// A stretch of water, from its brink on the way from the west shore to the one on the way east.
-pub data Gap { west: Vec2, east: Vec2 }
-
-pub fn Gap.width(self) -> F32 { (@east - @west).length() }
-
-// The nearest corners of the two arms of a bridge between the headlands, where the squall builds.
-pub fn gap(pack: Pack, found: Survey) -> Gap {
-  var narrowest = Gap { west: headland(:west), east: headland(:east) }
-  eastern = brinks(pack, found.ways_to(:east))
-  for west in brinks(pack, found.ways_to(:west)) {
-    for east in eastern {
-      if (east - west).length() < narrowest.width() { narrowest = Gap { west, east } }
-    }
-  }
-
-  narrowest
-}
-
-// A shore's headland, and the corners of the floes that lead to that shore.
-fn brinks(pack: Pack, ways: Ways) -> List<Vec2> {
-  var places: List<Vec2> = [headland(ways.goal)]
-  for place, _ in ways.next {
-    if place is :floe(id) { places.extend(pack.floes[id].outline.corners) }
-  }
-
-  places
 }

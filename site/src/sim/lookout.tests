@@ -1,3 +1,4 @@
+import ../rules/chart { Side }
 import ./contacts
 import ./dice { Dice }
 import ./helpers { add_square, bridge, full_ebb, jumble, open_water, run }
@@ -73,16 +74,6 @@ test "a long floe is linked to a shore by the slightest touch that has to count"
 test "a survey of a jumble of whole and cracked floes agrees with a plain search" (seed: Int) {
   pack = jumble(seed, 22, 1)
   expect_same_links(survey(pack, 30), pack, 30)
-}
-
-test "the gap is the water between the two arms of a bridge" {
-  var pack = bridge()
-  pack.floes[3].at.y = 12
-  pack.floes[3].lay_out()
-  pack.contacts = contacts.find(pack.floes)
-  expect survey(pack, 30).route is none
-  expect gap(pack, survey(pack, 30)).width().is_near(3.64, 0.01)
-  expect gap(open_water(), survey(open_water(), 30)).width().is_near(30.4, 0.1)
 }
 
 test "a bridge lasts through slack water, and the ebb pulls it apart" {

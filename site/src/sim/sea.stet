@@ -34,6 +34,11 @@ pub fn inland(at: Vec2) -> F32 {
   max(coast.x - at.x, at.x - coast.y)
 }
 
+// The tip of each shore, where the strait is narrowest.
+pub fn headland(side: Side) -> Vec2 {
+  if side == :west { vec2(-15.1, 1.5) } else { vec2(15.2, -1.5) }
+}
+
 // The knots of a coast, from north to south.
 pub fn coastline(side: Side) -> List<Vec2> {
   List.filled_by(knot_count, k => {

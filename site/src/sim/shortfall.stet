@@ -3,12 +3,17 @@
 import shading { Vec2, saturate }
 import ../rules/route { Survey }
 import ../rules/ways { Place }
-import ./lookout { Gap }
+import ./lookout
 import ./pack { Pack }
 import ./sea
 
 // The marks keep to their chain until another is this many meters better.
 const leeway: F32 = 0.5
+
+// A stretch of water, from its brink on the way from the west shore to the one on the way east.
+pub data Gap { west: Vec2, east: Vec2 }
+
+pub fn Gap.width(self) -> F32 { (@east - @west).length() }
 
 // `places` run from the west shore to the east. There's a gap wherever the survey doesn't link one
 // to the next, even if it has no width.
