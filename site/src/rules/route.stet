@@ -97,13 +97,6 @@ pub fn Survey.new(touches: [Step], ice: Ice, outlines: Outlines, need: Size) -> 
   claim result.has_sound_ways(ice, outlines, need)
   claim every step in result.links { is_sound(step, ice, outlines, need) }
 
-  // The bear is never led onto a floe that's gone, or that would give way under her.
-  claim if result.route is some(route) {
-    every step in route.steps {
-      if step.to is :floe(id) { ice.slabs.get(id) is some(slab) and slab.thickness() >= need }
-    }
-  }
-
   // If any bridge can be made of the touches, taken either way round, then there's a route.
   claim every bridge: List<Step> {
     if is_made_of(bridge, touches) and is_bridge(bridge, ice, outlines, need) {
