@@ -1,9 +1,8 @@
 import shading { direction }
 import ./draw/bears { places_on }
 import ./sim/dice { Dice }
-import ./sim/family { with_cub_swimming }
-import ./sim/helpers { loose_span, move_to, southern_bridge }
-import ./sim/world { landing_at, run_until, world_with }
+import ./sim/helpers { run_until }
+import ./sim/staged { landing_at, loose_span, move_to, southern_bridge, with_bear, world_with }
 
 // This is where the news lies at 1200 by 800.
 const news = Cover { northwest: vec2(-8.5, 14.7), southeast: vec2(8.5, 17.4) }
@@ -16,7 +15,7 @@ test "the news is sheer for a gap or a swimmer that it could hide" {
   expect news.look(world_with(pack), news_berth) == :sheer
   expect news.look(world_with(loose_span()), news_berth) == :solid
   for (at, is_behind) in [(vec2(0, 15), true), (vec2(0, 5), false), (vec2(15, 15), false)] {
-    world = world_with(loose_span(), family: with_cub_swimming(at))
+    world = world_with(loose_span(), family: with_bear(1, at, none))
     expect news.look(world, news_berth) == if is_behind { :faint } else { :solid }
   }
 }
@@ -29,14 +28,14 @@ test "the panel is sheer for a gap or a swimmer behind it, but not for a bear on
   }
 
   for (at, is_behind) in [(vec2(-16, -12), true), (vec2(-10, -12), false), (vec2(-15, -2), false)] {
-    world = world_with(loose_span(), family: with_cub_swimming(at))
+    world = world_with(loose_span(), family: with_bear(1, at, none))
     expect panel_to(vec2(-13, -5)).look(world, panel_berth)
       == if is_behind { :faint } else { :solid }
   }
 }
 
 test "a bear outranks a gap" {
-  world = world_with(loose_span(), family: with_cub_swimming(vec2(-16, -12)))
+  world = world_with(loose_span(), family: with_bear(1, vec2(-16, -12), none))
   expect panel_to(vec2(-13, 3)).look(world, panel_berth) == :faint
 }
 

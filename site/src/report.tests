@@ -1,9 +1,11 @@
 import shading { vec2 }
 import ./rules/ways { Place }
-import ./sim/family { with_cub_behind, with_mother_on }
-import ./sim/helpers { add_square, bridge, broken_bridge, loose_span, open_water, weak_bridge }
+import ./sim/helpers { run_until }
 import ./sim/search_model { least_water }
-import ./sim/world { run_until, world_with }
+import ./sim/staged {
+  add_square, bridge, broken_bridge, loose_span, open_water, weak_bridge, with_bear,
+  with_cub_behind, world_with,
+}
 
 test tide_at {
   0  => :slack
@@ -67,7 +69,8 @@ test "a cub's news is told just after the like news of her mother" {
     (none, :floe(5), "She's in the water, and swimming back."),
     (none, none, "She's in the water, and swimming back."),
   )
-  family = with_mother_on(mother, with_cub_behind(vec2(6, 0), cub))
+  behind = with_cub_behind(vec2(6, 0), cub)
+  family = with_bear(0, behind.mother().at, mother, family: behind)
   expect news_of(world_with(broken_bridge(), family: family)).sentence() == words
 }
 

@@ -6,9 +6,8 @@ import ./app { box_around, figure, open_window, store_best }
 import ./cover { Cover, Look, news_berth, panel_berth }
 import ./draw/bears { places_on }
 import ./draw/viewport { Viewport }
-import ./sim/family { with_mother_at }
-import ./sim/helpers { add_square, bridge, loose_span }
-import ./sim/world { World, world_with }
+import ./sim/staged { add_square, bridge, loose_span, with_bear, world_with }
+import ./sim/world { World }
 
 with test_tabs
 
@@ -107,7 +106,7 @@ test "the panel is sheer over a bear on a floe, and neither is for bears and gap
   wait(200ms)
   var pack = bridge()
   floe = add_square(edit pack, vec2(-12, -10), 4, 40)
-  standing = world_with(pack, family: with_mother_at(vec2(-12, -10), :floe(floe)))
+  standing = world_with(pack, family: with_bear(0, vec2(-12, -10), :floe(floe)))
   expect looks_over(tab, standing) == [:solid, :faint]
 
   // They're at their tallest with a best, once the squall has the wind.
@@ -116,7 +115,7 @@ test "the panel is sheer over a bear on a floe, and neither is for bears and gap
   wait(16s)
   for x in -17..=17 by 2 {
     for y in [-2, 2] {
-      world = world_with(loose_span(), family: with_mother_at(vec2(F32(x), F32(y)), none))
+      world = world_with(loose_span(), family: with_bear(0, vec2(F32(x), F32(y)), none))
       expect looks_over(tab, world) == [:solid, :solid]
     }
   }

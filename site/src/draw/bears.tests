@@ -1,7 +1,7 @@
 import ../sim/bear { Rank }
 import ../sim/dice { Dice }
-import ../sim/helpers { add_square, open_water }
 import ../sim/pack { Pack }
+import ../sim/staged { add_square, open_water }
 import ./sky { midnight, noon }
 import ./snow
 

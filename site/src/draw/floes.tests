@@ -1,8 +1,8 @@
 import ../rules/ice { Slab }
 import ../sim/dice { Dice }
 import ../sim/hard_frost
-import ../sim/helpers { add_square, bridge, move_to, open_water, southern_bridge }
 import ../sim/sea
+import ../sim/staged { add_square, bridge, move_to, open_water, southern_bridge }
 import ../sim/world { World }
 import ./sky { midnight, noon }
 import ./viewport { Viewport }

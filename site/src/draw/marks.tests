@@ -1,5 +1,5 @@
 import shading { direction, vec2 }
-import ../sim/helpers { loose_span }
+import ../sim/staged { loose_span }
 import ../sim/world { World }
 import ./sky { midnight, noon }
 

@@ -1,6 +1,6 @@
 import shading { vec2 }
-import ../sim/helpers { bridge }
-import ../sim/world { landing_at, run_until, world_with }
+import ../sim/helpers { run_until }
+import ../sim/staged { bridge, landing_at, world_with }
 import ./sky { midnight, noon }
 import ./snow
 

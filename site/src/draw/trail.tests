@@ -1,5 +1,6 @@
-import ../sim/helpers { bridge, run }
+import ../sim/helpers { run }
 import ../sim/lookout
+import ../sim/staged { bridge }
 import ./snow
 
 test "the glowing line runs from shore to shore, and never over water" {

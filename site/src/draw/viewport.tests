@@ -1,11 +1,10 @@
-import ../rules/route { Survey }
 import ../sim/bear { Bear }
 import ../sim/family { Family }
-import ../sim/helpers { bridge }
+import ../sim/helpers { live_a_step, run_until }
 import ../sim/lookout
-import ../sim/pack { Pack }
 import ../sim/sea
-import ../sim/world { World, run_until }
+import ../sim/staged { bridge }
+import ../sim/world { World }
 
 test "any window shows both shores, and neither end of the loop" {
   aspect: F32 = each(0.4, 0.99, 1.0, 1.6, 3.5)
@@ -59,9 +58,4 @@ test "every new cub starts outside a window of any shape, and walks in over land
 
     expect (family.bears[rank].at - sea.headland(family.goal)).length() < 9
   }
-}
-
-fn live_a_step(edit family: Family, pack: Pack, survey: Survey) {
-  family.rest(1.0 / 60.0)
-  family.step(pack, survey, 1.0 / 60.0)
 }

@@ -1,14 +1,10 @@
-import ../rules/ice { Slab }
-import ./helpers { bridge, open_water }
+import ./staged { bridge, open_water, wear_to }
+import ./world { step_seconds }
 
 // The bear makes for the east shore, over ice that lies still.
 fn walk_for(edit bear: Bear, pack: Pack, seconds: Int, need: Size = 30) {
   survey = lookout.survey(pack, need)
-  for _ in 0..seconds * 60 { bear.step(:east, pack, survey, need, 1.0 / 60.0) }
-}
-
-fn wear_thin(edit pack: Pack, id: FloeId) {
-  pack.ice.wear(id, Slab { area: 160_000, volume: 160_000 * 29 })
+  for _ in 0..seconds * 60 { bear.step(:east, pack, survey, need, step_seconds) }
 }
 
 fn bear_on_third_floe() -> Bear {
@@ -32,7 +28,7 @@ test "she stays ashore if there's no bridge, or it's too thin for her" {
 
 test "she waits on a broken bridge, and goes on if it's mended" {
   var bear = bear_on_third_floe(), broken = bridge()
-  wear_thin(edit broken, 5)
+  wear_to(edit broken, 5, 29)
   walk_for(edit bear, broken, 20)
   expect bear.at == vec2(-6, 0)
   walk_for(edit bear, bridge(), 10)
@@ -42,8 +38,8 @@ test "she waits on a broken bridge, and goes on if it's mended" {
 test "she gives up in the end, and walks home if she can" {
   is_cut_off = each(false, true)
   var bear = bear_on_third_floe(), broken = bridge()
-  wear_thin(edit broken, 5)
-  if is_cut_off { wear_thin(edit broken, 0) }
+  wear_to(edit broken, 5, 29)
+  if is_cut_off { wear_to(edit broken, 0, 29) }
   walk_for(edit bear, broken, 29)
   expect (bear.footing is none) == is_cut_off
   walk_for(edit bear, broken, 5)
@@ -52,15 +48,15 @@ test "she gives up in the end, and walks home if she can" {
 
 test "she falls in when her floe wears thin" {
   var bear = bear_on_third_floe(), pack = bridge()
-  wear_thin(edit pack, 2)
+  wear_to(edit pack, 2, 29)
   walk_for(edit bear, pack, 1)
   expect bear.footing is none
 }
 
 test "cut off from both shores, she walks to the edge of the thick ice before she swims" {
   var bear = bear_on_third_floe(), broken = bridge()
-  wear_thin(edit broken, 0)
-  wear_thin(edit broken, 5)
+  wear_to(edit broken, 0, 29)
+  wear_to(edit broken, 5, 29)
   walk_for(edit bear, broken, 27)
   expect bear.footing == :floe(1)
   walk_for(edit bear, broken, 2)

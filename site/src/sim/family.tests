@@ -1,14 +1,22 @@
 import shading { Vec2, vec2 }
 import ../rules/ways { Place }
 import ./den
-import ./helpers { bridge, broken_bridge }
+import ./helpers { live_a_step }
 import ./sea
+import ./staged { bridge, broken_bridge, with_cub_behind }
+import ./world { step_seconds }
 
+// Only this file may set a family's fields, so staged.tests makes its families with this. They've
+// made this many crossings, and aren't resting.
+pub fn family_of(take bears: List<Bear>, crossings: Size) -> Family {
+  (goal, need) = [(Side.east, 30), (:west, 32), (:east, 34), (:west, 36), (:west, 36)][crossings]
+  Family { bears, goal, crossings, need }
+}
+
+// The ice has to be thick enough for every crossing, since it's surveyed just once.
 fn live_for(edit family: Family, seconds: Int, pack: Pack = bridge()) {
-  for _ in 0..seconds * 60 {
-    family.rest(1.0 / 60.0)
-    family.step(pack, lookout.survey(pack, family.need), 1.0 / 60.0)
-  }
+  survey = lookout.survey(pack, 36)
+  for _ in 0..seconds * 60 { live_a_step(edit family, pack, survey) }
 }
 
 test "she reaches her cub and rests, and then another cub is waiting where she began" {
@@ -37,20 +45,6 @@ test "four crossings, on 30, 32, 34 and 36 cm, fetch three cubs and bring them h
   expect arrivals == [(:east, 30, 2), (:west, 32, 3), (:east, 34, 4), (:west, 36, 4)]
 }
 
-// All four are still on the east shore.
-pub fn on_last_crossing() -> Family {
-  bears = List.filled_by(4, rank => Bear(rank, :east, 3 + F32(rank) * 2))
-  Family { bears, goal: :west, crossings: 3, need: 36 }
-}
-
-// On the fourth crossing, three bears have landed, and the last cub is on the last floe of
-// `bridge`.
-pub fn nearly_home() -> Family {
-  last = Bear { ..Bear(3, :east, 3), at: vec2(-13, 0), facing: vec2(-1, 0), footing: :floe(0) }
-  bears = [Bear(0, :west, 6), Bear(1, :west, 8), Bear(2, :west, 10), last]
-  Family { bears, goal: :west, crossings: 3, need: 36 }
-}
-
 test "she leaves prints on both sides of her way, and they fade" {
   var family = Family()
   live_for(edit family, 8)
@@ -64,30 +58,6 @@ test "a cub crosses behind her mother, and doesn't tread on her" {
   live_for(edit family, 34)
   behind = family.bears[1].at - family.mother().at
   expect family.bears[1].footing is :floe(_) and 3.3 < behind.x < 5
-}
-
-// The family, with its first cub in the water.
-pub fn with_cub_swimming(at: Vec2) -> Family {
-  var family = Family()
-  (family.bears[1].at, family.bears[1].footing) = (at, none)
-  family
-}
-
-// On the second crossing, the mother and the second cub are in the west, and the first cub is here.
-pub fn with_cub_behind(at: Vec2, footing: Place?) -> Family {
-  cub = Bear { ..Bear(1, :east, 3), at, footing }
-  Family { bears: [Bear(0, :west, 3), cub, Bear(2, :west, 6)], goal: :west, crossings: 1, need: 32 }
-}
-
-pub fn with_mother_at(at: Vec2, footing: Place?) -> Family {
-  var family = Family()
-  (family.bears[0].at, family.bears[0].footing) = (at, footing)
-  family
-}
-
-pub fn with_mother_on(footing: Place?, take family: Family) -> Family {
-  family.bears[0].footing = footing
-  family
 }
 
 test "nothing follows her landing while a cub is left behind, on the ice or in the water" {
@@ -109,13 +79,13 @@ test "the crossing counts as the last cub lands, and the next cub sets out 15 se
   (pack, survey) = (bridge(), lookout.survey(bridge(), 32))
   while family.bears[1].footing != :shore(:west) {
     expect family.crossings == 1 and family.rested is none
-    family.step(pack, survey, 1.0 / 60.0)
+    family.step(pack, survey, step_seconds)
   }
 
   expect family.crossings == 2 and family.rested == 0
   while family.need == 32 {
     expect family.bears.size == 3
-    family.rest(1.0 / 60.0)
+    family.rest(step_seconds)
     steps += 1
   }
 
@@ -125,7 +95,7 @@ test "the crossing counts as the last cub lands, and the next cub sets out 15 se
 test "from wherever they landed, they walk over land to the den, and curl up there apart" {
   y = F32(each(-19, -9, 0, 7, 19))
   bears = List.filled_by(4, rank => Bear { ..Bear(rank, :west, 0), at: vec2(sea.coasts(y).x, y) })
-  var family = Family { bears, goal: :west, crossings: 4, need: 36 }
+  var family = family_of(bears, 4)
   for _ in 0..16 {
     live_for(edit family, 1)
     expect family.bears.all(bear => sea.inland(bear.at) > 0 and bear.footing == :shore(:west))

@@ -1,7 +1,9 @@
 import shading { vec2 }
-import ./helpers { add_square, held_at, open_water, run }
+import ./helpers { held_at, run, slack_water }
 import ./lookout
 import ./shortfall { Shortfall }
+import ./staged { add_square, open_water }
+import ./world { step_seconds }
 
 fn thicknesses(pack: Pack) -> List<Size> { pack.ice.slabs.values().map(slab => slab.thickness()) }
 
@@ -45,7 +47,7 @@ test "a rider that a frost makes thick is no part of a chain, and all its ice en
   base = add_square(edit pack, vec2(0, 0), 3, 20)
   wind = held_at(vec2(-0.5, 0))
   for _ in 0..600 {
-    if pack.floes[rider].ride is none { pack.step(wind, 30, helpers.slack_water, 1.0 / 60.0) }
+    if pack.floes[rider].ride is none { pack.step(wind, 30, slack_water, step_seconds) }
   }
 
   expect pack.floes[rider].ride is not none

@@ -1,10 +1,11 @@
 import ../rules/chart { Side }
 import ./contacts
 import ./dice { Dice }
-import ./helpers { add_square, bridge, full_ebb, jumble, open_water, run }
+import ./helpers { full_ebb, run }
 import ./polygon { Polygon }
 import ./sea
 import ./search_model { clearly_reaches, expect_same_links }
+import ./staged { bridge, jumble, row_of }
 import ./weathering
 
 test "a line of thick floes from shore to shore is a route, unless the bear is too heavy" {
@@ -13,13 +14,7 @@ test "a line of thick floes from shore to shore is a route, unless the bear is t
 }
 
 test "a bridge is whole when only the tip of a headland pokes into its last floe" {
-  var pack = open_water()
-  for k in 0..8 {
-    _ = add_square(edit pack, vec2(-13.35, -2).mix(vec2(13.1, -2), F32(k) / 7), 4, 40)
-  }
-
-  pack.contacts = contacts.find(pack.floes)
-  expect survey(pack, 40).route?.steps.size == 9
+  expect survey(row_of(8, vec2(-13.35, -2), 26.45 / 7), 40).route?.steps.size == 9
 }
 
 test "a headland that pokes into one end of a long edge is linked to that floe" {

@@ -1,4 +1,5 @@
-import ./helpers { add_square, full_ebb, open_water, run }
+import ./helpers { full_ebb, run }
+import ./staged { add_square, open_water }
 
 test "the current carries a floe south, and round the loop" {
   var pack = open_water()

@@ -1,5 +1,6 @@
 import shading { vec2 }
-import ./helpers { add_square, held_at, open_water, run }
+import ./helpers { held_at, run }
+import ./staged { add_square, open_water }
 
 // Two floes side by side, after the wind has drawn them together.
 fn pressed(west: (Int, Size), east: (Int, Size)) -> Pack {

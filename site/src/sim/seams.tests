@@ -1,6 +1,7 @@
 import shading { vec2 }
 import ../rules/ice { seam_volume }
-import ./helpers { add_square, full_ebb, open_water, run }
+import ./helpers { full_ebb, run }
+import ./staged { add_square, open_water }
 
 fn frozen_pair(thickness: Size) -> Pack {
   var pack = open_water()

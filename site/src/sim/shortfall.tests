@@ -1,7 +1,6 @@
 import shading { vec2 }
-import ./contacts
-import ./helpers { add_square, bridge, jumble, loose_span, move_to, open_water }
 import ./search_model { distance_to_edge, least_water, water_between }
+import ./staged { add_square, bridge, jumble, loose_span, move_to, open_water, row_of }
 import ./world { World }
 
 fn lack_of(pack: Pack, marked: [Place] = []) -> Shortfall {
@@ -27,12 +26,7 @@ test "a span that's adrift lacks only the water at its ends" {
 test "a whole bridge lacks nothing" { expect lack_of(bridge()) == Shortfall {} }
 
 test "an arm that's built away from the headlands has only the water ahead of it left" {
-  var pack = open_water()
-  for k in 0..10 {
-    _ = add_square(edit pack, vec2(F32(k) * 3.85 - 17.5, 12), 4, 40)
-  }
-
-  pack.contacts = contacts.find(pack.floes)
+  pack = row_of(10, vec2(-17.5, 12), 3.85)
 
   // Its last corner is at (19.15, 10), and the coast runs from (20.1, 9) to (21.5, 12).
   expect lack_of(pack).meters.is_near(1.28, 0.01)

@@ -1,5 +1,5 @@
 import shading { vec2 }
-import ./helpers { bridge, move_to, open_water }
+import ./staged { bridge, move_to, open_water }
 
 fn tips_of(pack: Pack) -> Tips { Tips(pack, lookout.survey(pack, 30)) }
 

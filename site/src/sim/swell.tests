@@ -1,7 +1,8 @@
 import shading { vec2 }
 import ./dice { Dice }
-import ./helpers { add_square, bridge, open_water, run }
+import ./helpers { run }
 import ./lookout
+import ./staged { add_square, bridge, open_water }
 import ./world { step_seconds }
 
 test "the swell leaves the bridge for eight seconds, and then cracks every floe of it" {

@@ -1,6 +1,6 @@
 import shading { vec2 }
 import ./dice { Dice }
-import ./helpers { add_square, open_water }
+import ./staged { add_square, open_water }
 
 test "a crack leaves two pieces that lie where the floe did, and have all its ice" (seed: Int) {
   var pack = Pack { dice: Dice(seed) }

@@ -1,9 +1,11 @@
 import shading { vec2 }
-import ./helpers { add_square, held_at, open_water, run }
+import ./helpers { held_at, run }
+import ./staged { add_square, open_water }
+import ./world { step_seconds }
 
 fn swept_east() -> Wind {
   var wind = Wind()
-  for k in 0..40 { wind.step(vec2(F32(k) * 0.3 - 8, 0), 1.0 / 60.0) }
+  for k in 0..40 { wind.step(vec2(F32(k) * 0.3 - 8, 0), step_seconds) }
   wind
 }
 
@@ -19,9 +21,9 @@ test "a hand that's held still draws the air in from every side" {
 
 test "the wind dies once it's let go, and doesn't sweep to where it's next pressed" {
   var wind = swept_east()
-  for _ in 0..70 { wind.step(none, 1.0 / 60.0) }
+  for _ in 0..70 { wind.step(none, step_seconds) }
   expect wind.gusts.is_empty()
-  wind.step(vec2(-9, 9), 1.0 / 60.0)
+  wind.step(vec2(-9, 9), step_seconds)
   expect wind.gusts == [Gust { at: vec2(-9, 9), blow: Vec2.zero(), whirl: 1 }]
 }
 

@@ -4,11 +4,25 @@ import ../rules/ice { seam_volume }
 import ../rules/journey { Ending, under_way }
 import ../rules/ways { Place }
 import ./dice { Dice }
-import ./family { nearly_home, on_last_crossing, with_cub_behind }
 import ./hard_frost { expect_frosted }
-import ./helpers { add_square, bridge, open_water, weak_bridge }
+import ./helpers { run_for, run_until }
 import ./sea
 import ./search_model { expect_same_links }
+import ./staged {
+  add_square, bridge, landing_at, lone_floes, on_last_crossing, weak_bridge, with_cub_behind,
+  with_floe, world_with,
+}
+
+// Only this file may set a world's fields, so staged.tests makes its worlds with these two.
+pub fn world_of(take pack: Pack, take family: Family, journey: Journey, steps: Int) -> World {
+  survey = lookout.survey(pack, family.need)
+  shortfall = Shortfall(pack, survey, family.need)
+  World { pack, survey, shortfall, family, journey, steps }
+}
+
+pub fn with_pack(world: World, take pack: Pack) -> World {
+  World { ..world, survey: lookout.survey(pack, world.need()), pack }
+}
 
 // Counts the ice by what's afloat, and not by the ledger's own lists.
 fn ice_afloat(pack: Pack) -> Int {
@@ -32,27 +46,6 @@ test "a wild wind loses no ice, and strands no floe" {
       (_, floe) => sea.inland(floe.at) < 0 and floe.velocity.length() < 12
     )
   }
-}
-
-// A world whose ice lies just so, a minute into the game.
-pub fn world_with(
-  take pack: Pack,
-  take family: Family = Family(),
-  journey: Journey = under_way(3600),
-) -> World {
-  survey = lookout.survey(pack, family.need)
-  shortfall = Shortfall(pack, survey, family.need)
-  World { ..World.of(pack), survey, shortfall, family, journey, steps: 3600 }
-}
-
-// Leaves the world alone until something is true, and says whether that came in time.
-pub fn run_until(edit world: World, seconds: Int, is_done: fn(World) -> Bool) -> Bool {
-  for _ in 0..seconds * 60 {
-    world.step(none)
-    if is_done(world) { return true }
-  }
-
-  false
 }
 
 test "a squall takes over when the wind is left alone, and gives way to the player" {
@@ -143,15 +136,6 @@ test "a cub's swim is remembered after she's ashore" {
   expect run_until(edit world, 10, now => now.family.bears[1].footing is not none)
   world.step(none)
   expect world.journey.has_had_swim
-}
-
-// The last cub lands in the step that brings the journey's time to this.
-pub fn landing_at(steps: Size) -> World {
-  require 3600 <= steps <= 36_001
-
-  var trial = world_with(bridge(), family: nearly_home(), journey: under_way(0))
-  expect run_until(edit trial, 5, now => now.family.bears[3].footing == :shore(:west))
-  world_with(bridge(), family: nearly_home(), journey: under_way(steps - trial.journey.steps))
 }
 
 test "a last cub who lands at exactly 10:00 wins, and no swell follows" {
@@ -286,8 +270,6 @@ test "a frost in a wild wind, with thick floes left riding, keeps every rule" {
   }
 }
 
-fn run_for(edit world: World, seconds: Int) { _ = run_until(edit world, seconds, _ => false) }
-
 // By then the tide has carried one of them beyond the limit, where its snow is dimmed.
 test "the three floes that a frost turns white on ice 7 are still white half a minute later" {
   set_time_limit(2m)
@@ -310,18 +292,6 @@ test "the three floes that a frost turns white on ice 7 are still white half a m
 
     expect world.pack.ice.tally(30).thick >= 53_000_000 and ice_afloat(world.pack) == 260_000_000
   }
-}
-
-// Floes 3 m across lie far apart in open water. A block too thick to matter takes up the slush, so
-// that no young ice forms to jostle them.
-fn lone_floes(thicknesses: [Size]) -> Pack {
-  var pack = open_water()
-  for k, thickness in thicknesses {
-    _ = add_square(edit pack, vec2(F32(k) * 8 - 8, 0), 3, thickness)
-  }
-
-  _ = add_square(edit pack, vec2(0, 25), 3, 2500)
-  pack
 }
 
 fn thickness_of(world: World, id: Int) -> Size { world.pack.ice.slab(id).thickness() }
@@ -356,13 +326,6 @@ test "a frost spares even a scrap that would have crumbled, and for just 30 seco
 
   expect not world.is_cold() and thickness_of(world, scrap) == 30
   expect run_until(edit world, 10, now => not now.pack.floes.has(scrap))
-}
-
-// The same world, with one more floe, which is too small for the swell to crack.
-fn with_floe(world: World, at: Vec2, thickness: Size) -> (World, Int) {
-  var pack = copy world.pack
-  id = add_square(edit pack, at, 2.5, thickness)
-  (World { ..world, survey: lookout.survey(pack, world.need()), pack }, id)
 }
 
 test "a frost spares nothing once its crossing has counted, in the rest or on the next crossing" {
