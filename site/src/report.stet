@@ -2,8 +2,9 @@
 import ./rules/ice { Tally, total_volume }
 import ./rules/journey { Journey }
 import ./sim/bear { Bear }
+import ./sim/hard_frost { FrostState }
 import ./sim/sea
-import ./sim/world { FrostState, World }
+import ./sim/world { World }
 
 const cubic_meter = 1_000_000
 

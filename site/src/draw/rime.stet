@@ -30,8 +30,8 @@ pub fn draw(edit pass: RenderPass, world: World, sky: Sky) {
 
 // Time stops at a loss, so rime that was drawn then would stay for good.
 pub fn glints(world: World) -> List<Glint> {
-  frost = world.frosts.last() else return []
-  age = world.time() - frost.time()
+  frost = world.frosts.called.last() else return []
+  age = world.seconds_since(frost)
   if age >= rime_seconds or world.journey.ending == :lost { return [] }
   world.pack.floes.keys().flat_map(id => {
     floe = world.pack.floes[id]

@@ -1,10 +1,66 @@
-// A hard frost freezes slush onto every floe at once.
+// A hard frost freezes slush onto every floe at once, and then spares the thick ones for a while.
+// The player may call one for each crossing.
 import ../rules/ice { FloeId, Ice, Slab }
+import ../rules/journey { Journey, steps_per_second }
+import ./family { Family }
 import ./floe { Floe }
 import ./pack { Pack }
 
 // This is in centimeters.
 const growth = 5
+
+const sparing_steps = 30 * steps_per_second
+
+// A frost that was called when this many crossings had been made, and the world had taken this many
+// steps.
+pub data Frost { crossings: Size, steps: Int }
+
+pub table FrostState | label: Str {
+  ready              | "Ready"
+  used               | "Used"
+  no_crossing        | "–"
+}
+
+// All the frosts of a journey.
+pub type Frosts { pub readonly called: List<Frost> = [] }
+  // No crossing ever has two frosts.
+  claim every later in 0..@called.size {
+    every earlier in 0..later { @called[earlier].crossings != @called[later].crossings }
+  }
+
+pub fn Frosts.new() -> Frosts { Frosts {} }
+
+pub fn Frosts.state(self, family: Family, journey: Journey) -> FrostState {
+  spec is_crossing = journey.ending is none and family.rested is none
+  spec has_had_one = any frost in @called { frost.crossings == family.crossings }
+  claim (result == :ready) == (is_crossing and not has_had_one)
+  claim (result == :used) == (is_crossing and has_had_one)
+
+  if journey.ending is not none or family.rested is not none { return :no_crossing }
+  if @called.any(frost => frost.crossings == family.crossings) { :used } else { :ready }
+}
+
+pub fn Frosts.add(edit self, frost: Frost) {
+  proved require every other in @called { other.crossings != frost.crossings }
+
+  @called.push(frost)
+}
+
+// For 30 seconds after a frost, or until its crossing counts, the sea spares the thickness that she
+// needs. At any other time this is none.
+pub fn Frosts.spared_thickness(self, family: Family, steps: Int) -> Size? {
+  is_sparing = @called.any(
+    frost => frost.crossings == family.crossings and steps - frost.steps < sparing_steps
+  )
+  if is_sparing { family.need } else { none }
+}
+
+// This is what World.step's claims mean by those 30 seconds.
+pub spec fn Frosts.is_within_30_seconds(self, family: Family, steps: Int) -> Bool {
+  any frost in @called {
+    frost.crossings == family.crossings and steps < frost.steps + 1800
+  }
+}
 
 // A frost makes no ice, and there's often too little slush for every floe. So it starts from the
 // middle of the strait, where the bridge is, and any floes that miss out are far away.

@@ -11,39 +11,49 @@ const young_thickness = 19
 const smallest = square_meter / 2
 const widest_safe = 15 * square_meter
 
-// Each floe is weathered about once a second. One that's at least `spared` centimeters thick wears
-// no thinner than that, and doesn't crumble, however small it is.
-pub fn step(edit pack: Pack, time: F32, seconds: F32, spared: Size? = none) {
+// Each floe is weathered about once a second. After a frost there's a `spared_thickness`. A floe
+// that has it wears no thinner than that, and doesn't crumble, however small it is.
+pub fn step(edit pack: Pack, time: F32, seconds: F32, spared_thickness: Size? = none) {
   claim if old pack.matches_ledger() { pack.matches_ledger() }
-  claim if spared is some(need) { pack.keeps_thick_floes_of(old pack, need) }
+  claim if spared_thickness is some(need) { pack.keeps_thick_floes_of(old pack, need) }
 
   for id in pack.floes.keys() {
-    invariant if spared is some(need) { pack.keeps_thick_floes_of(old pack, need) }
+    invariant if spared_thickness is some(need) { pack.keeps_thick_floes_of(old pack, need) }
 
     if pack.dice.chance(seconds) and not pack.is_rafting(id) {
-      weather(edit pack, id, time, spared)
+      weather(edit pack, id, time, spared_thickness)
     }
   }
 
   if pack.dice.chance(seconds * 24) { grow_floe(edit pack) }
 }
 
-fn weather(edit pack: Pack, id: FloeId, time: F32, spared: Size?) {
+// A scrap crumbles, a wide floe may crack, and any other wears.
+fn weather(edit pack: Pack, id: FloeId, time: F32, spared_thickness: Size?) {
   claim if old pack.matches_ledger() { pack.matches_ledger() }
-  claim if spared is some(need) { pack.keeps_thick_floes_of(old pack, need) }
+  claim if spared_thickness is some(need) { pack.keeps_thick_floes_of(old pack, need) }
 
   slab = pack.ice.slab(id)
-  least = if spared is some(need) and slab.carries(need) { spared } else { none }
-  if slab.area < smallest and least is none {
+  is_spared = spared_thickness is some(need) and slab.carries(need)
+  if slab.area < smallest and not is_spared {
     pack.loosen(id)
     pack.ice.crumble(id)
     pack.floes.swap_remove(id)
   } else if slab.area > widest_safe and pack.dice.chance(sea.tide(time).abs() * 0.02) {
     crack(edit pack, id)
-  } else if least is some(need) and not worn(slab).carries(need) {
-    pack.ice.wear(id, Slab { ..slab, volume: need * slab.area })
   } else {
-    pack.ice.wear(id, worn(slab))
+    pack.ice.wear(id, worn_or_spared(slab, spared_thickness))
+  }
+}
+
+// Wear that would take a floe below the spared thickness stops just at it.
+fn worn_or_spared(slab: Slab, spared_thickness: Size?) -> Slab {
+  rest = worn(slab)
+  need = spared_thickness else return rest
+  if slab.carries(need) and not rest.carries(need) {
+    Slab { ..slab, volume: need * slab.area }
+  } else {
+    rest
   }
 }
 

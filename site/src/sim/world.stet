@@ -5,7 +5,7 @@ import ../rules/journey { Journey, steps_per_second }
 import ../rules/route { Survey, is_bridge }
 import ../rules/seeds { Seed, first_seed }
 import ./family { Family, are_all_on }
-import ./hard_frost
+import ./hard_frost { Frost, FrostState, Frosts }
 import ./lookout
 import ./pack { Pack }
 import ./shortfall { Shortfall }
@@ -26,20 +26,6 @@ const patience: F32 = 15
 // Someone who only watches gets the next ice this long after the end.
 const lingering_steps = 10 * steps_per_second
 
-// For this long after a frost, the sea spares the ice that will carry her.
-const cold_steps = 30 * steps_per_second
-
-// A frost that was called when this many crossings had been made, after this many steps.
-pub data Frost { crossings: Size, steps: Int }
-
-pub fn Frost.time(self) -> F32 { F32(@steps) * step_seconds }
-
-pub table FrostState | label: Str {
-  ready              | "Ready"
-  used               | "Used"
-  no_crossing        | "–"
-}
-
 // `survey` is taken afresh whenever the pack has moved, so a route never outlasts its ice.
 // `steps_to_next_ice` is none once the player has taken the wind.
 pub type World {
@@ -52,7 +38,7 @@ pub type World {
   pub readonly bridged_seconds: F32 = 0,
   pub readonly unsettled_steps: Size = 0,
   pub readonly steps_to_next_ice: Size? = lingering_steps,
-  pub readonly frosts: List<Frost> = [],
+  pub readonly frosts: Frosts = Frosts(),
   squall: Squall = Squall(),
   idle_seconds: F32 = 0,
   steps: Int = 0,
@@ -72,12 +58,8 @@ pub type World {
   claim if @journey.ending == :won { @family.bears.size == 4 and are_all_on(:west, @family.bears) }
   // After that, nobody needs a bridge, so no gap is marked.
   claim if @journey.ending == :won { @shortfall.marked.gaps.is_empty() }
-  // No crossing ever has two frosts.
-  claim every later in 0..@frosts.size {
-    every earlier in 0..later { @frosts[earlier].crossings != @frosts[later].crossings }
-  }
-  // None is spent on a crossing that hasn't begun.
-  claim every frost in @frosts {
+  // No frost is spent on a crossing that hasn't begun.
+  claim every frost in @frosts.called {
     frost.crossings < @family.crossings
       or (frost.crossings == @family.crossings and @family.rested is none)
   }
@@ -107,33 +89,22 @@ pub fn World.time(self) -> F32 { F32(@steps) * step_seconds }
 // How thick a floe has to be to carry the bear, in centimeters.
 pub fn World.need(self) -> Size { @family.need }
 
-pub fn World.frost_state(self) -> FrostState {
-  spec is_crossing = @journey.ending is none and @family.rested is none
-  spec has_had_one = any frost in @frosts { frost.crossings == @family.crossings }
-  claim (result == :ready) == (is_crossing and not has_had_one)
-  claim (result == :used) == (is_crossing and has_had_one)
+pub fn World.frost_state(self) -> FrostState { @frosts.state(@family, @journey) }
 
-  if @journey.ending is not none or @family.rested is not none { return :no_crossing }
-  if @frosts.any(frost => frost.crossings == @family.crossings) { :used } else { :ready }
-}
-
-// A frost's cold ends early if its crossing counts.
-fn World.is_cold(self) -> Bool {
-  @frosts.any(frost => frost.crossings == @family.crossings and @steps - frost.steps < cold_steps)
-}
+pub fn World.seconds_since(self, frost: Frost) -> F32 { @time() - F32(frost.steps) * step_seconds }
 
 // This comes between two steps, and does nothing unless a frost is ready.
 pub fn World.call_frost(edit self) {
   spec was_ready = old @frost_state() == :ready
   claim if was_ready { hard_frost.is_frosted(old @pack, @pack) }
   claim if was_ready { @frost_state() == :used } else { identical(self, old self) }
-  claim every frost in old @frosts {
-    any kept in @frosts { kept.crossings == frost.crossings }
+  claim every frost in (old @frosts).called {
+    any kept in @frosts.called { kept.crossings == frost.crossings }
   }
 
   // Its 30 seconds start now.
   claim if was_ready {
-    @frosts.last() == Frost { crossings: @family.crossings, steps: @steps }
+    @frosts.called.last() == Frost { crossings: @family.crossings, steps: @steps }
   }
 
   // It isn't taking the wind, and it leaves the clock, the stars and the bears alone.
@@ -155,7 +126,7 @@ pub fn World.call_frost(edit self) {
 
   if @frost_state() != :ready { return }
   had_route = @survey.route is not none
-  @frosts.push(Frost { crossings: @family.crossings, steps: @steps })
+  @frosts.add(Frost { crossings: @family.crossings, steps: @steps })
   hard_frost.strike(edit @pack)
   @survey = lookout.survey(@pack, @family.need)
   @shortfall = Shortfall(@pack, @survey, @family.need, marked: @shortfall.marked.places)
@@ -191,14 +162,13 @@ pub fn World.step(edit self, pointer: Vec2?) {
   claim identical(@frosts, old @frosts)
 
   // For 30 seconds after a frost, or until that crossing counts, no thick floe turns thin.
-  spec is_after_frost = any frost in old @frosts {
-    frost.crossings == (old @family).crossings and old @steps < frost.steps + 1800
-  }
-
+  spec is_after_frost = (old @frosts).is_within_30_seconds(old @family, old @steps)
   claim if is_after_frost { @pack.keeps_thick_floes_of(old @pack, @family.need) }
 
   // At any other time, nothing is spared.
-  claim before weathering.step(spared: thickness) { (thickness is not none) == is_after_frost }
+  claim before weathering.step(spared_thickness: thickness) {
+    (thickness is not none) == is_after_frost
+  }
 
   // The next is ready as soon as a rest ends.
   claim if (old @family).rested is not none and @family.rested is none and @journey.ending is none {
@@ -222,13 +192,13 @@ pub fn World.step(edit self, pointer: Vec2?) {
   @count_down(pointer is not none)
   if @journey.ending == :lost { return }
   had_route = @survey.route is not none
-  spared = if @is_cold() { some(@family.need) } else { none }
+  spared_thickness = @frosts.spared_thickness(@family, @steps)
   @steps += 1
   @blow(pointer)
   time = @time()
   @family.rest(step_seconds)
   if @family.rested is some(rested) { swell.step(edit @pack, rested, step_seconds) }
-  weathering.step(edit @pack, time, step_seconds, spared: spared)
+  weathering.step(edit @pack, time, step_seconds, spared_thickness: spared_thickness)
   @pack.step(@wind, @family.need, time, step_seconds)
   @survey = lookout.survey(@pack, @family.need)
   @bridged_seconds = if @survey.route is none { 0 } else { @bridged_seconds + step_seconds }

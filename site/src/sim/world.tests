@@ -214,7 +214,7 @@ test "there's one frost for each crossing, none in a rest, and an unused one isn
     }
   }
 
-  expect world.frosts.map(frost => frost.crossings) == [1, 2]
+  expect world.frosts.called.map(frost => frost.crossings) == [1, 2]
 }
 
 test "there's no frost after either end" {
@@ -245,7 +245,7 @@ test "a win in 6:30 with a frost on the first crossing earns three stars, and is
   while journey.steps < last.journey.steps { journey.step(false, false) }
   last = World { ..last, journey, frosts: first.frosts }
   expect run_until(edit last, 5, now => now.journey.ending is not none)
-  expect last.frosts.size == 1 and bests.record(last.journey)
+  expect last.frosts.called.size == 1 and bests.record(last.journey)
   expect bests.by_seed.get(7) == Best { steps: 23_400, stars: 3 }
 }
 
@@ -302,7 +302,7 @@ test "after a frost, a thin floe wears as ever, and a thick one only down to wha
   expect [0, 1, 2].map(id => thickness_of(world, id)) == [25, 30, 45]
 
   // The twin has the same ice, but no frost to remember.
-  var twin = World { ..world, frosts: [] }
+  var twin = World { ..world, frosts: Frosts() }
   run_for(edit world, 29)
   run_for(edit twin, 29)
   expect world.pack.ice.slab(0) == twin.pack.ice.slab(0) and world.pack.ice.slab(0).area < 90_000
@@ -313,6 +313,10 @@ test "after a frost, a thin floe wears as ever, and a thick one only down to wha
   expect thickness_of(world, 1) < 30
 }
 
+fn spared_thickness(world: World) -> Size? {
+  world.frosts.spared_thickness(world.family, world.steps)
+}
+
 test "a frost spares even a scrap that would have crumbled, and for just 30 seconds" {
   var pack = lone_floes([])
   scrap = add_square(edit pack, vec2(0, 0), 0.6, 25)
@@ -320,11 +324,11 @@ test "a frost spares even a scrap that would have crumbled, and for just 30 seco
   world.call_frost()
   run_for(edit world, 29)
   for _ in 0..60 {
-    expect world.is_cold()
+    expect spared_thickness(world) == 30
     world.step(none)
   }
 
-  expect not world.is_cold() and thickness_of(world, scrap) == 30
+  expect spared_thickness(world) is none and thickness_of(world, scrap) == 30
   expect run_until(edit world, 10, now => not now.pack.floes.has(scrap))
 }
 
@@ -344,5 +348,5 @@ test "a frost spares nothing once its crossing has counted, in the rest or on th
   (later, exact) = with_floe(world, vec2(0, 12), 32)
   world = copy later
   expect run_until(edit world, 5, now => now.pack.ice.slab(exact) != later.pack.ice.slab(exact))
-  expect thickness_of(world, exact) == 31 and world.time() < world.frosts[0].time() + 30
+  expect thickness_of(world, exact) == 31 and world.seconds_since(world.frosts.called[0]) < 30
 }
