@@ -137,8 +137,8 @@ fn is_pink(color: TestColor) -> Bool { color.r > 200 and color.g < 130 }
 
 // Each gap has a ring on either brink. Where two rings cross, a border may hide a little of one.
 fn expect_gaps_marked(tab: BrowserTab, world: World) {
-  expect not world.shortfall.marked.gaps.is_empty()
-  for gap in world.shortfall.marked.gaps {
+  expect not world.bridge.shortfall.marked.gaps.is_empty()
+  for gap in world.bridge.shortfall.marked.gaps {
     across = (gap.east - gap.west).normalize() else vec2(1, 0)
     for (brink, outward) in [(gap.west, across * -0.6), (gap.east, across * 0.6)] {
       ring = [outward, outward.perpendicular(), outward.perpendicular() * -1]
@@ -288,7 +288,8 @@ test "the news turns sheer while there's a gap in the far south" {
   wait(200ms)
   expect tab.count(css(".news.sheer")) == 0
   var seed = first_seed
-  while not World(seed).shortfall.marked.gaps.any(gap => min(gap.west.y, gap.east.y) > 10.5) {
+  while not World(seed).bridge.shortfall.marked.gaps
+      .any(gap => min(gap.west.y, gap.east.y) > 10.5) {
     tab.press("n")
     seed += 1
     expect seed < 100
@@ -303,7 +304,7 @@ test "the panel turns sheer just in a window where it lies over a gap" {
   tab = open_window(600, 400, address: "/?ice=28")
   wait(200ms)
   tab.press("p")
-  gap = World(28).shortfall.marked.gaps[0]
+  gap = World(28).bridge.shortfall.marked.gaps[0]
   for (width, height, covers) in [
     (1920, 800, false), (800, 600, true), (390, 844, false), (320, 480, true),
   ] {
@@ -602,8 +603,8 @@ fn expect_ridges_and_seams_shown(tab: BrowserTab, twin: World, line: [Vec2]) {
 
 // Looks where the marks and the dots would be, if a bridge were still needed.
 pub fn expect_no_bridge_asked_for(tab: BrowserTab, twin: World) {
-  gaps = Shortfall(twin.pack, twin.survey, twin.need()).marked.gaps
-  dots = Side.all.flat_map(side => trail.dots(twin.survey.ways_to(side), twin.pack.floes))
+  gaps = Shortfall(twin.pack, twin.bridge.survey, twin.need()).marked.gaps
+  dots = Side.all.flat_map(side => trail.dots(twin.bridge.survey.ways_to(side), twin.pack.floes))
   expect not gaps.is_empty() and dots.size > 10
   for brink in gaps.flat_map(gap => [gap.west, gap.east]) {
     for k in 0..6 {
@@ -616,7 +617,7 @@ pub fn expect_no_bridge_asked_for(tab: BrowserTab, twin: World) {
 
 // After dark, a dot's rim is brighter than any snow, and its center is darker.
 fn expect_dots_lit(tab: BrowserTab, twin: World) {
-  dots = Side.all.flat_map(side => trail.dots(twin.survey.ways_to(side), twin.pack.floes))
+  dots = Side.all.flat_map(side => trail.dots(twin.bridge.survey.ways_to(side), twin.pack.floes))
   lit = dots.count(dot => {
     reds = List.filled_by(7, k => color_at(tab, dot + vec2(F32(k - 3) / scale, 0)).r)
     reds.any(red => red > 200) and reds[2..5].any(red => red < 70)
@@ -632,17 +633,17 @@ test "a watcher sees a route glow, the bear cross, a swell break it up, and the 
   for _ in 0..6 { twin.step(none) }
 
   watch_until(tab, edit twin, now => now.time() > 45)
-  dots = trail.dots(twin.survey.ways_to(:west), twin.pack.floes).map(at => color_at(tab, at))
+  dots = trail.dots(twin.bridge.survey.ways_to(:west), twin.pack.floes).map(at => color_at(tab, at))
   expect dots.count(color => color.r < 180) > dots.size / 2 and not dots.any(is_gold)
 
   watch_until(tab, edit twin, now => now.bridged_seconds > 0.7)
   expect news(tab) == "The bridge is touch and go. Press it together!"
   expect tab.count(css(".news.bridged")) == 0
-  first_line = trail.line(twin.survey.route else panic("no route"), twin.pack.floes)
+  first_line = trail.line(twin.bridge.survey.route else panic("no route"), twin.pack.floes)
   expect is_gold(color_at(tab, first_line[first_line.size / 2]))
 
   watch_until(tab, edit twin, now => now.family.mother().at.x > -4 and now.bridged_seconds > 1.1)
-  line = trail.line(twin.survey.route else panic("no route"), twin.pack.floes)
+  line = trail.line(twin.bridge.survey.route else panic("no route"), twin.pack.floes)
   expect_crossing_shown(tab, twin, line)
   expect_ridges_and_seams_shown(tab, twin, line)
 

@@ -24,7 +24,7 @@ pub fn Cover.look(self, world: World, berth: F32) -> Look {
     return :faint
   }
 
-  if world.shortfall.marked.gaps.any(gap => @is_near(gap, berth)) { :sheer } else { :solid }
+  if world.bridge.shortfall.marked.gaps.any(gap => @is_near(gap, berth)) { :sheer } else { :solid }
 }
 
 fn Cover.is_over(self, bear: Bear) -> Bool { @distance_to(bear.at) < bears.extent(bear) }

@@ -42,8 +42,8 @@ test "a bear outranks a gap" {
 test "after a win no gap is marked, and the panel doesn't turn sheer, though the bridge has parted" {
   var world = landing_at(23_400)
   expect run_until(edit world, 5, now => now.journey.ending == :won)
-  expect run_until(edit world, 120, now => now.survey.route is none)
-  expect world.shortfall.marked.gaps.is_empty()
+  expect run_until(edit world, 120, now => now.bridge.survey.route is none)
+  expect world.bridge.shortfall.marked.gaps.is_empty()
   expect panel_to(vec2(30, 30)).look(world, panel_berth) == :solid
 }
 

@@ -18,7 +18,7 @@ const window = vec2(648, 432)
 // A player who does as the squall would, but from the start, and moves twice a second. This takes
 // the twin through one move, and returns the pixel where the pointer was held.
 fn play_a_move(edit twin: World, edit player: Squall) -> Vec2? {
-  pixel = player.step(twin.pack, twin.survey, twin.need(), 0.5)
+  pixel = player.step(twin.pack, twin.bridge.survey, twin.need(), 0.5)
     .map(at => ((at * 12).map(floor) + window / 2).min(window - 1).max(vec2(0, 60)))
   for _ in 0..30 { twin.step(pixel.map(at => Viewport(1.5).place(at / window))) }
   pixel
@@ -67,7 +67,7 @@ test "a win of my own gets its card, is saved, and leaves the whole family in si
     and tab.count(css(".news")) == 0
 
   var frames = 0
-  while frames < 150 or twin.survey.route is not none {
+  while frames < 150 or twin.bridge.survey.route is not none {
     for _ in 0..6 { twin.step(none) }
     frames += 1
   }

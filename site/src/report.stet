@@ -115,13 +115,15 @@ fn news_of(world: World) -> News {
   // Unless they're across or one is swimming, the bridge is touch and go until it has settled.
   // After that, it's called whole just when its route glows.
   spec is_about_bridge = not (is_across or is_in_water or is_cub_in_water)
-  claim (result == :touch_and_go) == (is_about_bridge and world.unsettled_steps > 0)
+  claim (result == :touch_and_go) == (is_about_bridge and world.bridge.unsettled_steps > 0)
   claim (result == :bridged)
-    == (is_about_bridge and world.unsettled_steps == 0 and world.survey.route is not none)
+    == (is_about_bridge
+      and world.bridge.unsettled_steps == 0
+      and world.bridge.survey.route is not none)
 
   // The player is never asked to build or mend a bridge that's whole.
   claim if result is :hint | :gap(_) | :waiting(_) | :stranded | :cub_stranded {
-    world.survey.route is none
+    world.bridge.survey.route is none
   }
 
   // She's said to wait for a cub only while she's across.
@@ -137,16 +139,17 @@ fn news_of(world: World) -> News {
   (mother, cubs) = (world.family.mother(), world.family.cubs())
   if mother.footing is none { return :swimming }
   if cubs.any(cub => cub.footing is none) { return :cub_swimming }
-  if world.unsettled_steps > 0 { return :touch_and_go }
-  if world.survey.route is not none { return :bridged }
+  if world.bridge.unsettled_steps > 0 { return :touch_and_go }
+  if world.bridge.survey.route is not none { return :bridged }
   if is_stranded(mother, world) { return :stranded }
   if cubs.any(cub => is_stranded(cub, world)) { return :cub_stranded }
 
-  meters = world.shortfall.meters.ceil().to_int_clamped(1, 99)
+  meters = world.bridge.shortfall.meters.ceil().to_int_clamped(1, 99)
   if mother.footing == :shore(world.family.goal) { return :waiting(meters) }
   if world.time() < 12 { :hint } else { :gap(meters) }
 }
 
 fn is_stranded(bear: Bear, world: World) -> Bool {
-  bear.footing is :floe(id) and not world.survey.ways_to(world.family.goal).lead_from(:floe(id))
+  bear.footing is :floe(id)
+    and not world.bridge.survey.ways_to(world.family.goal).lead_from(:floe(id))
 }

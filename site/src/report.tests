@@ -24,9 +24,9 @@ test "the figures for the ice add up, however they're rounded" {
 fn expect_true_news(world: World, routes: [Bool]) {
   (words, family) = (Report(world).news.sentence(), world.family)
   footings = family.bears.map(bear => bear.footing)
-  ways = world.survey.ways_to(family.goal).next
+  ways = world.bridge.survey.ways_to(family.goal).next
   cut_off = footings.find_where(footing => footing is :floe(id) and not ways.has(:floe(id)))
-  is_whole = world.survey.route is not none
+  is_whole = world.bridge.survey.route is not none
   if family.rested is not none {
     arrival = if family.crossings == 1 { "She's across!" } else { "They're all across!" }
     expect words == arrival or words.starts_with("A swell")
@@ -76,7 +76,7 @@ test "a cub's news is told just after the like news of her mother" {
 
 test "a cub's swim is told before a whole bridge, and her landing as everyone's" {
   swimming = world_with(bridge(), family: with_cub_behind(vec2(0, 5), none))
-  expect swimming.survey.route is not none and news_of(swimming) == :cub_swimming
+  expect swimming.bridge.survey.route is not none and news_of(swimming) == :cub_swimming
 
   var world = world_with(bridge(), family: with_cub_behind(vec2(-13, 0), :floe(0)))
   expect run_until(edit world, 5, now => now.family.crossings == 2)
@@ -147,7 +147,7 @@ test "the news follows a crossing from the first hint to the swell" {
   while story.last() != :swell and world.time() < 600 {
     world.step(none)
     news = kind_of_news(world)
-    routes.push(world.survey.route is not none)
+    routes.push(world.bridge.survey.route is not none)
     expect_true_news(world, routes)
     if not story.has(news) { story.push(news) }
   }

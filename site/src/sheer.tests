@@ -53,7 +53,7 @@ fn expect_no_bear_hidden(tab: BrowserTab, twin: World) -> List<(Text, Bool, Bool
       box = tab.bounding_box(css(part))
       is_over = places.any(at => box.overlaps(box_around(at, 0.01, width, height)))
       is_near = at_sea.any(bear => box.overlaps(box_around(bear.at, 3, width, height)))
-      if is_over or (not is_near and twin.shortfall.marked.gaps.is_empty()) {
+      if is_over or (not is_near and twin.bridge.shortfall.marked.gaps.is_empty()) {
         expect (part, width, height, is_sheer(tab, part)) == (part, width, height, is_over)
         expect tab.count(css("{part}.sheer")) == tab.count(css("{part}.faint"))
         judged.push((part, width < height, is_over))

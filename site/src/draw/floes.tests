@@ -34,15 +34,15 @@ test "a floe stops being white as soon as it's too thin for her" {
 
 test "a floe that's moved beyond the limit is dimmed, and leaves a marked gap in its bridge" {
   var pack = southern_bridge()
-  expect World.of(pack).survey.route is not none
+  expect World.of(pack).bridge.survey.route is not none
     and not plates_of(pack, 30).any(plate => plate.is_dimmed)
 
   move_to(edit pack, 7, vec2(7.75, 17.5))
   expect pack.contacts.count(contact => contact.pair.has(7)) == 2
   expect pack.floes.keys().filter(id => Plate(pack, id, 30).is_dimmed) == [7]
   world = World.of(pack)
-  [gap] = world.shortfall.marked.gaps else panic("there isn't just one gap")
-  expect world.survey.route is none
+  [gap] = world.bridge.shortfall.marked.gaps else panic("there isn't just one gap")
+  expect world.bridge.survey.route is none
   expect gap.west.x.is_near(5.9, 0.01) and gap.east.x.is_near(9.6, 0.01)
 }
 
@@ -60,7 +60,7 @@ test "a frost turns a floe white at once if it will now carry her, or gray if it
   expect pack.floes.values().map(floe => floe.outline) == outlines
   expect plates.map(plate => plate.snow_cover) == [0, 0, 1, 1]
   expect plates.map(plate => plate.is_dimmed) == [false, false, y == 18, false]
-  expect World.of(pack).shortfall.marked.places.has(:floe(2)) == (y == 0)
+  expect World.of(pack).bridge.shortfall.marked.places.has(:floe(2)) == (y == 0)
 }
 
 fn color_of_floe(y: F32, thickness: Size, sky: Sky) -> Rgb {

@@ -10,12 +10,12 @@ fn is_pink_at(at: Vec2, gap: Gap, sky: Sky) -> Bool {
 
 // Whether a place is under a mark or its border, for tests that look at what else is drawn.
 pub fn is_marked(world: World, at: Vec2) -> Bool {
-  world.shortfall.marked.gaps.any(gap => color_at(at, gap, Sky(0, 0.15)).a > 0)
+  world.bridge.shortfall.marked.gaps.any(gap => color_at(at, gap, Sky(0, 0.15)).a > 0)
 }
 
 test "both ends of a loose span are ringed, at noon and at midnight" {
   sky = Sky(each(noon, midnight), 0.05)
-  gaps = World.of(loose_span()).shortfall.marked.gaps
+  gaps = World.of(loose_span()).bridge.shortfall.marked.gaps
   expect gaps.size == 2
   for gap in gaps {
     expect is_pink_at(gap.west - vec2(0.6, 0), gap, sky)

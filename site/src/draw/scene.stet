@@ -69,7 +69,9 @@ fn Scene.draw_map(self, edit pass: RenderPass, world: World, sky: Sky) {
   claim before trail.draw(world: drawn) { identical(drawn, world) }
 
   claim marks.draw.calls.size == 1
-  claim before marks.draw(gaps: marked) { identical(marked, world.shortfall.marked.gaps[..]) }
+  claim before marks.draw(gaps: marked) {
+    identical(marked, world.bridge.shortfall.marked.gaps[..])
+  }
 
   pass.fill(pixel => water.color_at(pixel.position_2d(), @air.wind_at(pixel.position_2d()), sky))
   narwhals.draw(edit pass, sky)
@@ -93,7 +95,7 @@ fn Scene.draw_map(self, edit pass: RenderPass, world: World, sky: Sky) {
   bears.draw_through_ice(edit pass, swimmers, world.pack.floes, sky)
   bears.draw(edit pass, world.family.bears.filter(bear => bear.footing is not none), sky)
   terns.draw(edit pass, sky)
-  marks.draw(edit pass, world.shortfall.marked.gaps, sky)
+  marks.draw(edit pass, world.bridge.shortfall.marked.gaps, sky)
 }
 
 // Darkens the corners, and lets bright colors fade gently to white.

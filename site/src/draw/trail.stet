@@ -23,15 +23,15 @@ const dot_spacing: F32 = 0.6
 
 pub fn draw(edit pass: RenderPass, world: World, sky: Sky) {
   // The glow is drawn just when the world has a route, and along that route.
-  claim draw_glow.calls.size == (if world.survey.route is none { 0 } else { 1 })
+  claim draw_glow.calls.size == (if world.bridge.survey.route is none { 0 } else { 1 })
   claim before draw_glow(points: glowing) {
-    world.survey.route is some(route) and identical(glowing, line(route, world.pack.floes))
+    world.bridge.survey.route is some(route) and identical(glowing, line(route, world.pack.floes))
   }
 
   claim draw_dots.calls.size
-    == (if world.survey.route is none and world.journey.ending != :won { 1 } else { 0 })
+    == (if world.bridge.survey.route is none and world.journey.ending != :won { 1 } else { 0 })
 
-  survey = world.survey
+  survey = world.bridge.survey
   floes = world.pack.floes
 
   // The glow comes up gently, so it doesn't flash as edges brush, but it goes out at once.

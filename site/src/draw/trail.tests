@@ -19,7 +19,7 @@ test "the line keeps to firm footing over the crooked bridges that the squall bu
   while world.need() == 30 {
     world.step(none)
     expect world.time() < 600
-    route = world.survey.route else continue
+    route = world.bridge.survey.route else continue
     thick = world.pack.floes.filter((id, _) => world.pack.ice.slab(id).thickness() >= world.need())
     points = line(route, world.pack.floes)
     expect sea.inland(points[0]) > 0 and points[0].x < 0

@@ -59,8 +59,8 @@ test "the marks keep to their chain until another is half a meter better" {
 
 // The marks lie on a chain of firm places, and each spans the narrowest water between two of them.
 fn expect_true_marks(world: World) {
-  Chain { places, gaps } = world.shortfall.marked
-  expect gaps.is_empty() == (world.survey.route is not none)
+  Chain { places, gaps } = world.bridge.shortfall.marked
+  expect gaps.is_empty() == (world.bridge.survey.route is not none)
   if gaps.is_empty() { return }
 
   firm = search_model.firm_places(world.pack, world.need())
@@ -78,14 +78,14 @@ fn expect_true_marks(world: World) {
   }
 
   expect spanned == gaps.size
-  expect -0.001 < world.shortfall.marked.meters() - world.shortfall.meters < 0.501
+  expect -0.001 < world.bridge.shortfall.marked.meters() - world.bridge.shortfall.meters < 0.501
 }
 
 test "the water that's left in a jumble of floes is what a plain search finds" (seed: Int) {
   set_time_limit(2m)
   for (count, scatter) in [(22, F32(1)), (14, F32(3)), (6, F32(5))] {
     world = World.of(jumble(seed, count, scatter))
-    expect world.shortfall.meters.is_near(least_water(world.pack, 30), 0.002)
+    expect world.bridge.shortfall.meters.is_near(least_water(world.pack, 30), 0.002)
     expect_true_marks(world)
   }
 }
@@ -97,7 +97,7 @@ test "the marks are true at each step of a crossing and its swell" {
     world.step(none)
     expect_true_marks(world)
     if k % 30 == 0 {
-      expect world.shortfall.meters.is_near(least_water(world.pack, world.need()), 0.002)
+      expect world.bridge.shortfall.meters.is_near(least_water(world.pack, world.need()), 0.002)
     }
   }
 }

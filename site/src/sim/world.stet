@@ -2,22 +2,19 @@
 import shading { Vec2 }
 import ../rules/ice { Ice }
 import ../rules/journey { Journey, steps_per_second }
-import ../rules/route { Survey, is_bridge }
+import ../rules/route { is_bridge }
 import ../rules/seeds { Seed, first_seed }
+import ./bridge_state { BridgeState }
 import ./family { Family, are_all_on }
 import ./hard_frost { Frost, FrostState, Frosts }
 import ./lookout
 import ./pack { Pack }
-import ./shortfall { Shortfall }
 import ./squall { Squall }
 import ./swell
 import ./weathering
 import ./wind { Wind }
 
 pub const step_seconds: F32 = 1 / F32(steps_per_second)
-
-// The bridge is unsettled for a second after its route comes or goes.
-const settling_steps = 60
 
 // A squall takes over once the wind has been left alone for this many seconds, unless the journey
 // is the player's own.
@@ -26,17 +23,15 @@ const patience: F32 = 15
 // Someone who only watches gets the next ice this long after the end.
 const lingering_steps = 10 * steps_per_second
 
-// `survey` is taken afresh whenever the pack has moved, so a route never outlasts its ice.
+// `bridge` is renewed whenever the pack has moved, so a route never outlasts its ice.
 // `steps_to_next_ice` is none once the player has taken the wind.
 pub type World {
   pub readonly pack: Pack,
-  pub readonly survey: Survey,
-  pub readonly shortfall: Shortfall,
+  pub readonly bridge: BridgeState,
   pub readonly family: Family,
   pub readonly journey: Journey,
   pub readonly wind: Wind = Wind(),
   pub readonly bridged_seconds: F32 = 0,
-  pub readonly unsettled_steps: Size = 0,
   pub readonly steps_to_next_ice: Size? = lingering_steps,
   pub readonly frosts: Frosts = Frosts(),
   squall: Squall = Squall(),
@@ -45,19 +40,19 @@ pub type World {
 }
   claim @pack.matches_ledger()
   // The survey is never out of date.
-  claim identical(@survey, lookout.survey(@pack, @family.need))
+  claim identical(@bridge.survey, lookout.survey(@pack, @family.need))
   // Any route is a bridge over the floes as they lie now, for what the bear needs now.
-  claim if @survey.route is some(route) {
+  claim if @bridge.survey.route is some(route) {
     is_bridge(route.steps, @pack.ice, lookout.outlines(@pack.floes), @family.need)
   }
-  claim @survey.has_sound_ways(@pack.ice, lookout.outlines(@pack.floes), @family.need)
+  claim @bridge.survey.has_sound_ways(@pack.ice, lookout.outlines(@pack.floes), @family.need)
   // No bear stands on a floe that's gone, or that would give way under her.
   claim every bear in @family.bears { bear.is_borne(@pack.ice, @family.need) }
   // The journey is won just when the fourth crossing has counted, with all four bears in the west.
   claim (@journey.ending == :won) == (@family.crossings == 4)
   claim if @journey.ending == :won { @family.bears.size == 4 and are_all_on(:west, @family.bears) }
   // After that, nobody needs a bridge, so no gap is marked.
-  claim if @journey.ending == :won { @shortfall.marked.gaps.is_empty() }
+  claim if @journey.ending == :won { @bridge.shortfall.marked.gaps.is_empty() }
   // No frost is spent on a crossing that hasn't begun.
   claim every frost in @frosts.called {
     frost.crossings < @family.crossings
@@ -74,14 +69,7 @@ pub fn World.of(take pack: Pack, seed: Seed = first_seed) -> World {
   proved require pack.matches_ledger()
 
   family = Family()
-  survey = lookout.survey(pack, family.need)
-  World {
-    shortfall: Shortfall(pack, survey, family.need),
-    survey,
-    pack,
-    family,
-    journey: Journey(seed),
-  }
+  World { bridge: BridgeState(pack, family.need), pack, family, journey: Journey(seed) }
 }
 
 pub fn World.time(self) -> F32 { F32(@steps) * step_seconds }
@@ -108,29 +96,13 @@ pub fn World.call_frost(edit self) {
   }
 
   // It isn't taking the wind, and it leaves the clock, the stars and the bears alone.
-  claim identical(self, World {
-    ..old self,
-    pack: @pack,
-    survey: @survey,
-    shortfall: @shortfall,
-    unsettled_steps: @unsettled_steps,
-    frosts: @frosts,
-  })
-
-  claim @unsettled_steps
-    == if (@survey.route is none) == ((old @survey).route is none) {
-      old @unsettled_steps
-    } else {
-      60
-    }
+  claim identical(self, World { ..old self, pack: @pack, bridge: @bridge, frosts: @frosts })
+  claim @bridge.has_settled_from(old @bridge, 0)
 
   if @frost_state() != :ready { return }
-  had_route = @survey.route is not none
   @frosts.add(Frost { crossings: @family.crossings, steps: @steps })
   hard_frost.strike(edit @pack)
-  @survey = lookout.survey(@pack, @family.need)
-  @shortfall = Shortfall(@pack, @survey, @family.need, marked: @shortfall.marked.places)
-  if (@survey.route is not none) != had_route { @unsettled_steps = settling_steps }
+  @bridge.renew(@pack, @family.need)
 }
 
 // `pointer` is where the player is holding the wind, if they are.
@@ -183,15 +155,12 @@ pub fn World.step(edit self, pointer: Vec2?) {
   // The world stands still once the journey is lost. Until then, the bridge settles step by step.
   claim if (old @journey).ending == :lost {
     identical(self, World { ..old self, steps_to_next_ice: @steps_to_next_ice })
-  } else if (@survey.route is none) == ((old @survey).route is none) {
-    @unsettled_steps == max(old @unsettled_steps - 1, 0)
   } else {
-    @unsettled_steps == 60
+    @bridge.has_settled_from(old @bridge, 1)
   }
 
   @count_down(pointer is not none)
   if @journey.ending == :lost { return }
-  had_route = @survey.route is not none
   spared_thickness = @frosts.spared_thickness(@family, @steps)
   @steps += 1
   @blow(pointer)
@@ -200,21 +169,12 @@ pub fn World.step(edit self, pointer: Vec2?) {
   if @family.rested is some(rested) { swell.step(edit @pack, rested, step_seconds) }
   weathering.step(edit @pack, time, step_seconds, spared_thickness: spared_thickness)
   @pack.step(@wind, @family.need, time, step_seconds)
-  @survey = lookout.survey(@pack, @family.need)
-  @bridged_seconds = if @survey.route is none { 0 } else { @bridged_seconds + step_seconds }
-  @unsettled_steps = if (@survey.route is not none) == had_route {
-    max(@unsettled_steps - 1, 0)
-  } else {
-    settling_steps
-  }
-
-  @family.step(@pack, @survey, step_seconds)
+  @bridge.settle()
+  @bridge.renew(@pack, @family.need)
+  @bridged_seconds = if @bridge.survey.route is none { 0 } else { @bridged_seconds + step_seconds }
+  @family.step(@pack, @bridge.survey, step_seconds)
   @journey.step(@family.is_home(), @family.bears.any(bear => bear.footing is none))
-  @shortfall = if @journey.ending == :won {
-    Shortfall {}
-  } else {
-    Shortfall(@pack, @survey, @family.need, marked: @shortfall.marked.places)
-  }
+  if @journey.ending == :won { @bridge.retire() }
 }
 
 fn World.count_down(edit self, is_held: Bool) {
@@ -231,7 +191,7 @@ fn World.blow(edit self, pointer: Vec2?) {
   if pointer is not none { @journey.give_wind(:player) }
   if @idle_seconds >= patience { @journey.give_wind(:squall) }
   hand = if @is_unattended() {
-    @squall.step(@pack, @survey, @need(), step_seconds)
+    @squall.step(@pack, @bridge.survey, @need(), step_seconds)
   } else {
     pointer
   }

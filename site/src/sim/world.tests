@@ -15,13 +15,13 @@ import ./staged {
 
 // Only this file may set a world's fields, so staged.tests makes its worlds with these two.
 pub fn world_of(take pack: Pack, take family: Family, journey: Journey, steps: Int) -> World {
-  survey = lookout.survey(pack, family.need)
-  shortfall = Shortfall(pack, survey, family.need)
-  World { pack, survey, shortfall, family, journey, steps }
+  World { bridge: BridgeState(pack, family.need), pack, family, journey, steps }
 }
 
 pub fn with_pack(world: World, take pack: Pack) -> World {
-  World { ..world, survey: lookout.survey(pack, world.need()), pack }
+  var renewed = copy world.bridge
+  renewed.renew(pack, world.need())
+  World { ..world, pack, bridge: renewed }
 }
 
 // Counts the ice by what's afloat, and not by the ledger's own lists.
@@ -84,8 +84,8 @@ fn bears_weight(world: World, place: Place, at: Vec2, slack: F32) -> Bool {
 
 fn expect_rules_kept(world: World) {
   expect ice_afloat(world.pack) == 260_000_000
-  expect_same_links(world.survey, world.pack, world.need())
-  for step in world.survey.route?.steps else [] {
+  expect_same_links(world.bridge.survey, world.pack, world.need())
+  for step in world.bridge.survey.route?.steps else [] {
     at = lookout.place_of(step.at)
     expect bears_weight(world, step.from, at, 0.01) and bears_weight(world, step.to, at, 0.01)
   }
@@ -176,11 +176,11 @@ test "a frost completes a line at once, if it brings the thinnest floe up to wha
     each((false, 27, true), (false, 24, false), (true, 33, true), (true, 30, false))
   family = if is_last { on_last_crossing() } else { Family() }
   var world = world_with(weak_bridge(thickness), family: family)
-  expect world.survey.route is none
+  expect world.bridge.survey.route is none
   world.call_frost()
   expect_rules_kept(world)
-  expect (world.survey.route is not none) == completes
-  expect world.shortfall.marked.gaps.is_empty() == completes
+  expect (world.bridge.survey.route is not none) == completes
+  expect world.bridge.shortfall.marked.gaps.is_empty() == completes
   expect run_until(edit world, 4, now => now.family.mother().footing is :floe(_)) == completes
 }
 
