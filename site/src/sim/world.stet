@@ -25,6 +25,9 @@ const lingering_steps = 10 * steps_per_second
 
 // `bridge` is renewed whenever the pack has moved, so a route never outlasts its ice.
 // `steps_to_next_ice` is none once the player has taken the wind.
+//
+// `steps` is the world's own clock, for the tide and the sky. It runs on after a win, while the
+// family walks to the den. `journey.steps` can't do that job, since it stops there, as the result.
 pub type World {
   pub readonly pack: Pack,
   pub readonly bridge: BridgeState,
@@ -107,57 +110,20 @@ pub fn World.call_frost(edit self) {
 
 // `pointer` is where the player is holding the wind, if they are.
 pub fn World.step(edit self, pointer: Vec2?) {
-  claim @journey.seed == (old @journey).seed
-  claim if (old @journey).ending != :lost { @steps == old @steps + 1 }
+  claim keeps_time(old self, self)
+  claim records_play(old self, self)
+  claim never_changes_hands(old @journey, @journey, pointer is not none)
+  claim leaves_no_bear_behind(old @family, @family)
+  claim keeps_frosts(old self, self)
 
-  // Each step of play is counted, and so is any bear's swim, and nothing later changes the result.
-  claim if (old @journey).ending is none {
-    @journey.steps == (old @journey).steps + 1
-      and @journey.has_had_swim
-        == ((old @journey).has_had_swim or any bear in @family.bears { bear.footing is none })
-  } else {
-    identical(@journey, old @journey) and @family.crossings == (old @family).crossings
-  }
-
-  // A journey never changes hands, and it's the player's if they take the wind before the squall.
-  claim if (old @journey).first_holder is some(first) {
-    @journey.first_holder == first
-  } else if (old @journey).ending is none {
-    (@journey.first_holder == :player) == (pointer is not none)
-  }
-
-  // The squall has no part in a journey that isn't called helped.
+  // The squall only blows in a journey that's called helped, and only the player calls a frost.
   claim if not @journey.is_helped() { Squall.step never called }
-
-  // Only the player calls a frost, and no step gives back one that's been used.
   claim Ice.thicken never called
-  claim identical(@frosts, old @frosts)
 
-  // For 30 seconds after a frost, or until that crossing counts, no thick floe turns thin.
+  // For 30 seconds after a frost, no thick floe turns thin. At any other time, nothing is spared.
   spec is_after_frost = (old @frosts).is_within_30_seconds(old @family, old @steps)
   claim if is_after_frost { @pack.keeps_thick_floes_of(old @pack, @family.need) }
-
-  // At any other time, nothing is spared.
-  claim before weathering.step(spared_thickness: thickness) {
-    (thickness is not none) == is_after_frost
-  }
-
-  // The next is ready as soon as a rest ends.
-  claim if (old @family).rested is not none and @family.rested is none and @journey.ending is none {
-    @frost_state() == :ready
-  }
-
-  // A crossing counts only with every bear on the shore that she's making for.
-  claim @family.crossings == (old @family).crossings
-    or (@family.crossings == (old @family).crossings + 1
-      and are_all_on(@family.goal, @family.bears))
-
-  // The world stands still once the journey is lost. Until then, the bridge settles step by step.
-  claim if (old @journey).ending == :lost {
-    identical(self, World { ..old self, steps_to_next_ice: @steps_to_next_ice })
-  } else {
-    @bridge.has_settled_from(old @bridge, 1)
-  }
+  claim before weathering.step(spared_thickness: need) { (need is not none) == is_after_frost }
 
   @count_down(pointer is not none)
   if @journey.ending == :lost { return }
@@ -197,4 +163,50 @@ fn World.blow(edit self, pointer: Vec2?) {
   }
 
   @wind.step(hand, step_seconds)
+}
+
+// The rest of this file is what World.step claims of the world before and after each step.
+
+// The world stands still once the journey is lost. Until then, time passes and the bridge settles.
+spec fn keeps_time(before: World, after: World) -> Bool {
+  if before.journey.ending == :lost {
+    identical(after, World { ..before, steps_to_next_ice: after.steps_to_next_ice })
+  } else {
+    after.steps == before.steps + 1 and after.bridge.has_settled_from(before.bridge, 1)
+  }
+}
+
+// Each step of play is counted, and so is any bear's swim, and nothing later changes the result.
+spec fn records_play(before: World, after: World) -> Bool {
+  if before.journey.ending is none {
+    has_swimmer = any bear in after.family.bears { bear.footing is none }
+    after.journey.seed == before.journey.seed
+      and after.journey.steps == before.journey.steps + 1
+      and after.journey.has_had_swim == (before.journey.has_had_swim or has_swimmer)
+  } else {
+    identical(after.journey, before.journey) and after.family.crossings == before.family.crossings
+  }
+}
+
+// A journey is the player's if they take the wind before the squall, and stays its first holder's.
+spec fn never_changes_hands(before: Journey, after: Journey, is_held: Bool) -> Bool {
+  if before.first_holder is some(first) {
+    after.first_holder == first
+  } else {
+    before.ending is not none or (after.first_holder == :player) == is_held
+  }
+}
+
+// A crossing counts only with every bear on the shore that she's making for.
+spec fn leaves_no_bear_behind(before: Family, after: Family) -> Bool {
+  after.crossings == before.crossings
+    or (after.crossings == before.crossings + 1 and are_all_on(after.goal, after.bears))
+}
+
+// No step spends a frost or gives one back, and the next is ready as soon as a rest ends.
+spec fn keeps_frosts(before: World, after: World) -> Bool {
+  sets_out = before.family.rested is not none
+    and after.family.rested is none
+    and after.journey.ending is none
+  identical(after.frosts, before.frosts) and (not sets_out or after.frost_state() == :ready)
 }
