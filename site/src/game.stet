@@ -10,11 +10,12 @@ import ./cover { Cover, Look, news_berth, panel_berth }
 import ./draw/scene { Scene }
 import ./draw/viewport { Viewport }
 import ./grip { Grip }
+import ./pace { Pace }
 import ./report { Report }
 import ./rules/bests { Best, Bests }
 import ./rules/journey { Journey }
 import ./rules/seeds { Seed }
-import ./sim/world { World, step_seconds }
+import ./sim/world { World }
 
 pub var has_gpu: Bool? = none
 pub var latest: Report? = none
@@ -48,17 +49,6 @@ pub fn lift(event: PointerEvent) { @grip.lift(event.id) }
 
 fn place_in_window(event: PointerEvent) -> Vec2 {
   vec2(F32(event.x / max(event.width, 1.0)), F32(event.y / max(event.height, 1.0)))
-}
-
-// What a part of the page lies over depends on the window, and on what that part has to say.
-fn cover_of(selector: Str, viewport: Viewport) -> Cover? {
-  (box, (width, height)) = (try page.rect(selector), Window.size())
-  window = vec2(F32(max(width, 1)), F32(max(height, 1)))
-  (corner, size) = (vec2(F32(box.x), F32(box.y)), vec2(F32(box.width), F32(box.height)))
-  Cover {
-    northwest: viewport.place(corner / window),
-    southeast: viewport.place((corner + size) / window),
-  }
 }
 
 pub fn nudge(x: F32, y: F32) { @grip.nudge(vec2(x, y)) }
@@ -122,39 +112,60 @@ task play {
 // Runs until the GPU is lost.
 fn play_on(canvas: HTMLCanvasElement, edit world: World) {
   lost_before = @gpus_lost
-  var scene = Scene(), last_frame = await Window.next_frame(), unspent = step_seconds / 4
+  var scene = Scene(), pace = Pace(await Window.next_frame())
   loop {
     now = await Window.next_frame()
     if @gpus_lost != lost_before { return }
 
-    if @is_frost_asked { world.call_frost() }
-    @is_frost_asked = false
-
-    // Steps are all the same length. A hidden tab gets no frames, so the gap is limited.
-    seconds = if @is_running { min(F32(now - last_frame) / 1000, 0.1) } else { 0 }
-    (last_frame, unspent) = (now, unspent + seconds)
-    graphics.resize_to_display(canvas, most_pixels: 2_200_000)
-    viewport = Viewport(F32(max(canvas.width, 1)) / F32(max(canvas.height, 1)))
-    while unspent >= step_seconds {
-      was_playing = world.journey.ending is none
-      world.step(@grip.at.map(uv => viewport.place(uv)))
-      if was_playing and world.journey.ending is not none { finish(world.journey) }
-      unspent -= step_seconds
-    }
+    seconds = pace.add_frame(now, @is_running)
+    viewport = fit_to_window(canvas)
+    pass_on_frost(edit world)
+    while pace.spend_step() { step(edit world, viewport) }
 
     scene.step(world, if world.journey.ending == :lost { 0 } else { seconds })
     scene.draw(world, viewport, canvas)
     @latest = Report(world)
 
-    // They're measured with their new words, before the browser shows them.
+    // The news and the panel are measured with their new words, before the browser shows them.
     await next_draw()
-    @news_look = cover_of(".news", viewport)?.look(world, news_berth) else :solid
-    @panel_look = cover_of(".panel", viewport)?.look(world, panel_berth) else :solid
+    choose_looks(world, viewport)
     if world.steps_to_next_ice == 0 { start_next_ice() }
   }
 }
 
+fn fit_to_window(canvas: HTMLCanvasElement) -> Viewport {
+  graphics.resize_to_display(canvas, most_pixels: 2_200_000)
+  Viewport(F32(max(canvas.width, 1)) / F32(max(canvas.height, 1)))
+}
+
+fn pass_on_frost(edit world: World) {
+  if @is_frost_asked { world.call_frost() }
+  @is_frost_asked = false
+}
+
+fn step(edit world: World, viewport: Viewport) {
+  was_playing = world.journey.ending is none
+  world.step(@grip.at.map(uv => viewport.place(uv)))
+  if was_playing and world.journey.ending is not none { save_best(world.journey) }
+}
+
 // `change` starts from what's saved now, so a best from another tab isn't lost.
-fn finish(ended: Journey) {
+fn save_best(ended: Journey) {
   @is_new_best = ended.is_own_win() and @saved.change(it => it.record(ended))
+}
+
+fn choose_looks(world: World, viewport: Viewport) {
+  @news_look = cover_of(".news", viewport)?.look(world, news_berth) else :solid
+  @panel_look = cover_of(".panel", viewport)?.look(world, panel_berth) else :solid
+}
+
+// What a part of the page lies over depends on the window, and on what that part has to say.
+fn cover_of(selector: Str, viewport: Viewport) -> Cover? {
+  (box, (width, height)) = (try page.rect(selector), Window.size())
+  window = vec2(F32(max(width, 1)), F32(max(height, 1)))
+  (corner, size) = (vec2(F32(box.x), F32(box.y)), vec2(F32(box.width), F32(box.height)))
+  Cover {
+    northwest: viewport.place(corner / window),
+    southeast: viewport.place((corner + size) / window),
+  }
 }
