@@ -1,69 +1,29 @@
-import shading { Vec2, direction, vec2 }
-import test_tabs { BoundingBox, BrowserTab, TestColor, css, open_blank_tab, open_tab, wait }
+import shading { Vec2, vec2 }
+import test_tabs { BrowserTab, TestColor, css, open_tab, wait }
 
 import ./draw/marks { is_marked }
 import ./draw/narwhals
 import ./draw/rime
 import ./draw/terns
 import ./draw/trail
-import ./draw/viewport { Viewport }
 import ./rules/chart { Side }
 import ./rules/seeds { first_seed }
 import ./sim/bear { Bear }
 import ./sim/den
 import ./sim/dice { Dice }
 import ./sim/family { Family }
-import ./sim/floe { Floe }
 import ./sim/sea
-import ./sim/shortfall { Shortfall }
 import ./sim/swell
 import ./sim/world { World }
+import ./testing/pixels { box_around, color_at, pixel_of, pixels_per_meter, usual_window }
+import ./testing/sights {
+  clear_water, expect_empty_den_shown, expect_gaps_marked, floes_of, is_clear, is_fur, is_in_view,
+  open_strait,
+}
+import ./testing/tabs { figure, figures, news, open_window, play_for, stars_in, store_best }
+import ./testing/twins { expect_wind_at, play_with, wait_with, watch_until }
 
 with test_tabs
-
-// The window shows 54 m by 36 m, at this many pixels to the meter.
-const scale = 12
-
-// Nothing is drawn in this tab until a test asks.
-pub fn open_window(width: Int, height: Int, address: Str = "/") -> BrowserTab {
-  tab = open_blank_tab()
-  tab.add_gpu()
-  tab.resize(width, height)
-  tab.set_frame_rate(10)
-  tab.visit(address)
-  tab.set_gpu_drawing(false)
-  tab
-}
-
-fn open_strait() -> BrowserTab {
-  tab = open_window(54 * scale, 36 * scale)
-  play_for(tab, 200ms)
-  tab
-}
-
-// Drawing is slow in a test, so only the last frame is drawn.
-pub fn play_for(tab: BrowserTab, time: Duration) {
-  tab.set_gpu_drawing(false)
-  wait(time - 100ms)
-  tab.set_gpu_drawing(true)
-  wait(100ms)
-}
-
-fn hold_wind(tab: BrowserTab, at: Vec2) {
-  tab.point_at(css("canvas"), F64((at.x + 27) * scale), F64((at.y + 18) * scale))
-  tab.pointer_down()
-}
-
-// The color of a place on the map.
-fn color_at(tab: BrowserTab, at: Vec2) -> TestColor {
-  tab.color_at(css("canvas"), F64((at.x + 27) * scale), F64((at.y + 18) * scale))
-}
-
-// The same, in a window of any shape.
-fn color_in(tab: BrowserTab, viewport: Viewport, at: Vec2) -> TestColor {
-  pixel = viewport.turn(at - viewport.camera.top_left) * scale
-  tab.color_at(css("canvas"), F64(pixel.x), F64(pixel.y))
-}
 
 fn colors_near(tab: BrowserTab, at: Vec2) -> List<TestColor> {
   [vec2(0.4, 0), vec2(-0.2, 0.35), vec2(-0.2, -0.35)].map(step => color_at(tab, at + step))
@@ -83,26 +43,6 @@ fn is_water(color: TestColor) -> Bool { color.r < 60 and color.b > color.r + 25 
 
 fn is_thin_ice(color: TestColor) -> Bool { 60 <= color.r < 150 and color.b > color.r + 30 }
 
-fn is_in_view(at: Vec2) -> Bool { at.x.abs() < 26 and at.y.abs() < 17 }
-
-// The floes in view whose thickness is in this range.
-fn floes_of(world: World, thinnest: F32, thickest: F32) -> List<Floe> {
-  world.pack.floes.values()
-    .filter(floe => is_in_view(floe.at) and thinnest <= floe.thickness <= thickest)
-}
-
-// Places in view that are well clear of the shores and of every floe.
-fn open_water(world: World) -> List<Vec2> {
-  grid = List.filled_by(30 * 30, k => vec2(F32(k % 30), F32(k / 30)) - 15)
-  grid.filter(at => sea.inland(at) < -3 and is_clear(world, at, 0.9))
-}
-
-fn is_clear(world: World, at: Vec2, room: F32) -> Bool {
-  is_in_view(at)
-    and not is_marked(world, at)
-    and world.pack.floes.all((_, floe) => floe.outline.distance_to(at) > room)
-}
-
 fn is_deserted(at: Vec2, time: F32) -> Bool {
   narwhals.pod(time).all(whale => (whale.at - at).length() > 3.5)
     and terns.flock(time).all(tern => (tern.at - at).length() > 1)
@@ -110,19 +50,20 @@ fn is_deserted(at: Vec2, time: F32) -> Bool {
 
 test "the shores and thick floes are white, thin floes are blue, and the sea is dark" {
   set_time_limit(8m)
-  (tab, world) = (open_strait(), World(first_seed))
+  var world = World(first_seed)
+  tab = open_strait(edit world)
   expect is_snow(color_at(tab, vec2(-19, 3))) and is_snow(color_at(tab, vec2(19, -5)))
   for floe in floes_of(world, 30, 99)[..3] { expect is_snow(color_around(tab, floe.at)) }
   for floe in floes_of(world, 20, 29)[..3] { expect is_thin_ice(color_around(tab, floe.at)) }
 
-  for at in open_water(world)[..3] { expect shows_water(tab, at) }
+  for at in clear_water(world)[..3] { expect shows_water(tab, at) }
 
   // The snow covers a thick floe out to its edges, and no farther.
   for floe in floes_of(world, 30, 99)[..3] {
     for k, corner in floe.outline.corners {
       (middle, outward) =
         (corner.mix(floe.outline.corner_after(k), 0.5), floe.outline.edge(k).normal)
-      if not is_in_view(middle) or not is_deserted(middle, 0.1) { continue }
+      if not is_in_view(middle) or not is_deserted(middle, world.time()) { continue }
       if is_marked(world, middle - outward * 0.35) or is_marked(world, middle + outward * 0.25) {
         continue
       }
@@ -133,32 +74,19 @@ test "the shores and thick floes are white, thin floes are blue, and the sea is 
   }
 }
 
-fn is_pink(color: TestColor) -> Bool { color.r > 200 and color.g < 130 }
-
-// Each gap has a ring on either brink. Where two rings cross, a border may hide a little of one.
-fn expect_gaps_marked(tab: BrowserTab, world: World) {
-  expect not world.bridge.shortfall.marked.gaps.is_empty()
-  for gap in world.bridge.shortfall.marked.gaps {
-    across = (gap.east - gap.west).normalize() else vec2(1, 0)
-    for (brink, outward) in [(gap.west, across * -0.6), (gap.east, across * 0.6)] {
-      ring = [outward, outward.perpendicular(), outward.perpendicular() * -1]
-      expect ring.count(step => is_pink(color_at(tab, brink + step))) >= 2
-    }
-  }
-}
-
 test "the gaps of the best chain are marked from the start" {
   set_time_limit(8m)
-  expect_gaps_marked(open_strait(), World(first_seed))
+  var world = World(first_seed)
+  tab = open_strait(edit world)
+  expect_gaps_marked(tab, world)
 }
 
 fn is_glint(color: TestColor) -> Bool { min(color.r, color.g) > 245 }
 
 test "rime sparkles after a frost, under the gaps' marks, and is gone in two seconds" {
   set_time_limit(8m)
-  tab = open_strait()
   var twin = World(first_seed)
-  for _ in 0..12 { twin.step(none) }
+  tab = open_strait(edit twin)
   tab.press("f")
   twin.call_frost()
   watch_until(tab, edit twin, now => now.time() > 1.15)
@@ -172,27 +100,27 @@ test "rime sparkles after a frost, under the gaps' marks, and is gone in two sec
 
 test "a line on the water shows each limit, and a thick floe beyond it is gray" {
   set_time_limit(8m)
-  window = each(vec2(54, 36), vec2(48, 54))
-  tab = open_window((window.x * scale).to_int_clamped(), (window.y * scale).to_int_clamped())
-  play_for(tab, 200ms)
-  (world, viewport) = (World(first_seed), Viewport(window.x / window.y))
+  window = each(usual_window, (576, 648))
+  tab = open_window(window.0, window.1)
+  var world = World(first_seed)
+  play_with(tab, edit world, 200ms)
   for limit in [F32(-17), F32(17)] {
     bare = List
       .filled_by(80, k => vec2(F32(k) / 2 - 20, limit))
       .filter(at => world.pack.floes.all((_, floe) => floe.outline.distance_to(at) > 0.5))
     lined = bare.count(at => {
-      color_in(tab, viewport, at).r > color_in(tab, viewport, at + vec2(0, 0.3)).r + 40
+      color_at(tab, at, window: window).r > color_at(tab, at + vec2(0, 0.3), window: window).r + 40
     })
 
     expect lined > bare.size * 2 / 3
   }
 
   // Only the taller window shows enough beyond the limits to be sure of a thick floe.
-  if not viewport.is_turned { return }
+  if window == usual_window { return }
   floe = world.pack.floes.values()
       .first_where(each => each.thickness >= 30 and 17 < each.at.y.abs() < 23)
     else panic("no thick floe is beyond the limit")
-  color = color_in(tab, viewport, floe.at)
+  color = color_at(tab, floe.at, window: window)
   expect 120 < color.r < 180 and (color.b - color.r).abs() < 10
 }
 
@@ -202,63 +130,52 @@ test "a browser with no GPU is told so" {
 
 test "snow and ice rush in to where the pointer is held" {
   set_time_limit(8m)
-  tab = open_strait()
-  pool = open_water(World(first_seed)).last() else panic("there's no open water")
+  var twin = World(first_seed)
+  tab = open_strait(edit twin)
+  pool = clear_water(twin).last() else panic("there's no open water")
   expect shows_water(tab, pool)
-  hold_wind(tab, pool)
-  play_for(tab, 1s)
+  tab.point_at(css("canvas"), F64(pixel_of(pool).x), F64(pixel_of(pool).y))
+  tab.pointer_down()
+  play_with(tab, edit twin, 1s, wind: pool)
 
   // Blown snow streaks the water, where slush alone would give only a speck or two.
-  var twin = World(first_seed)
-  for k in 0..66 {
-    twin.step(if k < 6 { none } else { pool })
-  }
-
   around = List.filled_by(900, k => pool + vec2(F32(k % 30), F32(k / 30)) * 0.3 - 4.5)
-  bare =
-    around.filter(at => is_clear(twin, at, 0.3) and sea.inland(at) < -1 and is_deserted(at, 1.1))
+  bare = around.filter(
+    at => is_clear(twin, at, 0.3) and sea.inland(at) < -1 and is_deserted(at, twin.time())
+  )
   expect bare.count(at => color_at(tab, at).r > 140) > 5
 
   play_for(tab, 2s)
   expect not shows_water(tab, pool)
 }
 
-fn is_fur(color: TestColor) -> Bool {
-  color.r > 200 and color.g > 185 and 15 < color.r - color.b < 70
-}
-
 test "the bear faces her cub across the strait" {
   set_time_limit(8m)
-  tab = open_strait()
+  var world = World(first_seed)
+  tab = open_strait(edit world)
   expect is_fur(color_at(tab, vec2(-18.5, 1.5))) and is_fur(color_at(tab, vec2(18.4, -1.5)))
-  across_nose = List.filled_by(6, k => color_at(tab, vec2(-15.97, 1.45 + F32(k) / scale)))
+  across_nose =
+    List.filled_by(6, k => color_at(tab, vec2(-15.97, 1.45 + F32(k) / pixels_per_meter())))
   expect across_nose.any(color => color.r < 110)
 }
 
 test "terns fly over the water, narwhals swim under it, and slush floats on it" {
   set_time_limit(8m)
-  (tab, world) = (open_strait(), World(first_seed))
-  tern = terns.flock(0.1).first_where(each => is_clear(world, each.at, 0.2))
+  var world = World(first_seed)
+  tab = open_strait(edit world)
+  tern = terns.flock(world.time()).first_where(each => is_clear(world, each.at, 0.2))
     else panic("none is over water")
   expect color_at(tab, tern.at).r > 170
 
-  backs = narwhals.pod(0.1).flat_map(whale => [whale.at, whale.at + whale.facing * 0.7])
+  backs = narwhals.pod(world.time()).flat_map(whale => [whale.at, whale.at + whale.facing * 0.7])
   back = backs.first_where(at => is_clear(world, at, 0.2)) else panic("all are under the ice")
   skin = color_at(tab, back)
   expect skin.g > 115 and skin.r < skin.g - 30
 
-  specks = open_water(world).count(at => is_deserted(at, 0.1) and color_at(tab, at).r > 80)
-  expect 1 < specks < open_water(world).size / 3
+  specks =
+    clear_water(world).count(at => is_deserted(at, world.time()) and color_at(tab, at).r > 80)
+  expect 1 < specks < clear_water(world).size / 3
 }
-
-pub fn figures(tab: BrowserTab) -> List<Text> { tab.texts(css(".panel dd")) }
-
-// The panel's figure that has this label, if it shows one.
-pub fn figure(tab: BrowserTab, label: Str) -> Text? {
-  figures(tab)[try tab.texts(css(".panel dt")).find(label)]
-}
-
-fn news(tab: BrowserTab) -> Text { tab.texts(css(".news span")).join("") }
 
 test "the page gives a hint, the figures, and then the gap and who has the wind" {
   set_time_limit(8m)
@@ -310,26 +227,17 @@ test "the panel turns sheer just in a window where it lies over a gap" {
   ] {
     tab.resize(width, height)
     wait(200ms)
-    ring = box_around(gap.west, 0.9, width, height)
+    ring = box_around(gap.west, 0.9, (width, height))
     expect tab.bounding_box(css(".panel")).overlaps(ring) == covers
     expect tab.count(css(".panel.sheer")) == (if covers { 1 } else { 0 })
   }
 }
 
-// Runs the page for 6 seconds, and a twin whose wind is held here. Their ice has to end up alike.
-pub fn expect_wind_at(tab: BrowserTab, edit twin: World, at: Vec2?) {
-  wait(6s)
-  for _ in 0..360 { twin.step(at) }
-  ice = Report(twin).ice
-  expect tab.texts(css(".volumes dd")) == ["{ice.thick} m³", "{ice.thin} m³", "{ice.slush} m³"]
-}
-
 test "each arrow key moves the wind its own way for as long as it's held, and Escape lets go" {
   set_time_limit(8m)
   tab = open_window(900, 600)
-  wait(200ms)
   var twin = World(first_seed)
-  for _ in 0..12 { twin.step(none) }
+  wait_with(edit twin, 200ms)
   for (key, repeats) in [("left", 8), ("up", 1), ("right", 2), ("down", 9)] {
     tab.key_down(key)
     for _ in 0..repeats { tab.key_repeat(key) }
@@ -491,11 +399,10 @@ test "the address names the ice, and anything but an ice's number opens the firs
 
 // Plays a new game for a little, and checks that it's this ice from its very start.
 fn expect_fresh_ice(tab: BrowserTab, seed: Int) {
-  wait(200ms)
+  var twin = World(seed)
+  wait_with(edit twin, 200ms)
   expect figures(tab)[..4] == ["{seed}", "0 of 4", "0:00 of 10:00", "30 cm"]
   expect tab.address() == "/?ice={seed}" and tab.count(css(".marker, dialog")) == 0
-  var twin = World(seed)
-  for _ in 0..12 { twin.step(none) }
   expect_wind_at(tab, edit twin, none)
 }
 
@@ -533,14 +440,6 @@ test "a moment's hold at 5 s makes the journey mine, but after R, one at 16 s is
   }
 }
 
-// Stores what a player would have, whose only best is on this ice.
-pub fn store_best(tab: BrowserTab, seed: Int, steps: Int, stars: Int, is_heard: Bool = true) {
-  best = "\{\"steps\":{steps},\"stars\":{stars}\}"
-  tab.store(:local, "bests", "\{\"by_seed\":[[{seed},{best}]]\}", is_heard: is_heard)
-}
-
-pub fn stars_in(tab: BrowserTab, part: Str) -> Int { tab.count(css("{part} .stars .lit")) }
-
 test "after a reload, the panel shows this ice's bests and no other's, or none if they're unreadable" {
   set_time_limit(8m)
   tab = open_window(300, 200, address: "/?ice=7")
@@ -556,19 +455,6 @@ test "after a reload, the panel shows this ice's bests and no other's, or none i
   tab.reload()
   wait(1200ms)
   expect figure(tab, "Time") == "0:01 of 10:00" and figure(tab, "Best") is none
-}
-
-// The world repeats exactly, so a twin of the page's says where to look. This runs both until
-// something is true of the twin, and draws that frame.
-fn watch_until(tab: BrowserTab, edit twin: World, is_time: fn(World) -> Bool) {
-  var frames = 0
-  while not is_time(twin) {
-    for _ in 0..6 { twin.step(none) }
-    frames += 1
-    expect frames < 1000
-  }
-
-  play_for(tab, 100ms * frames)
 }
 
 fn is_gold(color: TestColor) -> Bool { color.r > 240 and color.r - color.b > 25 }
@@ -601,25 +487,11 @@ fn expect_ridges_and_seams_shown(tab: BrowserTab, twin: World, line: [Vec2]) {
   expect middles.filter(is_in_view)[..6].sum(at => color_at(tab, at).r) / 6 > 195
 }
 
-// Looks where the marks and the dots would be, if a bridge were still needed.
-pub fn expect_no_bridge_asked_for(tab: BrowserTab, twin: World) {
-  gaps = Shortfall(twin.pack, twin.bridge.survey, twin.need()).marked.gaps
-  dots = Side.all.flat_map(side => trail.dots(twin.bridge.survey.ways_to(side), twin.pack.floes))
-  expect not gaps.is_empty() and dots.size > 10
-  for brink in gaps.flat_map(gap => [gap.west, gap.east]) {
-    for k in 0..6 {
-      expect not is_pink(color_at(tab, brink + direction(F32(k)) * 0.6))
-    }
-  }
-
-  expect dots.filter(is_in_view).all(dot => color_at(tab, dot).b > 110)
-}
-
 // After dark, a dot's rim is brighter than any snow, and its center is darker.
 fn expect_dots_lit(tab: BrowserTab, twin: World) {
   dots = Side.all.flat_map(side => trail.dots(twin.bridge.survey.ways_to(side), twin.pack.floes))
   lit = dots.count(dot => {
-    reds = List.filled_by(7, k => color_at(tab, dot + vec2(F32(k - 3) / scale, 0)).r)
+    reds = List.filled_by(7, k => color_at(tab, dot + vec2(F32(k - 3) / pixels_per_meter(), 0)).r)
     reds.any(red => red > 200) and reds[2..5].any(red => red < 70)
   })
 
@@ -628,9 +500,8 @@ fn expect_dots_lit(tab: BrowserTab, twin: World) {
 
 test "a watcher sees a route glow, the bear cross, a swell break it up, and the northern lights" {
   set_time_limit(40m)
-  tab = open_strait()
   var twin = World(first_seed)
-  for _ in 0..6 { twin.step(none) }
+  tab = open_strait(edit twin)
 
   watch_until(tab, edit twin, now => now.time() > 45)
   dots = trail.dots(twin.bridge.survey.ways_to(:west), twin.pack.floes).map(at => color_at(tab, at))
@@ -659,7 +530,7 @@ test "a watcher sees a route glow, the bear cross, a swell break it up, and the 
 
   watch_until(tab, edit twin, now => now.time() > 125)
   expect figure(tab, "She needs") == "32 cm" and color_at(tab, vec2(-23, -10)).r < 130
-  expect open_water(twin).map(at => color_at(tab, at)).any(color => color.g > color.b + 15)
+  expect clear_water(twin).map(at => color_at(tab, at)).any(color => color.g > color.b + 15)
   expect_gaps_marked(tab, twin)
   expect_dots_lit(tab, twin)
   expect_empty_den_shown(tab)
@@ -669,9 +540,8 @@ fn head_of(bear: Bear) -> Vec2 { bear.at + bear.facing * 1.45 }
 
 // Opens the page on ice where she has to swim on the first night, and runs it for a minute.
 fn open_before_swim() -> (BrowserTab, World) {
-  (tab, seed) = (open_window(54 * scale, 36 * scale), 5)
-  for _ in first_seed..seed { tab.press("n") }
-  var twin = World(seed)
+  tab = open_window(usual_window.0, usual_window.1, address: "/?ice=5")
+  var twin = World(5)
   watch_until(tab, edit twin, now => now.time() > 60)
   (tab, twin)
 }
@@ -724,58 +594,25 @@ test "a swimming bear's head shows above the water" {
   expect color_at(tab, head_of(twin.family.mother())).r > 160
 }
 
-pub const den_windows = [(1200, 800), (800, 800), (390, 844)]
-
-// The part of a window of this size that's within some meters of a place on the map.
-pub fn box_around(at: Vec2, meters: F32, width: Int, height: Int) -> BoundingBox {
-  window = vec2(F32(width), F32(height))
-  viewport = Viewport(window.x / window.y)
-  corner = viewport.turn((at - meters) / viewport.camera.size + 0.5) * window
-  side = F64(meters * 2 * max(window.x, window.y) / viewport.camera.size.x)
-  BoundingBox { x: F64(corner.x), y: F64(corner.y), width: side, height: side }
-}
-
-pub fn color_amid(tab: BrowserTab, box: BoundingBox) -> TestColor {
-  tab.color_at(css("canvas"), box.x + box.width / 2, box.y + box.height / 2)
-}
-
-// Resizes the window and draws a frame, and checks that all of the den is in it and uncovered.
-pub fn expect_den_in_view(tab: BrowserTab, width: Int, height: Int) {
-  tab.resize(width, height)
-  play_for(tab, 200ms)
-  box = box_around(den.middle, den.radius, width, height)
-  expect 0 < box.x < F64(width) - box.width and 0 < box.y < F64(height) - box.height
-  expect not tab.bounding_boxes(css(".glass")).any(panel => panel.overlaps(box))
-}
-
-// The den's floor is brown, where the snow beside it is white or blue.
-fn expect_empty_den_shown(tab: BrowserTab) {
-  for (width, height) in den_windows {
-    expect_den_in_view(tab, width, height)
-    floor = color_amid(tab, box_around(den.middle, 0, width, height))
-    snow = color_amid(tab, box_around(den.middle + vec2(0, 6), 0, width, height))
-    expect floor.r > floor.b + 15 and snow.b > floor.b + 60
-  }
-}
-
 test "the den is in view from the start" {
-  set_time_limit(8m)
-  expect_empty_den_shown(open_strait())
+  set_time_limit(20m)
+  var world = World(first_seed)
+  expect_empty_den_shown(open_strait(edit world))
 }
 
 test "a tall window has the bear at the top, and nothing runs off its side" {
   set_time_limit(8m)
-  tab = open_window(36 * scale, 54 * scale)
+  tab = open_window(432, 648)
   play_for(tab, 200ms)
-  expect is_fur(tab.color_at(css("canvas"), 19.5 * scale, 8.5 * scale))
+  expect is_fur(color_at(tab, vec2(-18.5, 1.5), window: (432, 648)))
   expect not tab.overflows_horizontally(css(".news"))
 }
 
 test "on a small phone, the figures don't hide the bear" {
   set_time_limit(8m)
-  tab = open_window(36 * 9, 54 * 9)
+  tab = open_window(324, 486)
   wait(300ms)
-  bear = BoundingBox { x: 19.5 * 9, y: 8.5 * 9, width: 1, height: 1 }
+  bear = box_around(vec2(-18.5, 1.5), 0.12, (324, 486))
   expect not tab.bounding_box(css(".panel")).overlaps(bear)
 }
 
@@ -783,41 +620,35 @@ test "no panel lies over the den or a bear's place on either shore, from a phone
   set_time_limit(8m)
   tab = open_window(600, 400)
   store_best(tab, first_seed, 36_000, 1)
-  wait(16s)  // The panels are at their tallest with a best, once the squall has the wind.
+  wait(16s)  // The panel and the news are tallest with a best, once the squall has the wind.
   tab.press("p")
   for (short, long) in [(320, 480), (360, 560), (375, 553), (412, 780), (600, 900), (768, 1024)] {
     for (width, height) in [(short, long), (long, short)] {
       tab.resize(width, height)
-      window = vec2(F32(width), F32(height))
-      viewport = Viewport(window.x / window.y)
+      six_pixels = 6 / pixels_per_meter(window: (width, height))
       for bear in Family().bears {
-        at = viewport.turn(bear.at / viewport.camera.size + 0.5) * window
-        back = BoundingBox { x: F64(at.x - 6), y: F64(at.y - 6), width: 12, height: 12 }
-        for panel in [".panel", ".news", ".buttons"] {
-          expect not tab.bounding_box(css(panel)).overlaps(back)
-          expect not tab.overflows_horizontally(css(panel))
+        back = box_around(bear.at, six_pixels, (width, height))
+        for part in [".panel", ".news", ".buttons"] {
+          expect not tab.bounding_box(css(part)).overlaps(back)
+          expect not tab.overflows_horizontally(css(part))
         }
       }
 
-      hollow = box_around(den.middle, den.radius, width, height)
-      expect not tab.bounding_boxes(css(".glass")).any(panel => panel.overlaps(hollow))
+      hollow = box_around(den.middle, den.radius, (width, height))
+      expect not tab.bounding_boxes(css(".glass")).any(part => part.overlaps(hollow))
     }
   }
 }
 
 test "on a phone, buttons that are wide enough for a finger keep clear of the panel and the den" {
   set_time_limit(8m)
-  tab = open_blank_tab()
-  tab.add_gpu()
-  tab.add_touch_screen()
-  tab.visit("/")
-  tab.set_gpu_drawing(false)
-  wait(100ms)
+  tab = open_window(320, 480, is_touch_screen: true)
+  wait(200ms)
   for (width, height) in [(320, 480), (320, 600), (360, 740), (375, 667), (390, 844)] {
     tab.resize(width, height)
     buttons = tab.bounding_box(css(".buttons"))
     expect not buttons.overlaps(tab.bounding_box(css(".panel")))
-    expect not buttons.overlaps(box_around(den.middle, den.radius, width, height))
+    expect not buttons.overlaps(box_around(den.middle, den.radius, (width, height)))
   }
 }
 

@@ -1,11 +1,11 @@
 // Pressing the page's buttons, with any finger.
 import shading { Vec2, vec2 }
-import test_tabs { BrowserTab, css, open_blank_tab, wait }
+import test_tabs { BrowserTab, css, wait }
 
-import ./app { figure }
 import ./draw/viewport { Viewport }
-import ./report { Report }
 import ./sim/world { World }
+import ./testing/tabs { figure, open_window }
+import ./testing/twins { expect_wind_at, keep_up }
 
 with test_tabs
 
@@ -14,13 +14,7 @@ const height = 844
 
 // Opens ice 7 on a phone, and runs it to 0:01.
 fn open_phone() -> BrowserTab {
-  tab = open_blank_tab()
-  tab.add_gpu()
-  tab.add_touch_screen()
-  tab.resize(width, height)
-  tab.set_frame_rate(10)
-  tab.visit("/?ice=7")
-  tab.set_gpu_drawing(false)
+  tab = open_window(width, height, address: "/?ice=7", is_touch_screen: true)
   wait(1s)
   tab
 }
@@ -37,38 +31,27 @@ fn tap_with(tab: BrowserTab, button: Str, finger: Int) {
   tab.finger_up(finger: finger)
 }
 
-// Runs the page for 6 seconds, and a twin whose wind is held at this part of the window. A phone
-// leaves out the figures for the ice, so this compares the bar.
-fn expect_wind_at(tab: BrowserTab, edit twin: World, at: Vec2?) {
-  wait(6s)
-  for _ in 0..360 {
-    twin.step(at.map(uv => Viewport(F32(width) / F32(height)).place(uv)))
-  }
-
-  ice = Report(twin).ice
-  for (kind, volume) in [("thick", ice.thick), ("thin", ice.thin), ("slush", ice.slush)] {
-    expect tab.attribute(css(".shares .{kind}"), "style") == "flex-grow: {volume};"
-  }
-}
+// The place on the map that's halfway down the phone, and this share of the way across it.
+fn across(share: F32) -> Vec2 { Viewport(F32(width) / F32(height)).place(vec2(share, 0.5)) }
 
 test "a second finger calls a frost, pauses and reads the help, while the first keeps the wind" {
   set_time_limit(8m)
   tab = open_phone()
   var twin = World(7)
-  for _ in 0..60 { twin.step(none) }
+  keep_up(edit twin, 1s)
   tab.finger_down(css("canvas"), 195.0, 422.0)
   tap_with(tab, "Frost", 2)
   twin.call_frost()
-  expect_wind_at(tab, edit twin, vec2(0.5, 0.5))
+  expect_wind_at(tab, edit twin, across(0.5))
   expect figure(tab, "Frost") == "Used"
   tab.finger_move(css("canvas"), 97.5, 422.0)
-  expect_wind_at(tab, edit twin, vec2(0.25, 0.5))
+  expect_wind_at(tab, edit twin, across(0.25))
 
   tap_with(tab, "Pause", 2)
   wait(2s)
   expect figure(tab, "Time") == "0:13 of 10:00"
   tap_with(tab, "Play", 2)
-  expect_wind_at(tab, edit twin, vec2(0.25, 0.5))
+  expect_wind_at(tab, edit twin, across(0.25))
   expect figure(tab, "Time") == "0:19 of 10:00"
 
   tap_with(tab, "How to play", 2)
@@ -77,7 +60,7 @@ test "a second finger calls a frost, pauses and reads the help, while the first 
   tap_with(tab, "Back to the ice", 2)
   expect not tab.is_visible("Build her a bridge")
   tab.finger_move(css("canvas"), 292.5, 422.0)
-  expect_wind_at(tab, edit twin, vec2(0.75, 0.5))
+  expect_wind_at(tab, edit twin, across(0.75))
 
   // The first finger lets go of the wind even if it lifts while the help is open.
   tap_with(tab, "How to play", 2)

@@ -1,53 +1,67 @@
 // Whole journeys, played on the page to their cards.
-import shading { Vec2, floor, vec2 }
+import shading { Vec2, direction, floor, vec2 }
 import test_tabs { BrowserTab, css, wait }
 
-import ./app {
-  box_around, color_amid, den_windows, expect_den_in_view, expect_no_bridge_asked_for, figure,
-  figures, open_window, play_for, stars_in, store_best,
-}
+import ./draw/trail
 import ./draw/viewport { Viewport }
+import ./rules/chart { Side }
 import ./sim/den
+import ./sim/shortfall { Shortfall }
 import ./sim/squall { Squall }
 import ./sim/world { World }
+import ./testing/pixels { box_around, color_at, pixel_of, usual_window }
+import ./testing/sights { den_windows, expect_den_in_view, is_in_view, is_pink }
+import ./testing/tabs { figure, figures, open_window, play_for, stars_in, store_best }
+import ./testing/twins { wait_with, watch_until }
 
 with test_tabs
 
-const window = vec2(648, 432)
+const window_size = vec2(F32(usual_window.0), F32(usual_window.1))
 
-// A player who does as the squall would, but from the start, and moves twice a second. This takes
-// the twin through one move, and returns the pixel where the pointer was held.
-fn play_a_move(edit twin: World, edit player: Squall) -> Vec2? {
-  pixel = player.step(twin.pack, twin.bridge.survey, twin.need(), 0.5)
-    .map(at => ((at * 12).map(floor) + window / 2).min(window - 1).max(vec2(0, 60)))
-  for _ in 0..30 { twin.step(pixel.map(at => Viewport(1.5).place(at / window))) }
-  pixel
+// A player who does as the squall would, but from the start, and moves twice a second. This returns
+// the pixel where they hold the pointer, which keeps below the buttons.
+fn next_move(twin: World, edit player: Squall) -> Vec2? {
+  at = try player.step(twin.pack, twin.bridge.survey, twin.need(), 0.5)
+  pixel_of(at).map(floor).min(window_size - 1).max(vec2(0, 60))
 }
 
 // Plays the page and its twin alike, until the twin's journey has ended.
 fn play_to_end(tab: BrowserTab, edit twin: World) {
   var player = Squall(), is_held = false
-  wait(200ms)
-  for _ in 0..12 { twin.step(none) }
+  wait_with(edit twin, 200ms)
   while twin.journey.ending is none {
-    pixel = play_a_move(edit twin, edit player)
+    pixel = next_move(twin, edit player)
     if pixel is some(at) { tab.point_at(css("canvas"), F64(at.x), F64(at.y)) }
     if is_held != (pixel is not none) {
       if is_held { tab.pointer_up() } else { tab.pointer_down() }
       is_held = not is_held
     }
 
-    wait(500ms)
+    wait_with(edit twin, 500ms, wind: pixel.map(at => Viewport(1.5).place(at / window_size)))
   }
 
   if is_held { tab.pointer_up() }
+}
+
+// Looks where the marks and the dots would be, if a bridge were still needed.
+fn expect_no_bridge_asked_for(tab: BrowserTab, twin: World) {
+  gaps = Shortfall(twin.pack, twin.bridge.survey, twin.need()).marked.gaps
+  dots = Side.all.flat_map(side => trail.dots(twin.bridge.survey.ways_to(side), twin.pack.floes))
+  expect not gaps.is_empty() and dots.size > 10
+  for brink in gaps.flat_map(gap => [gap.west, gap.east]) {
+    for k in 0..6 {
+      expect not is_pink(color_at(tab, brink + direction(F32(k)) * 0.6))
+    }
+  }
+
+  expect dots.filter(is_in_view).all(dot => color_at(tab, dot).b > 110)
 }
 
 fn card(tab: BrowserTab) -> List<Text> { tab.texts(css(".ending h2, .ending p, .ending li")) }
 
 test "a win of my own gets its card, is saved, and leaves the whole family in sight in the den" {
   set_time_limit(60m)
-  tab = open_window(648, 432, address: "/?ice=20")
+  tab = open_window(usual_window.0, usual_window.1, address: "/?ice=20")
   var twin = World(20)
 
   // Another tab has saved a slower win with more stars, and this one hasn't heard.
@@ -66,20 +80,13 @@ test "a win of my own gets its card, is saved, and leaves the whole family in si
     and stars_in(tab, ".best") == 3
     and tab.count(css(".news")) == 0
 
-  var frames = 0
-  while frames < 150 or twin.bridge.survey.route is not none {
-    for _ in 0..6 { twin.step(none) }
-    frames += 1
-  }
-
-  play_for(tab, 100ms * frames)
+  in_bed = twin.time() + 14.95
+  watch_until(tab, edit twin, now => now.time() > in_bed and now.bridge.survey.route is none)
   expect_no_bridge_asked_for(tab, twin)
-  for (width, height) in den_windows {
-    expect_den_in_view(tab, width, height)
-    expect color_amid(tab, box_around(den.middle + vec2(0.3, 0), 0, width, height)).r < 130
-    for rank in 0..4 {
-      expect color_amid(tab, box_around(den.bed(rank), 0, width, height)).r > 160
-    }
+  for window in den_windows {
+    expect_den_in_view(tab, window)
+    expect color_at(tab, den.middle + vec2(0.3, 0), window: window).r < 130
+    for rank in 0..4 { expect color_at(tab, den.bed(rank), window: window).r > 160 }
   }
 
   tab.set_gpu_drawing(false)
@@ -140,8 +147,8 @@ test "when spring comes first, the world stands still behind the card" {
   for (width, height) in den_windows[..] + [(320, 480), (480, 320), (667, 375)] {
     tab.resize(width, height)
     box = tab.bounding_box(css(".ending"))
-    expect not box.overlaps(box_around(den.middle, den.radius, width, height))
-    expect not tab.bounding_boxes(css(".panel, .buttons")).any(panel => panel.overlaps(box))
+    expect not box.overlaps(box_around(den.middle, den.radius, (width, height)))
+    expect not tab.bounding_boxes(css(".panel, .buttons")).any(part => part.overlaps(box))
   }
 
   // The card's buttons work with a second finger too, unless it slides off.

@@ -1,18 +1,20 @@
 // Calling a frost on the page.
-import test_tabs { BrowserTab, becomes_true, css, open_blank_tab, wait }
+import test_tabs { BrowserTab, becomes_true, css, wait }
 
-import ./app { box_around, den_windows, expect_wind_at, figure, figures, open_window }
 import ./sim/den
 import ./sim/world { World }
+import ./testing/pixels { box_around }
+import ./testing/sights { den_windows }
+import ./testing/tabs { figure, figures, open_window }
+import ./testing/twins { expect_wind_at, wait_with }
 
 with test_tabs
 
 // Opens ice 7, and runs it and a twin to 0:01.
 fn open_at_one_second() -> (BrowserTab, World) {
   tab = open_window(900, 600, address: "/?ice=7")
-  wait(1s)
   var twin = World(7)
-  for _ in 0..60 { twin.step(none) }
+  wait_with(edit twin, 1s)
   expect figure(tab, "Time") == "0:01 of 10:00"
   (tab, twin)
 }
@@ -109,12 +111,7 @@ test "a held Enter on the button doesn't spend the next frost" {
 
 test "in each window, the button works by touch and by keyboard, and all five are in the clear" {
   set_time_limit(8m)
-  tab = open_blank_tab()
-  tab.add_gpu()
-  tab.add_touch_screen()
-  tab.set_frame_rate(10)
-  tab.visit("/")
-  tab.set_gpu_drawing(false)
+  tab = open_window(1200, 800, is_touch_screen: true)
   button = css("[aria-label=Frost]")
   for (width, height) in den_windows {
     tab.resize(width, height)
@@ -132,7 +129,7 @@ test "in each window, the button works by touch and by keyboard, and all five ar
     for box in boxes {
       expect box.x > 0 and box.x + box.width < F64(width)
       expect not box.overlaps(tab.bounding_box(css(".panel")))
-      expect not box.overlaps(box_around(den.middle, den.radius, width, height))
+      expect not box.overlaps(box_around(den.middle, den.radius, (width, height)))
     }
   }
 }

@@ -1,7 +1,7 @@
 // The game's clock, its address and its fresh starts, on the page.
 import test_tabs { css, wait }
 
-import ./app { figure, open_window }
+import ./testing/tabs { figure, open_window }
 
 with test_tabs
 

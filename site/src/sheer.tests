@@ -2,12 +2,14 @@
 import shading { vec2 }
 import test_tabs { BrowserTab, css, wait }
 
-import ./app { box_around, figure, open_window, store_best }
 import ./cover { Cover, Look, news_berth, panel_berth }
 import ./draw/bears { places_on }
 import ./draw/viewport { Viewport }
 import ./sim/staged { add_square, bridge, loose_span, with_bear, world_with }
 import ./sim/world { World }
+import ./testing/pixels { box_around }
+import ./testing/tabs { figure, open_window, store_best }
+import ./testing/twins { wait_with }
 
 with test_tabs
 
@@ -51,8 +53,8 @@ fn expect_no_bear_hidden(tab: BrowserTab, twin: World) -> List<(Text, Bool, Bool
     wait(100ms)
     for part in [".news", ".panel"] {
       box = tab.bounding_box(css(part))
-      is_over = places.any(at => box.overlaps(box_around(at, 0.01, width, height)))
-      is_near = at_sea.any(bear => box.overlaps(box_around(bear.at, 3, width, height)))
+      is_over = places.any(at => box.overlaps(box_around(at, 0.01, (width, height))))
+      is_near = at_sea.any(bear => box.overlaps(box_around(bear.at, 3, (width, height))))
       if is_over or (not is_near and twin.bridge.shortfall.marked.gaps.is_empty()) {
         expect (part, width, height, is_sheer(tab, part)) == (part, width, height, is_over)
         expect tab.count(css("{part}.sheer")) == tab.count(css("{part}.faint"))
@@ -73,8 +75,7 @@ test "all through a swim and a crossing, in any window, whatever lies over a bea
     tab = open_window(300, 200, address: "/?ice={seed}")
     var twin = World(seed)
     for seconds in waits {
-      wait(1s * seconds)
-      for _ in 0..seconds * 60 { twin.step(none) }
+      wait_with(edit twin, 1s * seconds)
       tab.press("p")
       judged.append(expect_no_bear_hidden(tab, twin))
       tab.press("p")
