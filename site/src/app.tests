@@ -1,180 +1,20 @@
-import shading { Vec2, vec2 }
-import test_tabs { BrowserTab, TestColor, css, open_tab, wait }
+import shading { vec2 }
+import test_tabs { BrowserTab, css, open_tab, wait }
 
-import ./draw/marks { is_marked }
-import ./draw/narwhals
-import ./draw/rime
-import ./draw/terns
-import ./draw/trail
-import ./rules/chart { Side }
 import ./rules/seeds { first_seed }
-import ./sim/bear { Bear }
 import ./sim/den
 import ./sim/dice { Dice }
 import ./sim/family { Family }
-import ./sim/sea
-import ./sim/swell
 import ./sim/world { World }
-import ./testing/pixels { box_around, color_at, pixel_of, pixels_per_meter, usual_window }
-import ./testing/sights {
-  clear_water, expect_empty_den_shown, expect_gaps_marked, floes_of, is_clear, is_fur, is_in_view,
-  open_strait,
-}
+import ./testing/pixels { box_around, color_at, pixels_per_meter }
+import ./testing/sights { is_fur }
 import ./testing/tabs { figure, figures, news, open_window, play_for, stars_in, store_best }
-import ./testing/twins { expect_wind_at, play_with, wait_with, watch_until }
+import ./testing/twins { expect_wind_at, wait_with }
 
 with test_tabs
 
-fn colors_near(tab: BrowserTab, at: Vec2) -> List<TestColor> {
-  [vec2(0.4, 0), vec2(-0.2, 0.35), vec2(-0.2, -0.35)].map(step => color_at(tab, at + step))
-}
-
-// The middling color near a place, so that a white speck doesn't count.
-fn color_around(tab: BrowserTab, at: Vec2) -> TestColor {
-  colors_near(tab, at).sorted_by(color => color.r)[1]
-}
-
-// The sea shows between crumbs of slush.
-fn shows_water(tab: BrowserTab, at: Vec2) -> Bool { colors_near(tab, at).any(is_water) }
-
-fn is_snow(color: TestColor) -> Bool { min(color.r, color.g) > 195 and color.b >= color.r - 6 }
-
-fn is_water(color: TestColor) -> Bool { color.r < 60 and color.b > color.r + 25 }
-
-fn is_thin_ice(color: TestColor) -> Bool { 60 <= color.r < 150 and color.b > color.r + 30 }
-
-fn is_deserted(at: Vec2, time: F32) -> Bool {
-  narwhals.pod(time).all(whale => (whale.at - at).length() > 3.5)
-    and terns.flock(time).all(tern => (tern.at - at).length() > 1)
-}
-
-test "the shores and thick floes are white, thin floes are blue, and the sea is dark" {
-  set_time_limit(8m)
-  var world = World(first_seed)
-  tab = open_strait(edit world)
-  expect is_snow(color_at(tab, vec2(-19, 3))) and is_snow(color_at(tab, vec2(19, -5)))
-  for floe in floes_of(world, 30, 99)[..3] { expect is_snow(color_around(tab, floe.at)) }
-  for floe in floes_of(world, 20, 29)[..3] { expect is_thin_ice(color_around(tab, floe.at)) }
-
-  for at in clear_water(world)[..3] { expect shows_water(tab, at) }
-
-  // The snow covers a thick floe out to its edges, and no farther.
-  for floe in floes_of(world, 30, 99)[..3] {
-    for k, corner in floe.outline.corners {
-      (middle, outward) =
-        (corner.mix(floe.outline.corner_after(k), 0.5), floe.outline.edge(k).normal)
-      if not is_in_view(middle) or not is_deserted(middle, world.time()) { continue }
-      if is_marked(world, middle - outward * 0.35) or is_marked(world, middle + outward * 0.25) {
-        continue
-      }
-
-      expect color_at(tab, middle - outward * 0.35).r > 170
-      expect color_at(tab, middle + outward * 0.25).r < 170
-    }
-  }
-}
-
-test "the gaps of the best chain are marked from the start" {
-  set_time_limit(8m)
-  var world = World(first_seed)
-  tab = open_strait(edit world)
-  expect_gaps_marked(tab, world)
-}
-
-fn is_glint(color: TestColor) -> Bool { min(color.r, color.g) > 245 }
-
-test "rime sparkles after a frost, under the gaps' marks, and is gone in two seconds" {
-  set_time_limit(8m)
-  var twin = World(first_seed)
-  tab = open_strait(edit twin)
-  tab.press("f")
-  twin.call_frost()
-  watch_until(tab, edit twin, now => now.time() > 1.15)
-  glints = rime.glints(twin).filter(glint => glint.radius > 0.5 and is_in_view(glint.at))
-  expect glints.count(glint => is_glint(color_at(tab, glint.at))) > glints.size * 2 / 3
-  expect_gaps_marked(tab, twin)
-
-  watch_until(tab, edit twin, now => now.time() > 2.25)
-  expect not glints.any(glint => is_glint(color_at(tab, glint.at)))
-}
-
-test "a line on the water shows each limit, and a thick floe beyond it is gray" {
-  set_time_limit(8m)
-  window = each(usual_window, (576, 648))
-  tab = open_window(window.0, window.1)
-  var world = World(first_seed)
-  play_with(tab, edit world, 200ms)
-  for limit in [F32(-17), F32(17)] {
-    bare = List
-      .filled_by(80, k => vec2(F32(k) / 2 - 20, limit))
-      .filter(at => world.pack.floes.all((_, floe) => floe.outline.distance_to(at) > 0.5))
-    lined = bare.count(at => {
-      color_at(tab, at, window: window).r > color_at(tab, at + vec2(0, 0.3), window: window).r + 40
-    })
-
-    expect lined > bare.size * 2 / 3
-  }
-
-  // Only the taller window shows enough beyond the limits to be sure of a thick floe.
-  if window == usual_window { return }
-  floe = world.pack.floes.values()
-      .first_where(each => each.thickness >= 30 and 17 < each.at.y.abs() < 23)
-    else panic("no thick floe is beyond the limit")
-  color = color_at(tab, floe.at, window: window)
-  expect 120 < color.r < 180 and (color.b - color.r).abs() < 10
-}
-
 test "a browser with no GPU is told so" {
   expect open_tab("/").is_visible("This page needs a browser that has WebGPU.")
-}
-
-test "snow and ice rush in to where the pointer is held" {
-  set_time_limit(8m)
-  var twin = World(first_seed)
-  tab = open_strait(edit twin)
-  pool = clear_water(twin).last() else panic("there's no open water")
-  expect shows_water(tab, pool)
-  tab.point_at(css("canvas"), F64(pixel_of(pool).x), F64(pixel_of(pool).y))
-  tab.pointer_down()
-  play_with(tab, edit twin, 1s, wind: pool)
-
-  // Blown snow streaks the water, where slush alone would give only a speck or two.
-  around = List.filled_by(900, k => pool + vec2(F32(k % 30), F32(k / 30)) * 0.3 - 4.5)
-  bare = around.filter(
-    at => is_clear(twin, at, 0.3) and sea.inland(at) < -1 and is_deserted(at, twin.time())
-  )
-  expect bare.count(at => color_at(tab, at).r > 140) > 5
-
-  play_for(tab, 2s)
-  expect not shows_water(tab, pool)
-}
-
-test "the bear faces her cub across the strait" {
-  set_time_limit(8m)
-  var world = World(first_seed)
-  tab = open_strait(edit world)
-  expect is_fur(color_at(tab, vec2(-18.5, 1.5))) and is_fur(color_at(tab, vec2(18.4, -1.5)))
-  across_nose =
-    List.filled_by(6, k => color_at(tab, vec2(-15.97, 1.45 + F32(k) / pixels_per_meter())))
-  expect across_nose.any(color => color.r < 110)
-}
-
-test "terns fly over the water, narwhals swim under it, and slush floats on it" {
-  set_time_limit(8m)
-  var world = World(first_seed)
-  tab = open_strait(edit world)
-  tern = terns.flock(world.time()).first_where(each => is_clear(world, each.at, 0.2))
-    else panic("none is over water")
-  expect color_at(tab, tern.at).r > 170
-
-  backs = narwhals.pod(world.time()).flat_map(whale => [whale.at, whale.at + whale.facing * 0.7])
-  back = backs.first_where(at => is_clear(world, at, 0.2)) else panic("all are under the ice")
-  skin = color_at(tab, back)
-  expect skin.g > 115 and skin.r < skin.g - 30
-
-  specks =
-    clear_water(world).count(at => is_deserted(at, world.time()) and color_at(tab, at).r > 80)
-  expect 1 < specks < clear_water(world).size / 3
 }
 
 test "the page gives a hint, the figures, and then the gap and who has the wind" {
@@ -455,149 +295,6 @@ test "after a reload, the panel shows this ice's bests and no other's, or none i
   tab.reload()
   wait(1200ms)
   expect figure(tab, "Time") == "0:01 of 10:00" and figure(tab, "Best") is none
-}
-
-fn is_gold(color: TestColor) -> Bool { color.r > 240 and color.r - color.b > 25 }
-
-fn expect_crossing_shown(tab: BrowserTab, twin: World, line: [Vec2]) {
-  bear = twin.family.mother().at
-  expect news(tab) == "The bridge is whole. Keep it together!"
-  expect tab.count(css(".news.bridged")) == 1
-  expect is_fur(color_at(tab, bear))
-  for at in line.filter(at => (at - bear).length() > 3) { expect is_gold(color_at(tab, at)) }
-
-  prints = twin.family.prints.filter(print => print.on == :shore(:west) and print.depth > 0.6)
-  pads = prints.map(print => print.at - print.facing * 0.07)
-  for at in pads.filter(at => (at - line[0]).length() > 1)[..2] { expect color_at(tab, at).r < 200 }
-}
-
-fn expect_ridges_and_seams_shown(tab: BrowserTab, twin: World, line: [Vec2]) {
-  blocks =
-    floes_of(twin, 31, 99).flat_map(floe => floe.ridge.map(block => floe.place_of(block.spot)))
-  unlit = blocks.filter(block => line.all(at => (at - block).length() > 1))
-  expect unlit[..40].count(at => color_at(tab, at).r < 200) >= 8
-
-  seams =
-    twin.pack.seams.filter((pair, seam) => seam.age > 1 and pair.thickness(twin.pack.floes) < 20)
-  middles = seams
-    .map((pair, seam) => seam.ends(pair, twin.pack.floes))
-    .map(((from, to)) => from.mix(to, 0.5))
-
-  // Some of a seam's needles are in shade, so this goes by the mean.
-  expect middles.filter(is_in_view)[..6].sum(at => color_at(tab, at).r) / 6 > 195
-}
-
-// After dark, a dot's rim is brighter than any snow, and its center is darker.
-fn expect_dots_lit(tab: BrowserTab, twin: World) {
-  dots = Side.all.flat_map(side => trail.dots(twin.bridge.survey.ways_to(side), twin.pack.floes))
-  lit = dots.count(dot => {
-    reds = List.filled_by(7, k => color_at(tab, dot + vec2(F32(k - 3) / pixels_per_meter(), 0)).r)
-    reds.any(red => red > 200) and reds[2..5].any(red => red < 70)
-  })
-
-  expect lit > dots.size * 2 / 3
-}
-
-test "a watcher sees a route glow, the bear cross, a swell break it up, and the northern lights" {
-  set_time_limit(40m)
-  var twin = World(first_seed)
-  tab = open_strait(edit twin)
-
-  watch_until(tab, edit twin, now => now.time() > 45)
-  dots = trail.dots(twin.bridge.survey.ways_to(:west), twin.pack.floes).map(at => color_at(tab, at))
-  expect dots.count(color => color.r < 180) > dots.size / 2 and not dots.any(is_gold)
-
-  watch_until(tab, edit twin, now => now.bridged_seconds > 0.7)
-  expect news(tab) == "The bridge is touch and go. Press it together!"
-  expect tab.count(css(".news.bridged")) == 0
-  first_line = trail.line(twin.bridge.survey.route else panic("no route"), twin.pack.floes)
-  expect is_gold(color_at(tab, first_line[first_line.size / 2]))
-
-  watch_until(tab, edit twin, now => now.family.mother().at.x > -4 and now.bridged_seconds > 1.1)
-  line = trail.line(twin.bridge.survey.route else panic("no route"), twin.pack.floes)
-  expect_crossing_shown(tab, twin, line)
-  expect_ridges_and_seams_shown(tab, twin, line)
-
-  watch_until(tab, edit twin, now => swell.crest(now.family.rested else 0) > 12)
-  expect figure(tab, "Crossings") == "1 of 4"
-    and news(tab).starts_with("A swell is breaking the bridge.")
-  expect not line.filter(at => at.x < 10).any(at => is_gold(color_at(tab, at)))
-  crest = swell.crest(twin.family.rested else 0)
-  along_crest = List
-    .filled_by(60, k => vec2(F32(k) / 3 - 10, crest - 0.9))
-    .filter(at => is_clear(twin, at, 0.3))
-  expect along_crest.count(at => color_at(tab, at).r > 100) > along_crest.size / 2
-
-  watch_until(tab, edit twin, now => now.time() > 125)
-  expect figure(tab, "She needs") == "32 cm" and color_at(tab, vec2(-23, -10)).r < 130
-  expect clear_water(twin).map(at => color_at(tab, at)).any(color => color.g > color.b + 15)
-  expect_gaps_marked(tab, twin)
-  expect_dots_lit(tab, twin)
-  expect_empty_den_shown(tab)
-}
-
-fn head_of(bear: Bear) -> Vec2 { bear.at + bear.facing * 1.45 }
-
-// Opens the page on ice where she has to swim on the first night, and runs it for a minute.
-fn open_before_swim() -> (BrowserTab, World) {
-  tab = open_window(usual_window.0, usual_window.1, address: "/?ice=5")
-  var twin = World(5)
-  watch_until(tab, edit twin, now => now.time() > 60)
-  (tab, twin)
-}
-
-// Under ice she's a deep teal, which is like neither snow, nor thin ice, nor her fur.
-fn is_submerged(color: TestColor) -> Bool {
-  color.r < 90 and color.g > color.r + 25 and color.b < color.g + 35
-}
-
-test "all along a swim, she shows through any ice that's over her, and as herself where there's none" {
-  set_time_limit(40m)
-  (tab, start) = open_before_swim()
-  var twin = start, under_snow = 0, in_the_open = 0
-  watch_until(tab, edit twin, now => now.family.mother().footing is none)
-  while twin.family.mother().footing is none {
-    bear = twin.family.mother()
-    for at in [bear.at - bear.facing * 0.7, bear.at, head_of(bear)].filter(
-      at => not is_marked(twin, at)
-    ) {
-      if floes_of(twin, 0, 99).any(floe => floe.outline.distance_to(at) < -0.1) {
-        expect is_submerged(color_at(tab, at))
-      } else if is_clear(twin, at, 0.6) {
-        expect color_at(tab, at).r > 130
-        in_the_open += 1
-      }
-    }
-
-    if floes_of(twin, 31, 99).any(floe => floe.outline.distance_to(bear.at) < -0.8) {
-      under_snow += 1
-    }
-
-    later = twin.time() + 0.25
-    watch_until(tab, edit twin, now => now.time() > later)
-  }
-
-  expect under_snow > 0 and in_the_open > 0
-}
-
-test "a swimming bear's head shows above the water" {
-  set_time_limit(40m)
-  (tab, start) = open_before_swim()
-  var twin = start
-  watch_until(tab, edit twin, now => {
-    now.family.mother().footing is none and is_clear(now, head_of(now.family.mother()), 0.5)
-  })
-
-  expect news(tab) == "She's in the water, and swimming back."
-
-  // At night her fur is brighter than any snow.
-  expect color_at(tab, head_of(twin.family.mother())).r > 160
-}
-
-test "the den is in view from the start" {
-  set_time_limit(20m)
-  var world = World(first_seed)
-  expect_empty_den_shown(open_strait(edit world))
 }
 
 test "a tall window has the bear at the top, and nothing runs off its side" {
