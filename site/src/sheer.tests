@@ -1,10 +1,11 @@
-// The news and the panel turn sheer on the page, so that they don't hide a bear.
+// The news and the panel turn sheer on the page, so that they don't hide a gap or a bear.
 import shading { vec2 }
 import test_tabs { BrowserTab, css, wait }
 
 import ./cover { Cover, Look, news_berth, panel_berth }
 import ./draw/bears { places_on }
 import ./draw/viewport { Viewport }
+import ./rules/seeds { first_seed }
 import ./sim/staged { add_square, bridge, loose_span, with_bear, world_with }
 import ./sim/world { World }
 import ./testing/pixels { box_around }
@@ -15,6 +16,42 @@ with test_tabs
 
 // Over a bear, the words have to fade as well as the background.
 fn is_sheer(tab: BrowserTab, part: Str) -> Bool { tab.count(css("{part}.sheer.faint")) == 1 }
+
+test "the news is solid on the first ice, and turns sheer on one that has a gap near it" {
+  set_time_limit(8m)
+  tab = open_window(900, 600)
+  wait(200ms)
+  expect tab.count(css(".news.sheer")) == 0
+
+  // In this window, a gap that's this far south is within about 4 m of the news.
+  var seed = first_seed
+  while not World(seed).bridge.shortfall.marked.gaps
+      .any(gap => min(gap.west.y, gap.east.y) > 10.5) {
+    tab.press("n")
+    seed += 1
+    expect seed < 100
+  }
+
+  wait(200ms)
+  expect tab.count(css(".news.sheer")) == 1
+}
+
+test "the panel turns sheer just in a window where it lies over a gap" {
+  set_time_limit(8m)
+  tab = open_window(600, 400, address: "/?ice=28")
+  wait(200ms)
+  tab.press("p")
+  gap = World(28).bridge.shortfall.marked.gaps[0]
+  for (width, height, covers) in [
+    (1920, 800, false), (800, 600, true), (390, 844, false), (320, 480, true),
+  ] {
+    tab.resize(width, height)
+    wait(200ms)
+    ring = box_around(gap.west, 0.9, (width, height))
+    expect tab.bounding_box(css(".panel")).overlaps(ring) == covers
+    expect tab.count(css(".panel.sheer")) == (if covers { 1 } else { 0 })
+  }
+}
 
 test "the news is sheer over a family that's stranded behind it" {
   set_time_limit(60m)
