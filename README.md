@@ -9,7 +9,7 @@ Start the game from the project's folder:
 
 To watch a crossing first, open http://127.0.0.1:8080/?ice=3 and touch nothing. After 15 seconds, a squall takes the wind and builds the bridge. It goes the same way every time. At 0:13 on the panel's clock, the news at the bottom begins "20 m to go." At 1:21 it begins "The bridge is whole." The bridge parts twice, but at 1:36 the news is "She's across!"
 
-Now press R to start that ice again, and take the wind yourself.
+Now press R to start that ice again, and take the wind before the squall does.
 
 1. **Drag to blow the ice along.** Thin ice runs before the wind, and thick ice lags.
 2. **Hold still to whirl it together.** Thin floes ride over each other into ridges, and a floe turns white once it will carry her.
@@ -26,13 +26,13 @@ There are four crossings, on 30, 32, 34 and 36 cm of ice, with one frost for eac
 If you take the wind in the first 15 seconds, the journey is your own for good. Otherwise it's *helped*. A win of your own earns a star, another if no bear ever swam, and another if it took less than 7:00. For each ice, the browser keeps your least time and, separately, your most stars.
 
 ## What's proved, and what's only tested
-`stet prove` proves the claims, and `stet test` runs the tests, which take about 20 minutes and need Chromium. A *step* is a sixtieth of a second of play. The *ledger* is the game's account of how much ice each floe has. A *survey* works out, at each step, where a bear could walk. The first two rules are the spec's.
+`stet prove` proves the claims, and `stet test` runs the tests, which take 20 to 30 minutes and need Chromium. A *step* is a sixtieth of a second of play. The *ledger* is the game's account of how much ice each floe has. A *survey* works out, at each step, where a bear could walk. The first two rules are the spec's.
 
 ### There are always exactly 260 m³ of ice
 It's proved that:
 - The ledger's floes, seams and slush add up to that, to the cubic centimeter, through freezing, frost, rafting, joining, breaking and wear. The floes afloat are just the ones in the ledger, and there are as many seams.
 - The three figures for the panel add up to 260, and each is less than 1 m³ from the ledger's.
-- In the ledger, rafting puts all of the upper floe's ice into the one below, which never thins or shrinks. That one widens by a share of the other's area, but only so far as leaves it a whole centimeter thicker. A break shares out area and volume exactly, and leaves neither piece thinner. Wear never widens or thickens a floe.
+- In the ledger, rafting puts all of the upper floe's ice into the one below, which never thins or shrinks. That one widens by a share of the other's area, but only so far as leaves it a centimeter thicker. Thickness is in whole centimeters. A break shares out area and volume exactly, and leaves neither piece thinner. Wear never widens or thickens a floe.
 
 It's only tested that a floe is drawn with the ledger's area and thickness, which it eases toward. Its area has to be within 1% of the ledger's range in the last 4 seconds, and its thickness within 2 mm of that of the last 1.5. Young ice grows from nothing, and the upper floe shrinks as it rafts. Crumbs of slush and the blocks of a ridge are only for show.
 
@@ -47,7 +47,7 @@ Finding those points is only tested, as are rounding outlines to centimeters and
 It's proved that:
 - A crossing counts just when every bear has landed on the shore that the mother is making for. A bear who has landed stays there until they set out again.
 - The crossings go east and west in turn, on the thicknesses above, with two, three, four and four bears. They rest only while all are ashore there, and never after the fourth.
-- The journey is won just when the fourth crossing has counted, even at exactly 10:00. Each step adds to its time, and it's lost just when that reaches 10:00 without a win. The result never changes, and after a loss nothing moves.
+- The journey is won just when the fourth crossing has counted, with all four bears in the west, even at exactly 10:00. Each step adds to its time, and it's lost just when that reaches 10:00 without a win. The result never changes, and after a loss nothing moves.
 
 It's only tested that a bear who counts as ashore is within 40 cm of land, that a rest lasts 15 seconds, that the swell comes only then, and that the clock stops when it should.
 
@@ -61,9 +61,9 @@ It's only tested that other wear goes on meanwhile, and that the floes nearest t
 
 ### Your bests come only from wins of your own, and never get worse
 It's proved that:
-- A journey keeps the number of its ice. It's yours just when you take the wind before the squall does, and the squall only blows in a helped journey.
+- A journey keeps the number of its ice. It's yours just when you take the wind before the squall does, and it never changes hands. The squall only blows in a helped journey.
 - A swim is noted just when a bear is in the water, and the stars follow their rule.
-- Only a win of your own changes your bests, and only for that ice. No best is lost or made worse, and one is called new just when it was set or bettered.
+- Only a win of your own changes your bests, and only for that ice, which keeps its least time and most stars. No best is lost or made worse, and one is called new just when it was set or bettered.
 
 It's only tested that the squall waits 15 seconds, that the address opens the right ice, and that the page records each journey as it ends, on top of what's saved by then. Play after a failed save was only tried by hand, and nothing checks the browser's storage itself.
 
@@ -79,9 +79,11 @@ The meters to go and the marked gaps are only tested, against a plain search, to
 ### What no proof covers
 The proofs are about the world, and the news and figures that are worked out from it. It's only tested that the page shows those, and passes on your keys and touches. So are the picture, the motion of the ice and the bears' walking. Three tests play whole journeys on the page, and four journeys have to come out the same to the step. Fingers are tested in Chromium alone, and other alphabets with made-up key events. The frame rate on a real GPU hasn't been measured.
 
-No proof says that the game can't panic or hang. The ledger panics unless a floe exists, it doesn't raft onto itself, a piece is smaller than its floe, wear adds no volume, and there's a seam to snap.
+No proof says that the game can't panic or hang. The ledger checks at run time that a floe exists, that it doesn't raft onto itself, that a piece is smaller than its floe, that wear adds no volume, and that there's a seam to snap. It panics if not.
 
 ## The finer rules
+These add to the rules above. Where they say more than those, they aren't proved.
+
 ### The wind and the keys
 - The arrow keys take the wind in the middle of the window, and hold it until Escape. A small diamond shows where, paused or not. To start it elsewhere, let it go, and then move it while paused.
 - In a helped journey, the squall gives way to you, and comes back whenever you leave the wind for 15 seconds.
@@ -89,7 +91,7 @@ No proof says that the game can't panic or hang. The ledger panics unless a floe
 - Of several fingers on the ice, the first has the wind until it lifts. Any finger can press any button meanwhile, once for each tap. One that slides off a button does nothing, even if it slides back. The help can't be scrolled meanwhile, so "Back to the ice" is always in view.
 
 ### The ice and the bears
-- The pale lines are the *limits*, 17 m north and south of the middle. A floe counts only while its center is between them, so that she stays in sight. Beyond them it's dimmed, even if a frost turned it white.
+- The pale lines are the *limits*, 17 m north and south of the middle. A floe counts only while its center is between them, so that she stays in sight. Beyond them a white floe is dimmed, even one that a frost has just turned white.
 - Each cub crosses by itself. A new one walks in from the north, out of sight of any window.
 - A swimmer dives under any ice in her way, and shows through it as a dark shape.
 - The swell washes a tenth off each floe, just once, unless that floe is rafting as the crest passes.

@@ -27,7 +27,7 @@ test "on a small phone, the figures don't hide the bear" {
   expect not tab.bounding_box(css(".panel")).overlaps(bear)
 }
 
-test "no panel lies over the den or a bear's place on either shore, from a phone to a desktop" {
+test "nothing lies over the den or a bear's place on either shore, from a phone to a desktop" {
   set_time_limit(8m)
   tab = open_window(600, 400)
   store_best(tab, first_seed, 36_000, 1)
